@@ -1,0 +1,150 @@
+// All the water aboard, and the walls that it lies between. Each drop is one tonne. Other modules
+// can only change a Hold through these methods, so its rules hold whatever the flow proposes.
+import vectors
+import ./grid { Material, Spot, Tile }
+import ./layout { Layout, Stride, seals }
+
+// More drops than this would be too slow to move, and far fewer are enough to capsize her.
+pub const most_drops = 6000
+
+// How a drop is moving, in meters a second, and how white it is. No rule depends on these.
+pub data Stir { velocity: vectors.Vec2<F64> = vectors.Vec2.zero(), foam: F64 = 0.0 }
+
+pub data Drop { at: Spot, stir: Stir = Stir {} }
+
+// What the flow would like a drop to do next.
+pub data Move { across: Stride, up: Stride, stir: Stir = Stir {} }
+
+// The tonnes that have come and gone since the voyage began.
+pub data Ledger { poured: Int = 0, spilled_in: Int = 0, pumped: Int = 0, spilled_out: Int = 0 }
+
+pub type Source = hose | sea
+
+pub type Hold {
+  pub readonly layout: Layout,
+  pub readonly drops: List<Drop> = [],
+  pub readonly ledger: Ledger = Ledger {},
+}
+  // Every tonne aboard is accounted for, and none of it is inside a wall.
+  claim @drops.size == @ledger.poured + @ledger.spilled_in - @ledger.pumped - @ledger.spilled_out
+  claim every drop in @drops { not @layout.is_solid(drop.at.tile()) }
+  claim @drops.size <= most_drops
+
+pub fn Hold.new(take layout: Layout) -> Hold { Hold { layout } }
+
+// ## Coming and going
+
+// Takes a drop aboard, if it's in an open tile and there's room for one more.
+pub fn Hold.add(edit self, drop: Drop, source: Source) {
+  spec before = old @ledger
+  spec fits = (old @layout).at(drop.at.tile()) == :open and old @drops.size < most_drops
+  claim @layout == old @layout
+  claim if not fits { identical(self, old self) }
+  claim if fits { identical(@drops, old @drops + [drop]) }
+  claim if fits and source == :hose { @ledger == Ledger { ..before, poured: before.poured + 1 } }
+  claim if fits and source == :sea {
+    @ledger == Ledger { ..before, spilled_in: before.spilled_in + 1 }
+  }
+
+  if @layout.at(drop.at.tile()) != :open or @drops.size == most_drops { return }
+  @drops.push(drop)
+  match source {
+    :hose => @ledger.poured += 1
+    :sea => @ledger.spilled_in += 1
+  }
+}
+
+// Pumps one drop ashore.
+pub fn Hold.pump(edit self, index: Size) {
+  require index < @drops.size
+  claim @layout == old @layout
+  claim identical(@drops, (old @drops)[..index] + (old @drops)[index + 1..])
+  claim @ledger == Ledger { ..old @ledger, pumped: old @ledger.pumped + 1 }
+
+  _ = @drops.remove(index)
+  @ledger.pumped += 1
+}
+
+// Gives the sea the drops that have got outside, and returns them.
+pub fn Hold.spill_out(edit self) -> List<Drop> {
+  claim @layout == old @layout
+  claim identical(@drops, (old @drops).filter(drop => @layout.at(drop.at.tile()) != :outside))
+  claim @ledger == Ledger { ..old @ledger, spilled_out: old @ledger.spilled_out + result.size }
+
+  var spilled = List<Drop>(), kept = List<Drop>()
+  for done, drop in @drops {
+    invariant spilled.size + kept.size == done
+
+    if @layout.at(drop.at.tile()) == :outside { spilled.push(drop) } else { kept.push(drop) }
+  }
+
+  @drops = kept
+  @ledger.spilled_out += spilled.size
+  spilled
+}
+
+// ## Flowing
+
+// No drop has come or gone, and none has entered or left any part of the ship that was walled off.
+spec fn nothing_crossed(before: Hold, after: Hold) -> Bool {
+  after.ledger == before.ledger
+    and after.drops.size == before.drops.size
+    and every room: Set<Tile> {
+      if seals(before.layout, room) {
+        every i in 0..before.drops.size {
+          room.has(after.drops[i].at.tile()) == room.has(before.drops[i].at.tile())
+        }
+      }
+    }
+}
+
+// Moves each drop as its move says, so far as the walls allow.
+pub fn Hold.flow(edit self, moves: [Move]) {
+  require moves.size == @drops.size
+  claim @layout == old @layout
+  claim nothing_crossed(old self, self)
+  claim every i, move in moves {
+    @drops[i].at == @layout.slide((old @drops)[i].at, move.across, move.up)
+  }
+
+  for i, move in moves {
+    @drops[i] = Drop { at: @layout.slide(@drops[i].at, move.across, move.up), stir: move.stir }
+  }
+}
+
+// ## Building
+
+// Builds a wall in an open tile, and shoves any water there into the next. It's refused if that
+// water has nowhere to go.
+pub fn Hold.build(edit self, tile: Tile) {
+  claim nothing_crossed(old self, self)
+  claim every other: Tile {
+    other == tile or @layout.at(other) == (old @layout).at(other)
+  }
+
+  claim @layout.at(tile) == (old @layout).at(tile)
+    or ((old @layout).at(tile) == :open and @layout.at(tile) == :wall)
+  claim if (old @layout).at(tile) == :open and (old @drops).all(drop => drop.at.tile() != tile) {
+    @layout.at(tile) == :wall
+  }
+
+  if @layout.at(tile) != :open { return }
+  @drops = @drops.map(drop => if drop.at.tile() == tile {
+    Drop { ..drop, at: @layout.way_out(drop.at) }
+  } else {
+    drop
+  })
+
+  if @drops.all(drop => drop.at.tile() != tile) { @layout.materials[tile.index()] = :wall }
+}
+
+// Takes down a wall. The shell can't be cut.
+pub fn Hold.cut(edit self, tile: Tile) {
+  claim identical(@drops, old @drops) and @ledger == old @ledger
+  claim every other: Tile {
+    is_cut = other == tile and (old @layout).at(tile) == :wall
+    @layout.at(other) == (if is_cut { Material.open } else { (old @layout).at(other) })
+  }
+
+  if @layout.at(tile) == :wall { @layout.materials[tile.index()] = :open }
+}

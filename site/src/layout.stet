@@ -1,0 +1,76 @@
+// What each tile of the ship is made of, and how a drop of water may move among them.
+import ./grid { Material, Spot, Tile, tile_count, tile_steps }
+
+pub data Layout { materials: List<Material> } where materials.size == tile_count
+
+// A drop moves a tile at most, so it can't jump a wall.
+pub type Stride = Int where -tile_steps <= it <= tile_steps
+
+pub fn Layout.at(self, tile: Tile) -> Material { @materials[tile.index()] }
+
+pub fn Layout.is_solid(self, tile: Tile) -> Bool { @at(tile).is_solid() }
+
+pub spec fn share_a_side(a: Tile, b: Tile) -> Bool {
+  (a.row == b.row and (a.column == b.column + 1 or b.column == a.column + 1))
+    or (a.column == b.column and (a.row == b.row + 1 or b.row == a.row + 1))
+}
+
+// Whether a set of tiles is walled off: wherever it meets the rest of the ship, one side of the
+// border is solid. This is what "never crosses a partition" is stated with. It holds of a
+// compartment of any shape, even one whose walls touch only at their corners.
+pub spec fn seals(layout: Layout, room: Set<Tile>) -> Bool {
+  every a: Tile {
+    every b: Tile {
+      if share_a_side(a, b) and room.has(a) != room.has(b) {
+        layout.at(a) is :wall | :shell or layout.at(b) is :wall | :shell
+      }
+    }
+  }
+}
+
+// Where a drop ends up that tries to move across and then up. A blocked part of the move is left
+// out, so that water slides along a wall.
+pub fn Layout.slide(self, from: Spot, across: Stride, up: Stride) -> Spot {
+  proved require not @is_solid(from.tile())
+  claim not @is_solid(result.tile())
+  claim every room: Set<Tile> {
+    if seals(self, room) { room.has(result.tile()) == room.has(from.tile()) }
+  }
+
+  // Nothing but a solid tile, or the edge of the grid, holds water back.
+  claim if @is_clear(from.x + across, from.y) { result.x == from.x + across }
+  claim if @is_clear(result.x, from.y + up) { result.y == from.y + up }
+
+  beside = if @is_clear(from.x + across, from.y) {
+    Spot { ..from, x: from.x + across }
+  } else {
+    from
+  }
+
+  if @is_clear(beside.x, beside.y + up) { Spot { ..beside, y: beside.y + up } } else { beside }
+}
+
+fn Layout.is_clear(self, x: Int, y: Int) -> Bool {
+  Spot.at(x, y) is some(spot) and not @is_solid(spot.tile())
+}
+
+// The same place in an open tile next door, on the nearer side if it can be. It's `from` itself if
+// there's none.
+pub fn Layout.way_out(self, from: Spot) -> Spot {
+  proved require not @is_solid(from.tile())
+  claim not @is_solid(result.tile())
+  claim every room: Set<Tile> {
+    if seals(self, room) { room.has(result.tile()) == room.has(from.tile()) }
+  }
+
+  nearer = if from.x % tile_steps < tile_steps / 2 { -tile_steps } else { tile_steps }
+  if @is_open(from.x + nearer, from.y) { return @slide(from, nearer, 0) }
+  if @is_open(from.x - nearer, from.y) { return @slide(from, -nearer, 0) }
+  if @is_open(from.x, from.y + tile_steps) { return @slide(from, 0, tile_steps) }
+  if @is_open(from.x, from.y - tile_steps) { return @slide(from, 0, -tile_steps) }
+  from
+}
+
+fn Layout.is_open(self, x: Int, y: Int) -> Bool {
+  Spot.at(x, y) is some(spot) and @at(spot.tile()) == :open
+}
