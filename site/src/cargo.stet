@@ -1,0 +1,98 @@
+// The wagons on the car deck. Each stands for a whole lane of them, seen from the end.
+import ./grid { Across, Tile, tile_steps }
+import ./hull
+import ./layout { Layout }
+
+// Widths and heights are in tiles. `center_height` is that of the weight, above the deck.
+pub table Kind | label: Str | tonnes: Int | width: Int | height: Int | center_height: Int {
+  car          | "Cars"     | 40          | 8          | 7           | 3
+  lorry        | "Lorries"  | 160         | 10         | 15          | 8
+  tanker       | "Tankers"  | 320         | 12         | 16          | 9
+}
+
+// `x` is its middle. `speed` is how fast it's skidding to starboard, in meters a second.
+pub data Wagon { kind: Kind, x: Across, speed: F64 = 0.0 }
+
+const deck_top = (hull.deck_row + 1) * tile_steps
+const port_end = (hull.port_side + 1) * tile_steps
+const starboard_end = hull.starboard_side * tile_steps
+
+pub fn Wagon.left(self) -> Int { @x - @kind.width * (tile_steps / 2) }
+
+pub fn Wagon.right(self) -> Int { @x + @kind.width * (tile_steps / 2) }
+
+// The height of its weight above the keel, in steps.
+pub fn Wagon.y(self) -> Int { deck_top + @kind.center_height * tile_steps }
+
+pub fn Wagon.covers(self, tile: Tile) -> Bool {
+  hull.deck_row < tile.row <= hull.deck_row + @kind.height
+    and @left() < (tile.column + 1) * tile_steps
+    and tile.column * tile_steps < @right()
+}
+
+fn Wagon.is_on_deck(self) -> Bool { port_end <= @left() and @right() <= starboard_end }
+
+fn Wagon.is_apart_from(self, other: Wagon) -> Bool {
+  @right() <= other.left() or other.right() <= @left()
+}
+
+fn Wagon.hits_wall(self, layout: Layout) -> Bool {
+  for column in @left() / tile_steps..=(@right() - 1) / tile_steps {
+    for row in hull.deck_row + 1..=hull.deck_row + @kind.height {
+      if Tile.at(column, row) is some(tile) and layout.is_solid(tile) { return true }
+    }
+  }
+
+  false
+}
+
+// Every wagon stays between the ship's sides, and no two are ever in the same place.
+pub type Cargo { pub readonly wagons: List<Wagon> = [] }
+  claim every wagon in @wagons { wagon.is_on_deck() }
+  claim every i, a in @wagons {
+    every j, b in @wagons { i == j or a.is_apart_from(b) }
+  }
+
+pub fn Cargo.new() -> Cargo { Cargo {} }
+
+// Whether a wagon could stand there, if the one at `except` were out of the way.
+pub fn Cargo.has_room(self, wagon: Wagon, layout: Layout, except: Int = -1) -> Bool {
+  claim if result { wagon.is_on_deck() }
+  claim if result {
+    every i, other in @wagons { i == except or wagon.is_apart_from(other) }
+  }
+
+  for i, other in @wagons {
+    if i != except and not wagon.is_apart_from(other) { return false }
+  }
+
+  wagon.is_on_deck() and not wagon.hits_wall(layout)
+}
+
+// Returns false if there's no room for it.
+pub fn Cargo.load(edit self, wagon: Wagon, layout: Layout) -> Bool {
+  if not @has_room(wagon, layout) { return false }
+  @wagons.push(wagon)
+  true
+}
+
+pub fn Cargo.unload(edit self, index: Size) {
+  require index < @wagons.size
+
+  _ = @wagons.remove(index)
+}
+
+// Moves a wagon, or stops it where it is if something's in the way.
+pub fn Cargo.move(edit self, index: Size, to: Across, speed: F64, layout: Layout) {
+  require index < @wagons.size
+
+  moved = Wagon { ..@wagons[index], x: to, speed }
+  if @has_room(moved, layout, except: index) {
+    @wagons[index] = moved
+  } else {
+    @wagons[index].speed = 0.0
+  }
+}
+
+// The index of the wagon that's in a tile.
+pub fn Cargo.find(self, tile: Tile) -> Size? { @wagons.find_where(wagon => wagon.covers(tile)) }
