@@ -1,6 +1,6 @@
 // The wagons on the car deck. Each stands for a whole lane of them, seen from the end.
-import ./grid { Across, Tile, tile_steps }
-import ./hull
+import ./grid { Across, Spot, Tile, tile_steps }
+import ./hull { Point }
 import ./layout { Layout }
 
 // Widths and heights are in tiles. `center_height` is that of the weight, above the deck.
@@ -23,6 +23,8 @@ pub fn Wagon.right(self) -> Int { @x + @kind.width * (tile_steps / 2) }
 
 // The height of its weight above the keel, in steps.
 pub fn Wagon.y(self) -> Int { deck_top + @kind.center_height * tile_steps }
+
+pub fn Wagon.center(self) -> Point { hull.point_of(Spot { x: @x, y: @y() }) }
 
 pub fn Wagon.covers(self, tile: Tile) -> Bool {
   hull.deck_row < tile.row <= hull.deck_row + @kind.height

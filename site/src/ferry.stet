@@ -1,0 +1,157 @@
+// The whole ferry. The hull's motion throws the water and the wagons about, and where they end up
+// decides how the hull moves next.
+import random
+import vectors { vec2 }
+import ./balance { Balance }
+import ./cargo { Cargo, Wagon }
+import ./flow/flow { Flow, drops_per_tile }
+import ./grid { Across, Column, Row, Spot, Tile, rows, steps_per_meter, tile_meters, tile_steps }
+import ./hold { Drop, Hold, Source, Stir }
+import ./hull { Point }
+import ./motion { Felt, Motion }
+import ./swell { Swell, gravity }
+
+pub const step_seconds = 1.0 / 60.0
+
+// She never comes back from this many degrees.
+const capsized_heel = 75.0
+
+// The grip of wheels on a wet deck, before and after they begin to skid.
+const standing_grip = 0.2
+const skidding_grip = 0.12
+
+// A stream narrows as it comes through an opening, to this much of its width.
+const contraction = 0.6
+
+pub type Ferry {
+  pub readonly hold: Hold = Hold(hull.bare_layout()),
+  pub readonly cargo: Cargo = Cargo(),
+  pub readonly motion: Motion = Motion { at: Point.zero() },
+  pub is_lashed: Bool = true,
+  flow: Flow = Flow(),
+  chance: random.Rng = random.new(1),
+}
+
+pub fn Ferry.new(swell: Swell) -> Ferry {
+  var ferry = Ferry {}
+  ferry.refloat(swell)
+  ferry
+}
+
+pub fn Ferry.balance(self) -> Balance { Balance.of(@hold.drops, @cargo.wagons) }
+
+pub fn Ferry.has_capsized(self) -> Bool { @motion.heel().abs() > capsized_heel }
+
+// Sets her upright, with whatever she has aboard.
+pub fn Ferry.refloat(edit self, swell: Swell) { @motion = Motion.afloat(@balance(), swell) }
+
+// Returns the drops that went overboard.
+pub fn Ferry.step(edit self, swell: Swell) -> List<Drop> {
+  @motion.step(@balance(), swell, step_seconds)
+  felt = @motion.felt()
+  for index in 0..@cargo.wagons.size { @skid(index, felt) }
+
+  @hold.flow(@flow.propose(@hold, felt, step_seconds))
+  spilled = @hold.spill_out()
+  for row in hull.deck_row + 1..rows {
+    @ship_sea(Tile { column: hull.port_side, row }, 1.0, swell)
+    @ship_sea(Tile { column: hull.starboard_side, row }, -1.0, swell)
+  }
+
+  spilled
+}
+
+// ## Water
+
+// The sea spills in through any opening in her side that's under it, at Torricelli's speed.
+fn Ferry.ship_sea(edit self, tile: Tile, inward: F64, swell: Swell) {
+  if @hold.layout.at(tile) != :open { return }
+  at = @motion.to_world(hull.point_of(tile.middle()))
+  depth = swell.level(at.x) - at.y
+  if depth <= 0.0 { return }
+
+  speed = (2.0 * gravity * depth).sqrt()
+  likelihood = speed * step_seconds / tile_meters * F64(drops_per_tile) * contraction
+  if @chance.float() < likelihood { @add_drop(tile, vec2(inward * speed, 0.0), :sea) }
+}
+
+// Pours one drop, unless the tile is solid or already full.
+pub fn Ferry.pour(edit self, tile: Tile, velocity: Point) { @add_drop(tile, velocity, :hose) }
+
+fn Ferry.add_drop(edit self, tile: Tile, velocity: Point, source: Source) {
+  if @flow.fill_at(tile) > 0.9 { return }
+  at = Spot {
+    x: tile.column * tile_steps + @chance.below(tile_steps),
+    y: tile.row * tile_steps + @chance.below(tile_steps),
+  }
+
+  @hold.add(Drop { at, stir: Stir { velocity, foam: 0.6 } }, source)
+}
+
+// Pours still water into the open tiles from one column to another, a layer at a time from `bottom`
+// up, until that many tonnes are in.
+pub fn Ferry.flood(edit self, left: Column, right: Column, bottom: Row, tonnes: Int) {
+  goal = @hold.drops.size + tonnes
+  spacing = tile_steps / 2
+  for y in bottom * tile_steps + spacing / 2..rows * tile_steps by spacing {
+    for x in left * tile_steps + spacing / 2..(right + 1) * tile_steps by spacing {
+      if @hold.drops.size == goal { return }
+      @hold.add(Drop { at: Spot { x, y } }, :hose)
+    }
+  }
+}
+
+// Pumps out the drop that's nearest to a point, if one is within reach.
+pub fn Ferry.pump(edit self, at: Point, reach: F64) {
+  var nearest: Size? = none, least = reach * reach
+  for index, drop in @hold.drops {
+    distance = (hull.point_of(drop.at) - at).length_squared()
+    if distance < least { (nearest, least) = (index, distance) }
+  }
+
+  if nearest is some(index) { @hold.pump(index) }
+}
+
+pub fn Ferry.pump_dry(edit self) {
+  while not @hold.drops.is_empty() { @hold.pump(@hold.drops.size - 1) }
+}
+
+// ## Walls
+
+// No wall is built through a wagon.
+pub fn Ferry.build(edit self, tiles: [Tile]) {
+  for tile in tiles {
+    if @cargo.find(tile) is none { @hold.build(tile) }
+  }
+}
+
+pub fn Ferry.cut(edit self, tiles: [Tile]) {
+  for tile in tiles { @hold.cut(tile) }
+}
+
+// ## Wagons
+
+// Returns false if there's no room for it.
+pub fn Ferry.load(edit self, wagon: Wagon) -> Bool { @cargo.load(wagon, @hold.layout) }
+
+pub fn Ferry.unload(edit self, index: Size) { @cargo.unload(index) }
+
+pub fn Ferry.move_wagon(edit self, index: Size, to: Across) {
+  @cargo.move(index, to, 0.0, @hold.layout)
+}
+
+// A wagon that isn't lashed skids once the pull across the deck overcomes its grip.
+fn Ferry.skid(edit self, index: Size, felt: Felt) {
+  wagon = @cargo.wagons[index]
+  pull = felt.pull(wagon.center(), vec2(wagon.speed, 0.0))
+  grip = max(-pull.y, 0.0) * (if wagon.speed == 0.0 { standing_grip } else { skidding_grip })
+  pulled = wagon.speed + pull.x * step_seconds
+  speed = if @is_lashed {
+    0.0
+  } else {
+    max(pulled.abs() - grip * step_seconds, 0.0) * pulled.sign()
+  }
+
+  stride = (speed * step_seconds * steps_per_meter).to_int_clamped(-tile_steps, tile_steps)
+  @cargo.move(index, wagon.x + stride, speed, @hold.layout)
+}

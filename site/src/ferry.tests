@@ -1,0 +1,95 @@
+import ./grid { centerline }
+import ./swell { Weather }
+
+const calm = Swell { weather: Weather { height: 0.0, period: 8.0 } }
+const on_deck = hull.deck_row + 1
+
+fn sail(edit ferry: Ferry, seconds: Int) {
+  for _ in 0..seconds * 60 { _ = ferry.step(calm) }
+}
+
+fn upright_wall(column: Column, bottom: Row, top: Row) -> List<Tile> {
+  List.filled_by(top - bottom + 1, k => Tile { column, row: bottom + k })
+}
+
+// A ferry in a calm, with lashed tankers this many tiles to starboard.
+fn with_tankers(offsets: [Int]) -> Ferry {
+  var ferry = Ferry(calm)
+  for offset in offsets {
+    expect ferry.load(Wagon { kind: :tanker, x: centerline + offset * tile_steps })
+  }
+
+  ferry.refloat(calm)
+  ferry
+}
+
+test "a thin sheet on the deck lists her far more than the same water in a full tank" {
+  var on_the_deck = with_tankers([4]), below = with_tankers([4])
+  on_the_deck.flood(3, 96, on_deck, 736)
+  below.build(upright_wall(45, 4, 26) + upright_wall(54, 4, 26))
+  below.flood(46, 53, 4, 736)
+  sail(edit on_the_deck, 40)
+  sail(edit below, 40)
+  expect on_the_deck.motion.heel() > 9.0 and 0.0 < below.motion.heel() < 1.0
+
+  // The first rush to the low side throws a little over the rail.
+  expect on_the_deck.hold.drops.size > 700 and below.hold.drops.size == 736
+}
+
+test "a port in the bulwark spills the deck's water, and it's counted" {
+  var ferry = with_tankers([8])
+  ferry.flood(3, 96, on_deck, 376)
+  ferry.cut(upright_wall(hull.starboard_side, on_deck, on_deck + 2))
+  sail(edit ferry, 30)
+  expect ferry.hold.drops.size < 120
+  expect ferry.hold.ledger == hold.Ledger { poured: 376, spilled_out: 376 - ferry.hold.drops.size }
+}
+
+test "the sea spills in only where an opening is under it" (has_port: Bool) {
+  var ferry = with_tankers([41, 29, 17])
+  ferry.cut(
+    upright_wall(if has_port { hull.starboard_side } else { hull.port_side }, on_deck, on_deck + 2)
+  )
+  ferry.motion.angle = -0.25
+  sail(edit ferry, 3)
+  expect if has_port {
+    ferry.hold.ledger.spilled_in > 20
+  } else {
+    ferry.hold.ledger.spilled_in == 0
+  }
+}
+
+test "wagons skid to the low side unless they're lashed" (is_lashed: Bool) {
+  var ferry = with_tankers([41, 29, 17])
+  expect ferry.load(Wagon { kind: :car, x: centerline })
+  ferry.is_lashed = is_lashed
+  sail(edit ferry, 12)
+  gap = ferry.cargo.wagons[2].left() - ferry.cargo.wagons[3].right()
+  expect if is_lashed { gap == 7 * tile_steps } else { gap < 100 }
+}
+
+test "a wall stops at a wagon's roof" {
+  var ferry = with_tankers([0])
+  ferry.build(upright_wall(50, on_deck, 50))
+  expect ferry.hold.layout.at(Tile { column: 50, row: 43 }) == :open
+  expect ferry.hold.layout.at(Tile { column: 50, row: 44 }) == :wall
+}
+
+test "the pump takes the nearest drop, and none that's out of reach" {
+  var ferry = Ferry(calm)
+  for column in [48, 50, 60] { ferry.pour(Tile { column, row: 4 }, Point.zero()) }
+  ferry.pump(vec2(0.3, 1.1), 1.0)
+  expect ferry.hold.drops.map(drop => drop.at.tile().column) == [48, 60]
+  for _ in 0..2 { ferry.pump(vec2(0.3, 1.1), 1.0) }
+  expect ferry.hold.drops.size == 1 and ferry.hold.ledger.pumped == 2
+}
+
+test "a sealed tank that's overfilled stays sealed and calm" {
+  var ferry = Ferry(calm)
+  ferry.build(upright_wall(47, 4, 26) + upright_wall(52, 4, 26))
+  for _ in 0..2 { ferry.flood(48, 51, 4, 368) }
+  sail(edit ferry, 10)
+  expect ferry.hold.drops.count(drop => 48 <= drop.at.tile().column <= 51) == 736
+  expect ferry.motion.heel().abs() < 0.1
+  expect ferry.hold.drops.sum(drop => drop.stir.velocity.length()) / 736.0 < 0.5
+}
