@@ -23,11 +23,16 @@ const skidding_grip = 0.12
 // A stream narrows as it comes through an opening, to this much of its width.
 const contraction = 0.6
 
+// The sprinklers hang from the deck above the cars, and together pour this many tonnes a second.
+pub const sprinkler_columns: [Column; 6] = [12, 27, 42, 57, 72, 87]
+const sprinkler_rate = 15.0
+
 pub type Ferry {
   pub readonly hold: Hold = Hold(hull.bare_layout()),
   pub readonly cargo: Cargo = Cargo(),
   pub readonly motion: Motion = Motion { at: Point.zero() },
   pub is_lashed: Bool = true,
+  pub has_sprinklers_on: Bool = false,
   flow: Flow = Flow(),
   chance: random.Rng = random.new(1),
 }
@@ -53,6 +58,7 @@ pub fn Ferry.step(edit self, swell: Swell) -> List<Drop> {
 
   @hold.flow(@flow.propose(@hold, felt, step_seconds))
   spilled = @hold.spill_out()
+  if @has_sprinklers_on { @sprinkle() }
   for row in hull.deck_row + 1..rows {
     @ship_sea(Tile { column: hull.port_side, row }, 1.0, swell)
     @ship_sea(Tile { column: hull.starboard_side, row }, -1.0, swell)
@@ -73,6 +79,12 @@ fn Ferry.ship_sea(edit self, tile: Tile, inward: F64, swell: Swell) {
   speed = (2.0 * gravity * depth).sqrt()
   likelihood = speed * step_seconds / tile_meters * F64(drops_per_tile) * contraction
   if @chance.float() < likelihood { @add_drop(tile, vec2(inward * speed, 0.0), :sea) }
+}
+
+fn Ferry.sprinkle(edit self) {
+  if @chance.float() > sprinkler_rate * step_seconds { return }
+  column = sprinkler_columns[@chance.below(sprinkler_columns.size)]
+  @pour(Tile { column, row: rows - 3 }, vec2(@chance.float() * 4.0 - 2.0, -1.0))
 }
 
 // Pours one drop, unless the tile is solid or already full.

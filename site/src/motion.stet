@@ -30,8 +30,9 @@ pub data Motion {
   spin_up: F64 = 0.0,
 }
 
-// The sea's push on the hull, in tonnes, and the point of the world where it acts, B.
-pub data Buoyancy { force: Point, center: Point }
+// The water that she displaces: its weight, its center B in the world, and the mean slope of its
+// surface.
+pub data Buoyancy { tonnes: F64, center: Point, slope: F64 }
 
 // Upright, at about the draft that her weight gives her.
 pub fn Motion.afloat(balance: Balance, swell: Swell) -> Motion {
@@ -58,7 +59,7 @@ pub fn Motion.direction_aboard(self, direction: Point) -> Point {
 // Going round the outline, the water between each piece and the surface is added where the piece
 // faces down, and taken off where it faces up. What's left is the water that she displaces.
 pub fn Motion.buoyancy(self, swell: Swell) -> Buoyancy {
-  var force = Point.zero(), moment = Point.zero()
+  var displaced = 0.0, slope = 0.0, moment = Point.zero()
   corners = hull.outline.map(corner => @to_world(corner))
   for i, corner in corners {
     (from, to) = under_water(corner, corners[(i + 1) % corners.size], swell) else continue
@@ -67,12 +68,14 @@ pub fn Motion.buoyancy(self, swell: Swell) -> Buoyancy {
     for (point, share) in [(from, 1.0), (from.mix(to, 0.5), 4.0), (to, 1.0)] {
       depth = swell.level(point.x) - point.y
       tonnes = depth * (to.x - from.x) * share / 6.0 * hull.length
-      force += vec2(-swell.slope(point.x), 1.0) * tonnes
+      displaced += tonnes
+      slope += swell.slope(point.x) * tonnes
       moment += (point + vec2(0.0, depth / 2.0)) * tonnes
     }
   }
 
-  Buoyancy { force, center: if force.y > 1.0 { moment / force.y } else { @at } }
+  if displaced < 1.0 { return Buoyancy { tonnes: 0.0, center: @at, slope: 0.0 } }
+  Buoyancy { tonnes: displaced, center: moment / displaced, slope: slope / displaced }
 }
 
 // The part of a line that's below the surface.
@@ -87,14 +90,17 @@ fn under_water(from: Point, to: Point, swell: Swell) -> (Point, Point)? {
 // Her weight pulls down at G and the sea pushes up at B. Unless they're in line, she turns.
 pub fn Motion.step(edit self, balance: Balance, swell: Swell, seconds: F64) {
   buoyancy = @buoyancy(swell)
-  lift = buoyancy.force * (gravity / F64(balance.tonnes))
+
+  // The sideways push is taken at her mean draft. It then adds up to nothing over a whole wave, and
+  // doesn't drive her off to leeward.
+  lift = vec2(-buoyancy.slope, buoyancy.tonnes / F64(balance.tonnes)) * gravity
   slip = @velocity - swell.current(@at.x)
   @acceleration = vec2(
     lift.x - slip.x * sway_drag - @at.x * station_keeping,
     (lift.y - gravity) / heave_inertia - slip.y * heave_drag,
   )
 
-  torque = (buoyancy.center - @to_world(balance.center())).cross(buoyancy.force) * gravity
+  torque = (buoyancy.center - @to_world(balance.center())).cross(lift) * F64(balance.tonnes)
   @spin_up = torque / balance.inertia() - @spin * (roll_drag + bilge_keel_drag * @spin.abs())
 
   @velocity += @acceleration * seconds

@@ -23,7 +23,7 @@ fn widest_roll(weather: Weather) -> F64 { sail(empty, weather, 80)[600..].max() 
 test "at a draft of 4 m she displaces a box, less its two rounded bilges" {
   buoyancy = Motion { at: vec2(3.0, pivot.y - 4.0) }.buoyancy(Swell { weather: calm })
   bilges = 2.0 * 2.5 * 2.5 * (1.0 - 3.1416 / 4.0)
-  expect (buoyancy.force.y / hull.length).is_near(24.0 * 4.0 - bilges, 0.3)
+  expect (buoyancy.tonnes / hull.length).is_near(24.0 * 4.0 - bilges, 0.3)
   expect buoyancy.center.x.is_near(3.0, 0.001) and buoyancy.center.y.is_near(-1.96, 0.02)
 }
 

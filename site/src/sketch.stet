@@ -1,0 +1,52 @@
+// The tiles that a drag from one tile to another stands for.
+import ./grid { Tile }
+
+// A line that's nearly level or upright is made exactly so, since the ship moves under the hand.
+pub fn line(from: Tile, to: Tile) -> List<Tile> {
+  var across = to.column - from.column, up = to.row - from.row
+  if across.abs() * 3 < up.abs() { across = 0 }
+  if up.abs() * 3 < across.abs() { up = 0 }
+
+  length = max(max(across.abs(), up.abs()), 1)
+  var tiles = List<Tile>()
+  for k in 0..=max(across.abs(), up.abs()) {
+    tiles.push(Tile {
+      column: from.column + (2 * across * k + length).floor_div(2 * length),
+      row: from.row + (2 * up * k + length).floor_div(2 * length),
+    })
+  }
+
+  tiles
+}
+
+// A line with every third tile left out.
+pub fn baffle(from: Tile, to: Tile) -> List<Tile> {
+  var tiles = List<Tile>()
+  for k, tile in line(from, to) {
+    if k % 3 != 2 { tiles.push(tile) }
+  }
+
+  tiles
+}
+
+// All of the rectangle that has these corners.
+pub fn block(from: Tile, to: Tile) -> List<Tile> {
+  var tiles = List<Tile>()
+  for row in min(from.row, to.row)..=max(from.row, to.row) {
+    for column in min(from.column, to.column)..=max(from.column, to.column) {
+      tiles.push(Tile { column, row })
+    }
+  }
+
+  tiles
+}
+
+// Just the rectangle's edge.
+pub fn box(from: Tile, to: Tile) -> List<Tile> {
+  block(from, to).filter(tile => {
+    tile.column == from.column
+      or tile.column == to.column
+      or tile.row == from.row
+      or tile.row == to.row
+  })
+}
