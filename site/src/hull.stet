@@ -24,7 +24,7 @@ pub const starboard_side = columns - 3
 pub const floor_row = 4
 pub const deck_row = 27
 pub const rail_row = 37
-const lintel_row = 47
+pub const lintel_row = 47
 
 pub fn point_of(spot: Spot) -> Point {
   vec2(F64(spot.x - centerline), F64(spot.y)) / steps_per_meter

@@ -4,7 +4,10 @@ import graphics { Frame }
 import shading { Camera2d, Vec2, black, vec2 }
 import ../world { World }
 import ./sea
+import ./section
+import ./shapes { Shapes }
 import ./sky
+import ./water
 
 // Quads are placed by their share of the picture's width and height.
 const whole_picture = Camera2d { top_left: Vec2.zero(), size: vec2(1.0, 1.0) }
@@ -12,9 +15,17 @@ const whole_picture = Camera2d { top_left: Vec2.zero(), size: vec2(1.0, 1.0) }
 pub fn draw(world: World, canvas: HTMLCanvasElement) {
   var frame = Frame.new(canvas)
   scene = world.scene(vec2(F32(frame.width), F32(frame.height)))
+  blobs = water.blobs(edit frame, world.ferry.hold.drops)
+  var walls = Shapes(scene.ship)
+  section.add_walls(edit walls, world.ferry.hold.layout)
+
   frame.render_to_screen(black, (edit pass) => {
     pass.camera = whole_picture
     pass.fill(pixel => sky.color_at(scene, scene.world_at(pixel.uv)))
+    section.shade(edit pass, scene, at => section.inside_at(scene, at))
+    section.shade(edit pass, scene, at => water.color_at(scene, blobs, at))
+    walls.draw(edit pass, scene)
+    section.shade(edit pass, scene, at => section.shell_at(scene, at))
     pass.fill_with_alpha(:alpha, pixel => sea.color_at(scene, scene.world_at(pixel.uv)))
   })
 }

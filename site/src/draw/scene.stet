@@ -17,6 +17,10 @@ pub fn Pose.of(motion: Motion) -> Pose {
 
 pub fn Pose.apply(self, own: Vec2) -> Vec2 { @origin + own.rotate(@turn) }
 
+pub fn Pose.then(self, inner: Pose) -> Pose {
+  Pose { origin: @apply(inner.origin), turn: inner.turn.rotate(@turn) }
+}
+
 pub fn Pose.undo(self, outer: Vec2) -> Vec2 { (outer - @origin).rotate(@turn * vec2(1.0, -1.0)) }
 
 // `size` is the meters that the picture shows, and `pixel` the meters in one of its pixels. `gloom`
@@ -75,6 +79,9 @@ pub fn Scene.quad(self, pose: Pose, half_size: Vec2) -> Quad {
     down: @uv_of(pose.apply(vec2(0.0, -half_size.y))) - center,
   }
 }
+
+// The place aboard at a point of the picture.
+pub fn Scene.aboard_at(self, uv: Vec2) -> Vec2 { @ship.undo(@world_at(uv)) }
 
 // How much of a pixel a thing covers, given the distance to its edge, which is negative inside it.
 pub fn Scene.cover(self, distance: F32) -> F32 { smoothstep(@pixel * 0.7, @pixel * -0.7, distance) }

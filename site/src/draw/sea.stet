@@ -3,27 +3,31 @@ import shading {
   Rgba, Vec2, cos, direction, exp, floor, fract, noise, sin, smoothstep, srgb, transparent, vec2,
 }
 import ./scene { Scene }
+import ./section
 
 const shallows = srgb(0x1c9aa5)
-const deeps = srgb(0x06243f)
+pub const deeps = srgb(0x06243f)
 const foam = srgb(0xeaf7f4)
 
 // The swell that moves the ship, with a few centimeters of ripple that are only for the eye.
-fn level(scene: Scene, x: F32) -> F32 {
+pub fn level(scene: Scene, x: F32) -> F32 {
   ripple = sin(x * 1.7 - scene.time * 2.6) * 0.04 + sin(x * 0.8 + scene.time * 1.7) * 0.05
   cos(x * scene.wavenumber - scene.phase) * scene.amplitude + ripple * (1.0 + scene.gloom)
 }
 
 pub fn color_at(scene: Scene, at: Vec2) -> Rgba {
   depth = level(scene, at.x) - at.y
-  if depth < -scene.pixel { return transparent }
+  from_hull = section.distance_to_hull(scene.ship.undo(at), section.roof) - 0.05
+  if min(depth, from_hull) < -scene.pixel { return transparent }
 
   daylight = exp(depth * -0.3) * (1.0 - scene.gloom * 0.55)
   water =
     deeps.mix(shallows, daylight * 0.75) + shallows * (beams(scene, at) * exp(depth * -0.16) * 0.2)
-  froth = 0.05 + noise(vec2(at.x * 1.3 - scene.time, depth * 3.0)) * (0.08 + scene.gloom * 0.3)
+  churn = 0.08 + scene.gloom * 0.3 + exp(from_hull * -0.8) * 0.5
+  froth = 0.05 + noise(vec2(at.x * 2.3 - scene.time, depth * 4.0)).powi(2) * churn
   whiteness = scene.cover(depth - froth) * 0.8 + specks(scene, at) * (0.03 + daylight * 0.2)
-  water.mix(foam, whiteness).with_alpha(scene.cover(-depth))
+  shadow = 1.0 - exp(from_hull * -0.7) * 0.4
+  (water * shadow).mix(foam, whiteness).with_alpha(scene.cover(-min(depth, from_hull)) * 0.93)
 }
 
 fn beams(scene: Scene, at: Vec2) -> F32 {

@@ -1,6 +1,7 @@
 // The evening sky, a headland, and the sea that lies beyond the ship.
 import shading { Rgb, Vec2, exp, mix, noise, saturate, sin, smoothstep, srgb, vec2, white }
 import ./scene { Scene }
+import ./sea
 
 const horizon: F32 = 6.0
 const sun_at = vec2(-17.0, 9.2)
@@ -18,6 +19,8 @@ const sky_on_water = srgb(0x9db4e0)
 const wave_rows = 7
 
 pub fn color_at(scene: Scene, at: Vec2) -> Rgb {
+  if at.y < sea.level(scene, at.x) - scene.pixel { return sea.deeps }
+
   var color = if at.y > horizon - 1.0 { headland(scene, at, sky(scene, at)) } else { far_water }
   if at.y > horizon + 1.5 { return color }
 
@@ -72,6 +75,8 @@ fn wave_row(scene: Scene, at: Vec2, row: F32, behind: Rgb) -> Rgb {
     * exp(((at.x - sun_at.x) / (2.0 + nearness * 6.0)).powi(2) * -1.0)
   sheen =
     (1.0 - nearness).powi(3) * 0.3 + exp(-depth / (0.1 + nearness * 0.6)) * 0.16 + ripples * 0.04
-  water = far_water.mix(storm_high, scene.gloom * 0.6).mix(sky_on_water.mix(storm_low, scene.gloom), sheen)
+  water = far_water
+    .mix(storm_high, scene.gloom * 0.6)
+    .mix(sky_on_water.mix(storm_low, scene.gloom), sheen)
   behind.mix(water + sunlight * (glitter * 0.7 * (1.0 - scene.gloom)), scene.cover(-depth))
 }
