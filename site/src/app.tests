@@ -37,3 +37,14 @@ test "the first picture has the sky, the sea, the hull, its walls and its water"
   expect is_water(color_aboard(tab, 6.0, 7.2))
   expect is_dark(color_aboard(tab, -6.0, 7.2)) and is_dark(color_aboard(tab, 6.0, 6.5))
 }
+
+test "the wagons stand on the deck, under a lit lounge and a red funnel" {
+  set_time_limit(2m)
+  tab = open_with_gpu()
+  (car, lorry) = (color_aboard(tab, -8.75, 8.05), color_aboard(tab, -3.7, 9.0))
+  expect car.r > 190 and car.g < 120
+  expect lorry.g > 130 and lorry.r < 100
+  (lounge, funnel) = (color_aboard(tab, 8.5, 15.2), color_aboard(tab, 0.0, 18.1))
+  expect lounge.r > 220 and lounge.b < 170
+  expect funnel.r > 150 and funnel.g < 90
+}

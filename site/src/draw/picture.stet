@@ -2,11 +2,15 @@
 import browser
 import graphics { Frame }
 import shading { Camera2d, Vec2, black, vec2 }
+import ../ferry { Ferry }
 import ../world { World }
+import ./scene { Scene }
 import ./sea
 import ./section
 import ./shapes { Shapes }
 import ./sky
+import ./topsides
+import ./wagons
 import ./water
 
 // Quads are placed by their share of the picture's width and height.
@@ -23,9 +27,22 @@ pub fn draw(world: World, canvas: HTMLCanvasElement) {
     pass.camera = whole_picture
     pass.fill(pixel => sky.color_at(scene, scene.world_at(pixel.uv)))
     section.shade(edit pass, scene, at => section.inside_at(scene, at))
+    fittings(world.ferry, scene).draw(edit pass, scene)
     section.shade(edit pass, scene, at => water.color_at(scene, blobs, at))
     walls.draw(edit pass, scene)
     section.shade(edit pass, scene, at => section.shell_at(scene, at))
     pass.fill_with_alpha(:alpha, pixel => sea.color_at(scene, scene.world_at(pixel.uv)))
   })
+}
+
+// What's on the ship, and behind her water.
+fn fittings(ferry: Ferry, scene: Scene) -> Shapes {
+  var shapes = Shapes(scene.ship)
+  down = ferry.motion.felt().at_pivot.to_f32().normalize_or_zero()
+  topsides.add(edit shapes, scene, down)
+  for number, wagon in ferry.cargo.wagons {
+    wagons.add(edit shapes, wagon, number, down.x * -0.1, ferry.is_lashed)
+  }
+
+  shapes
 }
