@@ -67,8 +67,8 @@ fn wall(edit ferry: Ferry, left: Column, bottom: Row, right: Column, top: Row) {
 
 // Each wagon is given with its tiles to starboard.
 fn load(edit ferry: Ferry, wagons: [(Kind, Int)]) {
-  for (kind, offset) in wagons {
-    if not ferry.load(Wagon { kind, x: centerline + offset * tile_steps }) {
+  for livery, (kind, offset) in wagons {
+    if not ferry.load(Wagon { kind, x: centerline + offset * tile_steps, livery }) {
       panic("a lesson's wagon has no room")
     }
   }

@@ -40,8 +40,8 @@ fn fittings(ferry: Ferry, scene: Scene) -> Shapes {
   var shapes = Shapes(scene.ship)
   down = ferry.motion.felt().at_pivot.to_f32().normalize_or_zero()
   topsides.add(edit shapes, scene, down)
-  for number, wagon in ferry.cargo.wagons {
-    wagons.add(edit shapes, wagon, number, down.x * -0.1, ferry.is_lashed)
+  for wagon in ferry.cargo.wagons {
+    wagons.add(edit shapes, wagon, down.x * -0.1, ferry.is_lashed)
   }
 
   shapes

@@ -14,8 +14,8 @@ const glass = srgb(0x1b2c44)
 const tail_light = srgb(0xff3b30)
 const hazard = srgb(0xff8c1a)
 
-// `number` picks its color. `lean` is how far its body tips on its springs, in radians.
-pub fn add(edit shapes: Shapes, wagon: Wagon, number: Int, lean: F32, is_lashed: Bool) {
+// `lean` is how far its body tips on its springs, in radians.
+pub fn add(edit shapes: Shapes, wagon: Wagon, lean: F32, is_lashed: Bool) {
   ship = shapes.on
   half = F32(wagon.kind.width) * F32(tile_meters) / 2.0
   height = F32(wagon.kind.height) * F32(tile_meters)
@@ -29,7 +29,7 @@ pub fn add(edit shapes: Shapes, wagon: Wagon, number: Int, lean: F32, is_lashed:
   }
 
   shapes.on = shapes.on.then(Pose { turn: direction(lean) })
-  livery = liveries[number % liveries.size]
+  livery = liveries[wagon.livery % liveries.size]
   match wagon.kind {
     :car => add_car(edit shapes, half, height, livery)
     :lorry => add_lorry(edit shapes, half, height, livery)

@@ -1,0 +1,85 @@
+import ./swell { Swell, Weather }
+
+const calm = Swell { weather: Weather { height: 0.0, period: 8.0 } }
+
+fn drag(edit ferry: Ferry, tool: Tool, from: Point, to: Point) {
+  var hand = Hand { tool }
+  hand.press(from, edit ferry)
+  hand.move(to, edit ferry)
+  hand.release(edit ferry)
+}
+
+fn hold_down(edit ferry: Ferry, tool: Tool, at: Point, steps: Int) {
+  var hand = Hand { tool }
+  hand.press(at, edit ferry)
+  for _ in 0..steps {
+    hand.step(edit ferry)
+    _ = ferry.step(calm)
+  }
+}
+
+fn walls(ferry: Ferry) -> Int {
+  ferry.hold.layout.materials.count(material => material == :wall)
+}
+
+test "a tank keeps what's poured into it, until it's cut open" {
+  var ferry = Ferry(calm)
+  drag(edit ferry, :tank, vec2(-1.9, 6.1), vec2(1.9, 3.1))
+  hold_down(edit ferry, :pour, vec2(0.0, 5.5), 60)
+  expect 60 < ferry.hold.ledger.poured <= 120
+  hold_down(edit ferry, :wall, vec2(0.0, 5.5), 120)
+  expect ferry.hold.drops.all(drop => drop.at.tile().row > 12)
+
+  drag(edit ferry, :cut, vec2(-0.5, 3.5), vec2(0.5, 2.5))
+  hold_down(edit ferry, :wall, vec2(0.0, 5.5), 240)
+  expect ferry.hold.drops.count(drop => drop.at.tile().row < 12) > 40
+}
+
+test "the hose stops when its tank is full, and the pump empties it" {
+  var ferry = Ferry(calm)
+  drag(edit ferry, :tank, vec2(-1.1, 0.9), vec2(1.1, 3.1))
+  hold_down(edit ferry, :pour, vec2(0.0, 2.9), 600)
+
+  // It's 8 tiles square inside, which holds 256 t.
+  expect 235 < ferry.hold.drops.size < 275
+  hold_down(edit ferry, :pump, vec2(0.0, 1.2), 600)
+  expect ferry.hold.drops.size < 5
+}
+
+test "a baffle has two thirds of a wall's tiles" (is_baffle: Bool) {
+  var ferry = Ferry(calm)
+  before = walls(ferry)
+  drag(edit ferry, if is_baffle { Tool.baffle } else { Tool.wall }, vec2(0.1, 7.1), vec2(0.3, 9.9))
+  expect walls(ferry) - before == (if is_baffle { 8 } else { 12 })
+}
+
+test "a wagon is loaded, dragged along the deck, and dragged off it" {
+  var ferry = Ferry(calm)
+  drag(edit ferry, :lorry, vec2(-5.1, 8.0), vec2(-5.1, 8.0))
+  drag(edit ferry, :car, vec2(-5.0, 8.0), vec2(3.1, 9.0))
+  expect ferry.cargo.wagons.map(wagon => (wagon.kind, wagon.center().x)) == [(Kind.lorry, 3.125)]
+  drag(edit ferry, :car, vec2(3.0, 8.0), vec2(3.0, 16.0))
+  expect ferry.cargo.wagons.is_empty()
+}
+
+test "a press on the sea does nothing" (tool: Tool) {
+  var ferry = Ferry(calm)
+  hold_down(edit ferry, tool, vec2(-15.0, 8.0), 2)
+  drag(edit ferry, tool, vec2(-15.0, 8.0), vec2(0.0, 8.0))
+  expect ferry.hold.layout == hull.bare_layout()
+  expect ferry.hold.drops.is_empty() and ferry.cargo.wagons.is_empty()
+}
+
+test "no wall and wagon ever share a tile, whatever is done" (drags: List<(Tool, i8, u8, i8, u8)>) {
+  var ferry = Ferry(calm)
+  ferry.is_lashed = false
+  for (tool, from_x, from_y, to_x, to_y) in drags {
+    from = vec2(F64(from_x) / 9.0, 14.0 - F64(from_y) / 16.0)
+    drag(edit ferry, tool, from, vec2(F64(to_x) / 9.0, 14.0 - F64(to_y) / 16.0))
+    hold_down(edit ferry, :pour, from, 1)
+  }
+
+  for tile in sketch.block(Tile { column: 0, row: 0 }, Tile { column: 99, row: 51 }) {
+    expect not (ferry.hold.layout.is_solid(tile) and ferry.cargo.find(tile) is not none)
+  }
+}
