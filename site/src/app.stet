@@ -1,10 +1,15 @@
-// The page: it steps the world 60 times a second, and draws it on each frame.
+// The page: it passes orders to the world, steps it 60 times a second, and draws it on each frame.
 import browser
 import gpu
 import graphics
+import shading { Vec2, vec2 }
+import widgets/shortcuts { Command }
+import widgets/tooltips
+import ./controls
 import ./draw/picture
 import ./ferry { step_seconds }
-import ./lessons { Lesson }
+import ./hand { Tool }
+import ./views/toolbar { Toolbar }
 import ./world { World }
 
 var screen: HTMLCanvasElement? = none
@@ -29,29 +34,67 @@ task play {
   var last_frame = await Window.next_frame(), unspent = step_seconds / 4.0
   loop {
     now = await Window.next_frame()
+    if @screen is some(canvas) {
+      graphics.resize_to_display(canvas)
+      world.pixels = vec2(F32(max(canvas.width, 1)), F32(max(canvas.height, 1)))
+    }
 
-    // Steps are all the same length. A hidden tab gets no frames, so the gap is limited.
-    unspent = min(unspent + (now - last_frame) / 1000.0, 4.25 * step_seconds)
+    for order in controls.take_orders() { world.obey(order, controls.settings) }
+
+    // Steps are all the same length. A machine that can't keep up runs the world slowly.
+    unspent = min(unspent + (now - last_frame) / 1000.0, 2.25 * step_seconds)
     last_frame = now
     while unspent >= step_seconds {
-      world.step(Lesson.wet_deck.weather())
+      world.step(controls.settings)
       unspent -= step_seconds
     }
 
-    if @has_gpu == true and @screen is some(canvas) {
-      graphics.resize_to_display(canvas)
-      picture.draw(world, canvas)
-    }
+    if @has_gpu == true and @screen is some(canvas) { picture.draw(world, canvas) }
   }
 }
 
+type Shortcut = choose(Tool) | pause
+
 view Page() {
-  <main>
-    <canvas
-      role="img"
-      aria-label="A ferry in cross-section, rolling on a swell"
-      on.mount={@screen = element}
-    ></canvas>
-    if @has_gpu == false { <p>"This page needs WebGPU."</p> }
+  var listener = shortcuts.Listener()
+  live commands = Tool.all.map(tool => Command {
+    id: Shortcut.choose(tool),
+    label: tool.label,
+    keys: toolbar.key_for(tool),
+  }) + [Command { id: Shortcut.pause, label: "Pause", keys: "p" }]
+
+  <main
+    class="dark"
+    on.keydown={match @listener.press(event, @commands) {
+      some(:choose(tool)) => controls.choose_tool(tool)
+      some(:pause) => controls.toggle_pause()
+      none => {}
+    }}
+  >
+    <section class="stage">
+      <Picture/>
+      <Toolbar/>
+    </section>
+    <tooltips.Tooltips/>
   </main>
+}
+
+fn point_of(event: PointerEvent) -> Vec2 {
+  vec2(F32(event.x / max(event.width, 1.0)), F32(event.y / max(event.height, 1.0)))
+}
+
+view Picture() {
+  <canvas
+    role="img"
+    aria-label="A ferry in cross-section, rolling on a swell"
+    on.mount={@screen = element}
+    on.pointerdown={if event.button == 0 { controls.give(:press(point_of(event))) }}
+    on.pointermove={controls.give(:point(point_of(event)))}
+    on.pointerup={controls.give(:release)}
+    on.pointerleave={controls.give(:leave)}
+    on.pointercancel={controls.give(:leave)}
+  ></canvas>
+  if @has_gpu == false {
+    <p class="notice">"This page needs WebGPU to draw the ship."</p>
+  }
 }

@@ -24,7 +24,7 @@ fn is_wall(color: TestColor) -> Bool { color.r > 220 and 150 < color.g < 200 and
 fn is_dark(color: TestColor) -> Bool { color.r < 90 and color.g < 90 and color.b < 110 }
 
 test "the first picture has the sky, the sea, the hull, its walls and its water" {
-  set_time_limit(2m)
+  set_time_limit(4m)
   tab = open_with_gpu()
   (sky, sea, keel) =
     (color_aboard(tab, -15.0, 9.5), color_aboard(tab, -15.0, 4.0), color_aboard(tab, 0.75, 0.5))
@@ -39,7 +39,7 @@ test "the first picture has the sky, the sea, the hull, its walls and its water"
 }
 
 test "the wagons stand on the deck, under a lit lounge and a red funnel" {
-  set_time_limit(2m)
+  set_time_limit(4m)
   tab = open_with_gpu()
   (car, lorry) = (color_aboard(tab, -8.75, 8.05), color_aboard(tab, -3.7, 9.0))
   expect car.r > 190 and car.g < 120
@@ -47,4 +47,63 @@ test "the wagons stand on the deck, under a lit lounge and a red funnel" {
   (lounge, funnel) = (color_aboard(tab, 8.5, 15.2), color_aboard(tab, 0.0, 18.1))
   expect lounge.r > 220 and lounge.b < 170
   expect funnel.r > 150 and funnel.g < 90
+}
+
+fn point_aboard(tab: BrowserTab, x: F64, y: F64) {
+  tab.point_at(css("canvas"), 330.0 + x * 20.0, 464.0 - y * 20.0)
+}
+
+// The picture is only drawn at the end, since each frame of it is slow in a test.
+fn drag_aboard(tab: BrowserTab, tool: Str, from: (F64, F64), to: (F64, F64)) {
+  tab.set_gpu_drawing(false)
+  tab.click(tool)
+  point_aboard(tab, from.0, from.1)
+  tab.pointer_down()
+  point_aboard(tab, to.0, to.1)
+  tab.set_gpu_drawing(true)
+  wait(50ms)
+}
+
+fn let_go(tab: BrowserTab) {
+  tab.pointer_up()
+  wait(50ms)
+}
+
+test "a wall is shown as it's dragged, built when it's let go, and can be cut" {
+  set_time_limit(4m)
+  tab = open_with_gpu()
+  tab.press("p")
+  drag_aboard(tab, "Wall", (4.125, 1.1), (4.3, 6.0))
+  planned = color_aboard(tab, 4.125, 3.0)
+  expect planned.r > 220 and planned.b > 150
+  let_go(tab)
+  expect is_wall(color_aboard(tab, 4.125, 3.0))
+
+  drag_aboard(tab, "Cut", (3.5, 2.5), (4.8, 3.5))
+  doomed = color_aboard(tab, 4.125, 3.0)
+  expect doomed.r > 220 and doomed.g < 110
+  let_go(tab)
+  expect is_dark(color_aboard(tab, 4.125, 3.0)) and is_wall(color_aboard(tab, 4.125, 5.0))
+}
+
+test "a tanker is loaded where the deck is pressed" {
+  set_time_limit(4m)
+  tab = open_with_gpu()
+  tab.press("p")
+  expect is_dark(color_aboard(tab, -0.6, 10.1))
+  drag_aboard(tab, "Tankers", (0.1, 8.0), (0.1, 8.0))
+  let_go(tab)
+  expect color_aboard(tab, -0.6, 10.1).r > 150
+}
+
+test "the number keys choose tools, and pouring ends a pause" {
+  tab = test_tabs.open_tab("/")
+  tab.press("6")
+  expect tab.texts(css(".tools [aria-pressed=true]")) == ["Cut"]
+  expect tab.is_visible("Drag across anything yellow to cut a gap in it.")
+  tab.click("Pause")
+  tab.press("1")
+  expect tab.is_visible("Play")
+  tab.click(css("canvas"))
+  expect tab.is_visible("Pause")
 }

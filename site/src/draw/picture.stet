@@ -4,6 +4,7 @@ import graphics { Frame }
 import shading { Camera2d, Vec2, black, vec2 }
 import ../ferry { Ferry }
 import ../world { World }
+import ./cursor
 import ./scene { Scene }
 import ./sea
 import ./section
@@ -18,7 +19,7 @@ const whole_picture = Camera2d { top_left: Vec2.zero(), size: vec2(1.0, 1.0) }
 
 pub fn draw(world: World, canvas: HTMLCanvasElement) {
   var frame = Frame.new(canvas)
-  scene = world.scene(vec2(F32(frame.width), F32(frame.height)))
+  scene = world.scene()
   blobs = water.blobs(edit frame, world.ferry.hold.drops)
   var walls = Shapes(scene.ship)
   section.add_walls(edit walls, world.ferry.hold.layout)
@@ -32,6 +33,7 @@ pub fn draw(world: World, canvas: HTMLCanvasElement) {
     walls.draw(edit pass, scene)
     section.shade(edit pass, scene, at => section.shell_at(scene, at))
     pass.fill_with_alpha(:alpha, pixel => sea.color_at(scene, scene.world_at(pixel.uv)))
+    marks(world, scene).draw(edit pass, scene)
   })
 }
 
@@ -44,5 +46,12 @@ fn fittings(ferry: Ferry, scene: Scene) -> Shapes {
     wagons.add(edit shapes, wagon, down.x * -0.1, ferry.is_lashed)
   }
 
+  shapes
+}
+
+// What's drawn over the picture to explain it.
+fn marks(world: World, scene: Scene) -> Shapes {
+  var shapes = Shapes(scene.ship)
+  cursor.add(edit shapes, world.hand, world.ferry)
   shapes
 }

@@ -1,0 +1,43 @@
+// The tools, along the bottom of the picture.
+import icons { Icon }
+import ../controls
+import ../hand { Tool }
+
+table icon_for(tool: Tool) -> icons.Drawing {
+  :pour => icons.droplet
+  :pump => icons.arrow_up_from_line
+  :wall => icons.minus
+  :baffle => icons.ellipsis
+  :tank => icons.square
+  :cut => icons.scissors
+  :car => icons.car_front
+  :lorry => icons.truck
+  :tanker => icons.fuel
+}
+
+pub fn key_for(tool: Tool) -> Text { "{Int(tool) + 1}" }
+
+pub view Toolbar() {
+  <div class="toolbar">
+    <p class="hint">{controls.settings.tool.hint}</p>
+    <div class="tools" role="group" aria-label="Tools">
+      for tool in Tool.all {
+        <button
+          aria-pressed={tool == controls.settings.tool}
+          data-tip={tool.label}
+          data-tip-keys={key_for(tool)}
+          on.click={controls.choose_tool(tool)}
+        >
+          <Icon name={icon_for(tool)}/>{tool.label}
+        </button>
+      }
+      <button class="pause" data-tip="Stop and start time" data-tip-keys="P" on.click={controls.toggle_pause()}>
+        if controls.settings.is_paused {
+          <Icon name={icons.play}/>"Play"
+        } else {
+          <Icon name={icons.pause}/>"Pause"
+        }
+      </button>
+    </div>
+  </div>
+}
