@@ -13,9 +13,6 @@ import ./swell { Swell, gravity }
 
 pub const step_seconds = 1.0 / 60.0
 
-// She never comes back from this many degrees.
-const capsized_heel = 75.0
-
 // The grip of wheels on a wet deck, before and after they begin to skid.
 const standing_grip = 0.2
 const skidding_grip = 0.12
@@ -45,7 +42,12 @@ pub fn Ferry.new(swell: Swell) -> Ferry {
 
 pub fn Ferry.balance(self) -> Balance { Balance.of(@hold.drops, @cargo.wagons) }
 
-pub fn Ferry.has_capsized(self) -> Bool { @motion.heel().abs() > capsized_heel }
+// Her balance if the same water were frozen amidships, where it couldn't run to the low side.
+pub fn Ferry.frozen_balance(self) -> Balance {
+  Balance { ..@balance(), to_starboard: Balance.of([], @cargo.wagons).to_starboard }
+}
+
+pub fn Ferry.has_capsized(self) -> Bool { @motion.has_capsized() }
 
 // Sets her upright, with whatever she has aboard.
 pub fn Ferry.refloat(edit self, swell: Swell) { @motion = Motion.afloat(@balance(), swell) }

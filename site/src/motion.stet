@@ -20,6 +20,9 @@ const bilge_keel_drag = 0.45
 // The helmsman keeps her near the middle of the picture.
 const station_keeping = 0.06
 
+// She never comes back from this many degrees.
+pub const capsized_heel = 75.0
+
 // `at` is where the pivot is in the world. Angles are counterclockwise, in radians.
 pub data Motion {
   at: Point,
@@ -42,6 +45,8 @@ pub fn Motion.afloat(balance: Balance, swell: Swell) -> Motion {
 
 // Degrees to starboard, from -180 to 180.
 pub fn Motion.heel(self) -> F64 { (180.0 - @angle.to_degrees()).floor_mod(360.0) - 180.0 }
+
+pub fn Motion.has_capsized(self) -> Bool { @heel().abs() > capsized_heel }
 
 // Degrees to starboard each second.
 pub fn Motion.roll_rate(self) -> F64 { -@spin.to_degrees() }

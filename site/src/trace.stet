@@ -1,0 +1,43 @@
+// A record of the ship's recent roll. Plotted as speed against angle, a steady roll is a loop, and
+// a calm ship is a small one.
+import ./motion { Motion }
+
+// Ten samples a second, for two of the longest swells.
+pub const steps_per_sample = 6
+const most_samples = 280
+
+// Degrees to starboard, and degrees a second.
+pub data Sample { heel: F64, rate: F64 }
+
+// The oldest sample is first.
+pub type Trace { pub readonly samples: List<Sample> = [] }
+
+pub fn Trace.new() -> Trace { Trace {} }
+
+pub fn Trace.record(edit self, motion: Motion) {
+  if @samples.size == most_samples { _ = @samples.remove(0) }
+  @samples.push(Sample { heel: motion.heel(), rate: motion.roll_rate() })
+}
+
+// The farthest that she has leaned, either way.
+pub fn Trace.widest(self) -> F64 { @samples.map(sample => sample.heel.abs()).max() else 0.0 }
+
+// The degrees from the middle of a plot to its edge, for it to hold these traces.
+pub fn range_for(traces: [Trace]) -> Int {
+  widest = traces.map(trace => trace.widest()).max() else 0.0
+  [8, 16, 30, 60].first_where(range => widest <= F64(range)) else 180
+}
+
+// A plot runs from -100 to 100 each way, with y down. The speed is scaled to make a usual roll
+// about round.
+pub fn Sample.place(self, range: Int) -> (F64, F64) {
+  (@heel * 100.0 / F64(range), @rate * -130.0 / F64(range))
+}
+
+// The samples as the points of an SVG polyline.
+pub fn points(samples: [Sample], range: Int) -> Text {
+  samples
+    .map(sample => sample.place(range))
+    .map(((x, y)) => "{x.to_fixed(1)},{y.to_fixed(1)}")
+    .join(" ")
+}
