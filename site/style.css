@@ -1,14 +1,18 @@
 @import "stet/look";
 @palette { color: #2bb8f0; gray: cool }
 
-:root { color-scheme: dark; --font-size: 14px; --glass: rgb(9 18 34 / 0.8); }
+:root { color-scheme: dark; --font-size: 14px; --glass: rgb(9 18 34 / 0.8); --water: #5fe0ff; --wall: #ffb627; --faint: #93a7c2; --rule: #22324d; }
 html, body { margin: 0; height: 100%; background: #0b1424; }
-main { height: 100dvh; display: grid; }
+main { height: 100dvh; display: grid; grid-template: minmax(0, 1fr) / minmax(0, 1fr) 320px; }
 
 /* The picture, and what floats over it */
 .stage { position: relative; min-width: 0; overflow: hidden; background: #0a2a45; }
 canvas { position: absolute; inset: 0; width: 100%; height: 100%; touch-action: none; cursor: crosshair; }
-.notice { position: absolute; top: 1rem; left: 50%; translate: -50%; margin: 0; padding: 0.75rem 1rem; border-radius: 0.75rem; background: var(--glass); }
+.notice { position: absolute; top: 4.5rem; left: 50%; translate: -50%; display: grid; gap: 0.5rem; width: max-content; max-width: 90%; text-align: center; margin: 0; padding: 0.75rem 1rem; border-radius: 0.75rem; background: var(--glass); }
+
+.lessons { position: absolute; top: 0.6rem; left: 50%; translate: -50%; gap: 2px; width: max-content; max-width: calc(100% - 1rem); padding: 4px; overflow-x: auto; border: 0; border-radius: 0.8rem; background: var(--glass); box-shadow: none; }
+.lessons [role="tab"] { margin: 0; padding: 0.35rem 0.7rem; min-height: 0; border: 0; border-radius: 0.55rem; box-shadow: none; color: #cfe0f5; white-space: nowrap; }
+.lessons [role="tab"][aria-selected="true"] { background: #eaf4ff; color: #0b1424; }
 
 .toolbar { position: absolute; inset: auto 0.5rem 0.75rem; display: grid; justify-items: center; gap: 0.4rem; pointer-events: none; }
 .hint { margin: 0; color: #cfe6f5; text-align: center; text-shadow: 0 1px 3px #04101f; }
@@ -16,5 +20,47 @@ canvas { position: absolute; inset: 0; width: 100%; height: 100%; touch-action: 
 .tools button { flex-direction: column; gap: 2px; width: 3.7rem; height: auto; padding: 0.45rem 0 0.3rem; border: 0; border-radius: 0.6rem; background: none; box-shadow: none; font-size: 0.75rem; }
 .tools svg { width: 1.25rem; height: 1.25rem; }
 .tools button:hover { background: rgb(255 255 255 / 0.1); }
-.tools button[aria-pressed="true"] { background: #ffb627; color: #1a1405; }
+.tools button[aria-pressed="true"] { background: var(--wall); color: #1a1405; }
 .tools .pause { color: #8fdcff; }
+
+/* The panel */
+aside { display: flex; flex-direction: column; gap: 0.7rem; padding: 0.9rem 1.1rem; overflow-y: auto; background: #0b1424; font-variant-numeric: tabular-nums; }
+aside h1 { margin: 0; font: 600 1.35rem/1.2 Georgia, serif; }
+aside p { margin: 0; }
+aside section { display: grid; gap: 0.45rem; padding-top: 0.7rem; border-top: 1px solid var(--rule); }
+.lesson { min-height: 5.3rem; margin: 0; padding: 0; color: #c3d3e8; }
+
+.plot { display: grid; grid-template-rows: minmax(0, 1fr) auto; flex: 1 1 0; min-height: 12rem; max-height: 22rem; margin: 0; }
+.plot svg { width: 100%; height: 100%; }
+.plot text { fill: var(--faint); font-size: 10px; }
+.plot .ruling { fill: none; stroke: var(--rule); }
+.plot .ship { color: var(--water); }
+.plot .twin { color: #c59bff; }
+.plot polyline { fill: none; stroke: currentColor; stroke-width: 2.2; stroke-linejoin: round; stroke-linecap: round; }
+.plot polyline.old { stroke-width: 1.3; opacity: 0.5; }
+.plot :is(.ship, .twin) circle { fill: currentColor; }
+.plot figcaption { display: flex; justify-content: space-between; font-size: inherit; }
+.plot strong { margin-left: 0.4rem; font-size: 1.15rem; }
+
+.slider { display: grid; grid-template-columns: 5.6rem minmax(0, 1fr) 3.3rem; align-items: center; gap: 0.4rem; font-weight: normal; }
+.slider > * { grid-column: auto; }
+.slider input { min-height: 0; height: 1.4rem; }
+.figure { text-align: right; white-space: nowrap; }
+.switches { display: flex; justify-content: space-between; }
+.switches label { display: flex; align-items: center; gap: 0.3rem; font-size: 0.75rem; white-space: nowrap; }
+.switches input { margin: 0; zoom: 0.85; }
+
+aside dl { display: grid; grid-template-columns: 1fr 1fr; gap: 0.1rem 0.9rem; margin: 0; font-size: 0.78rem; }
+aside dl div { display: flex; justify-content: space-between; white-space: nowrap; }
+aside dt { color: var(--faint); font-weight: normal; }
+aside dd { margin: 0; }
+.aboard { display: flex; justify-content: space-between; align-items: center; }
+.aboard strong { color: var(--water); font-size: 1.15rem; }
+
+/* On a narrow screen, the panel goes under the picture. */
+@media (max-width: 760px) and (orientation: portrait) {
+  main { grid-template: min(72dvh, 145vw) minmax(0, 1fr) / minmax(0, 1fr); }
+  .plot { flex: none; height: 16rem; }
+  .tools { flex-wrap: nowrap; width: 100%; gap: 0; }
+  .tools button { flex: 1; width: auto; min-width: 0; font-size: 0.6rem; }
+}

@@ -9,8 +9,13 @@ import ./controls
 import ./draw/picture
 import ./ferry { step_seconds }
 import ./hand { Tool }
+import ./views/lesson_bar { LessonBar }
+import ./views/panel { Panel }
 import ./views/toolbar { Toolbar }
 import ./world { World }
+
+// Figures that changed on every frame would be too quick to read.
+const frames_per_reading = 3
 
 var screen: HTMLCanvasElement? = none
 var has_gpu: Bool? = none
@@ -30,8 +35,9 @@ task find_gpu {
 }
 
 task play {
-  var world = World(:wet_deck)
+  var world = World(controls.lesson)
   var last_frame = await Window.next_frame(), unspent = step_seconds / 4.0
+  var frames = 0
   loop {
     now = await Window.next_frame()
     if @screen is some(canvas) {
@@ -49,6 +55,8 @@ task play {
       unspent -= step_seconds
     }
 
+    if frames % frames_per_reading == 0 { controls.show(world.readings()) }
+    frames += 1
     if @has_gpu == true and @screen is some(canvas) { picture.draw(world, canvas) }
   }
 }
@@ -73,8 +81,11 @@ view Page() {
   >
     <section class="stage">
       <Picture/>
+      <LessonBar/>
+      if controls.readings.has_capsized { <Capsized/> }
       <Toolbar/>
     </section>
+    <Panel/>
     <tooltips.Tooltips/>
   </main>
 }
@@ -97,4 +108,12 @@ view Picture() {
   if @has_gpu == false {
     <p class="notice">"This page needs WebGPU to draw the ship."</p>
   }
+}
+
+view Capsized() {
+  <div class="notice" role="alert">
+    <strong>"She has capsized."</strong>
+    <span>"Salvage pumps her dry, and keeps your walls and wagons."</span>
+    <button class="primary" on.click={controls.give(:salvage)}>"Salvage her"</button>
+  </div>
 }

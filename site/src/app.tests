@@ -2,11 +2,11 @@ import test_tabs { BrowserTab, TestColor, css, open_blank_tab, wait }
 
 with test_tabs
 
-// The picture is 660 by 620 pixels, which makes 20 to a meter.
+// Beside the panel, the picture is 660 by 620 pixels, which makes 20 to a meter.
 fn open_with_gpu() -> BrowserTab {
   tab = open_blank_tab()
   tab.add_gpu()
-  tab.resize(660, 620)
+  tab.resize(980, 620)
   tab.visit("/")
   wait(50ms)
   tab
@@ -106,4 +106,55 @@ test "the number keys choose tools, and pouring ends a pause" {
   expect tab.is_visible("Play")
   tab.click(css("canvas"))
   expect tab.is_visible("Pause")
+}
+
+fn figures(tab: BrowserTab, list: Str) -> List<Text> { tab.texts(css("{list} dd")) }
+
+test "the panel gives the full tank's loading, and counts what's pumped" {
+  tab = test_tabs.open_tab("/")
+  tab.click("Pause")
+  tab.click("Full tank")
+  wait(100ms)
+  expect figures(tab, ".ledger") == ["+400 t", "−0 t", "+0 t", "−0 t"]
+
+  // G is (12,400 × 10.9 + 400 × 2.25 + 80 × 7.75 + 320 × 9) / 13,200 meters up.
+  expect figures(tab, ".balance") == ["400 t", "0.0°", "10.57 m", "0.00 m"]
+
+  tab.click("Pump dry")
+  wait(100ms)
+  expect figures(tab, ".ledger") == ["+400 t", "−400 t", "+0 t", "−0 t"]
+  expect tab.texts(css(".aboard strong")) == ["0 t"]
+  tab.click("Start over")
+  wait(100ms)
+  expect tab.texts(css(".aboard strong")) == ["400 t"]
+}
+
+test "the sliders show their settings, and the sprinklers follow their switch" {
+  set_time_limit(4m)
+  tab = test_tabs.open_tab("/")
+  tab.click("Fire drill")
+  expect tab.texts(css(".figure")) == ["4.50 m", "12.00 s"] and tab.is_checked("Sprinklers")
+  tab.click("Sprinklers")
+  tab.type("Swell height", "0")
+  tab.type("Period", "7.5")
+  wait(1s)
+  expect tab.texts(css(".figure")) == ["0.00 m", "7.50 s"]
+  dry = figures(tab, ".ledger")
+  wait(1s)
+  expect figures(tab, ".ledger") == dry
+  tab.click("Sprinklers")
+  wait(1s)
+  expect figures(tab, ".ledger")[0] != dry[0]
+}
+
+test "loose cargo capsizes her, and she can be salvaged" {
+  set_time_limit(4m)
+  tab = test_tabs.open_tab("/")
+  tab.set_frame_rate(30)
+  tab.click("Loose cargo")
+  expect test_tabs.becomes_true(70s, () => tab.is_visible("She has capsized."))
+  expect tab.texts(css(".plot strong"))[0] == "over"
+  tab.click("Salvage her")
+  wait(200ms)
+  expect not tab.is_visible("She has capsized.") and tab.texts(css(".aboard strong")) == ["0 t"]
 }

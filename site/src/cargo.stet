@@ -10,7 +10,8 @@ pub table Kind | label: Str | tonnes: Int | width: Int | height: Int | center_he
   tanker       | "Tankers"  | 320         | 12         | 16          | 9
 }
 
-// `x` is its middle. `speed` is how fast it's skidding to starboard, in meters a second. `livery` picks its color.
+// `x` is its middle. `speed` is how fast it's skidding to starboard, in meters a second. `livery`
+// picks its color.
 pub data Wagon { kind: Kind, x: Across, speed: F64 = 0.0, livery: Size = 0 }
 
 const deck_top = (hull.deck_row + 1) * tile_steps

@@ -20,6 +20,10 @@ pub table Lesson | title: Str    | height: F64 | period: F64 {
 
 pub fn Lesson.weather(self) -> Weather { Weather { height: @height, period: @period } }
 
+pub fn Lesson.is_lashed(self) -> Bool { self != :loose_cargo }
+
+pub fn Lesson.has_sprinklers_on(self) -> Bool { self == :fire_drill }
+
 // The first three lessons carry the same water, so that they can be compared.
 const shared_tonnes = 400
 
@@ -46,17 +50,12 @@ pub fn Lesson.ferry(self) -> Ferry {
       fit_roll_tank(edit ferry)
       load(edit ferry, [(:lorry, -16), (:car, 0), (:lorry, 16)])
     }
-    :loose_cargo => {
-      load(edit ferry, [(:tanker, -30), (:lorry, -8), (:tanker, 10), (:tanker, 32)])
-      ferry.is_lashed = false
-    }
-    :fire_drill => {
-      fit_usual(edit ferry)
-      ferry.has_sprinklers_on = true
-    }
+    :loose_cargo => load(edit ferry, [(:tanker, -30), (:lorry, -8), (:tanker, 10), (:tanker, 32)])
+    :fire_drill => fit_usual(edit ferry)
     :empty_ship => {}
   }
 
+  (ferry.is_lashed, ferry.has_sprinklers_on) = (@is_lashed(), @has_sprinklers_on())
   ferry.refloat(swell)
   ferry
 }

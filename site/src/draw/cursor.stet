@@ -1,6 +1,6 @@
 // Shows what the tool in hand is about to do.
-import shading { direction, srgb, vec2, white }
 import math { tau }
+import shading { direction, srgb, vec2, white }
 import ../cargo { Wagon }
 import ../ferry { Ferry }
 import ../grid { Tile, tile_meters }
@@ -19,7 +19,9 @@ pub fn add(edit shapes: Shapes, hand: Hand, ferry: Ferry) {
     :pour => add_ring(edit shapes, tile, 0.45)
     :pump => add_ring(edit shapes, tile, F32(pump_reach))
     :wall | :baffle | :tank => {
-      for planned in hand.tiles() { add_tiles(edit shapes, planned, planned, wall_color.mix(white, 0.5)) }
+      for planned in hand.tiles() {
+        add_tiles(edit shapes, planned, planned, wall_color.mix(white, 0.5))
+      }
     }
     :cut => add_cut(edit shapes, hand.tiles(), ferry)
     :car | :lorry | :tanker => add_berth(edit shapes, hand, ferry)
@@ -29,14 +31,18 @@ pub fn add(edit shapes: Shapes, hand: Hand, ferry: Ferry) {
 fn add_ring(edit shapes: Shapes, tile: Tile, radius: F32) {
   center = hull.point_of(tile.middle()).to_f32()
   shapes.disc(center, radius, hose, alpha: 0.08)
-  for k in 0..16 { shapes.disc(center + direction(F32(k) * tau / 16.0) * radius, 0.045, hose) }
+  for k in 0..16 {
+    shapes.disc(center + direction(F32(k) * tau / 16.0) * radius, 0.045, hose)
+  }
 }
 
 fn add_cut(edit shapes: Shapes, block: [Tile], ferry: Ferry) {
   (some(first), some(last)) = (block.first(), block.last()) else return
   add_tiles(edit shapes, first, last, refusal, margin: 0.05, alpha: 0.2)
   for tile in block {
-    if ferry.hold.layout.at(tile) == :wall { add_tiles(edit shapes, tile, tile, refusal, margin: 0.03) }
+    if ferry.hold.layout.at(tile) == :wall {
+      add_tiles(edit shapes, tile, tile, refusal, margin: 0.03)
+    }
   }
 }
 

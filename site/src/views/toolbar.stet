@@ -4,14 +4,14 @@ import ../controls
 import ../hand { Tool }
 
 table icon_for(tool: Tool) -> icons.Drawing {
-  :pour => icons.droplet
-  :pump => icons.arrow_up_from_line
-  :wall => icons.minus
+  :pour   => icons.droplet
+  :pump   => icons.arrow_up_from_line
+  :wall   => icons.minus
   :baffle => icons.ellipsis
-  :tank => icons.square
-  :cut => icons.scissors
-  :car => icons.car_front
-  :lorry => icons.truck
+  :tank   => icons.square
+  :cut    => icons.scissors
+  :car    => icons.car_front
+  :lorry  => icons.truck
   :tanker => icons.fuel
 }
 
@@ -31,7 +31,12 @@ pub view Toolbar() {
           <Icon name={icon_for(tool)}/>{tool.label}
         </button>
       }
-      <button class="pause" data-tip="Stop and start time" data-tip-keys="P" on.click={controls.toggle_pause()}>
+      <button
+        class="pause"
+        data-tip="Stop and start time"
+        data-tip-keys="P"
+        on.click={controls.toggle_pause()}
+      >
         if controls.settings.is_paused {
           <Icon name={icons.play}/>"Play"
         } else {

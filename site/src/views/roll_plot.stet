@@ -1,0 +1,49 @@
+// The looping trace of her roll, with her frozen twin's behind it.
+import ../motion { capsized_heel }
+import ../trace { Trace }
+
+// The last three seconds are drawn brighter.
+const fresh_samples = 30
+
+pub view RollPlot(ship: Trace, twin: Trace) {
+  range = trace.range_for([ship, twin])
+
+  <figure class="plot">
+    <svg viewBox="-116 -106 232 212" role="img" aria-label="Her speed of roll against her heel">
+      <g class="ruling">
+        <circle r="100"/>
+        <circle r="50"/>
+        <path d="M-104 0H104M0 -104V104"/>
+      </g>
+      <text x="-98" y="-5">"Port"</text>
+      <text x="98" y="-5" text-anchor="end">"Stbd"</text>
+      <text class="range" x="98" y="13" text-anchor="end">"{range}°"</text>
+      <text x="5" y="-87">"Roll speed"</text>
+      <Loop class="twin" record={twin} range={range}/>
+      <Loop class="ship" record={ship} range={range}/>
+    </svg>
+    <figcaption>
+      <span class="ship">"Widest heel" <strong>{widest_text(ship)}</strong></span>
+      <span class="twin" data-tip="The same ship on the same sea, with her water frozen amidships">
+        "If frozen" <strong>{widest_text(twin)}</strong>
+      </span>
+    </figcaption>
+  </figure>
+}
+
+view Loop(record: Trace, range: Int, ...g) {
+  samples = record.samples
+  <g ...>
+    <polyline class="old" points={trace.points(samples, range)}/>
+    <polyline points={trace.points(samples[max(samples.size - fresh_samples, 0)..], range)}/>
+    if samples.last() is some(latest) {
+      (x, y) = latest.place(range)
+      <circle cx={x} cy={y} r="4"/>
+    }
+  </g>
+}
+
+// A trace ends within a sample of capsizing.
+fn widest_text(record: Trace) -> Text {
+  if record.widest() > capsized_heel - 5.0 { "over" } else { "{record.widest().to_fixed(1)}°" }
+}
