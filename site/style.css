@@ -54,6 +54,7 @@ aside dl { display: grid; grid-template-columns: 1fr 1fr; gap: 0.1rem 0.9rem; ma
 aside dl div { display: flex; justify-content: space-between; white-space: nowrap; }
 aside dt { color: var(--faint); font-weight: normal; }
 aside dd { margin: 0; }
+.legend { color: var(--faint); font-size: 0.75rem; line-height: 1.35; }
 .aboard { display: flex; justify-content: space-between; align-items: center; }
 .aboard strong { color: var(--water); font-size: 1.15rem; }
 

@@ -38,7 +38,7 @@ test "the first picture has the sky, the sea, the hull, its walls and its water"
   expect is_dark(color_aboard(tab, -6.0, 7.2)) and is_dark(color_aboard(tab, 6.0, 6.5))
 }
 
-test "the wagons stand on the deck, under a lit lounge and a red funnel" {
+test "the wagons stand on the deck, under a lit lounge and a red funnel, and G and B are marked" {
   set_time_limit(4m)
   tab = open_with_gpu()
   (car, lorry) = (color_aboard(tab, -8.75, 8.05), color_aboard(tab, -3.7, 9.0))
@@ -47,6 +47,11 @@ test "the wagons stand on the deck, under a lit lounge and a red funnel" {
   (lounge, funnel) = (color_aboard(tab, 8.5, 15.2), color_aboard(tab, 0.0, 18.1))
   expect lounge.r > 220 and lounge.b < 170
   expect funnel.r > 150 and funnel.g < 90
+
+  // G is 10.7 m up, and the water holds it 0.07 m to starboard. B is at half her draft.
+  (g, b) = (color_aboard(tab, 0.07, 10.72), color_aboard(tab, 0.0, 2.45))
+  expect g.r > 240 and g.g > 240 and g.b > 240
+  expect b.g > 220 and b.r < 120
 }
 
 fn point_aboard(tab: BrowserTab, x: F64, y: F64) {
@@ -90,10 +95,10 @@ test "a tanker is loaded where the deck is pressed" {
   set_time_limit(4m)
   tab = open_with_gpu()
   tab.press("p")
-  expect is_dark(color_aboard(tab, -0.6, 10.1))
+  expect is_dark(color_aboard(tab, -0.7, 9.9))
   drag_aboard(tab, "Tankers", (0.1, 8.0), (0.1, 8.0))
   let_go(tab)
-  expect color_aboard(tab, -0.6, 10.1).r > 150
+  expect color_aboard(tab, -0.7, 9.9).r > 150
 }
 
 test "the number keys choose tools, and pouring ends a pause" {

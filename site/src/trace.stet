@@ -25,7 +25,7 @@ pub fn Trace.widest(self) -> F64 { @samples.map(sample => sample.heel.abs()).max
 // The degrees from the middle of a plot to its edge, for it to hold these traces.
 pub fn range_for(traces: [Trace]) -> Int {
   widest = traces.map(trace => trace.widest()).max() else 0.0
-  [8, 16, 30, 60].first_where(range => widest <= F64(range)) else 180
+  [8, 15, 24, 45, 90].first_where(range => widest <= F64(range)) else 180
 }
 
 // A plot runs from -100 to 100 each way, with y down. The speed is scaled to make a usual roll

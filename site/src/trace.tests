@@ -6,7 +6,7 @@ test "a lurch to port sets the range, until it's 28 seconds old" {
   var trace = Trace()
   trace.record(heeled(-20.0))
   for _ in 0..279 { trace.record(heeled(5.0)) }
-  expect trace.widest().is_near(20.0, 1e-9) and range_for([Trace(), trace]) == 30
+  expect trace.widest().is_near(20.0, 1e-9) and range_for([Trace(), trace]) == 24
   trace.record(heeled(5.0))
   expect trace.widest().is_near(5.0, 1e-9) and range_for([trace]) == 8
 }

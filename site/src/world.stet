@@ -39,10 +39,10 @@ pub data Readings {
 // of the picture, and `pointer` is where the pointer is in it. `riding` eases between 0.0 and 1.0.
 pub type World {
   pub readonly ferry: Ferry,
-  pub readonly twin: Motion,
   pub readonly swell: Swell,
   pub readonly hand: Hand = Hand {},
   pub pixels: Vec2 = vec2(1.0, 1.0),
+  twin: Motion,
   pointer: Vec2? = none,
   riding: F32 = 0.0,
   steps: Int = 0,

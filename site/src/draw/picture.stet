@@ -5,7 +5,8 @@ import shading { Camera2d, Vec2, black, vec2 }
 import ../ferry { Ferry }
 import ../world { World }
 import ./cursor
-import ./scene { Scene }
+import ./forces
+import ./scene { Pose, Scene }
 import ./sea
 import ./section
 import ./shapes { Shapes }
@@ -53,5 +54,7 @@ fn fittings(ferry: Ferry, scene: Scene) -> Shapes {
 fn marks(world: World, scene: Scene) -> Shapes {
   var shapes = Shapes(scene.ship)
   cursor.add(edit shapes, world.hand, world.ferry)
+  shapes.on = Pose {}
+  forces.add(edit shapes, world.ferry, world.swell)
   shapes
 }

@@ -93,6 +93,10 @@ view Loading(readings: Readings) {
       <Figure name="G height" figure="{readings.center.y.to_fixed(2)} m"/>
       <Figure name="G shift" figure={to_a_side(readings.center.x, 2, " m")}/>
     </dl>
+    <p class="legend">
+      "Her weight pulls down at G, and the sea lifts at B. "
+      "The curved arrow is green while they right her, and red while they tip her further."
+    </p>
   </section>
 }
 
