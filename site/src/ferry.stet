@@ -20,6 +20,8 @@ const skidding_grip = 0.12
 // A stream narrows as it comes through an opening, to this much of its width.
 const contraction = 0.6
 
+const glint_odds = 12
+
 // The sprinklers hang from the deck above the cars, and together pour this many tonnes a second.
 pub const sprinkler_columns: [Column; 6] = [12, 27, 42, 57, 72, 87]
 const sprinkler_rate = 15.0
@@ -99,7 +101,10 @@ fn Ferry.add_drop(edit self, tile: Tile, velocity: Point, source: Source) {
     y: tile.row * tile_steps + @chance.below(tile_steps),
   }
 
-  @hold.add(Drop { at, stir: Stir { velocity, foam: 0.6 } }, source)
+  @hold.add(
+    Drop { at, stir: Stir { velocity, foam: 0.6, glints: @chance.below(glint_odds) == 0 } },
+    source,
+  )
 }
 
 // Pours still water into the open tiles from one column to another, a layer at a time from `bottom`
@@ -110,7 +115,10 @@ pub fn Ferry.flood(edit self, left: Column, right: Column, bottom: Row, tonnes: 
   for y in bottom * tile_steps + spacing / 2..rows * tile_steps by spacing {
     for x in left * tile_steps + spacing / 2..(right + 1) * tile_steps by spacing {
       if @hold.drops.size == goal { return }
-      @hold.add(Drop { at: Spot { x, y } }, :hose)
+      @hold.add(
+        Drop { at: Spot { x, y }, stir: Stir { glints: @chance.below(glint_odds) == 0 } },
+        :hose,
+      )
     }
   }
 }

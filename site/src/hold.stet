@@ -7,8 +7,13 @@ import ./layout { Layout, Stride, seals }
 // More drops than this would be too slow to move, and far fewer are enough to capsize her.
 pub const most_drops = 6000
 
-// How a drop is moving, in meters a second, and how white it is. No rule depends on these.
-pub data Stir { velocity: vectors.Vec2<F64> = vectors.Vec2.zero(), foam: F64 = 0.0 }
+// How a drop is moving, in meters a second, how white it is, and whether it glints to show the
+// current. No rule depends on these.
+pub data Stir {
+  velocity: vectors.Vec2<F64> = vectors.Vec2.zero(),
+  foam: F64 = 0.0,
+  glints: Bool = false,
+}
 
 pub data Drop { at: Spot, stir: Stir = Stir {} }
 

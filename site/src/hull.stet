@@ -10,6 +10,7 @@ pub const half_beam = 12.0
 pub const bilge_radius = 2.5
 pub const deck_height = 7.0
 pub const rail_height = 9.5
+pub const funnel_height = 20.0
 
 // The water and the wagons fill 64 meters of her length, which makes a drop weigh just one tonne.
 pub const length = 116.0

@@ -1,14 +1,17 @@
 // One voyage: the ferry, the sea that she's on, and the student's hand.
-import shading { Vec2, vec2 }
+import shading { Vec2, random, vec2 }
 import ./draw/scene { Scene }
 import ./ferry { Ferry, step_seconds }
 import ./hand { Hand, Tool }
 import ./hold { Ledger }
 import ./hull { Point }
 import ./lessons { Lesson }
+import ./motes { Motes }
 import ./motion { Motion }
 import ./swell { Swell, Weather }
 import ./trace { Trace, steps_per_sample }
+
+const steps_per_puff = 7
 
 // What the page's controls are set to. With `rides_along`, the camera rolls with the ship.
 pub data Settings {
@@ -41,6 +44,7 @@ pub type World {
   pub readonly ferry: Ferry,
   pub readonly swell: Swell,
   pub readonly hand: Hand = Hand {},
+  pub readonly motes: Motes = Motes(),
   pub pixels: Vec2 = vec2(1.0, 1.0),
   twin: Motion,
   pointer: Vec2? = none,
@@ -104,8 +108,16 @@ fn World.sail(edit self, weather: Weather) {
   @steps += 1
   @swell.step(weather, step_seconds)
   @hand.step(edit @ferry)
-  _ = @ferry.step(@swell)
+  for drop in @ferry.step(@swell) { @motes.add_spill(drop, @ferry.motion) }
+  if @steps % steps_per_puff == 0 and not @ferry.has_capsized() {
+    @motes.add_smoke(@ferry.motion, F64(random(@steps)) * 2.0 - 1.0)
+  }
 
+  @motes.step(@swell, step_seconds)
+  @compare_with_twin()
+}
+
+fn World.compare_with_twin(edit self) {
   // Nobody can salvage the twin, so it's set upright at once.
   frozen = @ferry.frozen_balance()
   if @twin.has_capsized() { @twin = Motion.afloat(frozen, @swell) }

@@ -33,7 +33,7 @@ pub fn add(edit shapes: Shapes, ferry: Ferry, swell: Swell) {
 // The lever is seldom more than a hand's width, so a curved arrow shows it again, magnified. A
 // positive one turns her counterclockwise.
 fn add_turning(edit shapes: Shapes, around: Vec2, lever: F32, color: Rgb) {
-  sweep = clamp(lever * 4.0, -2.2, 2.2)
+  sweep = clamp(lever * 8.0, -2.2, 2.2)
   if sweep.abs() < 0.15 { return }
   (start, radius) = (F32(pi / 2.0), F32(1.45))
   add_arc(edit shapes, around, radius, start, start + sweep, color)

@@ -1,6 +1,6 @@
 // The sea that the ship floats in, cut through as she is.
 import shading {
-  Rgba, Vec2, cos, direction, exp, floor, fract, noise, sin, smoothstep, srgb, transparent, vec2,
+  Rgba, Vec2, cos, direction, exp, floor, fract, noise, rgb, sin, smoothstep, srgb, transparent, vec2, white,
 }
 import ./scene { Scene }
 import ./section
@@ -15,6 +15,12 @@ pub fn level(scene: Scene, x: F32) -> F32 {
   cos(x * scene.wavenumber - scene.phase) * scene.amplitude + ripple * (1.0 + scene.gloom)
 }
 
+// The sea takes the red out of whatever is under it. This is multiplied in before the sea is drawn.
+pub fn tint_at(scene: Scene, at: Vec2) -> Rgba {
+  from_hull = section.distance_to_hull(scene.ship.undo(at), section.roof) - 0.05
+  white.mix(rgb(0.1, 0.55, 0.75), scene.cover(-min(level(scene, at.x) - at.y, from_hull))).opaque()
+}
+
 pub fn color_at(scene: Scene, at: Vec2) -> Rgba {
   depth = level(scene, at.x) - at.y
   from_hull = section.distance_to_hull(scene.ship.undo(at), section.roof) - 0.05
@@ -27,7 +33,7 @@ pub fn color_at(scene: Scene, at: Vec2) -> Rgba {
   froth = 0.05 + noise(vec2(at.x * 2.3 - scene.time, depth * 4.0)).powi(2) * churn
   whiteness = scene.cover(depth - froth) * 0.8 + specks(scene, at) * (0.03 + daylight * 0.2)
   shadow = 1.0 - exp(from_hull * -0.7) * 0.4
-  (water * shadow).mix(foam, whiteness).with_alpha(scene.cover(-min(depth, from_hull)) * 0.93)
+  (water * shadow).mix(foam, whiteness).with_alpha(scene.cover(-min(depth, from_hull)) * 0.85)
 }
 
 fn beams(scene: Scene, at: Vec2) -> F32 {

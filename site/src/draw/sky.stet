@@ -22,10 +22,16 @@ pub fn color_at(scene: Scene, at: Vec2) -> Rgb {
   if at.y < sea.level(scene, at.x) - scene.pixel { return sea.deeps }
 
   var color = if at.y > horizon - 1.0 { headland(scene, at, sky(scene, at)) } else { far_water }
-  if at.y > horizon + 1.5 { return color }
+  if at.y < horizon + 1.5 {
+    for row in 0..wave_rows { color = wave_row(scene, at, F32(row), color) }
+  }
 
-  for row in 0..wave_rows { color = wave_row(scene, at, F32(row), color) }
-  color
+  color.mix(storm_low * 1.6, rain(scene, at) * smoothstep(0.4, 1.0, scene.gloom))
+}
+
+fn rain(scene: Scene, at: Vec2) -> F32 {
+  smoothstep(0.82, 1.0, noise(vec2((at.x + at.y * 0.35) * 9.0, at.y * 0.7 + scene.time * 14.0)))
+    * 0.5
 }
 
 fn haze(scene: Scene) -> Rgb { afterglow.mix(storm_low, scene.gloom) }

@@ -1,6 +1,9 @@
 // All that stands above the car deck. Its weight is part of the empty ship's, so it's only scenery,
 // but its lamps and passengers show which way is down.
 import shading { Rgb, Vec2, clamp, random, sin, srgb, vec2 }
+import ../ferry { sprinkler_columns }
+import ../grid { Tile }
+import ../hull
 import ./scene { Scene }
 import ./section { ink, paint, roof }
 import ./shapes { Shapes }
@@ -18,7 +21,6 @@ const coats: [Rgb; 5] = [
 
 const lounge_half: F32 = 9.0
 const sun_deck = roof + 2.7
-pub const funnel_top = vec2(0.0, sun_deck + 4.3)
 
 // `down` is the way that gravity seems to pull aboard.
 pub fn add(edit shapes: Shapes, scene: Scene, down: Vec2) {
@@ -32,7 +34,7 @@ pub fn add(edit shapes: Shapes, scene: Scene, down: Vec2) {
 }
 
 fn add_funnel(edit shapes: Shapes) {
-  top = funnel_top.y
+  top = F32(hull.funnel_height)
   for x in [F32(-0.5), 0.5] { shapes.box(x - 0.22, top - 0.6, x + 0.22, top + 0.1, ink) }
   shapes.box(-1.5, sun_deck, 1.5, top - 0.3, ink, rounding: 0.35)
   shapes.box(-1.5, sun_deck, 1.5, top - 0.8, funnel_color, shade: 0.7)
@@ -85,6 +87,8 @@ fn add_lounge(edit shapes: Shapes, scene: Scene, down: Vec2) {
     if bay < 3 { add_lamp(edit shapes, vec2(x + 1.2, sun_deck - 0.25), down) }
   }
 
+  // Past 50 degrees, they've all made for the boats.
+  if down.y > -0.64 { return }
   for number in 0..9 { add_passenger(edit shapes, number, scene.time, down) }
 }
 
@@ -143,4 +147,16 @@ fn add_lifeboat(edit shapes: Shapes, side: F32, down: Vec2) {
     shade: 0.6,
   )
   shapes.stroke(boat - vec2(0.98, 0.1), boat + vec2(0.98, -0.1), 0.08, paint)
+}
+
+// Each sprinkler has a lamp, which flashes while it runs.
+pub fn add_sprinklers(edit shapes: Shapes, time: F32, are_on: Bool) {
+  for column in sprinkler_columns {
+    head = vec2(F32(hull.point_of(Tile { column, row: 0 }.middle()).x), roof - 0.45)
+    shapes.stroke(head, head + vec2(0.0, 0.25), 0.04, funnel_color)
+    shapes.stroke(head - vec2(0.13, 0.0), head + vec2(0.13, 0.0), 0.04, funnel_color)
+    if are_on {
+      shapes.disc(head, 0.3, funnel_color * 1.5, alpha: 0.45 + sin(time * 5.0) * 0.3, blur: 0.4)
+    }
+  }
 }

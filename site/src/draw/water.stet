@@ -23,14 +23,16 @@ const foam = srgb(0xf2fdff)
 
 const grid_view = Camera2d { top_left: vec2(-half_grid.x, 0.0), size: half_grid * 2.0 }
 
-data Blob { at: Vec2, foam: F32, speed: F32 }
+data Blob { at: Vec2, foam: F32, speed: F32, glint: F32 }
 
-// Red has the sum of the blobs. Green and blue have that sum weighted by foam and by speed.
+// Red has the sum of the blobs. Green and blue have that sum weighted by foam and by speed, and
+// alpha has the glints.
 pub fn blobs(edit frame: Frame, drops: [Drop]) -> Texture {
   items = gpu.Buffer.of(drops.map(drop => Blob {
     at: hull.point_of(drop.at).to_f32(),
     foam: F32(drop.stir.foam),
     speed: F32(drop.stir.velocity.length()),
+    glint: if drop.stir.glints { 1.0 } else { 0.0 },
   }))
 
   frame.render_to_texture(
@@ -45,7 +47,7 @@ pub fn blobs(edit frame: Frame, drops: [Drop]) -> Texture {
         blob => Quad.square(blob.at, blob_radius),
         (pixel, blob) => {
           weight = saturate(1.0 - (pixel.uv * 2.0 - 1.0).length_squared()).powi(2)
-          rgba(1.0, blob.foam, blob.speed, 0.0) * weight
+          rgba(1.0, blob.foam, blob.speed, blob.glint * weight.powi(8)) * weight
         },
       )
     },
@@ -66,7 +68,7 @@ pub fn color_at(scene: Scene, blobs: Texture, at: Vec2) -> Rgba {
   cover =
     (saturate(sample(blobs, at + up * 0.3).r) + saturate(sample(blobs, at + up * 0.7).r)) / 2.0
   color = deep
-    .mix(bright, saturate((1.0 - cover) * 0.3 + here.b / here.r * 0.09))
+    .mix(bright, saturate((1.0 - cover) * 0.3 + here.b / here.r * 0.09 + here.a * 0.7))
     .mix(foam, saturate(skin * 0.55 + here.g / here.r * 0.8))
   edge = scene.pixel * 7.0
   color.with_alpha(smoothstep(surface - edge, surface + edge, here.r) * 0.9)

@@ -83,7 +83,11 @@ fn Flow.move_for(self, i: Int, drop: Drop, pulled: Point, seconds: F64) -> Move 
   Move {
     across: @stride(drop.at.x, @across.speed_at(across) * reach + @spacing.across[i], tile, 1),
     up: @stride(drop.at.y, @up.speed_at(up) * reach + @spacing.up[i], tile, columns),
-    stir: Stir { velocity, foam: foam_after(drop.stir, velocity, @fill[tile], seconds) },
+    stir: Stir {
+      ..drop.stir,
+      velocity,
+      foam: foam_after(drop.stir, velocity, @fill[tile], seconds),
+    },
   }
 }
 

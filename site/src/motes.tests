@@ -1,0 +1,14 @@
+import ./grid { Tile }
+import ./hold { Stir }
+import ./swell { Weather }
+
+test "a spill falls clear of her side, is slowed by the sea, and is gone" {
+  calm = Swell { weather: Weather { height: 0.0, period: 8.0 } }
+  var motes = Motes()
+  drop = Drop { at: Tile { column: 98, row: 38 }.middle(), stir: Stir { velocity: vec2(2.0, 0.0) } }
+  motes.add_spill(drop, Motion { at: vec2(0.0, 6.0) })
+  for _ in 0..120 { motes.step(calm, 1.0 / 60.0) }
+  expect 14.0 < motes.all[0].at.x < 15.0 and -3.0 < motes.all[0].at.y < 0.0
+  for _ in 0..31 { motes.step(calm, 1.0 / 60.0) }
+  expect motes.all.is_empty()
+}
