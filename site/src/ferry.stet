@@ -4,7 +4,7 @@ import random
 import vectors { vec2 }
 import ./balance { Balance }
 import ./cargo { Cargo, Wagon }
-import ./flow/flow { Flow, drops_per_tile }
+import ./flow/flow { Flow, Leak, drops_per_tile }
 import ./grid { Across, Column, Row, Spot, Tile, rows, steps_per_meter, tile_meters, tile_steps }
 import ./hold { Drop, Hold, Source, Stir }
 import ./hull { Point }
@@ -17,7 +17,7 @@ pub const step_seconds = 1.0 / 60.0
 const standing_grip = 0.2
 const skidding_grip = 0.12
 
-// A stream narrows as it comes through an opening, to this much of its width.
+// A stream narrows as it comes through an opening, which so passes only this much of what it might.
 const contraction = 0.6
 
 const glint_odds = 12
@@ -60,29 +60,34 @@ pub fn Ferry.step(edit self, swell: Swell) -> List<Drop> {
   felt = @motion.felt()
   for index in 0..@cargo.wagons.size { @skid(index, felt) }
 
-  @hold.flow(@flow.propose(@hold, felt, step_seconds))
-  spilled = @hold.spill_out()
+  leaks = @leaks(swell)
+  @hold.flow(@flow.propose(@hold, felt, leaks, step_seconds))
+  for leak in leaks { @ship_sea(leak) }
   if @has_sprinklers_on { @sprinkle() }
-  for row in hull.deck_row + 1..rows {
-    @ship_sea(Tile { column: hull.port_side, row }, 1.0, swell)
-    @ship_sea(Tile { column: hull.starboard_side, row }, -1.0, swell)
-  }
-
-  spilled
+  @hold.spill_out()
 }
 
 // ## Water
 
-// The sea spills in through any opening in her side that's under it, at Torricelli's speed.
-fn Ferry.ship_sea(edit self, tile: Tile, inward: F64, swell: Swell) {
-  if @hold.layout.at(tile) != :open { return }
-  at = @motion.to_world(hull.point_of(tile.middle()))
-  depth = swell.level(at.x) - at.y
-  if depth <= 0.0 { return }
+fn Ferry.leaks(self, swell: Swell) -> List<Leak> {
+  var leaks = List<Leak>()
+  for row in hull.deck_row + 1..rows {
+    for (column, inward) in [(hull.port_side, 1.0), (hull.starboard_side, -1.0)] {
+      tile = Tile { column, row }
+      at = @motion.to_world(hull.point_of(tile.middle()))
+      depth = swell.level(at.x) - at.y
+      if depth > 0.0 and @hold.layout.at(tile) == :open { leaks.push(Leak { tile, inward, depth }) }
+    }
+  }
 
-  speed = (2.0 * gravity * depth).sqrt()
-  likelihood = speed * step_seconds / tile_meters * F64(drops_per_tile) * contraction
-  if @chance.float() < likelihood { @add_drop(tile, vec2(inward * speed, 0.0), :sea) }
+  leaks
+}
+
+// The sea spills in at Torricelli's speed, for as long as there's room for it.
+fn Ferry.ship_sea(edit self, leak: Leak) {
+  speed = (2.0 * gravity * leak.depth).sqrt() * contraction
+  likelihood = speed * step_seconds / tile_meters * F64(drops_per_tile)
+  if @chance.float() < likelihood { @add_drop(leak.tile, vec2(leak.inward * speed, 0.0), :sea) }
 }
 
 fn Ferry.sprinkle(edit self) {

@@ -93,3 +93,12 @@ test "a sealed tank that's overfilled stays sealed and calm" {
   expect ferry.motion.heel().abs() < 0.1
   expect ferry.hold.drops.sum(drop => drop.stir.velocity.length()) / 736.0 < 0.5
 }
+
+test "the sea holds water in behind an opening that's under it" {
+  var ferry = Ferry(calm)
+  ferry.motion.angle = 3.14
+  sail(edit ferry, 25)
+  before = ferry.hold.ledger.spilled_out
+  sail(edit ferry, 5)
+  expect ferry.hold.drops.size > 5000 and ferry.hold.ledger.spilled_out - before < 50
+}

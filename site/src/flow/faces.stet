@@ -48,6 +48,9 @@ pub fn Faces.settle(edit self, is_clear: List<F64>, fill: List<F64>) {
   }
 }
 
+// Pushes on one face with a pressure from outside the grid. A positive one pushes forward.
+pub fn Faces.press(edit self, face: Int, pressure: F64) { @speed[face] += pressure * @ease[face] }
+
 // Water is pushed from high pressure to low. Where there's none it's free to leave a wall, or it
 // would hang from ceilings.
 pub fn Faces.push(edit self, is_clear: List<F64>, pressure: List<F64>) {

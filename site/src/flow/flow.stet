@@ -3,11 +3,12 @@
 // back. This only proposes moves. The Hold decides what really happens, so no slip here can lose
 // water.
 import vectors { vec2 }
-import ../grid { Spot, Tile, columns, steps_per_meter, tile_steps }
+import ../grid { Spot, Tile, columns, steps_per_meter, tile_meters, tile_steps }
 import ../hold { Drop, Hold, Move, Stir }
 import ../hull { Point }
 import ../layout { Stride }
 import ../motion { Felt }
+import ../swell { gravity }
 import ./faces { Faces }
 import ./lattice { Lattice, zeros }
 import ./pressure
@@ -24,6 +25,10 @@ const drag = 0.2
 // Water that moved any faster would cross more than a tile in a step.
 const top_speed = 14.0
 
+// An opening in her side that's `depth` meters under the sea. `inward` is 1.0 on her port side, and
+// -1.0 on her starboard.
+pub data Leak { tile: Tile, inward: F64, depth: F64 }
+
 // `fill` is 1.0 for a tile that's full. All but the pressure is worked out anew at each step.
 pub type Flow {
   middles: Lattice = Lattice(:middle),
@@ -39,13 +44,14 @@ pub fn Flow.new() -> Flow { Flow {} }
 pub fn Flow.fill_at(self, tile: Tile) -> F64 { @fill[tile.index()] }
 
 // A move for each drop in the hold.
-pub fn Flow.propose(edit self, hold: Hold, felt: Felt, seconds: F64) -> List<Move> {
+pub fn Flow.propose(edit self, hold: Hold, felt: Felt, leaks: [Leak], seconds: F64) -> List<Move> {
   velocities = hold.drops.map(drop => {
     velocity = drop.stir.velocity
     velocity + (felt.pull(hull.point_of(drop.at), velocity) - velocity * drag) * seconds
   })
 
   @gather(hold, velocities)
+  for leak in leaks { @hold_back(leak, seconds) }
   pressure.solve(edit @pressure, @fill, @middles.is_usable, @across, @up)
   @across.push(@middles.is_usable, @pressure)
   @up.push(@middles.is_usable, @pressure)
@@ -69,6 +75,13 @@ fn Flow.gather(edit self, hold: Hold, velocities: [Point]) {
 
   @across.settle(@middles.is_usable, @fill)
   @up.settle(@middles.is_usable, @fill)
+}
+
+// The sea presses on the water in a leak, which so can only run out from a greater height.
+fn Flow.hold_back(edit self, leak: Leak, seconds: F64) {
+  if @fill_at(leak.tile) < pressure.least_wet { return }
+  outer_face = leak.tile.index() + (if leak.inward > 0.0 { 0 } else { 1 })
+  @across.press(outer_face, leak.inward * gravity * leak.depth * seconds / tile_meters)
 }
 
 fn Flow.move_for(self, i: Int, drop: Drop, pulled: Point, seconds: F64) -> Move {

@@ -26,7 +26,7 @@ fn tank() -> Hold {
 fn run(edit hold: Hold, felt: Felt, seconds: Int) -> List<Point> {
   var flow = Flow(), middles = List<Point>()
   for _ in 0..seconds * 60 {
-    hold.flow(flow.propose(hold, felt, 1.0 / 60.0))
+    hold.flow(flow.propose(hold, felt, [], 1.0 / 60.0))
     middles.push(mean(hold.drops.map(drop => hull.point_of(drop.at))))
   }
 

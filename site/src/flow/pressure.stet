@@ -7,7 +7,7 @@ const sweeps = 24
 const over_relaxation = 1.7
 
 // A tile that's less full than this holds only spray.
-const least_wet = 0.4
+pub const least_wet = 0.4
 
 // How quickly a tile that's too full or too empty is put right, as a fraction each second.
 const refill_rate = 4.0
