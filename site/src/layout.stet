@@ -1,5 +1,5 @@
 // What each tile of the ship is made of, and how a drop of water may move among them.
-import ./grid { Material, Spot, Tile, tile_count, tile_steps }
+import ./grid { Column, Material, Spot, Tile, tile_count, tile_steps }
 
 pub data Layout { materials: List<Material> } where materials.size == tile_count
 
@@ -48,6 +48,13 @@ pub fn Layout.slide(self, from: Spot, across: Stride, up: Stride) -> Spot {
   }
 
   if @is_clear(beside.x, beside.y + up) { Spot { ..beside, y: beside.y + up } } else { beside }
+}
+
+// The plainest case, stated without `seals`: no move gets past a wall that runs from top to bottom.
+pub proof fn a_bulkhead_holds(layout: Layout, column: Column, from: Spot, across: Stride, up: Stride) {
+  require every tile: Tile { tile.column != column or layout.at(tile) == :wall }
+  require not layout.is_solid(from.tile())
+  claim (layout.slide(from, across, up).x < column * tile_steps) == (from.x < column * tile_steps)
 }
 
 fn Layout.is_clear(self, x: Int, y: Int) -> Bool {
