@@ -12,7 +12,7 @@ import ./hand { Tool }
 import ./views/lesson_bar { LessonBar }
 import ./views/panel { Panel }
 import ./views/toolbar { Toolbar }
-import ./world { World }
+import ./world { Order, World }
 
 // Figures that changed on every frame would be too quick to read.
 const frames_per_reading = 3
@@ -95,15 +95,30 @@ fn point_of(event: PointerEvent) -> Vec2 {
 }
 
 view Picture() {
+  // While one finger is down, any other is ignored.
+  var pressing: Int? = none
+
+  fn press(event: PointerEvent) {
+    if event.button != 0 or @pressing is not none { return }
+    @pressing = event.id
+    controls.give(:press(point_of(event)))
+  }
+
+  fn follow(event: PointerEvent, order: Order) {
+    if @pressing is some(id) and id != event.id { return }
+    if order is :release | :leave { @pressing = none }
+    controls.give(order)
+  }
+
   <canvas
     role="img"
     aria-label="A ferry in cross-section, rolling on a swell"
     on.mount={@screen = element}
-    on.pointerdown={if event.button == 0 { controls.give(:press(point_of(event))) }}
-    on.pointermove={controls.give(:point(point_of(event)))}
-    on.pointerup={controls.give(:release)}
-    on.pointerleave={controls.give(:leave)}
-    on.pointercancel={controls.give(:leave)}
+    on.pointerdown={press(event)}
+    on.pointermove={follow(event, :point(point_of(event)))}
+    on.pointerup={follow(event, :release)}
+    on.pointerleave={follow(event, :leave)}
+    on.pointercancel={follow(event, :leave)}
   ></canvas>
   if @has_gpu == false {
     <p class="notice">"This page needs WebGPU to draw the ship."</p>

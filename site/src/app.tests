@@ -163,3 +163,81 @@ test "loose cargo capsizes her, and she can be salvaged" {
   wait(200ms)
   expect not tab.is_visible("She has capsized.") and tab.texts(css(".aboard strong")) == ["0 t"]
 }
+
+// When the camera rides along, her keel stays 476 pixels down the picture however she rolls.
+fn color_riding(tab: BrowserTab, x: F64, y: F64) -> TestColor { color_aboard(tab, x, y - 0.6) }
+
+fn sail_unseen(tab: BrowserTab, time: Duration) {
+  tab.set_gpu_drawing(false)
+  wait(time)
+  tab.set_gpu_drawing(true)
+  wait(35ms)
+}
+
+fn pour_riding(tab: BrowserTab, x: F64, y: F64, time: Duration) {
+  point_aboard(tab, x, y - 0.6)
+  tab.pointer_down()
+  sail_unseen(tab, time)
+}
+
+test "poured water falls to the floor, and what's poured over the rail is seen to spill" {
+  set_time_limit(4m)
+  tab = open_with_gpu()
+  tab.set_gpu_drawing(false)
+  tab.click("Empty ship")
+  tab.click("Ride along")
+  tab.type("Swell height", "0")
+  sail_unseen(tab, 1s)
+  expect is_wall(color_riding(tab, 10.0, 6.875)) and is_dark(color_riding(tab, 2.0, 1.1))
+  pour_riding(tab, 2.0, 5.0, 3s)
+  expect color_riding(tab, 1.9, 3.0).b > 190 and color_riding(tab, 2.0, 1.1).b > 190
+
+  tab.pointer_up()
+  pour_riding(tab, -11.9, 10.5, 3s)
+  expect figures(tab, ".ledger")[3] != "−0 t"
+
+  // The spill is a scatter of drops, so this looks over a patch. Nothing else there is so blue.
+  patch = List.filled_by(30, k => (-12.2 - F64(k % 6) * 0.15, 9.8 - F64(k / 6) * 0.3))
+  expect patch.any(((x, y)) => is_spray(color_riding(tab, x, y)))
+}
+
+fn is_spray(color: TestColor) -> Bool { color.b > 225 and color.g > 200 and color.r < color.g }
+
+test "the voyage goes on while the GPU is away, and is drawn again when it's back" {
+  set_time_limit(4m)
+  tab = open_with_gpu()
+  tab.press("p")
+  tab.set_gpu_drawing(false)
+  tab.lose_gpu(missing_for: 3s)
+  wait(2.5s)
+  expect tab.is_visible("This page needs WebGPU to draw the ship.")
+  tab.click("Pump dry")
+  sail_unseen(tab, 4s)
+  expect not tab.is_visible("This page needs WebGPU to draw the ship.")
+  expect is_wall(color_aboard(tab, -7.125, 3.0)) and is_dark(color_aboard(tab, 6.0, 7.2))
+}
+
+test "the plot has the ship's loop and her twin's, and says how far each has leaned" {
+  set_time_limit(4m)
+  tab = test_tabs.open_tab("/")
+  tab.set_frame_rate(30)
+  wait(12s)
+  [ship, twin] = tab.texts(css(".plot strong"))
+      .map(text => text.replace("°", "").to_float() else 0.0)
+    else panic("there should be two figures")
+  expect 14.0 < ship < 24.0 and 3.0 < twin < 10.0
+  expect farthest_right(tab, ".ship") > 60.0 and 10.0 < farthest_right(tab, ".twin") < 60.0
+}
+
+fn farthest_right(tab: BrowserTab, loop_class: Str) -> F64 {
+  points = tab.attribute(css("{loop_class} polyline.old"), "points") else ""
+  points.words().list().filter_map(point => point.cut(',').0.to_float()).max() else 0.0
+}
+
+test "a phone has room for every tool" {
+  tab = open_blank_tab()
+  tab.resize(360, 740)
+  tab.visit("/")
+  last = tab.bounding_box("Pause")
+  expect last.x + last.width <= 360.0 and not tab.overflows_horizontally(css("aside"))
+}

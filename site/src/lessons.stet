@@ -15,7 +15,7 @@ pub table Lesson | title: Str    | height: F64 | period: F64 {
   roll_tank      | "Roll tank"   | 1.5         | 8.5
   loose_cargo    | "Loose cargo" | 1.5         | 8.0
   fire_drill     | "Fire drill"  | 4.5         | 12.0
-  empty_ship     | "Empty ship"  | 1.0         | 9.0
+  empty_ship     | "Empty ship"  | 1.0         | 8.0
 }
 
 pub fn Lesson.weather(self) -> Weather { Weather { height: @height, period: @period } }

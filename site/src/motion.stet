@@ -37,6 +37,12 @@ pub data Motion {
 // surface.
 pub data Buoyancy { tonnes: F64, center: Point, slope: F64 }
 
+// On a wave, the sea lifts at right angles to its surface.
+pub fn Buoyancy.up(self) -> Point { vec2(-@slope, 1.0).normalize_or_zero() }
+
+// The meters between the sea's lift and a weight at `g`. A positive lever turns her to port.
+pub fn Buoyancy.lever(self, g: Point) -> F64 { (@center - g).cross(@up()) }
+
 // Upright, at about the draft that her weight gives her.
 pub fn Motion.afloat(balance: Balance, swell: Swell) -> Motion {
   draft = F64(balance.tonnes) / (hull.length * 2.0 * hull.half_beam) + 0.12

@@ -57,3 +57,14 @@ test "something at rest aboard feels the deck's own acceleration, reversed" {
   expect felt.pull(pivot + vec2(1.0, 0.0), Point.zero()) == vec2(4.0, -12.0)
   expect felt.pull(pivot, vec2(1.0, 0.0)) == vec2(0.0, -13.0)
 }
+
+test "the lever rights a small heel by GM times its sine, and adds to a great one" {
+  swell = Swell { weather: calm }
+  [small, great] = [-0.05, -1.0].map(angle => {
+    motion = Motion { ..Motion.afloat(empty, swell), angle }
+    motion.buoyancy(swell).lever(motion.to_world(empty.center()))
+  }) else panic("there are two angles")
+
+  // The empty ship's GM is 2.33 + 10.78 - 10.9.
+  expect small.is_near(2.21 * 0.05, 0.005) and great < -1.0
+}

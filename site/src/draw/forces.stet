@@ -13,13 +13,12 @@ const overturning_color = srgb(0xff4d5e)
 // The shapes have to be on the world, so that the letters stay upright.
 pub fn add(edit shapes: Shapes, ferry: Ferry, swell: Swell) {
   buoyancy = ferry.motion.buoyancy(swell)
-  (g, b) = (ferry.motion.to_world(ferry.balance().center()).to_f32(), buoyancy.center.to_f32())
+  weight_at = ferry.motion.to_world(ferry.balance().center())
+  (g, b, up) = (weight_at.to_f32(), buoyancy.center.to_f32(), buoyancy.up().to_f32())
 
-  // On a wave, the sea lifts at right angles to its surface.
-  up = vec2(F32(-buoyancy.slope), 1.0).normalize_or_zero()
   z = b + up * (g - b).dot(up)
   add_dashes(edit shapes, b, z, lift_color)
-  lever = (b - g).cross(up)
+  lever = F32(buoyancy.lever(weight_at))
   color = if lever * F32(ferry.motion.heel()) >= 0.0 { lift_color } else { overturning_color }
   shapes.stroke(g, z, 0.08, color)
   add_turning(edit shapes, g, lever, color)

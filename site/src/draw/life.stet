@@ -33,7 +33,7 @@ pub fn add_spills(edit shapes: Shapes, motes: [Mote]) {
       at,
       0.07,
       spill_color,
-      alpha: remaining(mote).powi(2) * 0.9,
+      alpha: smoothstep(0.1, 0.75, remaining(mote)) * 0.9,
     )
   }
 }
