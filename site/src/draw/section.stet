@@ -93,13 +93,12 @@ pub fn shell_at(scene: Scene, at: Vec2) -> Rgba {
   ink.mix(color, scene.cover(steel)).with_alpha(scene.cover(steel - 0.05))
 }
 
-// Each run of wall along a row is one box. All of the outlines go first, so that none shows where
-// two boxes meet.
+// All of the outlines go first, so that none shows where two walls meet.
 pub fn add_walls(edit shapes: Shapes, layout: Layout) {
-  runs = runs_of_wall(layout)
-  for (first, last) in runs { add_tiles(edit shapes, first, last, ink, margin: 0.06) }
-  for (first, last) in runs {
-    add_tiles(edit shapes, first, last, wall_color, margin: 0.015)
+  blocks = stacked(runs_of_wall(layout))
+  for (first, last) in blocks { add_tiles(edit shapes, first, last, ink, margin: 0.07) }
+  for (first, last) in blocks {
+    add_tiles(edit shapes, first, last, wall_color, margin: 0.025)
   }
 }
 
@@ -117,6 +116,7 @@ pub fn add_tiles(
   shapes.box(low.x, low.y, high.x, high.y, color, alpha: alpha)
 }
 
+// The first and last tiles of each run of wall along a row.
 fn runs_of_wall(layout: Layout) -> List<(Tile, Tile)> {
   var runs = List<(Tile, Tile)>()
   for row in 0..rows {
@@ -133,3 +133,22 @@ fn runs_of_wall(layout: Layout) -> List<(Tile, Tile)> {
 
   runs
 }
+
+// Joins each run to one just like it below, since an upright wall would otherwise show its seams.
+fn stacked(runs: [(Tile, Tile)]) -> List<(Tile, Tile)> {
+  var blocks = List<(Tile, Tile)>()
+  for (first, last) in runs {
+    below = blocks.find_last_where(((low, high)) => {
+      low.column == first.column and high.column == last.column and high.row + 1 == last.row
+    })
+
+    if below is some(index) { blocks[index].1 = last } else { blocks.push((first, last)) }
+  }
+
+  blocks
+}
+
+// A bare ship has her deck and two bulwarks.
+expect stacked(runs_of_wall(hull.bare_layout()))
+    .map(((low, high)) => (low.column, low.row, high.column, high.row))
+  == [(3, 27, 96, 27), (2, 28, 2, 37), (97, 28, 97, 37)]
