@@ -1,5 +1,5 @@
 // The wagons on the car deck. Each stands for a whole lane of them, seen from the end.
-import ./grid { Across, Spot, Tile, tile_steps }
+import ./grid { Across, Spot, Tile, centerline, tile_steps }
 import ./hull { Point }
 import ./layout { Layout }
 
@@ -33,9 +33,16 @@ pub fn Wagon.covers(self, tile: Tile) -> Bool {
     and tile.column * tile_steps < @right()
 }
 
-fn Wagon.is_on_deck(self) -> Bool { port_end <= @left() and @right() <= starboard_end }
+fn Wagon.is_on_deck(self) -> Bool {
+  // The deck is 94 tiles wide between the bulwarks.
+  claim result == (2 * (@x - centerline).abs() <= (94 - @kind.width) * tile_steps)
+
+  port_end <= @left() and @right() <= starboard_end
+}
 
 fn Wagon.is_apart_from(self, other: Wagon) -> Bool {
+  claim result == (2 * (@x - other.x).abs() >= (@kind.width + other.kind.width) * tile_steps)
+
   @right() <= other.left() or other.right() <= @left()
 }
 

@@ -1,4 +1,3 @@
-import ./grid { centerline }
 import ./hold { Hold }
 
 const lorry = Wagon { kind: :lorry, x: centerline }

@@ -58,6 +58,10 @@ pub proof fn a_bulkhead_holds(layout: Layout, column: Column, from: Spot, across
 }
 
 fn Layout.is_clear(self, x: Int, y: Int) -> Bool {
+  claim every spot: Spot {
+    if spot.x == x and spot.y == y { result == (@at(spot.tile()) is :open | :outside) }
+  }
+
   Spot.at(x, y) is some(spot) and not @is_solid(spot.tile())
 }
 
