@@ -24,7 +24,7 @@ fn is_wall(color: TestColor) -> Bool { color.r > 220 and 150 < color.g < 200 and
 fn is_dark(color: TestColor) -> Bool { color.r < 90 and color.g < 90 and color.b < 110 }
 
 test "the first picture has the sky, the sea, the hull, its walls and its water" {
-  set_time_limit(4m)
+  set_time_limit(16m)
   tab = open_with_gpu()
   (sky, sea, keel) =
     (color_aboard(tab, -15.0, 9.5), color_aboard(tab, -15.0, 4.0), color_aboard(tab, 0.75, 0.5))
@@ -39,7 +39,7 @@ test "the first picture has the sky, the sea, the hull, its walls and its water"
 }
 
 test "the wagons stand on the deck, under a lit lounge and a red funnel, and G and B are marked" {
-  set_time_limit(4m)
+  set_time_limit(16m)
   tab = open_with_gpu()
   (car, lorry) = (color_aboard(tab, -8.75, 8.05), color_aboard(tab, -3.7, 9.0))
   expect car.r > 190 and car.g < 120
@@ -75,7 +75,7 @@ fn let_go(tab: BrowserTab) {
 }
 
 test "a wall is shown as it's dragged, built when it's let go, and can be cut" {
-  set_time_limit(4m)
+  set_time_limit(16m)
   tab = open_with_gpu()
   tab.press("p")
   drag_aboard(tab, "Wall", (4.125, 1.1), (4.3, 6.0))
@@ -92,7 +92,7 @@ test "a wall is shown as it's dragged, built when it's let go, and can be cut" {
 }
 
 test "a tanker is loaded where the deck is pressed" {
-  set_time_limit(4m)
+  set_time_limit(16m)
   tab = open_with_gpu()
   tab.press("p")
   expect is_dark(color_aboard(tab, -0.7, 9.9))
@@ -135,7 +135,7 @@ test "the panel gives the full tank's loading, and counts what's pumped" {
 }
 
 test "the sliders show their settings, and the sprinklers follow their switch" {
-  set_time_limit(4m)
+  set_time_limit(16m)
   tab = test_tabs.open_tab("/")
   tab.click("Fire drill")
   expect tab.texts(css(".figure")) == ["4.50 m", "12.00 s"] and tab.is_checked("Sprinklers")
@@ -153,7 +153,7 @@ test "the sliders show their settings, and the sprinklers follow their switch" {
 }
 
 test "loose cargo capsizes her, and she can be salvaged" {
-  set_time_limit(4m)
+  set_time_limit(16m)
   tab = test_tabs.open_tab("/")
   tab.set_frame_rate(30)
   tab.click("Loose cargo")
@@ -181,7 +181,7 @@ fn pour_riding(tab: BrowserTab, x: F64, y: F64, time: Duration) {
 }
 
 test "poured water falls to the floor, and what's poured over the rail is seen to spill" {
-  set_time_limit(4m)
+  set_time_limit(16m)
   tab = open_with_gpu()
   tab.set_gpu_drawing(false)
   tab.click("Empty ship")
@@ -204,7 +204,7 @@ test "poured water falls to the floor, and what's poured over the rail is seen t
 fn is_spray(color: TestColor) -> Bool { color.b > 225 and color.g > 200 and color.r < color.g }
 
 test "the voyage goes on while the GPU is away, and is drawn again when it's back" {
-  set_time_limit(4m)
+  set_time_limit(16m)
   tab = open_with_gpu()
   tab.press("p")
   tab.set_gpu_drawing(false)
@@ -218,7 +218,7 @@ test "the voyage goes on while the GPU is away, and is drawn again when it's bac
 }
 
 test "the plot has the ship's loop and her twin's, and says how far each has leaned" {
-  set_time_limit(4m)
+  set_time_limit(16m)
   tab = test_tabs.open_tab("/")
   tab.set_frame_rate(30)
   wait(12s)

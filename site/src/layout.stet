@@ -51,7 +51,13 @@ pub fn Layout.slide(self, from: Spot, across: Stride, up: Stride) -> Spot {
 }
 
 // The plainest case, stated without `seals`: no move gets past a wall that runs from top to bottom.
-pub proof fn a_bulkhead_holds(layout: Layout, column: Column, from: Spot, across: Stride, up: Stride) {
+pub proof fn a_bulkhead_holds(
+  layout: Layout,
+  column: Column,
+  from: Spot,
+  across: Stride,
+  up: Stride,
+) {
   require every tile: Tile { tile.column != column or layout.at(tile) == :wall }
   require not layout.is_solid(from.tile())
   claim (layout.slide(from, across, up).x < column * tile_steps) == (from.x < column * tile_steps)

@@ -1,6 +1,7 @@
 // The sea that the ship floats in, cut through as she is.
 import shading {
-  Rgba, Vec2, cos, direction, exp, floor, fract, noise, rgb, sin, smoothstep, srgb, transparent, vec2, white,
+  Rgba, Vec2, cos, direction, exp, floor, fract, noise, rgb, sin, smoothstep, srgb, transparent,
+  vec2, white,
 }
 import ./scene { Scene }
 import ./section
