@@ -1,3 +1,5 @@
+import ./grid
+
 fn sail_for(edit world: World, settings: Settings, seconds: Int) {
   for _ in 0..seconds * 60 { world.step(settings) }
 }
@@ -45,4 +47,67 @@ test "in the worst sea she may capsize, but nothing runs away" (lesson: Lesson) 
   )
   expect world.ferry.motion.at.length() < 20.0 and world.ferry.motion.spin.abs() < 2.0
   expect world.ferry.hold.drops.all(drop => drop.stir.velocity.is_finite())
+}
+
+// ## The tools, in the lessons
+
+fn without_swell(lesson: Lesson) -> Weather { Weather { ..lesson.weather(), height: 0.0 } }
+
+// The point of the picture that shows a place aboard.
+fn seen_at(world: World, at: (F32, F32)) -> Vec2 {
+  scene = world.scene()
+  scene.uv_of(scene.ship.apply(vec2(at.0, at.1)))
+}
+
+fn drag(edit world: World, tool: Tool, from: (F32, F32), to: (F32, F32)) {
+  settings = Settings { weather: world.swell.weather, tool }
+  for order in [Order.press(seen_at(world, from)), :point(seen_at(world, to)), :release] {
+    world.obey(order, settings)
+  }
+}
+
+// Returns the tonnes that it took.
+fn hold_pump(edit world: World, weather: Weather, at: (F32, F32), seconds: Int) -> Int {
+  (settings, before) = (Settings { weather, tool: :pump }, world.readings().ledger.pumped)
+  world.obey(:press(seen_at(world, at)), settings)
+  sail_for(edit world, settings, seconds)
+  world.obey(:release, settings)
+  world.readings().ledger.pumped - before
+}
+
+test "the pump can't empty the full tank through its wall, but can from the plating under it" {
+  var world = World(:full_tank)
+  weather = Lesson.full_tank.weather()
+  expect hold_pump(edit world, weather, (2.0, 1.25), 5) == 0
+  expect world.readings().water_tonnes == 400
+  expect hold_pump(edit world, weather, (0.0, 0.9), 5) >= 390
+}
+
+test "the pump empties the full tank through a gap in its wall" {
+  var world = World(:full_tank)
+  drag(edit world, :cut, (1.4, 1.1), (1.4, 1.4))
+  expect hold_pump(edit world, without_swell(:full_tank), (2.0, 1.25), 20) >= 380
+}
+
+test "the pump only reaches the duct from the lower half of the deck's plating" {
+  set_time_limit(60s)
+  var world = World(:roll_tank)
+  weather = Lesson.roll_tank.weather()
+  expect hold_pump(edit world, weather, (2.0, 7.2), 5) == 0
+  expect hold_pump(edit world, weather, (2.0, 6.95), 5) == 0
+  expect hold_pump(edit world, weather, (2.0, 6.8), 5) > 500
+}
+
+fn tonnes_in(world: World, left: grid.Column, right: grid.Column) -> Int {
+  world.ferry.hold.drops.count(drop => left <= drop.at.tile().column <= right)
+}
+
+test "the pump dries one lane, and leaves the next, though their wall is open at the top" {
+  set_time_limit(60s)
+  var world = World(:partitions)
+  sail_for(edit world, Settings { weather: without_swell(:partitions) }, 30)
+  inner = tonnes_in(world, 51, 72)
+  taken = hold_pump(edit world, without_swell(:partitions), (5.5, 7.2), 30)
+  expect tonnes_in(world, 74, 96) == 92
+  expect taken > 0 and tonnes_in(world, 51, 72) == inner - taken
 }
