@@ -130,18 +130,10 @@ pub fn Ferry.flood(edit self, left: Column, right: Column, bottom: Row, tonnes: 
 
 // Pumps out the drop that's nearest to a point, if one is within reach.
 pub fn Ferry.pump(edit self, at: Point, reach: F64) {
-  var nearest: Size? = none, least = reach * reach
-  for index, drop in @hold.drops {
-    distance = (hull.point_of(drop.at) - at).length_squared()
-    if distance < least { (nearest, least) = (index, distance) }
-  }
-
-  if nearest is some(index) { @hold.pump(index) }
+  @hold.pump_within(hull.reach_around(at, reach))
 }
 
-pub fn Ferry.pump_dry(edit self) {
-  while not @hold.drops.is_empty() { @hold.pump(@hold.drops.size - 1) }
-}
+pub fn Ferry.pump_dry(edit self) { @hold.pump_dry() }
 
 // ## Walls
 

@@ -102,3 +102,81 @@ test "the sea holds water in behind an opening that's under it" {
   sail(edit ferry, 5)
   expect ferry.hold.drops.size > 5000 and ferry.hold.ledger.spilled_out - before < 50
 }
+
+// ## Plain models of the pump and of drawing, in meters
+
+// The tiles up to 6 each way from one, in the order that breaks a tie: the higher, and then to
+// port.
+fn patch_around(middle: Tile) -> List<Tile> {
+  List
+    .filled_by(169, k => Tile.at(middle.column - 6 + k % 13, middle.row + 6 - k / 13))
+    .filter_map(tile => tile)
+}
+
+// A patch of the ship, with scattered walls and water. Some have few walls, and some are mazes.
+fn cluttered(patch: [Tile], edit chance: random.Rng) -> Ferry {
+  var ferry = Ferry(calm)
+  (wall_odds, wet_odds) = (chance.float() * 0.8, chance.float())
+  for tile in patch {
+    if chance.float() < wall_odds { ferry.build([tile]) }
+  }
+
+  for tile in patch + patch {
+    if chance.float() < wet_odds { ferry.pour(tile, Point.zero()) }
+  }
+
+  ferry
+}
+
+fn meters_between(point: Point, tile: Tile) -> F64 {
+  ((hull.point_of(tile.middle()) - point).abs() - 0.125).max(Point.zero()).length()
+}
+
+// Those of the tiles that a way through them, side to side, joins to the first.
+fn joined_to(first: Tile, tiles: [Tile]) -> List<Tile> {
+  var joined = tiles.filter(tile => tile == first)
+  loop {
+    more = tiles.filter(tile => {
+      joined.any(near => (near.column - tile.column).abs() + (near.row - tile.row).abs() <= 1)
+    })
+
+    if more.size == joined.size { return joined }
+    joined = more
+  }
+}
+
+test "the pump takes just the water that's joined to it within its reach, nearest first" (
+  seed: u32,
+) {
+  var chance = random.new(seed)
+  under = Tile { column: chance.below(grid.columns), row: chance.below(rows) }
+  var ferry = cluttered(patch_around(under), edit chance)
+
+  // These quarters of a tile include its middle and its edges, where there are ties.
+  at = hull.point_of(under.middle())
+    + vec2(F64(chance.below(4) - 2), F64(chance.below(4) - 2)) / 16.0
+  open = patch_around(under).filter(tile => {
+    ferry.hold.layout.at(tile) == :open and meters_between(at, tile) <= 1.2
+  })
+
+  intake = if open.has(under) {
+    under
+  } else {
+    open.min_by(tile => meters_between(at, tile)) else under
+  }
+
+  joined = joined_to(intake, open)
+  due = ferry.hold.drops
+    .filter(drop => joined.has(drop.at.tile()) and (hull.point_of(drop.at) - at).length() < 1.2)
+    .sorted_by(drop => (hull.point_of(drop.at) - at).length())
+
+  var left = copy ferry.hold.drops
+  for next in due {
+    ferry.pump(at, 1.2)
+    left.retain(drop => drop != next)
+    expect ferry.hold.drops == left
+  }
+
+  ferry.pump(at, 1.2)
+  expect ferry.hold.drops.size == left.size and ferry.hold.ledger.pumped == due.size
+}

@@ -3,6 +3,7 @@
 import vectors
 import ./grid { Material, Spot, Tile }
 import ./layout { Layout, Stride, seals }
+import ./reach { Reach }
 
 // More drops than this would be too slow to move, and far fewer are enough to capsize her.
 pub const most_drops = 6000
@@ -60,7 +61,7 @@ pub fn Hold.add(edit self, drop: Drop, source: Source) {
 }
 
 // Pumps one drop ashore.
-pub fn Hold.pump(edit self, index: Size) {
+fn Hold.pump(edit self, index: Size) {
   require index < @drops.size
   claim @layout == old @layout
   claim identical(@drops, (old @drops)[..index] + (old @drops)[index + 1..])
@@ -68,6 +69,44 @@ pub fn Hold.pump(edit self, index: Size) {
 
   _ = @drops.remove(index)
   @ledger.pumped += 1
+}
+
+// Pumps out the nearest drop that's within reach, if there is one.
+pub fn Hold.pump_within(edit self, reach: Reach) {
+  spec before = old self
+  claim @layout == before.layout
+  claim @ledger == Ledger { ..before.ledger, pumped: @ledger.pumped }
+
+  // Held in the open, it takes nothing from any part of the ship that's walled off from there.
+  claim every room: Set<Tile> {
+    if seals(@layout, room)
+      and Spot.at(reach.x, reach.y) is some(hand)
+      and @layout.at(hand.tile()) == :open
+      and not room.has(hand.tile()) {
+      identical(water_in(self, room), water_in(before, room))
+    }
+  }
+
+  var nearest: Size? = none, least = reach.radius_squared + 1
+  for index, drop in @drops {
+    distance = reach.to_spot(drop.at)
+    if distance < least { (nearest, least) = (index, distance) }
+  }
+
+  if nearest is some(index) { @pump(index) }
+}
+
+spec fn water_in(hold: Hold, room: Set<Tile>) -> [Drop] {
+  hold.drops.filter(drop => room.has(drop.at.tile()))
+}
+
+// Pumps every drop ashore, wherever it lies.
+pub fn Hold.pump_dry(edit self) {
+  claim @layout == old @layout and @drops.is_empty()
+  claim @ledger == Ledger { ..old @ledger, pumped: old @ledger.pumped + old @drops.size }
+
+  @ledger.pumped += @drops.size
+  @drops.clear()
 }
 
 // Gives the sea the drops that have got outside, and returns them.

@@ -3,6 +3,7 @@
 import vectors { vec2 }
 import ./grid { Material, Spot, Tile, centerline, columns, rows, steps_per_meter, tile_count }
 import ./layout { Layout }
+import ./reach { Reach, farthest }
 
 pub type Point = vectors.Vec2<F64>
 
@@ -35,6 +36,15 @@ pub fn point_of(spot: Spot) -> Point {
 pub fn spot_at(point: Point) -> Spot? {
   steps = (point * steps_per_meter).map(n => n.floor())
   Spot.at(steps.x.to_int_clamped(-1_000_000, 1_000_000) + centerline, steps.y.to_int_clamped())
+}
+
+pub fn reach_around(point: Point, radius: F64) -> Reach {
+  steps = (point * steps_per_meter).map(n => n.floor())
+  Reach {
+    x: (steps.x + F64(centerline)).to_int_clamped(-farthest, farthest),
+    y: steps.y.to_int_clamped(-farthest, farthest),
+    radius_squared: (radius * steps_per_meter).powi(2).to_int_clamped(),
+  }
 }
 
 // The corners of the part that floats her, counterclockwise from the port rail. Its long sides are

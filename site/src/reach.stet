@@ -1,0 +1,16 @@
+// A circle in the ship's cross-section, such as the pump can draw from. It's measured in steps, and
+// lengths are kept squared, so that they're whole numbers.
+import ./grid { Spot }
+
+// A hand can be dragged well off the grid.
+pub const farthest = 1_000_000
+pub type Steps = Int where -farthest <= it <= farthest
+
+pub data Reach { x: Steps, y: Steps, radius_squared: Int }
+
+// The square of the distance from its center.
+pub fn Reach.to_spot(self, spot: Spot) -> Int {
+  (spot.x - @x) * (spot.x - @x) + (spot.y - @y) * (spot.y - @y)
+}
+
+pub fn Reach.has(self, spot: Spot) -> Bool { @to_spot(spot) <= @radius_squared }
