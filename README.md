@@ -7,7 +7,7 @@ A ferry in cross-section rides a swell, in the browser, drawn by WebGPU. Loose w
     stet test                        # runs the tests, some of them in Chromium
 
 ## What you can do
-- **Pour** water into any compartment, and **pump** it out.
+- **Pour** water into any compartment, and **pump** it out. The pump takes the nearest water within 1.2 m of the hand that's joined to it through open tiles, side to side. That way has to keep to tiles that its reach touches, so a nearby gap counts and the far end of a wall doesn't. If the hand isn't over an open tile, the pump works from the nearest open one alone, going by the distance to its edge. A tie goes to the higher, and then to port. *Pump dry* and salvage empty everything.
 - Draw **walls**, **baffles** with gaps in them, and **tanks**. **Cut** anything yellow, which includes the car deck and the bulwarks.
 - Load **cars, lorries and tankers**, drag them about, and take off their lashings.
 - Set the **swell's** height and period, turn on the sprinklers, or have the camera ride along with her.
@@ -22,13 +22,14 @@ The water is whole drops of one tonne, at whole-number places on a grid of tiles
 **Proved**
 - **The water adds up.** The drops aboard always equal those poured and spilled in, less those pumped and spilled out. Each of those four changes its own figure in the ledger and no other. Only a drop that has got outside the hull is spilled out. (hold.stet)
 - **Water never crosses a solid partition.** Take any set of tiles that's walled off, in any shape, even by walls that touch only at their corners. No drop enters or leaves it by flowing, or by being shoved aside for a new wall, and no drop is ever inside a wall. Nothing else holds a drop back from the move that's proposed for it, but the edge of the grid. (hold.stet, layout.stet)
+- **The pump never takes water from behind a solid partition.** It takes nothing from any part of the ship that's walled off from the tile that it works from. That tile, and the drop that it takes, are the ones that the rule above gives, and it takes one whenever it can. (hold.stet, layout.stet)
 - **The balance comes from where everything lies.** Her weight, and its moments across and up, are the exact sums over the empty ship, every drop and every wagon. Moving any one drop changes them by just that move. (balance.stet)
 - **Wagons** stay between her sides, and never overlap each other. (cargo.stet)
 
 **Only tested**
 - That the solver's moves are like water's: it settles level, keeps its volume, sloshes at the period that theory gives, and finds its level through a gap.
 - Turning those sums into G and her inertia, and that she floats, lists, rolls and capsizes by them as the textbook says.
-- That the hose, the pump and the sea act in the right places, and that no wall shares a tile with a wagon.
+- That the hose and the sea act in the right places, that the pump's reach is measured rightly from the hand, and that no wall shares a tile with a wagon.
 - That the first six lessons turn out as they're meant to. The roll tank cuts her roll to under a quarter.
 - That the picture shows the sky, the sea, the hull, walls, water, spills, wagons, G and B where they should be, and that the panel's figures are right. The smoke, rain, gulls, fish, passengers and curved arrow have only been looked at. It has only been drawn on Chromium's software GPU.
 
@@ -45,7 +46,7 @@ It's all in site/src. Start with ferry.stet, whose `step` ties the rest together
 
 | | |
 |-|-|
-| grid, layout, hold, cargo, balance | The rules, in whole numbers |
+| grid, reach, layout, hold, cargo, balance | The rules, in whole numbers |
 | flow/ | The fluid solver |
 | hull, swell, motion | Her shape, the sea, and how she floats on it |
 | hand, sketch, lessons, trace, motes, world | The tools, the lessons, and one voyage |

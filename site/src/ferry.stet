@@ -128,7 +128,7 @@ pub fn Ferry.flood(edit self, left: Column, right: Column, bottom: Row, tonnes: 
   }
 }
 
-// Pumps out the drop that's nearest to a point, if one is within reach.
+// Pumps out the drop that's nearest to a point, of those that are joined to it within reach.
 pub fn Ferry.pump(edit self, at: Point, reach: F64) {
   @hold.pump_within(hull.reach_around(at, reach))
 }

@@ -84,6 +84,31 @@ test "the pump takes the nearest drop, and none that's out of reach" {
   expect ferry.hold.drops.size == 1 and ferry.hold.ledger.pumped == 2
 }
 
+test "the pump draws round the end of a wall only if its reach touches that end" (is_short: Bool) {
+  var ferry = Ferry(calm)
+  ferry.build(upright_wall(50, 4, if is_short { 8 } else { 9 }))
+  ferry.flood(51, 51, 4, 1)
+
+  // It reaches 2.4 m up. The short wall ends at 2.25 m, and the other at 2.5 m.
+  ferry.pump(vec2(-0.1, 1.2), 1.2)
+  expect ferry.hold.ledger.pumped == (if is_short { 1 } else { 0 })
+}
+
+test "from the very middle of a wall, the pump works from above it, or else from port" {
+  var ferry = Ferry(calm)
+  ferry.build(upright_wall(50, 4, 26))
+  for (column, row) in [(49, 10), (51, 10), (60, 26), (60, 28)] {
+    ferry.pour(Tile { column, row }, Point.zero())
+  }
+
+  for _ in 0..2 {
+    for at in [vec2(0.125, 2.6), vec2(2.6, 6.875)] { ferry.pump(at, 1.2) }
+  }
+
+  expect ferry.hold.drops.map(drop => drop.at.tile())
+    == [Tile { column: 51, row: 10 }, Tile { column: 60, row: 26 }]
+}
+
 test "a sealed tank that's overfilled stays sealed and calm" {
   var ferry = Ferry(calm)
   ferry.build(upright_wall(47, 4, 26) + upright_wall(52, 4, 26))

@@ -71,29 +71,64 @@ fn Hold.pump(edit self, index: Size) {
   @ledger.pumped += 1
 }
 
-// Pumps out the nearest drop that's within reach, if there is one.
+// Pumps out the nearest drop that it can draw, if there is one.
 pub fn Hold.pump_within(edit self, reach: Reach) {
   spec before = old self
   claim @layout == before.layout
   claim @ledger == Ledger { ..before.ledger, pumped: @ledger.pumped }
+  claim match before.nearest_to_pump(reach) {
+    some(index) => identical(@drops, before.drops[..index] + before.drops[index + 1..])
+    none => identical(@drops, before.drops)
+  }
 
-  // Held in the open, it takes nothing from any part of the ship that's walled off from there.
+  // It takes nothing from any part of the ship that's walled off from its intake.
   claim every room: Set<Tile> {
-    if seals(@layout, room)
-      and Spot.at(reach.x, reach.y) is some(hand)
-      and @layout.at(hand.tile()) == :open
-      and not room.has(hand.tile()) {
+    if seals(@layout, room) and not (@layout.intake(reach) is some(intake) and room.has(intake)) {
       identical(water_in(self, room), water_in(before, room))
     }
   }
 
-  var nearest: Size? = none, least = reach.radius_squared + 1
-  for index, drop in @drops {
-    distance = reach.to_spot(drop.at)
-    if distance < least { (nearest, least) = (index, distance) }
+  if @nearest_to_pump(reach) is some(index) { @pump(index) }
+}
+
+// A pump can draw a drop that's within its reach, and that a way within that reach joins to it.
+spec fn can_draw(layout: Layout, reach: Reach, drop: Drop) -> Bool {
+  reach.has(drop.at)
+    and layout.intake(reach) is some(intake)
+    and layout.joined(reach, intake).has(drop.at.tile())
+}
+
+fn Hold.nearest_to_pump(self, reach: Reach) -> Size? {
+  claim if result is some(index) {
+    index < @drops.size and can_draw(@layout, reach, @drops[index])
   }
 
-  if nearest is some(index) { @pump(index) }
+  claim every drop in @drops {
+    if can_draw(@layout, reach, drop) {
+      result is some(index) and reach.to_spot(@drops[index].at) <= reach.to_spot(drop.at)
+    }
+  }
+
+  joined = @layout.joined(reach, try @layout.intake(reach))
+  var nearest: Size? = none, least = reach.radius_squared + 1
+  for index, drop in @drops {
+    invariant match nearest {
+      some(best) => best < index
+        and joined.has(@drops[best].at.tile())
+        and least == reach.to_spot(@drops[best].at)
+        and least <= reach.radius_squared
+      none => least == reach.radius_squared + 1
+    }
+
+    invariant every other in @drops[..index] {
+      if joined.has(other.at.tile()) { least <= reach.to_spot(other.at) }
+    }
+
+    distance = reach.to_spot(drop.at)
+    if distance < least and joined.has(drop.at.tile()) { (nearest, least) = (index, distance) }
+  }
+
+  nearest
 }
 
 spec fn water_in(hold: Hold, room: Set<Tile>) -> [Drop] {

@@ -1,5 +1,6 @@
 // What each tile of the ship is made of, and how a drop of water may move among them.
-import ./grid { Column, Material, Spot, Tile, tile_count, tile_steps }
+import ./grid { Column, Material, Spot, Tile, columns, rows, tile_count, tile_steps }
+import ./reach { Reach }
 
 pub data Layout { materials: List<Material> } where materials.size == tile_count
 
@@ -90,4 +91,125 @@ pub fn Layout.way_out(self, from: Spot) -> Spot {
 
 fn Layout.is_open(self, x: Int, y: Int) -> Bool {
   Spot.at(x, y) is some(spot) and @at(spot.tile()) == :open
+}
+
+// ## Ways within a reach
+
+// Whether a way that keeps within a reach may go through a tile.
+pub fn Layout.is_way(self, reach: Reach, tile: Tile) -> Bool {
+  @at(tile) == :open and reach.touches(tile)
+}
+
+// Whether no way within a reach leads into or out of a set of tiles. That's so of any set that's
+// walled off, and also of one that can only be left by the far end of a wall.
+pub spec fn seals_within(layout: Layout, reach: Reach, room: Set<Tile>) -> Bool {
+  every a: Tile {
+    every b: Tile {
+      if share_a_side(a, b) and layout.is_way(reach, a) and layout.is_way(reach, b) {
+        room.has(a) == room.has(b)
+      }
+    }
+  }
+}
+
+// The tiles that a way within a reach joins to `start`.
+pub fn Layout.joined(self, reach: Reach, start: Tile) -> Set<Tile> {
+  claim result.has(start) == @is_way(reach, start)
+  claim every tile in result { @is_way(reach, tile) }
+  claim seals_within(self, reach, result)
+  claim every room: Set<Tile> {
+    if seals_within(self, reach, room) {
+      every tile in result { room.has(tile) == room.has(start) }
+    }
+  }
+
+  var found = Set<Tile>(), waiting = [start].list()
+  while waiting.pop() is some(tile) {
+    invariant found.has(start) or waiting.has(start) or not @is_way(reach, start)
+    invariant every a in found {
+      every b: Tile {
+        if share_a_side(a, b) and @is_way(reach, b) { found.has(b) or waiting.has(b) }
+      }
+    }
+
+    invariant every b in waiting {
+      b == start or any a in found { share_a_side(a, b) }
+    }
+
+    invariant every room: Set<Tile> {
+      if seals_within(self, reach, room) {
+        every a in found { room.has(a) == room.has(start) }
+      }
+    }
+
+    if @is_way(reach, tile) and found.add(tile) { waiting.extend(beside(tile)) }
+  }
+
+  found
+}
+
+fn beside(tile: Tile) -> List<Tile> {
+  claim every other: Tile { result.has(other) == share_a_side(tile, other) }
+
+  var tiles = List<Tile>()
+  if tile.column > 0 { tiles.push(Tile { ..tile, column: tile.column - 1 }) }
+  if tile.column < columns - 1 { tiles.push(Tile { ..tile, column: tile.column + 1 }) }
+  if tile.row < rows - 1 { tiles.push(Tile { ..tile, row: tile.row + 1 }) }
+  if tile.row > 0 { tiles.push(Tile { ..tile, row: tile.row - 1 }) }
+  tiles
+}
+
+// The one tile that a pump works from: the open tile that it's over, or else the nearest open one.
+pub fn Layout.intake(self, reach: Reach) -> Tile? {
+  claim if result is some(tile) { @at(tile) == :open }
+  claim if Spot.at(reach.x, reach.y) is some(spot) and @at(spot.tile()) == :open {
+    result == spot.tile()
+  } else {
+    result == @nearest_open(reach)
+  }
+
+  if Spot.at(reach.x, reach.y) is some(spot) and @at(spot.tile()) == :open { return spot.tile() }
+  @nearest_open(reach)
+}
+
+// A tie goes to the higher tile, and then to port.
+spec fn is_preferred(reach: Reach, a: Tile, b: Tile) -> Bool {
+  (reach.to_tile(a), -a.row, a.column) <= (reach.to_tile(b), -b.row, b.column)
+}
+
+fn Layout.nearest_open(self, reach: Reach) -> Tile? {
+  claim if result is some(tile) { @at(tile) == :open }
+  claim every other: Tile {
+    if @at(other) == :open { result is some(tile) and is_preferred(reach, tile, other) }
+  }
+
+  var nearest: Tile? = none
+  for row in reverse 0..rows {
+    invariant if nearest is some(best) { best.row >= row }
+    invariant every other: Tile {
+      if other.row >= row and @at(other) == :open {
+        nearest is some(best) and is_preferred(reach, best, other)
+      }
+    }
+
+    for column in 0..columns {
+      invariant if nearest is some(best) {
+        best.row > row or (best.row == row and best.column < column)
+      }
+
+      invariant every other: Tile {
+        if (other.row > row or (other.row == row and other.column < column))
+            and @at(other) == :open {
+          nearest is some(best) and is_preferred(reach, best, other)
+        }
+      }
+
+      tile = Tile { column, row }
+      if @at(tile) != :open { continue }
+      if nearest is some(best) and reach.to_tile(best) <= reach.to_tile(tile) { continue }
+      nearest = tile
+    }
+  }
+
+  nearest
 }
