@@ -1,4 +1,5 @@
-import ./grid
+import ./grid { Column, Tile }
+import ./sketch
 
 fn sail_for(edit world: World, settings: Settings, seconds: Int) {
   for _ in 0..seconds * 60 { world.step(settings) }
@@ -98,7 +99,7 @@ test "the pump only reaches the duct from the lower half of the deck's plating" 
   expect hold_pump(edit world, weather, (2.0, 6.8), 5) > 500
 }
 
-fn tonnes_in(world: World, left: grid.Column, right: grid.Column) -> Int {
+fn tonnes_in(world: World, left: Column, right: Column) -> Int {
   world.ferry.hold.drops.count(drop => left <= drop.at.tile().column <= right)
 }
 
@@ -110,4 +111,57 @@ test "the pump dries one lane, and leaves the next, though their wall is open at
   taken = hold_pump(edit world, without_swell(:partitions), (5.5, 7.2), 30)
   expect tonnes_in(world, 74, 96) == 92
   expect taken > 0 and tonnes_in(world, 51, 72) == inner - taken
+}
+
+// Draws without letting time pass, as in a pause, and expects the water only to have moved aside.
+fn draw_gently(edit world: World, tool: Tool, from: (F32, F32), to: (F32, F32)) {
+  before = world
+  drag(edit world, tool, from, to)
+  expect world.readings().ledger == before.readings().ledger
+  expect (world.readings().center.x - before.readings().center.x).abs() <= 0.01
+  for i, drop in world.ferry.hold.drops {
+    expect (hull.point_of(drop.at) - hull.point_of(before.ferry.hold.drops[i].at)).length() <= 0.5
+  }
+}
+
+fn widest_heel(edit world: World, weather: Weather, seconds: Int) -> F64 {
+  var widest = 0.0
+  for _ in 0..seconds * 60 {
+    world.step(Settings { weather })
+    widest = max(widest, world.ferry.motion.heel().abs())
+  }
+
+  widest
+}
+
+fn are_walls(world: World, tiles: [Tile]) -> Bool {
+  tiles.all(tile => world.ferry.hold.layout.is_solid(tile))
+}
+
+test "a wall along the duct leaves her upright, whichever way it's drawn" {
+  set_time_limit(120s)
+  var settled = World(:roll_tank)
+  sail_for(edit settled, Settings { weather: without_swell(:roll_tank) }, 60)
+  for start in [F32(-7.6), 7.6] {
+    var world = copy settled
+    draw_gently(edit world, :wall, (start, 6.4), (-start, 6.4))
+    expect are_walls(world, sketch.line(Tile { column: 19, row: 25 }, Tile { column: 80, row: 25 }))
+    expect world.readings().water_tonnes == 1512 and world.readings().center.x.abs() <= 0.01
+    expect widest_heel(edit world, without_swell(:roll_tank), 20) < 1.0
+  }
+}
+
+test "a tank that's drawn in a flooded hold is sealed, and leaves her upright" {
+  set_time_limit(120s)
+  var world = World(:empty_ship)
+  settings = Settings { weather: without_swell(:empty_ship), tool: :pour }
+  for side in [F32(-7.1), 7.1] { drag(edit world, :wall, (side, 0.9), (side, 6.9)) }
+  world.obey(:press(seen_at(world, (0.1, 6.0))), settings)
+  while world.readings().water_tonnes < 2400 { world.step(settings) }
+  world.obey(:release, settings)
+  sail_for(edit world, settings, 60)
+
+  draw_gently(edit world, :tank, (-5.1, 1.4), (5.1, 2.6))
+  expect are_walls(world, sketch.box(Tile { column: 29, row: 5 }, Tile { column: 70, row: 10 }))
+  expect widest_heel(edit world, settings.weather, 20) < 1.0
 }
