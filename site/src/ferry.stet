@@ -6,7 +6,7 @@ import ./balance { Balance }
 import ./cargo { Cargo, Wagon }
 import ./flow/flow { Flow, Leak, drops_per_tile }
 import ./grid { Across, Column, Row, Spot, Tile, rows, steps_per_meter, tile_meters, tile_steps }
-import ./hold { Drop, Hold, Source, Stir }
+import ./hold { Drop, Hold, Source, Stir, only_moved_aside }
 import ./hull { Point }
 import ./motion { Felt, Motion }
 import ./swell { Swell, gravity }
@@ -139,6 +139,8 @@ pub fn Ferry.pump_dry(edit self) { @hold.pump_dry() }
 
 // No wall is built through a wagon.
 pub fn Ferry.build(edit self, tiles: [Tile]) {
+  claim only_moved_aside(old @hold, @hold)
+
   for tile in tiles {
     if @cargo.find(tile) is none { @hold.build(tile) }
   }

@@ -1,4 +1,5 @@
 import ./grid { centerline }
+import ./sketch
 import ./swell { Weather }
 
 const calm = Swell { weather: Weather { height: 0.0, period: 8.0 } }
@@ -204,4 +205,67 @@ test "the pump takes just the water that's joined to it within its reach, neares
 
   ferry.pump(at, 1.2)
   expect ferry.hold.drops.size == left.size and ferry.hold.ledger.pumped == due.size
+}
+
+// The open tiles that water could get to from a spot without going over half a meter.
+fn places_for(spot: Spot, ferry: Ferry) -> List<Tile> {
+  near = patch_around(spot.tile()).filter(tile => {
+    ferry.hold.layout.at(tile) == :open and meters_between(hull.point_of(spot), tile) <= 0.5
+  })
+
+  // A tile's top and starboard edges belong to the next, so its water stays a step short of them.
+  joined_to(spot.tile(), near).filter(tile => {
+    (left, bottom) = (tile.column * tile_steps, tile.row * tile_steps)
+    nearest = Spot {
+      x: spot.x.clamp(left, left + tile_steps - 1),
+      y: spot.y.clamp(bottom, bottom + tile_steps - 1),
+    }
+
+    (hull.point_of(nearest) - hull.point_of(spot)).length() <= 0.5
+  })
+}
+
+type Shape = wall | baffle | tank
+
+test "a stroke moves only the water in its way, just aside, and builds all that it can" (
+  seed: u32,
+  shape: Shape,
+) {
+  var chance = random.new(seed)
+  patch = patch_around(Tile { column: chance.below(grid.columns), row: chance.below(rows) })
+  before = cluttered(patch, edit chance)
+  (from, to) = (patch[chance.below(patch.size)], patch[chance.below(patch.size)])
+  stroke = match shape {
+    :wall => sketch.line(from, to)
+    :baffle => sketch.baffle(from, to)
+    :tank => sketch.box(from, to)
+  }
+
+  var after = copy before
+  after.build(stroke)
+  expect after.hold.ledger == before.hold.ledger
+  built = patch.filter(tile => after.hold.layout.at(tile) != before.hold.layout.at(tile))
+  expect built.all(tile => stroke.has(tile))
+  for i, drop in before.hold.drops {
+    now = after.hold.drops[i].at
+    if built.has(drop.at.tile()) {
+      expect (hull.point_of(now) - hull.point_of(drop.at)).length() <= 0.5
+      expect places_for(drop.at, before).has(now.tile())
+    } else {
+      expect now == drop.at
+    }
+  }
+
+  // A tile is only left if its own water has no place outside the stroke, and if some of the water
+  // that ends up there could go nowhere else at all.
+  for left in stroke.filter(tile => after.hold.layout.at(tile) == :open) {
+    expect before.hold.drops.any(drop => {
+      drop.at.tile() == left and places_for(drop.at, before).all(tile => stroke.has(tile))
+    })
+
+    expect before.hold.drops.any(drop => {
+      stroke.has(drop.at.tile())
+        and places_for(drop.at, before).filter(tile => not built.has(tile)) == [left]
+    })
+  }
 }

@@ -193,6 +193,17 @@ pub fn Hold.flow(edit self, moves: [Move]) {
 
 // ## Building
 
+// No drop has moved but those whose tiles are now walls, and none by more than half a meter, which
+// is 8,192 steps.
+pub spec fn only_moved_aside(before: Hold, after: Hold) -> Bool {
+  after.drops.size == before.drops.size
+    and every i, drop in before.drops {
+      (across, up) = (after.drops[i].at.x - drop.at.x, after.drops[i].at.y - drop.at.y)
+      across * across + up * up <= 8192 * 8192
+        and (identical(after.drops[i], drop) or after.layout.at(drop.at.tile()) == :wall)
+    }
+}
+
 // Builds a wall in an open tile, and shoves any water there into the next. It's refused if that
 // water has nowhere to go.
 pub fn Hold.build(edit self, tile: Tile) {
