@@ -8,7 +8,7 @@ A ferry in cross-section rides a swell, in the browser, drawn by WebGPU. Loose w
 
 ## What you can do
 - **Pour** water into any compartment, and **pump** it out. The pump takes the nearest water within 1.2 m of the hand that's joined to it through open tiles, side to side. That way has to keep to tiles that its reach touches, so a nearby gap counts and the far end of a wall doesn't. If the hand isn't over an open tile, the pump works from the nearest open one alone, going by the distance to its edge. A tie goes to the higher, and then to port. *Pump dry* and salvage empty everything.
-- Draw **walls**, **baffles** with gaps in them, and **tanks**. **Cut** anything yellow, which includes the car deck and the bulwarks.
+- Draw **walls**, **baffles** with gaps in them, and **tanks**. **Cut** anything yellow, which includes the car deck and the bulwarks. Water in the way of a stroke moves to the nearest clear spot that it can get to through open tiles within 0.5 m. A tile is left unbuilt only if it's under a wagon, or its water has no such spot. A tile that's left for its water can take its neighbors' too, so that they can be built.
 - Load **cars, lorries and tankers**, drag them about, and take off their lashings.
 - Set the **swell's** height and period, turn on the sprinklers, or have the camera ride along with her.
 - Watch the **looping trace** of her roll. The violet loop is the same ship with her water frozen amidships.
@@ -23,6 +23,7 @@ The water is whole drops of one tonne, at whole-number places on a grid of tiles
 - **The water adds up.** The drops aboard always equal those poured and spilled in, less those pumped and spilled out. Each of those four changes its own figure in the ledger and no other. Only a drop that has got outside the hull is spilled out. (hold.stet)
 - **Water never crosses a solid partition.** Take any set of tiles that's walled off, in any shape, even by walls that touch only at their corners. No drop enters or leaves it by flowing, or by being shoved aside for a new wall, and no drop is ever inside a wall. Nothing else holds a drop back from the move that's proposed for it, but the edge of the grid. (hold.stet, layout.stet)
 - **The pump never takes water from behind a solid partition.** It takes nothing from any part of the ship that's walled off from the tile that it works from. That tile, and the drop that it takes, are the ones that the rule above gives, and it takes one whenever it can. (hold.stet, layout.stet)
+- **Drawing only moves water just aside.** A stroke moves no drop more than 0.5 m, and moves none but those whose tiles it builds on. Each keeps to a way through open tiles within that reach, so it can't hop a wall that's open at its far end. Wagons aside, it leaves an open tile unbuilt only if a drop there has no spot to go to outside the stroke. (hold.stet, ferry.stet)
 - **The balance comes from where everything lies.** Her weight, and its moments across and up, are the exact sums over the empty ship, every drop and every wagon. Moving any one drop changes them by just that move. (balance.stet)
 - **Wagons** stay between her sides, and never overlap each other. (cargo.stet)
 
@@ -30,6 +31,7 @@ The water is whole drops of one tonne, at whole-number places on a grid of tiles
 - That the solver's moves are like water's: it settles level, keeps its volume, sloshes at the period that theory gives, and finds its level through a gap.
 - Turning those sums into G and her inertia, and that she floats, lists, rolls and capsizes by them as the textbook says.
 - That the hose and the sea act in the right places, that the pump's reach is measured rightly from the hand, and that no wall shares a tile with a wagon.
+- That a stroke builds every tile that it can when some have to be left, and that a long wall or a tank drawn in water leaves her within 1° of upright.
 - That the first six lessons turn out as they're meant to. The roll tank cuts her roll to under a quarter.
 - That the picture shows the sky, the sea, the hull, walls, water, spills, wagons, G and B where they should be, and that the panel's figures are right. The smoke, rain, gulls, fish, passengers and curved arrow have only been looked at. It has only been drawn on Chromium's software GPU.
 
@@ -38,6 +40,7 @@ It's for teaching, and not for designing a ship.
 - The sea that comes in through a sunken opening counts as *spilled in*, and the sprinklers' water as *poured*.
 - She carries at most 6,000 t of water, and any more is refused. So a capsized ship floats keel up, and never sinks.
 - Water and wagons act on her by their weight and place, and not by the jolt of striking a wall. Walls weigh nothing.
+- A new wall takes up its room at once, so a long one drawn in a full duct can splash water out of the wells.
 - Water passes through wagons, air is never trapped, and a wagon stays at deck height even over a hole or upside down.
 - The sea lifts her hull up to the rail, whether or not the bulwarks have been cut.
 

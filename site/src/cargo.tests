@@ -19,7 +19,7 @@ test "wagons may touch, but not overlap" {
 
 test "a car fits under a beam that stops a lorry" {
   var hold = Hold(hull.bare_layout())
-  hold.build(Tile { column: 53, row: hull.deck_row + 8 })
+  hold.build([Tile { column: 53, row: hull.deck_row + 8 }])
   expect not Cargo().has_room(lorry, hold.layout)
   expect Cargo().has_room(Wagon { kind: :car, x: centerline }, hold.layout)
 }

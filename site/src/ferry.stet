@@ -141,9 +141,7 @@ pub fn Ferry.pump_dry(edit self) { @hold.pump_dry() }
 pub fn Ferry.build(edit self, tiles: [Tile]) {
   claim only_moved_aside(old @hold, @hold)
 
-  for tile in tiles {
-    if @cargo.find(tile) is none { @hold.build(tile) }
-  }
+  @hold.build(tiles.filter(tile => @cargo.find(tile) is none))
 }
 
 pub fn Ferry.cut(edit self, tiles: [Tile]) {

@@ -2,7 +2,7 @@
 // can only change a Hold through these methods, so its rules hold whatever the flow proposes.
 import vectors
 import ./grid { Material, Spot, Tile }
-import ./layout { Layout, Stride, seals }
+import ./layout { Layout, Stride, can_shove, seals }
 import ./reach { Reach }
 
 // More drops than this would be too slow to move, and far fewer are enough to capsize her.
@@ -196,36 +196,85 @@ pub fn Hold.flow(edit self, moves: [Move]) {
 // No drop has moved but those whose tiles are now walls, and none by more than half a meter, which
 // is 8,192 steps.
 pub spec fn only_moved_aside(before: Hold, after: Hold) -> Bool {
-  after.drops.size == before.drops.size
-    and every i, drop in before.drops {
-      (across, up) = (after.drops[i].at.x - drop.at.x, after.drops[i].at.y - drop.at.y)
-      across * across + up * up <= 8192 * 8192
-        and (identical(after.drops[i], drop) or after.layout.at(drop.at.tile()) == :wall)
-    }
+  after.drops.size == before.drops.size and every i, drop in before.drops {
+    (across, up) = (after.drops[i].at.x - drop.at.x, after.drops[i].at.y - drop.at.y)
+    across * across + up * up <= 8192 * 8192
+      and (identical(after.drops[i], drop) or after.layout.at(drop.at.tile()) == :wall)
+  }
 }
 
-// Builds a wall in an open tile, and shoves any water there into the next. It's refused if that
-// water has nowhere to go.
-pub fn Hold.build(edit self, tile: Tile) {
-  claim nothing_crossed(old self, self)
-  claim every other: Tile {
-    other == tile or @layout.at(other) == (old @layout).at(other)
+// Builds a stroke's walls in its open tiles, and shoves any water there just aside. They go up all
+// at once, so that no drop is passed along from each to the next.
+pub fn Hold.build(edit self, stroke: [Tile]) {
+  spec before = old self
+  claim nothing_crossed(before, self)
+  claim only_moved_aside(before, self)
+  claim every i, drop in before.drops {
+    @drops[i].at == drop.at or can_shove(before.layout, drop.at, @drops[i].at)
   }
 
-  claim @layout.at(tile) == (old @layout).at(tile)
-    or ((old @layout).at(tile) == :open and @layout.at(tile) == :wall)
-  claim if (old @layout).at(tile) == :open and (old @drops).all(drop => drop.at.tile() != tile) {
-    @layout.at(tile) == :wall
+  claim every tile: Tile {
+    @layout.at(tile) == before.layout.at(tile)
+      or (stroke.has(tile) and before.layout.at(tile) == :open and @layout.at(tile) == :wall)
   }
 
-  if @layout.at(tile) != :open { return }
-  @drops = @drops.map(drop => if drop.at.tile() == tile {
-    Drop { ..drop, at: @layout.way_out(drop.at) }
-  } else {
-    drop
+  claim every tile in stroke {
+    if @layout.at(tile) == :open {
+      any drop in before.drops {
+        drop.at.tile() == tile and is_cornered(before.layout, drop, stroke)
+      }
+    }
+  }
+
+  walls = @buildable(stroke)
+  @drops = @drops.map(drop => Drop {
+    ..drop,
+    at: @layout.way_out(drop.at, walls) else panic("every drop has a way out of what's buildable"),
   })
 
-  if @drops.all(drop => drop.at.tile() != tile) { @layout.materials[tile.index()] = :wall }
+  for tile in walls { @layout.materials[tile.index()] = :wall }
+}
+
+// Whether a drop can't be shoved anywhere that's clear of a stroke.
+spec fn is_cornered(layout: Layout, drop: Drop, stroke: [Tile]) -> Bool {
+  every to: Spot {
+    if can_shove(layout, drop.at, to) { stroke.has(to.tile()) }
+  }
+}
+
+// The open tiles of a stroke, less those that are needed for water that has nowhere else to go.
+fn Hold.buildable(self, stroke: [Tile]) -> Set<Tile> {
+  claim every tile in result { stroke.has(tile) and @layout.at(tile) == :open }
+  claim every drop in @drops { @layout.way_out(drop.at, result) is not none }
+  claim every tile in stroke {
+    if @layout.at(tile) == :open and not result.has(tile) {
+      any drop in @drops {
+        drop.at.tile() == tile and is_cornered(@layout, drop, stroke)
+      }
+    }
+  }
+
+  planned = Set.of(stroke.filter(tile => @layout.at(tile) == :open))
+  var walls = planned
+  for done, drop in @drops {
+    invariant every tile in walls { planned.has(tile) }
+    invariant every other in @drops[..done] {
+      if walls.has(other.at.tile()) { @layout.way_out(other.at, planned) is not none }
+    }
+
+    if @layout.way_out(drop.at, planned) is none { walls.swap_remove(drop.at.tile()) }
+  }
+
+  // A tile that's left open can take its neighbors' water, so some of them can be built after all.
+  for tile in planned {
+    invariant every drop in @drops { @layout.way_out(drop.at, walls) is not none }
+
+    if walls.add(tile) and @drops.any(drop => @layout.way_out(drop.at, walls) is none) {
+      walls.swap_remove(tile)
+    }
+  }
+
+  walls
 }
 
 // Takes down a wall. The shell can't be cut.

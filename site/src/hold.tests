@@ -8,7 +8,7 @@ fn diagonal_hold() -> Hold {
   var materials = List.filled(tile_count, Material.open)
   for row in 0..rows { materials[tile(0, row).index()] = :outside }
   var hold = Hold(Layout { materials })
-  for row in 0..rows { hold.build(tile(row + 5, row)) }
+  for row in 0..rows { hold.build([tile(row + 5, row)]) }
   hold
 }
 
@@ -61,15 +61,35 @@ test "a new wall shoves water to its nearer side" {
     hold.add(Drop { at: Spot { ..middle, x: middle.x + offset } }, :hose)
   }
 
-  hold.build(tile(50, 3))
+  hold.build([tile(50, 3)])
   expect hold.layout.at(tile(50, 3)) == :wall
   expect hold.drops.map(drop => drop.at.tile()) == [tile(49, 3), tile(51, 3)]
+}
+
+test "a tank's corner is built against two old walls, and its water goes inside" {
+  var hold = diagonal_hold()
+  hold.build([tile(49, 3), tile(50, 2)])
+  pour_at(edit hold, tile(50, 3))
+  hold.build([tile(50, 3), tile(51, 3), tile(50, 4)])
+  expect hold.layout.at(tile(50, 3)) == :wall and hold.drops[0].at.tile() == tile(51, 4)
+}
+
+test "a wall that fills a flooded pipe leaves just the tile that its water needs" {
+  var hold = diagonal_hold()
+  pipe = List.filled_by(5, k => tile(50 + k, 3))
+  hold.build(
+    pipe.flat_map(part => [tile(part.column, 2), tile(part.column, 4)]) + [tile(49, 3), tile(55, 3)]
+  )
+  for part in pipe { pour_at(edit hold, part) }
+  hold.build(pipe)
+  expect pipe.filter(part => hold.layout.at(part) == :open) == [tile(52, 3)]
+  expect hold.drops.map(drop => drop.at.tile().column) == [52; 5]
 }
 
 test "a wall can't be built on water that has nowhere to go" {
   var hold = diagonal_hold()
   pour_at(edit hold, tile(50, 3))
-  for around in [tile(49, 3), tile(51, 3), tile(50, 2), tile(50, 4)] { hold.build(around) }
-  hold.build(tile(50, 3))
+  for around in [tile(49, 3), tile(51, 3), tile(50, 2), tile(50, 4)] { hold.build([around]) }
+  hold.build([tile(50, 3)])
   expect hold.layout.at(tile(50, 3)) == :open and hold.drops[0].at.tile() == tile(50, 3)
 }

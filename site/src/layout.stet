@@ -72,27 +72,6 @@ fn Layout.is_clear(self, x: Int, y: Int) -> Bool {
   Spot.at(x, y) is some(spot) and not @is_solid(spot.tile())
 }
 
-// The same place in an open tile next door, on the nearer side if it can be. It's `from` itself if
-// there's none.
-pub fn Layout.way_out(self, from: Spot) -> Spot {
-  proved require not @is_solid(from.tile())
-  claim not @is_solid(result.tile())
-  claim every room: Set<Tile> {
-    if seals(self, room) { room.has(result.tile()) == room.has(from.tile()) }
-  }
-
-  nearer = if from.x % tile_steps < tile_steps / 2 { -tile_steps } else { tile_steps }
-  if @is_open(from.x + nearer, from.y) { return @slide(from, nearer, 0) }
-  if @is_open(from.x - nearer, from.y) { return @slide(from, -nearer, 0) }
-  if @is_open(from.x, from.y + tile_steps) { return @slide(from, 0, tile_steps) }
-  if @is_open(from.x, from.y - tile_steps) { return @slide(from, 0, -tile_steps) }
-  from
-}
-
-fn Layout.is_open(self, x: Int, y: Int) -> Bool {
-  Spot.at(x, y) is some(spot) and @at(spot.tile()) == :open
-}
-
 // ## Ways within a reach
 
 // Whether a way that keeps within a reach may go through a tile.
@@ -212,4 +191,39 @@ fn Layout.nearest_open(self, reach: Reach) -> Tile? {
   }
 
   nearest
+}
+
+// ## Making room for a wall
+
+const longest_shove = 2 * tile_steps
+
+fn shove_from(spot: Spot) -> Reach {
+  // Half a meter is 8,192 steps.
+  claim result == Reach { x: spot.x, y: spot.y, radius_squared: 8192 * 8192 }
+
+  Reach { x: spot.x, y: spot.y, radius_squared: longest_shove * longest_shove }
+}
+
+// Whether a drop could be shoved from one spot to another.
+pub spec fn can_shove(layout: Layout, from: Spot, to: Spot) -> Bool {
+  shove_from(from).has(to) and layout.joined(shove_from(from), from.tile()).has(to.tile())
+}
+
+// Where a drop goes when `walls` are built. If it's in their way, that's the nearest spot that's
+// clear of them, and none if it can't be shoved to any.
+pub fn Layout.way_out(self, from: Spot, walls: Set<Tile>) -> Spot? {
+  claim if not walls.has(from.tile()) { result == from }
+  claim if walls.has(from.tile()) and result is some(to) {
+    can_shove(self, from, to) and not walls.has(to.tile())
+  }
+  claim every to: Spot { if can_shove(self, from, to) and not walls.has(to.tile()) { result is not none } }
+
+  if not walls.has(from.tile()) { return from }
+  reach = shove_from(from)
+  @joined(reach, from.tile())
+    .keys()
+    .filter(tile => not walls.has(tile))
+    .map(tile => reach.nearest_in(tile))
+    .filter(spot => reach.has(spot))
+    .min_by(spot => reach.to_spot(spot))
 }

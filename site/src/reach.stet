@@ -27,3 +27,14 @@ pub fn Reach.to_tile(self, tile: Tile) -> Int {
 }
 
 pub fn Reach.touches(self, tile: Tile) -> Bool { @to_tile(tile) <= @radius_squared }
+
+// The spot in a tile that's nearest to its center.
+pub fn Reach.nearest_in(self, tile: Tile) -> Spot {
+  claim result.tile() == tile
+  claim every spot: Spot { if spot.tile() == tile { @to_spot(result) <= @to_spot(spot) } }
+
+  Spot {
+    x: @x.clamp(tile.column * tile_steps, (tile.column + 1) * tile_steps - 1),
+    y: @y.clamp(tile.row * tile_steps, (tile.row + 1) * tile_steps - 1),
+  }
+}

@@ -12,7 +12,7 @@ fn fill(edit hold: Hold, left: Int, right: Int, bottom: Int, top: Int) {
 }
 
 fn wall(edit hold: Hold, column: Int, bottom: Int, top: Int) {
-  for row in bottom..top { hold.build(tile(column, row)) }
+  for row in bottom..top { hold.build([tile(column, row)]) }
 }
 
 // A tank 5 m wide, from column 40 up to 60, on the floor of the hold.
