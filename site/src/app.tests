@@ -113,6 +113,14 @@ test "the number keys choose tools, and pouring ends a pause" {
   expect tab.is_visible("Pause")
 }
 
+test "the first lesson advises a gap, warns against walls, and points to Partitions" {
+  tab = test_tabs.open_tab("/")
+  text = tab.texts(css(".lesson p"))[0]
+  expect text.contains("Cut a gap at the foot of the starboard bulwark")
+  expect text.contains("Walls drawn now would only pen the water on the low side")
+  expect text.contains("See Partitions for walls that were there from the start")
+}
+
 fn figures(tab: BrowserTab, list: Str) -> List<Text> { tab.texts(css("{list} dd")) }
 
 test "the panel gives the full tank's loading, and counts what's pumped" {

@@ -165,3 +165,13 @@ test "a tank that's drawn in a flooded hold is sealed, and leaves her upright" {
   expect are_walls(world, sketch.box(Tile { column: 29, row: 5 }, Tile { column: 70, row: 10 }))
   expect widest_heel(edit world, settings.weather, 20) < 1.0
 }
+
+test "a gap at the foot of the starboard bulwark steadies the wet deck" {
+  set_time_limit(60s)
+  var world = World(:wet_deck)
+  settings = Settings { weather: Lesson.wet_deck.weather() }
+  sail_for(edit world, settings, 20)
+  drag(edit world, :cut, (11.9, 7.1), (11.9, 7.6))
+  sail_for(edit world, settings, 80)
+  expect world.readings().trace.widest() < 8.0
+}
