@@ -18,6 +18,20 @@ pub table Lesson | title: Str    | height: F64 | period: F64 {
   empty_ship     | "Empty ship"  | 1.0         | 8.0
 }
 
+// What the page says about it.
+pub fn Lesson.story(self) -> Str {
+  match self {
+    :wet_deck => "Just 400 t of water, shin deep, runs to the low side and holds her there. Draw walls on the deck to steady her."
+    :full_tank => "The same 400 t on the same sea, in a full tank. It has nowhere to run, so she hardly notices. Cut the tank open and see."
+    :partitions => "The same 400 t on deck, split into four lanes. Each can only run a little way. Cut gaps, and see how many she can spare."
+    :roll_tank => "The water in this U swings a quarter of a beat behind the ship, and pushes against her roll. Wall off the duct, or change the period."
+    :loose_cargo =>
+      "The swell keeps time with her roll, and nothing is lashed. Act before the tankers skid."
+    :fire_drill => "The sprinklers are pouring 15 t a second, and she has about a minute. Keep them running, and keep her afloat."
+    :empty_ship => "She's yours. Can you build a tank that calms her in an 8 second swell? One that's hung high works best."
+  }
+}
+
 pub fn Lesson.weather(self) -> Weather { Weather { height: @height, period: @period } }
 
 pub fn Lesson.is_lashed(self) -> Bool { self != :loose_cargo }

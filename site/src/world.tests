@@ -166,12 +166,25 @@ test "a tank that's drawn in a flooded hold is sealed, and leaves her upright" {
   expect widest_heel(edit world, settings.weather, 20) < 1.0
 }
 
-test "a gap at the foot of the starboard bulwark steadies the wet deck" {
-  set_time_limit(60s)
+table Remedy | advice: Str {
+  walls      | "Draw walls"
+  gap        | "Cut a gap at the foot of the starboard bulwark"
+}
+
+// The moments fall on each quarter of the swell, before and after she has taken her list.
+test "the wet deck's text advises just the remedy that steadies her, whenever it's tried" {
+  set_time_limit(120s)
+  (remedy, moment) = (each(Remedy.walls, Remedy.gap), each(0, 9, 18, 20, 27))
   var world = World(:wet_deck)
   settings = Settings { weather: Lesson.wet_deck.weather() }
-  sail_for(edit world, settings, 20)
-  drag(edit world, :cut, (11.9, 7.1), (11.9, 7.6))
+  sail_for(edit world, settings, moment)
+  match remedy {
+    :walls => for x in [F32(-5.9), 0.1, 5.9] { drag(edit world, :wall, (x, 7.1), (x, 9.4)) }
+    :gap => drag(edit world, :cut, (11.9, 7.1), (11.9, 7.6))
+  }
+
   sail_for(edit world, settings, 80)
-  expect world.readings().trace.widest() < 8.0
+  is_steady = world.readings().trace.widest() < 8.0
+  expect is_steady == (remedy == :gap)
+  expect Lesson.wet_deck.story().contains(remedy.advice) == is_steady
 }
