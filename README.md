@@ -32,7 +32,7 @@ The water is whole drops of one tonne, at whole-number places on a grid of tiles
 - Turning those sums into G and her inertia, and that she floats, lists, rolls and capsizes by them as the textbook says.
 - That the hose and the sea act in the right places, that the pump's reach is measured rightly from the hand, and that no wall shares a tile with a wagon.
 - That a stroke builds every tile that it can when some have to be left, and that a long wall or a tank drawn in water leaves her within 1° of upright.
-- That the first six lessons turn out as they're meant to. The roll tank cuts her roll to under a quarter.
+- That the first six lessons turn out as they're meant to. The roll tank cuts her roll to under a quarter. On the wet deck, the gap that its text advises brings her under 8°, and walls drawn there don't.
 - That the picture shows the sky, the sea, the hull, walls, water, spills, wagons, G and B where they should be, and that the panel's figures are right. The smoke, rain, gulls, fish, passengers and curved arrow have only been looked at. It has only been drawn on Chromium's software GPU.
 
 ## What the model leaves out

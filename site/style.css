@@ -28,7 +28,7 @@ aside { display: flex; flex-direction: column; gap: 0.7rem; padding: 0.9rem 1.1r
 aside h1 { margin: 0; font: 600 1.35rem/1.2 Georgia, serif; }
 aside p { margin: 0; }
 aside section { display: grid; gap: 0.45rem; padding-top: 0.7rem; border-top: 1px solid var(--rule); }
-.lesson { min-height: 5.3rem; margin: 0; padding: 0; color: #c3d3e8; }
+.lesson { flex: none; min-height: 5.3rem; margin: 0; padding: 0; color: #c3d3e8; }
 
 .plot { display: grid; grid-template-rows: minmax(0, 1fr) auto; flex: 1 1 0; min-height: 12rem; max-height: 22rem; margin: 0; }
 .plot svg { width: 100%; height: 100%; }

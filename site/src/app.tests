@@ -1,4 +1,5 @@
 import test_tabs { BrowserTab, TestColor, css, open_blank_tab, wait }
+import ./lessons
 
 with test_tabs
 
@@ -248,4 +249,16 @@ test "a phone has room for every tool" {
   tab.visit("/")
   last = tab.bounding_box("Pause")
   expect last.x + last.width <= 360.0 and not tab.overflows_horizontally(css("aside"))
+}
+
+test "no lesson's text runs into the plot, even in a short window" {
+  set_time_limit(16m)
+  tab = open_blank_tab()
+  tab.resize(980, 620)
+  tab.visit("/")
+  for lesson in lessons.Lesson.all {
+    tab.click(lesson.title)
+    text = tab.bounding_box(css(".lesson p"))
+    expect text.y + text.height <= tab.bounding_box(css(".plot")).y
+  }
 }
