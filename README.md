@@ -23,15 +23,15 @@ The water is whole drops of one tonne, at whole-number places on a grid of tiles
 - **The water adds up.** The drops aboard always equal those poured and spilled in, less those pumped and spilled out. Each of those four changes its own figure in the ledger and no other. Only a drop that has got outside the hull is spilled out. (hold.stet)
 - **Water never crosses a solid partition.** Take any set of tiles that's walled off, in any shape, even by walls that touch only at their corners. No drop enters or leaves it by flowing, or by being shoved aside for a new wall, and no drop is ever inside a wall. Nothing else holds a drop back from the move that's proposed for it, but the edge of the grid. (hold.stet, layout.stet)
 - **The pump never takes water from behind a solid partition.** It takes nothing from any part of the ship that's walled off from the tile that it works from. That tile, and the drop that it takes, are the ones that the rule above gives, and it takes one whenever it can. (hold.stet, layout.stet)
-- **Drawing only moves water just aside.** A stroke moves no drop more than 0.5 m, and moves none but those whose tiles it builds on. Each keeps to a way through open tiles within that reach, so it can't hop a wall that's open at its far end. Wagons aside, it leaves an open tile unbuilt only if a drop there has no spot to go to outside the stroke. (hold.stet, ferry.stet)
+- **Drawing only moves water just aside.** A stroke moves no drop more than 0.5 m, and moves none but those whose tiles it builds on. Each keeps to a way through open tiles within that reach, so it can't hop a wall that's open at its far end. An open tile is left unbuilt only if a drop there has no spot to go to outside the stroke. Taking the tiles under wagons out of the stroke first is only tested. (hold.stet, ferry.stet)
 - **The balance comes from where everything lies.** Her weight, and its moments across and up, are the exact sums over the empty ship, every drop and every wagon. Moving any one drop changes them by just that move. (balance.stet)
 - **Wagons** stay between her sides, and never overlap each other. (cargo.stet)
 
 **Only tested**
 - That the solver's moves are like water's: it settles level, keeps its volume, sloshes at the period that theory gives, and finds its level through a gap.
 - Turning those sums into G and her inertia, and that she floats, lists, rolls and capsizes by them as the textbook says.
-- That the hose and the sea act in the right places, that the pump's reach is measured rightly from the hand, and that no wall shares a tile with a wagon.
-- That a stroke builds every tile that it can when some have to be left, and that a long wall or a tank drawn in water leaves her within 1° of upright.
+- That the hose and the sea act in the right places, that the pump's reach and its distances to drops and tiles are measured rightly, and that no wall shares a tile with a wagon.
+- That shoved water takes the nearer side, and that a stroke builds every tile that it can when some have to be left. A wall along the roll tank's duct, or a tank drawn in a flooded hold, leaves her within 1° of upright in a calm.
 - That the first six lessons turn out as they're meant to. The roll tank cuts her roll to under a quarter. On the wet deck, the gap that its text advises brings her under 8°, and walls drawn there don't.
 - That the picture shows the sky, the sea, the hull, walls, water, spills, wagons, G and B where they should be, and that the panel's figures are right. The smoke, rain, gulls, fish, passengers and curved arrow have only been looked at. It has only been drawn on Chromium's software GPU.
 

@@ -115,6 +115,7 @@ pub fn Layout.joined(self, reach: Reach, start: Tile) -> Set<Tile> {
       b == start or any a in found { share_a_side(a, b) }
     }
 
+    // So the search never leaves any room that it began in.
     invariant every room: Set<Tile> {
       if seals_within(self, reach, room) {
         every a in found { room.has(a) == room.has(start) }
@@ -162,9 +163,9 @@ fn Layout.nearest_open(self, reach: Reach) -> Tile? {
     if @at(other) == :open { result is some(tile) and is_preferred(reach, tile, other) }
   }
 
+  // The tiles are tried in the order that breaks a tie, so only a nearer one replaces the best.
   var nearest: Tile? = none
   for row in reverse 0..rows {
-    invariant if nearest is some(best) { best.row >= row }
     invariant every other: Tile {
       if other.row >= row and @at(other) == :open {
         nearest is some(best) and is_preferred(reach, best, other)
@@ -174,13 +175,6 @@ fn Layout.nearest_open(self, reach: Reach) -> Tile? {
     for column in 0..columns {
       invariant if nearest is some(best) {
         best.row > row or (best.row == row and best.column < column)
-      }
-
-      invariant every other: Tile {
-        if (other.row > row or (other.row == row and other.column < column))
-            and @at(other) == :open {
-          nearest is some(best) and is_preferred(reach, best, other)
-        }
       }
 
       tile = Tile { column, row }
@@ -216,7 +210,10 @@ pub fn Layout.way_out(self, from: Spot, walls: Set<Tile>) -> Spot? {
   claim if walls.has(from.tile()) and result is some(to) {
     can_shove(self, from, to) and not walls.has(to.tile())
   }
-  claim every to: Spot { if can_shove(self, from, to) and not walls.has(to.tile()) { result is not none } }
+
+  claim every to: Spot {
+    if can_shove(self, from, to) and not walls.has(to.tile()) { result is not none }
+  }
 
   if not walls.has(from.tile()) { return from }
   reach = shove_from(from)

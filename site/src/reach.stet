@@ -1,5 +1,5 @@
-// A circle in the ship's cross-section, such as the pump can draw from. It's measured in steps, and
-// lengths are kept squared, so that they're whole numbers.
+// A circle in the ship's cross-section, such as the pump can draw from or a drop can be shoved
+// within. It's measured in steps, and lengths are kept squared, so that they're whole numbers.
 import ./grid { Spot, Tile, tile_steps }
 
 // A hand can be dragged well off the grid.
@@ -31,7 +31,9 @@ pub fn Reach.touches(self, tile: Tile) -> Bool { @to_tile(tile) <= @radius_squar
 // The spot in a tile that's nearest to its center.
 pub fn Reach.nearest_in(self, tile: Tile) -> Spot {
   claim result.tile() == tile
-  claim every spot: Spot { if spot.tile() == tile { @to_spot(result) <= @to_spot(spot) } }
+  claim every spot: Spot {
+    if spot.tile() == tile { @to_spot(result) <= @to_spot(spot) }
+  }
 
   Spot {
     x: @x.clamp(tile.column * tile_steps, (tile.column + 1) * tile_steps - 1),
