@@ -19,6 +19,9 @@ const light_ship = Balance {
   spread: hull.light_tonnes * (light_y * light_y + light_radius * light_radius),
 }
 
+// The square of the steps from the middle of the keel to a place on the grid.
+spec fn squared_from_keel(x: Int, y: Int) -> Int { (x - centerline) * (x - centerline) + y * y }
+
 pub fn Balance.of(drops: [Drop], wagons: [Wagon]) -> Balance {
   claim result.tonnes == hull.light_tonnes + drops.size + wagons.sum(wagon => wagon.kind.tonnes)
   claim result.to_starboard
@@ -28,6 +31,10 @@ pub fn Balance.of(drops: [Drop], wagons: [Wagon]) -> Balance {
     == hull.light_tonnes * light_y
       + drops.sum(drop => drop.at.y)
       + wagons.sum(wagon => wagon.kind.tonnes * wagon.y())
+  claim result.spread
+    == hull.light_tonnes * (light_y * light_y + light_radius * light_radius)
+      + drops.sum(drop => squared_from_keel(drop.at.x, drop.at.y))
+      + wagons.sum(wagon => wagon.kind.tonnes * squared_from_keel(wagon.x, wagon.y()))
 
   var sums = light_ship
   for drop in drops { sums.add(1, drop.at.x - centerline, drop.at.y) }
@@ -58,6 +65,8 @@ pub proof fn every_drop_counts(
   claim now.tonnes == was.tonnes
   claim now.to_starboard - was.to_starboard == moved.at.x - drop.at.x
   claim now.above_keel - was.above_keel == moved.at.y - drop.at.y
+  claim now.spread - was.spread
+    == squared_from_keel(moved.at.x, moved.at.y) - squared_from_keel(drop.at.x, drop.at.y)
 }
 
 // The center of gravity, G.

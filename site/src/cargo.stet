@@ -23,7 +23,12 @@ pub fn Wagon.left(self) -> Int { @x - @kind.width * (tile_steps / 2) }
 pub fn Wagon.right(self) -> Int { @x + @kind.width * (tile_steps / 2) }
 
 // The height of its weight above the keel, in steps.
-pub fn Wagon.y(self) -> Int { deck_top + @kind.center_height * tile_steps }
+pub fn Wagon.y(self) -> Int {
+  // The deck is 7 m up, and a meter is 16,384 steps.
+  claim result == 7 * 16_384 + @kind.center_height * 4096
+
+  deck_top + @kind.center_height * tile_steps
+}
 
 pub fn Wagon.center(self) -> Point { hull.point_of(Spot { x: @x, y: @y() }) }
 
