@@ -51,9 +51,22 @@ fn Wagon.is_apart_from(self, other: Wagon) -> Bool {
   @right() <= other.left() or other.right() <= @left()
 }
 
-fn Wagon.hits_wall(self, layout: Layout) -> Bool {
-  for column in @left() / tile_steps..=(@right() - 1) / tile_steps {
-    for row in hull.deck_row + 1..=hull.deck_row + @kind.height {
+// The stretch of deck that a wagon passes over on its way somewhere. Its ends are in steps, and its
+// height is in tiles.
+data Sweep { left: Int, right: Int, height: Int }
+
+fn Wagon.sweep_to(self, to: Across) -> Sweep {
+  there = Wagon { ..self, x: to }
+  Sweep {
+    left: min(@left(), there.left()),
+    right: max(@right(), there.right()),
+    height: @kind.height,
+  }
+}
+
+fn Sweep.hits_wall(self, layout: Layout) -> Bool {
+  for column in @left / tile_steps..=(@right - 1) / tile_steps {
+    for row in hull.deck_row + 1..=hull.deck_row + @height {
       if Tile.at(column, row) is some(tile) and layout.is_solid(tile) { return true }
     }
   }
@@ -70,18 +83,23 @@ pub type Cargo { pub readonly wagons: List<Wagon> = [] }
 
 pub fn Cargo.new() -> Cargo { Cargo {} }
 
-// Whether a wagon could stand there, if the one at `except` were out of the way.
-pub fn Cargo.has_room(self, wagon: Wagon, layout: Layout, except: Int = -1) -> Bool {
+// Whether a new wagon could stand there.
+pub fn Cargo.has_room(self, wagon: Wagon, layout: Layout) -> Bool {
   claim if result { wagon.is_on_deck() }
   claim if result {
-    every i, other in @wagons { i == except or wagon.is_apart_from(other) }
+    every other in @wagons { wagon.is_apart_from(other) }
   }
 
+  @is_free(wagon.sweep_to(wagon.x), layout, except: -1)
+}
+
+// Whether there's nothing in a stretch of the deck, but for the wagon at `except`.
+fn Cargo.is_free(self, sweep: Sweep, layout: Layout, except: Int) -> Bool {
   for i, other in @wagons {
-    if i != except and not wagon.is_apart_from(other) { return false }
+    if i != except and other.left() < sweep.right and sweep.left < other.right() { return false }
   }
 
-  wagon.is_on_deck() and not wagon.hits_wall(layout)
+  port_end <= sweep.left and sweep.right <= starboard_end and not sweep.hits_wall(layout)
 }
 
 // Returns false if there's no room for it.
@@ -97,13 +115,12 @@ pub fn Cargo.unload(edit self, index: Size) {
   _ = @wagons.remove(index)
 }
 
-// Moves a wagon, or stops it where it is if something's in the way.
+// Rolls a wagon along the deck, or stops it where it is if something's anywhere in the way.
 pub fn Cargo.move(edit self, index: Size, to: Across, speed: F64, layout: Layout) {
   require index < @wagons.size
 
-  moved = Wagon { ..@wagons[index], x: to, speed }
-  if @has_room(moved, layout, except: index) {
-    @wagons[index] = moved
+  if @is_free(@wagons[index].sweep_to(to), layout, except: index) {
+    @wagons[index] = Wagon { ..@wagons[index], x: to, speed }
   } else {
     @wagons[index].speed = 0.0
   }

@@ -83,3 +83,14 @@ test "no wall and wagon ever share a tile, whatever is done" (drags: List<(Tool,
     expect not (ferry.hold.layout.is_solid(tile) and ferry.cargo.find(tile) is not none)
   }
 }
+
+test "a wagon can't be dragged through a wall or another wagon" (is_wall: Bool) {
+  var ferry = Ferry(calm)
+  drag(edit ferry, if is_wall { Tool.wall } else { Tool.car }, vec2(0.1, 7.1), vec2(0.1, 7.6))
+  var hand = Hand { tool: :lorry }
+  hand.press(vec2(-8.1, 8.0), edit ferry)
+  for (x, reached) in [(-4.1, -4.125), (0.1, -4.125), (6.1, -4.125), (-6.1, -6.125)] {
+    hand.move(vec2(x, 8.0), edit ferry)
+    expect ferry.cargo.wagons.last()?.center().x == reached
+  }
+}
