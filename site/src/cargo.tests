@@ -36,3 +36,11 @@ test "a wagon is found by any tile that it covers, until it's unloaded" {
   cargo.unload(0)
   expect cargo.wagons.is_empty()
 }
+
+test "a car rolls under a beam that's on its way, and a lorry doesn't" (is_car: Bool) {
+  var hold = Hold(hull.bare_layout()), cargo = Cargo()
+  hold.build([Tile { column: 60, row: hull.deck_row + 8 }])
+  expect cargo.load(Wagon { kind: if is_car { :car } else { :lorry }, x: centerline }, hold.layout)
+  cargo.move(0, centerline + 30 * tile_steps, 0.0, hold.layout)
+  expect cargo.wagons[0].x == centerline + (if is_car { 30 * tile_steps } else { 0 })
+}
