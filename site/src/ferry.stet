@@ -3,11 +3,14 @@
 import random
 import vectors { vec2 }
 import ./balance { Balance }
-import ./cargo { Cargo, Wagon }
+import ./cargo { Cargo, Wagon, only_rolled }
 import ./flow/flow { Flow, Leak, drops_per_tile }
-import ./grid { Across, Column, Row, Spot, Tile, rows, steps_per_meter, tile_meters, tile_steps }
-import ./hold { Drop, Hold, Source, Stir, only_moved_aside }
+import ./grid {
+  Across, Column, Material, Row, Spot, Tile, rows, steps_per_meter, tile_meters, tile_steps,
+}
+import ./hold { Drop, Hold, Source, Stir, is_cornered, nothing_crossed, only_moved_aside }
 import ./hull { Point }
+import ./layout { Layout }
 import ./motion { Felt, Motion }
 import ./swell { Swell, gravity }
 
@@ -35,6 +38,8 @@ pub type Ferry {
   flow: Flow = Flow(),
   chance: random.Rng = random.new(1),
 }
+  // No wall ever shares a tile with a wagon.
+  claim every wagon in @cargo.wagons { wagon.is_clear_of_walls(@hold.layout) }
 
 pub fn Ferry.new(swell: Swell) -> Ferry {
   var ferry = Ferry {}
@@ -137,30 +142,98 @@ pub fn Ferry.pump_dry(edit self) { @hold.pump_dry() }
 
 // ## Walls
 
+// Nothing has changed but that some of these tiles, which were open, are now walls.
+pub spec fn only_built(before: Layout, after: Layout, tiles: [Tile]) -> Bool {
+  every tile: Tile {
+    after.at(tile) == before.at(tile)
+      or (tiles.has(tile) and before.at(tile) == :open and after.at(tile) == :wall)
+  }
+}
+
+// Nothing has changed but that all of these tiles that were walls are now open.
+pub spec fn just_cut(before: Layout, after: Layout, tiles: [Tile]) -> Bool {
+  every tile: Tile {
+    is_cut = tiles.has(tile) and before.at(tile) == :wall
+    after.at(tile) == (if is_cut { Material.open } else { before.at(tile) })
+  }
+}
+
 // No wall is built through a wagon.
 pub fn Ferry.build(edit self, tiles: [Tile]) {
-  claim only_moved_aside(old @hold, @hold)
+  spec before = old @hold
+  claim identical(self, Ferry { ..old self, hold: @hold })
+  claim nothing_crossed(before, @hold)
+  claim only_moved_aside(before, @hold)
+  claim only_built(before.layout, @hold.layout, tiles)
+  claim every tile in tiles {
+    if @hold.layout.at(tile) == :open {
+      (any wagon in @cargo.wagons { wagon.covers(tile) }) or any drop in before.drops {
+        drop.at.tile() == tile and is_cornered(before.layout, drop, tiles)
+      }
+    }
+  }
 
   @hold.build(tiles.filter(tile => @cargo.find(tile) is none))
 }
 
 pub fn Ferry.cut(edit self, tiles: [Tile]) {
-  for tile in tiles { @hold.cut(tile) }
+  claim identical(self, Ferry { ..old self, hold: @hold })
+  claim identical(@hold.drops, old @hold.drops) and @hold.ledger == old @hold.ledger
+  claim just_cut(old @hold.layout, @hold.layout, tiles)
+
+  for done, tile in tiles {
+    invariant just_cut(old @hold.layout, @hold.layout, tiles[..done])
+
+    @hold.cut(tile)
+  }
 }
 
 // ## Wagons
 
 // Returns false if there's no room for it.
-pub fn Ferry.load(edit self, wagon: Wagon) -> Bool { @cargo.load(wagon, @hold.layout) }
+pub fn Ferry.load(edit self, wagon: Wagon) -> Bool {
+  claim identical(self, Ferry { ..old self, cargo: @cargo })
+  claim result == (old @cargo).fits(wagon, @hold.layout, -1)
+  claim if result { identical(@cargo.wagons, old @cargo.wagons + [wagon]) }
+  claim if not result { identical(self, old self) }
 
-pub fn Ferry.unload(edit self, index: Size) { @cargo.unload(index) }
+  @cargo.load(wagon, @hold.layout)
+}
+
+pub fn Ferry.unload(edit self, index: Size) {
+  require index < @cargo.wagons.size
+  spec wagons = old @cargo.wagons
+  claim identical(self, Ferry { ..old self, cargo: @cargo })
+  claim identical(@cargo.wagons, wagons[..index] + wagons[index + 1..])
+
+  @cargo.unload(index)
+}
 
 pub fn Ferry.move_wagon(edit self, index: Size, to: Across) {
+  require index < @cargo.wagons.size
+  spec before = old @cargo
+  claim identical(self, Ferry { ..old self, cargo: @cargo })
+  claim only_rolled(before, @cargo, @hold.layout)
+  claim every i, wagon in before.wagons {
+    is_moved = i == index and before.can_roll(index, to, @hold.layout)
+    @cargo.wagons[i].x == (if is_moved { to } else { wagon.x })
+  }
+
   @cargo.move(index, to, 0.0, @hold.layout)
+}
+
+pub spec fn stood_still(before: Cargo, after: Cargo) -> Bool {
+  after.wagons.size == before.wagons.size
+    and every i, wagon in before.wagons { after.wagons[i].x == wagon.x }
 }
 
 // A wagon that isn't lashed skids once the pull across the deck overcomes its grip.
 fn Ferry.skid(edit self, index: Size, felt: Felt) {
+  require index < @cargo.wagons.size
+  claim identical(self, Ferry { ..old self, cargo: @cargo })
+  claim only_rolled(old @cargo, @cargo, @hold.layout)
+  claim if @is_lashed { stood_still(old @cargo, @cargo) }
+
   wagon = @cargo.wagons[index]
   pull = felt.pull(wagon.center(), vec2(wagon.speed, 0.0))
   grip = max(-pull.y, 0.0) * (if wagon.speed == 0.0 { standing_grip } else { skidding_grip })

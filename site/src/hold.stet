@@ -165,7 +165,7 @@ pub fn Hold.spill_out(edit self) -> List<Drop> {
 // ## Flowing
 
 // No drop has come or gone, and none has entered or left any part of the ship that was walled off.
-spec fn nothing_crossed(before: Hold, after: Hold) -> Bool {
+pub spec fn nothing_crossed(before: Hold, after: Hold) -> Bool {
   after.ledger == before.ledger
     and after.drops.size == before.drops.size
     and every room: Set<Tile> {
@@ -236,7 +236,7 @@ pub fn Hold.build(edit self, stroke: [Tile]) {
 }
 
 // Whether a drop can't be shoved anywhere that's clear of a stroke.
-spec fn is_cornered(layout: Layout, drop: Drop, stroke: [Tile]) -> Bool {
+pub spec fn is_cornered(layout: Layout, drop: Drop, stroke: [Tile]) -> Bool {
   every to: Spot {
     if can_shove(layout, drop.at, to) { stroke.has(to.tile()) }
   }
