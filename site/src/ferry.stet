@@ -8,9 +8,11 @@ import ./flow/flow { Flow, Leak, drops_per_tile }
 import ./grid {
   Across, Column, Material, Row, Spot, Tile, rows, steps_per_meter, tile_meters, tile_steps,
 }
-import ./hold { Drop, Hold, Source, Stir, is_cornered, nothing_crossed, only_moved_aside }
+import ./hold {
+  Drop, Hold, Ledger, Source, Stir, is_cornered, most_drops, nothing_crossed, only_moved_aside,
+}
 import ./hull { Point }
-import ./layout { Layout }
+import ./layout { Layout, seals }
 import ./motion { Felt, Motion }
 import ./swell { Swell, gravity }
 
@@ -61,50 +63,204 @@ pub fn Ferry.refloat(edit self, swell: Swell) { @motion = Motion.afloat(@balance
 
 // Returns the drops that went overboard.
 pub fn Ferry.step(edit self, swell: Swell) -> List<Drop> {
+  spec before = old self
+  spec was = old @hold.ledger
+  claim @hold.layout == before.hold.layout
+  claim @is_lashed == before.is_lashed and @has_sprinklers_on == before.has_sprinklers_on
+  claim only_rolled(before.cargo, @cargo, @hold.layout)
+  claim if @is_lashed { stood_still(before.cargo, @cargo) }
+
+  // It never pumps, only the sprinklers pour, and the sea only comes in by an opening under it.
+  claim @hold.ledger.pumped == was.pumped
+  claim was.poured <= @hold.ledger.poured <= was.poured + Int(@has_sprinklers_on)
+  claim @hold.ledger.spilled_in >= was.spilled_in
+  claim if @hold.ledger.spilled_in > was.spilled_in {
+    any tile: Tile { is_sunken_opening(@hold.layout, @motion, swell, tile) }
+  }
+
+  // It spills just the drops that have got outside.
+  claim @hold.ledger.spilled_out == was.spilled_out + result.size
+  claim every drop in result { @hold.layout.at(drop.at.tile()) == :outside }
+  claim every drop in @hold.drops { @hold.layout.at(drop.at.tile()) == :open }
+
+  // A part of her that's walled off loses no water, and gains none unless it has an inlet.
+  claim every room: Set<Tile> {
+    if is_compartment(@hold.layout, room) {
+      @hold.tonnes_in(room) >= before.hold.tonnes_in(room)
+        and (@has_inlet(room, swell) or @hold.tonnes_in(room) == before.hold.tonnes_in(room))
+    }
+  }
+
   @motion.step(@balance(), swell, step_seconds)
   felt = @motion.felt()
   for index in 0..@cargo.wagons.size { @skid(index, felt) }
 
   leaks = @leaks(swell)
   @hold.flow(@flow.propose(@hold, felt, leaks, step_seconds))
-  for leak in leaks { @ship_sea(leak) }
-  if @has_sprinklers_on { @sprinkle() }
+  @take_in(leaks)
+  prove leaks.is_empty() or is_sunken_opening(@hold.layout, @motion, swell, leaks[0].tile)
   @hold.spill_out()
 }
 
 // ## Water
 
+// A set of tiles that's walled off, and has none that's outside the hull.
+pub spec fn is_compartment(layout: Layout, room: Set<Tile>) -> Bool {
+  seals(layout, room) and hold.is_inboard(layout, room)
+}
+
+// An open tile in either of her sides, above the car deck, whose middle is under the sea.
+pub spec fn is_sunken_opening(layout: Layout, motion: Motion, swell: Swell, tile: Tile) -> Bool {
+  (tile.column == hull.port_side or tile.column == hull.starboard_side)
+    and tile.row > hull.deck_row
+    and layout.at(tile) == :open
+    and depth_of(tile, motion, swell) > 0.0
+}
+
+spec fn is_sprinkler(tile: Tile) -> Bool {
+  tile.row == rows - 3 and sprinkler_columns.has(tile.column)
+}
+
+// Whether the sea or a running sprinkler can put water in any of these tiles.
+pub spec fn Ferry.has_inlet(self, room: Set<Tile>, swell: Swell) -> Bool {
+  any tile in room {
+    is_sunken_opening(@hold.layout, @motion, swell, tile)
+      or (@has_sprinklers_on and is_sprinkler(tile))
+  }
+}
+
+// The meters from the sea's surface down to the middle of a tile.
+fn depth_of(tile: Tile, motion: Motion, swell: Swell) -> F64 {
+  at = motion.to_world(hull.point_of(tile.middle()))
+  swell.level(at.x) - at.y
+}
+
 fn Ferry.leaks(self, swell: Swell) -> List<Leak> {
+  claim every leak in result { is_sunken_opening(@hold.layout, @motion, swell, leak.tile) }
+  claim every tile: Tile {
+    if is_sunken_opening(@hold.layout, @motion, swell, tile) {
+      any leak in result { leak.tile == tile }
+    }
+  }
+
   var leaks = List<Leak>()
   for row in hull.deck_row + 1..rows {
-    for (column, inward) in [(hull.port_side, 1.0), (hull.starboard_side, -1.0)] {
-      tile = Tile { column, row }
-      at = @motion.to_world(hull.point_of(tile.middle()))
-      depth = swell.level(at.x) - at.y
-      if depth > 0.0 and @hold.layout.at(tile) == :open { leaks.push(Leak { tile, inward, depth }) }
+    invariant every tile: Tile {
+      if tile.row < row and is_sunken_opening(@hold.layout, @motion, swell, tile) {
+        any leak in leaks { leak.tile == tile }
+      }
+    }
+
+    if @leak_at(Tile { column: hull.port_side, row }, 1.0, swell) is some(leak) { leaks.push(leak) }
+    if @leak_at(Tile { column: hull.starboard_side, row }, -1.0, swell) is some(leak) {
+      leaks.push(leak)
     }
   }
 
   leaks
 }
 
+fn Ferry.leak_at(self, tile: Tile, inward: F64, swell: Swell) -> Leak? {
+  depth = depth_of(tile, @motion, swell)
+  if depth > 0.0 and @hold.layout.at(tile) == :open { Leak { tile, inward, depth } } else { none }
+}
+
+// Nothing has changed but that one drop has come aboard in a tile, and been counted.
+pub spec fn gained_a_drop(before: Hold, after: Hold, tile: Tile, source: Source) -> Bool {
+  was = before.ledger
+  after.layout == before.layout
+    and after.drops.last() is some(drop)
+    and drop.at.tile() == tile
+    and identical(after.drops, before.drops + [drop])
+    and after.ledger.poured == was.poured + Int(source == :hose)
+    and after.ledger.spilled_in == was.spilled_in + Int(source == :sea)
+    and after.ledger.pumped == was.pumped
+    and after.ledger.spilled_out == was.spilled_out
+}
+
+fn Ferry.take_in(edit self, leaks: [Leak]) {
+  spec before = old @hold
+  claim only_water_changed(old self, self)
+  claim @hold.ledger.pumped == before.ledger.pumped
+  claim @hold.ledger.spilled_out == before.ledger.spilled_out
+  claim 0 <= @hold.ledger.poured - before.ledger.poured <= Int(@has_sprinklers_on)
+  claim 0 <= @hold.ledger.spilled_in - before.ledger.spilled_in <= leaks.size
+  claim every room: Set<Tile> { @hold.tonnes_in(room) >= before.tonnes_in(room) }
+  claim every room: Set<Tile> {
+    if @hold.tonnes_in(room) > before.tonnes_in(room) {
+      (any leak in leaks { room.has(leak.tile) })
+        or (@has_sprinklers_on and any tile in room { is_sprinkler(tile) })
+    }
+  }
+
+  for done, leak in leaks {
+    invariant only_water_changed(old self, self)
+    invariant @hold.ledger == Ledger { ..before.ledger, spilled_in: @hold.ledger.spilled_in }
+    invariant 0 <= @hold.ledger.spilled_in - before.ledger.spilled_in <= done
+    invariant every room: Set<Tile> { @hold.tonnes_in(room) >= before.tonnes_in(room) }
+    invariant every room: Set<Tile> {
+      @hold.tonnes_in(room) == before.tonnes_in(room) or any one in leaks { room.has(one.tile) }
+    }
+
+    @ship_sea(leak)
+  }
+
+  if @has_sprinklers_on { @sprinkle() }
+}
+
 // The sea spills in at Torricelli's speed, for as long as there's room for it.
 fn Ferry.ship_sea(edit self, leak: Leak) {
+  claim only_water_changed(old self, self)
+  claim identical(@hold, old @hold) or gained_a_drop(old @hold, @hold, leak.tile, :sea)
+
   speed = (2.0 * gravity * leak.depth).sqrt() * contraction
   likelihood = speed * step_seconds / tile_meters * F64(drops_per_tile)
   if @chance.float() < likelihood { @add_drop(leak.tile, vec2(leak.inward * speed, 0.0), :sea) }
 }
 
 fn Ferry.sprinkle(edit self) {
+  claim only_water_changed(old self, self)
+  claim identical(@hold, old @hold) or any tile: Tile {
+    is_sprinkler(tile) and gained_a_drop(old @hold, @hold, tile, :hose)
+  }
+
   if @chance.float() > sprinkler_rate * step_seconds { return }
   column = sprinkler_columns[@chance.below(sprinkler_columns.size)]
   @pour(Tile { column, row: rows - 3 }, vec2(@chance.float() * 4.0 - 2.0, -1.0))
 }
 
 // Pours one drop, unless the tile is solid or already full.
-pub fn Ferry.pour(edit self, tile: Tile, velocity: Point) { @add_drop(tile, velocity, :hose) }
+pub fn Ferry.pour(edit self, tile: Tile, velocity: Point) {
+  claim only_water_changed(old self, self)
+  claim if (old self).can_take_a_drop(tile) {
+    gained_a_drop(old @hold, @hold, tile, :hose)
+  } else {
+    identical(@hold, old @hold)
+  }
+
+  @add_drop(tile, velocity, :hose)
+}
+
+// How full a tile is comes from the solver, as of the last step.
+pub spec fn Ferry.can_take_a_drop(self, tile: Tile) -> Bool {
+  @hold.layout.at(tile) == :open
+    and @hold.drops.size < most_drops
+    and not (@flow.fill_at(tile) > 0.9)
+}
+
+pub spec fn only_water_changed(before: Ferry, after: Ferry) -> Bool {
+  after.hold.layout == before.hold.layout
+    and identical(after, Ferry { ..before, hold: after.hold, chance: after.chance })
+}
 
 fn Ferry.add_drop(edit self, tile: Tile, velocity: Point, source: Source) {
+  claim only_water_changed(old self, self)
+  claim if (old self).can_take_a_drop(tile) {
+    gained_a_drop(old @hold, @hold, tile, source)
+  } else {
+    identical(@hold, old @hold)
+  }
+
   if @flow.fill_at(tile) > 0.9 { return }
   at = Spot {
     x: tile.column * tile_steps + @chance.below(tile_steps),

@@ -135,6 +135,10 @@ spec fn water_in(hold: Hold, room: Set<Tile>) -> [Drop] {
   hold.drops.filter(drop => room.has(drop.at.tile()))
 }
 
+pub spec fn Hold.tonnes_in(self, room: Set<Tile>) -> Int {
+  @drops.count(drop => room.has(drop.at.tile()))
+}
+
 // Pumps every drop ashore, wherever it lies.
 pub fn Hold.pump_dry(edit self) {
   claim @layout == old @layout and @drops.is_empty()
@@ -144,11 +148,19 @@ pub fn Hold.pump_dry(edit self) {
   @drops.clear()
 }
 
+pub spec fn is_inboard(layout: Layout, room: Set<Tile>) -> Bool {
+  every tile in room { layout.at(tile) != :outside }
+}
+
 // Gives the sea the drops that have got outside, and returns them.
 pub fn Hold.spill_out(edit self) -> List<Drop> {
   claim @layout == old @layout
   claim identical(@drops, (old @drops).filter(drop => @layout.at(drop.at.tile()) != :outside))
+  claim identical(result, (old @drops).filter(drop => @layout.at(drop.at.tile()) == :outside))
   claim @ledger == Ledger { ..old @ledger, spilled_out: old @ledger.spilled_out + result.size }
+  claim every room: Set<Tile> {
+    if is_inboard(@layout, room) { @tonnes_in(room) == (old self).tonnes_in(room) }
+  }
 
   var spilled = List<Drop>(), kept = List<Drop>()
   for done, drop in @drops {
@@ -182,6 +194,10 @@ pub fn Hold.flow(edit self, moves: [Move]) {
   require moves.size == @drops.size
   claim @layout == old @layout
   claim nothing_crossed(old self, self)
+  claim every room: Set<Tile> {
+    if seals(@layout, room) { @tonnes_in(room) == (old self).tonnes_in(room) }
+  }
+
   claim every i, move in moves {
     @drops[i].at == @layout.slide((old @drops)[i].at, move.across, move.up)
   }
