@@ -9,11 +9,13 @@ import ./grid {
   Across, Column, Material, Row, Spot, Tile, rows, steps_per_meter, tile_meters, tile_steps,
 }
 import ./hold {
-  Drop, Hold, Ledger, Source, Stir, is_cornered, most_drops, nothing_crossed, only_moved_aside,
+  Drop, Hold, Ledger, Source, Stir, can_draw, is_cornered, most_drops, nothing_crossed,
+  only_moved_aside,
 }
 import ./hull { Point }
 import ./layout { Layout, seals }
 import ./motion { Felt, Motion }
+import ./reach { Reach }
 import ./swell { Swell, gravity }
 
 pub const step_seconds = 1.0 / 60.0
@@ -44,6 +46,8 @@ pub type Ferry {
   claim every wagon in @cargo.wagons { wagon.is_clear_of_walls(@hold.layout) }
 
 pub fn Ferry.new(swell: Swell) -> Ferry {
+  claim result.hold.ledger == Ledger {} and result.cargo.wagons.is_empty()
+
   var ferry = Ferry {}
   ferry.refloat(swell)
   ferry
@@ -53,13 +57,29 @@ pub fn Ferry.balance(self) -> Balance { Balance.of(@hold.drops, @cargo.wagons) }
 
 // Her balance if the same water were frozen amidships, where it couldn't run to the low side.
 pub fn Ferry.frozen_balance(self) -> Balance {
+  claim result == Balance { ..@balance(), to_starboard: result.to_starboard }
+  claim result.to_starboard
+    == @cargo.wagons.sum(wagon => wagon.kind.tonnes * (wagon.x - grid.centerline))
+
   Balance { ..@balance(), to_starboard: Balance.of([], @cargo.wagons).to_starboard }
 }
 
 pub fn Ferry.has_capsized(self) -> Bool { @motion.has_capsized() }
 
 // Sets her upright, with whatever she has aboard.
-pub fn Ferry.refloat(edit self, swell: Swell) { @motion = Motion.afloat(@balance(), swell) }
+pub fn Ferry.refloat(edit self, swell: Swell) {
+  claim identical(self, Ferry { ..old self, motion: Motion.afloat(@balance(), swell) })
+
+  @motion = Motion.afloat(@balance(), swell)
+}
+
+// Where a ship with this balance is a step later. A claim can't call `Motion.step` itself, since
+// that edits.
+pub fn moved_on(motion: Motion, balance: Balance, swell: Swell) -> Motion {
+  var next = copy motion
+  next.step(balance, swell, step_seconds)
+  next
+}
 
 // Returns the drops that went overboard.
 pub fn Ferry.step(edit self, swell: Swell) -> List<Drop> {
@@ -69,6 +89,12 @@ pub fn Ferry.step(edit self, swell: Swell) -> List<Drop> {
   claim @is_lashed == before.is_lashed and @has_sprinklers_on == before.has_sprinklers_on
   claim only_rolled(before.cargo, @cargo, @hold.layout)
   claim if @is_lashed { stood_still(before.cargo, @cargo) }
+
+  // She moves by the balance of every drop and wagon, as they lay when the step began.
+  claim identical(
+    @motion,
+    moved_on(before.motion, Balance.of(before.hold.drops, before.cargo.wagons), swell),
+  )
 
   // It never pumps, only the sprinklers pour, and the sea only comes in by an opening under it.
   claim @hold.ledger.pumped == was.pumped
@@ -276,6 +302,9 @@ fn Ferry.add_drop(edit self, tile: Tile, velocity: Point, source: Source) {
 // Pours still water into the open tiles from one column to another, a layer at a time from `bottom`
 // up, until that many tonnes are in.
 pub fn Ferry.flood(edit self, left: Column, right: Column, bottom: Row, tonnes: Int) {
+  claim only_water_changed(old self, self)
+  claim @hold.ledger == Ledger { ..old @hold.ledger, poured: @hold.ledger.poured }
+
   goal = @hold.drops.size + tonnes
   spacing = tile_steps / 2
   for y in bottom * tile_steps + spacing / 2..rows * tile_steps by spacing {
@@ -291,10 +320,38 @@ pub fn Ferry.flood(edit self, left: Column, right: Column, bottom: Row, tonnes: 
 
 // Pumps out the drop that's nearest to a point, of those that are joined to it within reach.
 pub fn Ferry.pump(edit self, at: Point, reach: F64) {
+  spec before = old @hold
+  spec circle = hull.reach_around(at, reach)
+  spec can_pump = any drop in before.drops { can_draw(before.layout, circle, drop) }
+  claim only_water_changed(old self, self)
+  claim @hold.ledger == Ledger { ..before.ledger, pumped: before.ledger.pumped + Int(can_pump) }
+  claim every room: Set<Tile> {
+    if seals(@hold.layout, room) and not has_intake(@hold.layout, room, circle) {
+      @hold.tonnes_in(room) == before.tonnes_in(room)
+    }
+  }
+
   @hold.pump_within(hull.reach_around(at, reach))
 }
 
-pub fn Ferry.pump_dry(edit self) { @hold.pump_dry() }
+// Whether a pump works from one of these tiles.
+pub spec fn has_intake(layout: Layout, room: Set<Tile>, reach: Reach) -> Bool {
+  layout.intake(reach) is some(intake) and room.has(intake)
+}
+
+pub fn Ferry.pump_dry(edit self) {
+  claim only_water_changed(old self, self)
+  claim pumped_dry(old @hold, @hold)
+
+  @hold.pump_dry()
+}
+
+// All of the water has gone, and been counted as pumped.
+pub spec fn pumped_dry(before: Hold, after: Hold) -> Bool {
+  after.drops.is_empty()
+    and after.ledger.pumped == before.ledger.pumped + before.drops.size
+    and after.ledger == Ledger { ..before.ledger, pumped: after.ledger.pumped }
+}
 
 // ## Walls
 

@@ -92,7 +92,7 @@ pub fn Hold.pump_within(edit self, reach: Reach) {
 }
 
 // A pump can draw a drop that's within its reach, and that a way within that reach joins to it.
-spec fn can_draw(layout: Layout, reach: Reach, drop: Drop) -> Bool {
+pub spec fn can_draw(layout: Layout, reach: Reach, drop: Drop) -> Bool {
   reach.has(drop.at)
     and layout.intake(reach) is some(intake)
     and layout.joined(reach, intake).has(drop.at.tile())
