@@ -1,9 +1,11 @@
 // The student's hand, and what each tool does in it.
 import vectors { vec2 }
-import ./cargo { Kind, Wagon }
-import ./ferry { Ferry }
+import ./cargo { Cargo, Kind, Wagon, only_rolled }
+import ./ferry { Ferry, has_intake, just_cut, only_built, only_water_changed }
 import ./grid { Tile, columns, rows, tile_meters }
+import ./hold { can_draw, nothing_crossed, only_moved_aside }
 import ./hull { Point }
+import ./layout { Layout, seals }
 import ./sketch
 
 pub table Tool | label: Str | hint: Str {
@@ -37,6 +39,15 @@ pub data Grip { from: Tile, wagon: Size? = none }
 
 // `at` is a place aboard, so a hose that's held still stays over its tank as she rolls.
 pub data Hand { tool: Tool = :pour, at: Point? = none, grip: Grip? = none }
+
+pub spec fn Hand.is_using(self, tool: Tool) -> Bool { @grip is not none and @tool == tool }
+
+// Whether the wagon that it holds, if any, is one that's aboard.
+pub spec fn Hand.suits(self, cargo: Cargo) -> Bool {
+  if @grip?.wagon is some(index) {
+    index < cargo.wagons.size and @tool is :car | :lorry | :tanker
+  }
+}
 
 // The nearest tile that could be built on, unless the hand is well away from the ship.
 pub fn Hand.tile(self) -> Tile? {
@@ -77,7 +88,19 @@ pub fn Hand.new_wagon(self, ferry: Ferry) -> Wagon? {
   Wagon { kind: try kind_for(@tool), x: tile.middle().x, livery: tile.column }
 }
 
+// The wagons are as they were, but that one of a tool's kind may have joined them.
+pub spec fn only_loaded(before: Cargo, after: Cargo, tool: Tool) -> Bool {
+  identical(after, before)
+    or (after.wagons.last() is some(wagon)
+      and wagon.kind == kind_for(tool)
+      and identical(after.wagons, before.wagons + [wagon]))
+}
+
 pub fn Hand.press(edit self, at: Point, edit ferry: Ferry) {
+  claim @tool == old @tool and @suits(ferry.cargo)
+  claim identical(ferry.hold, old ferry.hold) and identical(ferry.motion, old ferry.motion)
+  claim only_loaded(old ferry.cargo, ferry.cargo, @tool)
+
   (@at, @grip) = (at, none)
   from = @tile() else return
   if @new_wagon(ferry) is some(wagon) and ferry.load(wagon) {
@@ -91,21 +114,105 @@ pub fn Hand.press(edit self, at: Point, edit ferry: Ferry) {
 }
 
 pub fn Hand.move(edit self, at: Point, edit ferry: Ferry) {
+  proved require @suits(ferry.cargo)
+  claim identical(self, Hand { ..old self, at })
+  claim identical(ferry.hold, old ferry.hold) and identical(ferry.motion, old ferry.motion)
+  claim only_rolled(old ferry.cargo, ferry.cargo, ferry.hold.layout)
+  claim every i, wagon in old ferry.cargo.wagons {
+    ferry.cargo.wagons[i].x
+      == if @grip?.wagon == i
+          and @tile() is some(tile)
+          and (old ferry.cargo).can_roll(i, tile.middle().x, ferry.hold.layout) {
+            tile.middle().x
+          } else {
+            wagon.x
+          }
+  }
+
   @at = at
   if @grip?.wagon is some(index) and @tile() is some(tile) {
     ferry.move_wagon(index, tile.middle().x)
   }
 }
 
+// What letting go does to the walls. Only a tool that's for drawing or cutting changes them.
+pub spec fn Hand.drew(self, before: Layout, after: Layout) -> Bool {
+  if @is_using(:cut) {
+    just_cut(before, after, @tiles())
+  } else if @is_using(:wall) or @is_using(:baffle) or @is_using(:tank) {
+    only_built(before, after, @tiles())
+  } else {
+    only_built(before, after, [])
+  }
+}
+
+// What letting go does to the wagons. Only one that has been dragged off the deck is unloaded.
+pub spec fn Hand.unloaded(self, before: Cargo, after: Cargo) -> Bool {
+  if @grip?.wagon is some(index) and not @is_over_deck() {
+    index < before.wagons.size
+      and identical(after.wagons, before.wagons[..index] + before.wagons[index + 1..])
+  } else {
+    identical(after, before)
+  }
+}
+
 pub fn Hand.release(edit self, edit ferry: Ferry) {
+  proved require @suits(ferry.cargo)
+  claim @grip is none and identical(ferry.motion, old ferry.motion)
+  claim nothing_crossed(old ferry.hold, ferry.hold) and only_moved_aside(old ferry.hold, ferry.hold)
+  claim (old self).drew(old ferry.hold.layout, ferry.hold.layout)
+  claim (old self).unloaded(old ferry.cargo, ferry.cargo)
+
   grip = @grip else return
   if @tool == :cut { ferry.cut(@tiles()) } else { ferry.build(@tiles()) }
   if grip.wagon is some(index) and not @is_over_deck() { ferry.unload(index) }
   @grip = none
 }
 
+// The hose is two tiles wide: the one under the hand, and the next to port.
+pub spec fn Hand.pours_into(self, room: Set<Tile>) -> Bool {
+  @is_using(:pour) and @tile() is some(under) and any tile in room {
+    tile.row == under.row and 0 <= under.column - tile.column <= 1
+  }
+}
+
+pub spec fn Hand.pumps_from(self, room: Set<Tile>, layout: Layout) -> Bool {
+  @is_using(:pump)
+    and @at is some(at)
+    and has_intake(layout, room, hull.reach_around(at, pump_reach))
+}
+
 // The hose and the pump work for as long as they're held.
 pub fn Hand.step(self, edit ferry: Ferry) {
+  spec before = old ferry
+  spec was = old ferry.hold.ledger
+  claim only_water_changed(before, ferry)
+  claim ferry.hold.ledger.spilled_in == was.spilled_in
+  claim ferry.hold.ledger.spilled_out == was.spilled_out
+  claim 0 <= ferry.hold.ledger.poured - was.poured <= 2 * Int(@is_using(:pour))
+  claim 0 <= ferry.hold.ledger.pumped - was.pumped <= 3 * Int(@is_using(:pump))
+  claim every room: Set<Tile> {
+    if seals(ferry.hold.layout, room) {
+      gain = ferry.hold.tonnes_in(room) - before.hold.tonnes_in(room)
+      (gain <= 0 or @pours_into(room)) and (gain >= 0 or @pumps_from(room, ferry.hold.layout))
+    }
+  }
+
+  claim @is_using(:pour) or @is_using(:pump) or identical(ferry, before)
+
+  // Neither stands idle while it could work.
+  claim if @is_using(:pour) and @tile() is some(tile) and before.can_take_a_drop(tile) {
+    ferry.hold.ledger.poured > was.poured
+  }
+
+  claim if @is_using(:pump) and @at is some(at) {
+    every drop in before.hold.drops {
+      if can_draw(before.hold.layout, hull.reach_around(at, pump_reach), drop) {
+        ferry.hold.ledger.pumped > was.pumped
+      }
+    }
+  }
+
   if @grip is none { return }
   (some(at), some(tile)) = (@at, @tile()) else return
   if @tool == :pump {

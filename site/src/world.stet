@@ -1,9 +1,14 @@
 // One voyage: the ferry, the sea that she's on, and the student's hand.
 import shading { Vec2, random, vec2 }
 import ./draw/scene { Scene }
-import ./ferry { Ferry, step_seconds }
-import ./hand { Hand, Tool }
-import ./hold { Ledger }
+import ./balance { Balance }
+import ./cargo { only_rolled }
+import ./ferry {
+  Ferry, is_compartment, is_sunken_opening, moved_on, pumped_dry, step_seconds, stood_still,
+}
+import ./grid { Tile }
+import ./hand { Hand, Tool, only_loaded }
+import ./hold { Drop, Ledger, nothing_crossed, only_moved_aside }
 import ./hull { Point }
 import ./lessons { Lesson }
 import ./motes { Motes }
@@ -53,6 +58,7 @@ pub type World {
   trace: Trace = Trace(),
   twin_trace: Trace = Trace(),
 }
+  claim @hand.suits(@ferry.cargo)
 
 pub fn World.new(lesson: Lesson) -> World {
   ferry = lesson.ferry()
@@ -66,10 +72,41 @@ pub fn World.scene(self) -> Scene {
 fn World.aboard_at(self, point: Vec2) -> Point { @scene().aboard_at(point).to_f64() }
 
 pub fn World.obey(edit self, order: Order, settings: Settings) {
+  spec before = old @ferry
+
+  // Only Pump dry and salvage take any water, and no order adds any to a voyage that has begun.
+  claim match order {
+    :press(_) | :point(_) | :leave => identical(@ferry.hold, before.hold)
+    :release => nothing_crossed(before.hold, @ferry.hold)
+      and only_moved_aside(before.hold, @ferry.hold)
+      and (old @hand).drew(before.hold.layout, @ferry.hold.layout)
+    :pump_dry | :salvage =>
+      pumped_dry(before.hold, @ferry.hold) and @ferry.hold.layout == before.hold.layout
+    :begin(lesson) => identical(@ferry, lesson.ferry())
+  }
+
+  claim match order {
+    :press(_) => only_loaded(before.cargo, @ferry.cargo, settings.tool)
+    :point(_) => only_rolled(before.cargo, @ferry.cargo, @ferry.hold.layout)
+    :release => (old @hand).unloaded(before.cargo, @ferry.cargo)
+    :leave | :pump_dry | :salvage => identical(@ferry.cargo, before.cargo)
+    :begin(_) => true
+  }
+
+  claim order is :salvage | :begin(_) or identical(@ferry.motion, before.motion)
+
+  // A tool is only in use from a press until it's let go.
+  claim match order {
+    :press(_) => @hand.tool == settings.tool
+    :point(_) | :pump_dry | :salvage =>
+      @hand.tool == old @hand.tool and @hand.grip == old @hand.grip
+    :release | :leave | :begin(_) => @hand.grip is none
+  }
+
   match order {
     :press(point) => {
       @pointer = point
-      @hand.tool = settings.tool
+      @hand = Hand { tool: settings.tool }
       @hand.press(@aboard_at(point), edit @ferry)
     }
     :point(point) => {
@@ -92,6 +129,48 @@ fn World.salvage(edit self) {
 }
 
 pub fn World.step(edit self, settings: Settings) {
+  spec before = old @ferry
+  spec was = old @ferry.hold.ledger
+  claim @hand.grip == old @hand.grip and (@hand.grip is none or identical(@hand, old @hand))
+  claim @ferry.has_sprinklers_on == settings.has_sprinklers_on
+  claim if settings.is_paused {
+    identical(@ferry.hold, before.hold)
+      and identical(@ferry.cargo, before.cargo)
+      and identical(@ferry.motion, before.motion)
+  }
+
+  // Otherwise she moves by her balance. A hose or a pump acts first, so that's left to Ferry.step.
+  claim if not (settings.is_paused or @hand.is_using(:pour) or @hand.is_using(:pump)) {
+    identical(@ferry.motion, moved_on(before.motion, before.balance(), @swell))
+  }
+
+  // Sailing leaves the walls alone, and no wagon is lost or jumps anything.
+  claim @ferry.hold.layout == before.hold.layout
+  claim only_rolled(before.cargo, @ferry.cargo, @ferry.hold.layout)
+  claim if settings.is_lashed { stood_still(before.cargo, @ferry.cargo) }
+
+  // Water only comes and goes for a reason.
+  claim 0 <= @ferry.hold.ledger.pumped - was.pumped <= 3 * Int(@hand.is_using(:pump))
+  claim 0
+    <= @ferry.hold.ledger.poured - was.poured
+    <= 2 * Int(@hand.is_using(:pour)) + Int(settings.has_sprinklers_on)
+  claim @ferry.hold.ledger.spilled_out >= was.spilled_out
+  claim @ferry.hold.ledger.spilled_in >= was.spilled_in
+  claim if @ferry.hold.ledger.spilled_in > was.spilled_in {
+    any tile: Tile {
+      is_sunken_opening(@ferry.hold.layout, @ferry.motion, @swell, tile)
+    }
+  }
+
+  // A compartment only gains by an inlet of its own, and only loses by a pump that works from it.
+  claim every room: Set<Tile> {
+    if is_compartment(@ferry.hold.layout, room) {
+      gain = @ferry.hold.tonnes_in(room) - before.hold.tonnes_in(room)
+      (gain <= 0 or @hand.pours_into(room) or @ferry.has_inlet(room, @swell))
+        and (gain >= 0 or @hand.pumps_from(room, @ferry.hold.layout))
+    }
+  }
+
   @riding += ((if settings.rides_along { 1.0 } else { 0.0 }) - @riding) * 0.1
   @ferry.is_lashed = settings.is_lashed
   @ferry.has_sprinklers_on = settings.has_sprinklers_on
@@ -105,19 +184,33 @@ pub fn World.step(edit self, settings: Settings) {
 }
 
 fn World.sail(edit self, weather: Weather) {
+  claim if not (@hand.is_using(:pour) or @hand.is_using(:pump)) {
+    identical(@ferry.motion, moved_on(old @ferry.motion, (old @ferry).balance(), @swell))
+  }
+
   @steps += 1
   @swell.step(weather, step_seconds)
   @hand.step(edit @ferry)
-  for drop in @ferry.step(@swell) { @motes.add_spill(drop, @ferry.motion) }
+  spilled = @ferry.step(@swell)
+  @step_motes(spilled)
+  @compare_with_twin()
+}
+
+// What's only watched has no effect on the voyage.
+fn World.step_motes(edit self, spilled: [Drop]) {
+  claim identical(self, World { ..old self, motes: @motes })
+
+  for drop in spilled { @motes.add_spill(drop, @ferry.motion) }
   if @steps % steps_per_puff == 0 and not @ferry.has_capsized() {
     @motes.add_smoke(@ferry.motion, F64(random(@steps)) * 2.0 - 1.0)
   }
 
   @motes.step(@swell, step_seconds)
-  @compare_with_twin()
 }
 
 fn World.compare_with_twin(edit self) {
+  claim identical(self, World { ..old self, twin: @twin, trace: @trace, twin_trace: @twin_trace })
+
   // Nobody can salvage the twin, so it's set upright at once.
   frozen = @ferry.frozen_balance()
   if @twin.has_capsized() { @twin = Motion.afloat(frozen, @swell) }
@@ -131,6 +224,15 @@ fn World.compare_with_twin(edit self) {
 }
 
 pub fn World.readings(self) -> Readings {
+  claim result.ledger == @ferry.hold.ledger
+  claim result.water_tonnes
+    == result.ledger.poured
+      + result.ledger.spilled_in
+      - result.ledger.pumped
+      - result.ledger.spilled_out
+  claim hull.light_tonnes + result.water_tonnes + result.wagon_tonnes == @ferry.balance().tonnes
+  claim identical(result.center, Balance.of(@ferry.hold.drops, @ferry.cargo.wagons).center())
+
   Readings {
     heel: @ferry.motion.heel(),
     has_capsized: @ferry.has_capsized(),
