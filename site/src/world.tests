@@ -188,3 +188,45 @@ test "the wet deck's text advises just the remedy that steadies her, whenever it
   expect is_steady == (remedy == :gap)
   expect Lesson.wet_deck.story().contains(remedy.advice) == is_steady
 }
+
+// ## The empty ship's challenge
+
+// Draws two wells and a duct between them, opens the car deck inside the wells, and pours in 1,300
+// t. The heights are those of the duct's floor and of the wells' tops.
+fn fit_u_tank(edit world: World, floor: F32, top: F32) {
+  drag(edit world, :wall, (-9.1, floor), (9.1, floor))
+  drag(edit world, :wall, (-7.6, floor + 1.25), (7.6, floor + 1.25))
+  for side in [F32(-1.0), 1.0] {
+    drag(edit world, :wall, (side * 9.1, floor), (side * 9.1, top))
+    drag(edit world, :wall, (side * 7.6, floor + 1.25), (side * 7.6, top))
+    drag(edit world, :cut, (side * 7.9, 6.9), (side * 8.9, 6.9))
+  }
+
+  settings = Settings { weather: Lesson.empty_ship.weather(), tool: :pour }
+  world.obey(:press(seen_at(world, (8.4, top - 0.5))), settings)
+  for _ in 0..20 * 60 {
+    if world.ferry.hold.drops.size < 1300 { world.step(settings) }
+  }
+
+  world.obey(:release, settings)
+}
+
+test "a student's own tank calms the empty ship in an 8 second swell, and best if it's hung high" {
+  set_time_limit(120s)
+  var bare = World(:empty_ship), high = World(:empty_ship), low = World(:empty_ship)
+  expect Lesson.empty_ship.weather().period == 8.0
+  expect Lesson.empty_ship.story().contains("calms her in an 8 second swell")
+  fit_u_tank(edit high, 5.6, 11.6)
+  fit_u_tank(edit low, 1.1, 6.9)
+  settings = Settings { weather: Lesson.empty_ship.weather() }
+  sail_for(edit bare, settings, 70)
+  sail_for(edit high, settings, 70)
+  sail_for(edit low, settings, 70)
+  expect high.readings().water_tonnes == 1300 and low.readings().water_tonnes == 1300
+
+  // Her twin shows that it's the water's swing that calms her, and not just its weight.
+  calmed = high.readings().trace.widest()
+  expect calmed < 2.0 and bare.readings().trace.widest() > 10.0
+  expect calmed * 4.0 < high.readings().twin_trace.widest()
+  expect calmed * 1.3 < low.readings().trace.widest()
+}
