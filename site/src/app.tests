@@ -53,6 +53,10 @@ test "the wagons stand on the deck, under a lit lounge and a red funnel, and G a
   (g, b) = (color_aboard(tab, 0.07, 10.72), color_aboard(tab, 0.0, 2.45))
   expect g.r > 240 and g.g > 240 and g.b > 240
   expect b.g > 220 and b.r < 120
+
+  // The water is tipping her, so the curved arrow is red, and runs to starboard from above G.
+  arrow = color_aboard(tab, 0.45, 12.12)
+  expect arrow.r > 200 and arrow.g < 110 and is_dark(color_aboard(tab, -0.3, 12.12))
 }
 
 fn point_aboard(tab: BrowserTab, x: F64, y: F64) {

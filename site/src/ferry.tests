@@ -24,6 +24,13 @@ fn with_tankers(offsets: [Int]) -> Ferry {
   ferry
 }
 
+// The same, held at a heel to starboard. Only this module can set her motion.
+pub fn heeled(degrees: F64, tankers: [Int]) -> Ferry {
+  var ferry = with_tankers(tankers)
+  ferry.motion.angle = -degrees.to_radians()
+  ferry
+}
+
 test "a thin sheet on the deck lists her far more than the same water in a full tank" {
   var on_the_deck = with_tankers([4]), below = with_tankers([4])
   on_the_deck.flood(3, 96, on_deck, 736)

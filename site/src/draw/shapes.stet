@@ -15,7 +15,7 @@ pub data Shape {
 }
 
 // Shapes are given in the coordinates of `on`, which can be changed between them.
-pub type Shapes { pub on: Pose, list: List<Shape> = [] }
+pub type Shapes { pub on: Pose, pub readonly list: List<Shape> = [] }
 
 pub fn Shapes.new(on: Pose) -> Shapes { Shapes { on } }
 

@@ -1,0 +1,51 @@
+import ../swell { Weather }
+import ./scene { Pose }
+import ./shapes { Shape }
+
+const calm = Swell { weather: Weather { height: 0.0, period: 8.0 } }
+
+// The strokes of the curved arrow, placed from G. They're about 1.45 m from there. So is the head
+// of her weight's arrow, but that's straight below.
+fn curved_arrow(ferry: Ferry) -> List<Shape> {
+  var shapes = Shapes(Pose { origin: -ferry.motion.to_world(ferry.balance().center()).to_f32() })
+  add(edit shapes, ferry, calm)
+  shapes.list.filter(shape => 1.3 < shape.pose.origin.length() < 1.6 and shape.pose.origin.y > -0.9)
+}
+
+// The tanker is to starboard, and would list her by about 7 degrees.
+test "the curved arrow points the way that she turns, and is green only if that rights her" {
+  (degrees, has_tanker, is_righted) = each(
+    (5.0, false, true),
+    (-5.0, false, true),
+    (48.0, false, false),
+    (-48.0, false, false),
+    (2.0, true, false),
+    (-2.0, true, true),
+    (12.0, true, true),
+  )
+
+  var ship = ferry.heeled(degrees, if has_tanker { [40] } else { [] })
+  strokes = curved_arrow(ship)
+  _ = ship.step(calm)
+  expect (ship.motion.heel().abs() < degrees.abs()) == is_righted
+  expect strokes.size == 12
+  for stroke in strokes {
+    color = stroke.color
+    expect if is_righted {
+      color.g > 0.8 and color.r < 0.2
+    } else {
+      color.r > 0.8 and color.g < 0.2
+    }
+  }
+
+  // It sets out from above G. The two strokes of its head run back from its tip.
+  to_starboard = F32(ship.motion.roll_rate().sign())
+  (arc, head) = (strokes[..10], strokes[10..])
+  expect arc[0].pose.origin.y > 1.4 and arc.all(part => part.pose.origin.x * to_starboard > 0.0)
+  for barb in head {
+    expect (barb.pose.origin - arc[9].pose.origin).length() < 0.25
+    expect barb.pose.origin.cross(barb.pose.turn) * to_starboard > 0.0
+  }
+}
+
+expect curved_arrow(Ferry(calm)).is_empty()
