@@ -147,6 +147,89 @@ test "the panel gives the full tank's loading, and counts what's pumped" {
   expect tab.texts(css(".aboard strong")) == ["400 t"]
 }
 
+// She's upright on a crest, as in the first lesson, and nothing is drawn.
+fn open_full_tank() -> BrowserTab {
+  tab = open_blank_tab()
+  tab.add_touch_screen()
+  tab.resize(980, 620)
+  tab.visit("/")
+  tab.click("Pause")
+  tab.click("Full tank")
+  wait(100ms)
+  tab
+}
+
+fn touch_aboard(tab: BrowserTab, finger: Int, x: F64, y: F64) {
+  tab.finger_down(css("canvas"), 330.0 + x * 20.0, 464.0 - y * 20.0, finger: finger)
+  wait(100ms)
+}
+
+fn slide_aboard(tab: BrowserTab, finger: Int, x: F64, y: F64) {
+  tab.finger_move(css("canvas"), 330.0 + x * 20.0, 464.0 - y * 20.0, finger: finger)
+  wait(100ms)
+}
+
+fn lift(tab: BrowserTab, finger: Int) {
+  tab.finger_up(finger: finger)
+  wait(100ms)
+}
+
+test "a second finger can't load a wagon, or drag or drop the one that the first holds" {
+  set_time_limit(16m)
+  tab = open_full_tank()
+  tab.click("Cars")
+  touch_aboard(tab, 1, 0.1, 8.0)
+  touch_aboard(tab, 2, 5.9, 8.0)
+  expect figures(tab, ".balance")[0] == "440 t"
+
+  // If the car had followed it off the deck, letting go would unload it.
+  slide_aboard(tab, 2, 5.9, 3.0)
+  lift(tab, 1)
+  lift(tab, 2)
+  expect figures(tab, ".balance")[0] == "440 t"
+
+  // Alone, that finger can load a car there. Nor does another's lifting end its drag.
+  touch_aboard(tab, 2, 5.9, 8.0)
+  touch_aboard(tab, 1, -5.9, 8.0)
+  lift(tab, 1)
+  expect figures(tab, ".balance")[0] == "480 t"
+  slide_aboard(tab, 2, 5.9, 3.0)
+  lift(tab, 2)
+  expect figures(tab, ".balance")[0] == "440 t"
+}
+
+test "the hose runs until its touch ends, even if that's cut short" {
+  set_time_limit(16m)
+  tab = open_full_tank()
+  touch_aboard(tab, 1, 4.0, 5.0)
+  poured = figures(tab, ".ledger")[0]
+  expect poured != "+400 t"
+  wait(100ms)
+  expect figures(tab, ".ledger")[0] != poured
+
+  if each(true, false) { tab.cancel_touch() } else { tab.finger_up() }
+  wait(100ms)
+  stopped = figures(tab, ".ledger")
+  wait(500ms)
+  expect figures(tab, ".ledger") == stopped
+}
+
+test "no tool's button, switch or slider pours or pumps the full tank by itself" {
+  set_time_limit(16m)
+  tab = test_tabs.open_tab("/")
+  tab.click("Pause")
+  tab.click("Full tank")
+  for label in ["Play", "Lashings", "Ride along"].list() + Tool.all.map(tool => tool.label) {
+    tab.click(label)
+    wait(100ms)
+  }
+
+  tab.type("Swell height", "1")
+  tab.type("Period", "9")
+  wait(100ms)
+  expect figures(tab, ".ledger") == ["+400 t", "−0 t", "+0 t", "−0 t"]
+}
+
 test "the sliders show their settings, and the sprinklers follow their switch" {
   set_time_limit(16m)
   tab = test_tabs.open_tab("/")
