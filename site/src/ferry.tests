@@ -67,6 +67,59 @@ test "the sea spills in only where an opening is under it" (has_port: Bool) {
   }
 }
 
+// The empty ship draws 4.57 m. At 15° the sea is 3.18 m higher at her low side, so at 7.75 m, which
+// is the top of row 30. At 10° it's at 6.67 m, below the car deck.
+test "the sea runs inboard through just the openings that are under it, on either side" {
+  (side, inward) = each((hull.port_side, 1.0), (hull.starboard_side, -1.0))
+  var ferry = Ferry(calm)
+  for column in [hull.port_side, hull.starboard_side] {
+    ferry.cut(upright_wall(column, on_deck, 37))
+  }
+
+  for (degrees, sunken) in [(10.0, 0), (15.0, 3)] {
+    angle = inward * degrees.to_radians()
+    ferry.motion = Motion { at: vec2(0.0, (10.9 - 4.57) * angle.cos()), angle }
+    leaks = ferry.leaks(calm)
+    expect leaks.map(leak => leak.tile) == upright_wall(side, on_deck, 37)[..sunken]
+    expect leaks.all(leak => leak.inward == inward)
+  }
+
+  expect ferry.leaks(calm)[0].depth.is_near((7.75 - 7.125) * 0.966, 0.01)
+}
+
+test "the sprinklers pour 15 t a second, from every head, onto the car deck" {
+  var ferry = Ferry(calm), heads = Set<Int>()
+  ferry.has_sprinklers_on = true
+  for _ in 0..20 * 60 {
+    before = ferry.hold.ledger.poured
+    _ = ferry.step(calm)
+    if ferry.hold.ledger.poured > before and ferry.hold.drops.last() is some(drop) {
+      heads.add(drop.at.tile().column)
+    }
+  }
+
+  expect heads.keys().sorted() == [12, 27, 42, 57, 72, 87]
+  expect 260 < ferry.hold.ledger.poured < 340
+  expect ferry.hold.drops.all(drop => drop.at.tile().row >= on_deck)
+}
+
+// Her shell can't be cut, so with every wall gone, this is the only way that water can ever leave.
+test "her shell is only open to the sea at her sides, between the car deck and the lintel" {
+  var ferry = Ferry(calm)
+  all = sketch.block(Tile { column: 0, row: 0 }, Tile { column: 99, row: 51 })
+  ferry.cut(all)
+  layout = ferry.hold.layout
+  openings = all.filter(tile => {
+    layout.at(tile) == :open and [(-1, 0), (1, 0), (0, -1), (0, 1)].any(((across, up)) => {
+      next = Tile.at(tile.column + across, tile.row + up) else return true
+      layout.at(next) == :outside
+    })
+  })
+
+  expect openings.sorted_by(tile => tile.column)
+    == upright_wall(2, 28, 46) + upright_wall(97, 28, 46)
+}
+
 test "wagons skid to the low side unless they're lashed" (is_lashed: Bool) {
   var ferry = with_tankers([41, 29, 17])
   expect ferry.load(Wagon { kind: :car, x: centerline })

@@ -46,6 +46,16 @@ test "the hose stops when its tank is full, and the pump empties it" {
   expect ferry.hold.drops.size < 5
 }
 
+test "the hose pours under the hand, and never on the far side of a wall" (is_beside_wall: Bool) {
+  var ferry = Ferry(calm), hand = Hand { tool: :pour }
+  if is_beside_wall { drag(edit ferry, :wall, vec2(1.9, 1.1), vec2(1.9, 6.6)) }
+  hand.press(vec2(2.1, 3.1), edit ferry)
+  hand.step(edit ferry)
+  expect ferry.hold.drops.all(drop => drop.at.tile().row == 12)
+  expect ferry.hold.drops.map(drop => drop.at.tile().column)
+    == (if is_beside_wall { [58].list() } else { [57, 58].list() })
+}
+
 test "a baffle has two thirds of a wall's tiles" (is_baffle: Bool) {
   var ferry = Ferry(calm)
   before = walls(ferry)

@@ -166,6 +166,42 @@ test "a tank that's drawn in a flooded hold is sealed, and leaves her upright" {
   expect widest_heel(edit world, settings.weather, 20) < 1.0
 }
 
+// A place is in ninths of a meter across, and sixteenths down from 14 m up, so some are off the
+// ship.
+type Deed = press(Tool, i8, u8) | point(i8, u8) | release | leave | pump_dry | salvage | pause(Bool)
+type Deeds = List<Deed> where it.size <= 24
+
+fn seen_near(world: World, x: i8, y: u8) -> Vec2 {
+  seen_at(world, (F32(x) / 9.0, 14.0 - F32(y) / 16.0))
+}
+
+// The claims say nothing of a call that panics, so this looks for one.
+test "orders can come in any order and at any place, with the wagons unlashed" (
+  lesson: Lesson,
+  deeds: Deeds,
+) {
+  set_time_limit(120s)
+  var world = World(lesson)
+  var settings = Settings { weather: Weather { height: 5.0, period: 6.0 }, is_lashed: false }
+  for deed in deeds {
+    match deed {
+      :press(tool, x, y) => {
+        settings.tool = tool
+        world.obey(:press(seen_near(world, x, y)), settings)
+      }
+      :point(x, y) => world.obey(:point(seen_near(world, x, y)), settings)
+      :release => world.obey(:release, settings)
+      :leave => world.obey(:leave, settings)
+      :pump_dry => world.obey(:pump_dry, settings)
+      :salvage => world.obey(:salvage, settings)
+      :pause(is_paused) => settings.is_paused = is_paused
+    }
+
+    for _ in 0..3 { world.step(settings) }
+    expect world.readings().heel.is_finite() and world.readings().center.is_finite()
+  }
+}
+
 table Remedy | advice: Str {
   walls      | "Draw walls"
   gap        | "Cut a gap at the foot of the starboard bulwark"
