@@ -91,10 +91,6 @@ fn Sweep.hits_wall(self, layout: Layout) -> Bool {
     }
 
     for row in hull.deck_row + 1..hull.deck_row + 1 + @height {
-      invariant every tile: Tile {
-        if @covers(tile) and tile.column == column and tile.row < row { not layout.is_solid(tile) }
-      }
-
       if Tile.at(column, row) is some(tile) and layout.is_solid(tile) { return true }
     }
   }
@@ -208,16 +204,16 @@ proof fn a_sweep_is_every_step(cargo: Cargo, index: Size, to: Across, layout: La
   claim cargo.is_free(wagon.sweep_to(to), layout, index) == cargo.can_roll(index, to, layout)
 
   if cargo.can_roll(index, to, layout) {
-    prove cargo.fits(Wagon { ..wagon, x: to }, layout, index)
+    // It fits where it's nearest to each other wagon, so none of them is in the sweep.
     prove every other in cargo.wagons {
       cargo.fits(wagon.nearest_on_way(to, other.x), layout, index)
     }
 
+    // The same goes for each solid tile.
     prove every tile: Tile {
       if wagon.sweep_to(to).covers(tile) { not layout.is_solid(tile) }
     } by {
       prove cargo.fits(wagon.nearest_on_way(to, tile.middle().x), layout, index)
-      prove wagon.nearest_on_way(to, tile.middle().x).covers(tile)
     }
   }
 }

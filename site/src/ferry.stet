@@ -220,13 +220,8 @@ fn Ferry.take_in(edit self, leaks: [Leak]) {
   }
 
   for done, leak in leaks {
-    invariant only_water_changed(old self, self)
     invariant @hold.ledger == Ledger { ..before.ledger, spilled_in: @hold.ledger.spilled_in }
     invariant 0 <= @hold.ledger.spilled_in - before.ledger.spilled_in <= done
-    invariant every room: Set<Tile> { @hold.tonnes_in(room) >= before.tonnes_in(room) }
-    invariant every room: Set<Tile> {
-      @hold.tonnes_in(room) == before.tonnes_in(room) or any one in leaks { room.has(one.tile) }
-    }
 
     @ship_sea(leak)
   }
@@ -394,11 +389,7 @@ pub fn Ferry.cut(edit self, tiles: [Tile]) {
   claim identical(@hold.drops, old @hold.drops) and @hold.ledger == old @hold.ledger
   claim just_cut(old @hold.layout, @hold.layout, tiles)
 
-  for done, tile in tiles {
-    invariant just_cut(old @hold.layout, @hold.layout, tiles[..done])
-
-    @hold.cut(tile)
-  }
+  for tile in tiles { @hold.cut(tile) }
 }
 
 // ## Wagons

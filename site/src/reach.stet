@@ -65,9 +65,12 @@ pub proof fn no_point_is_nearer(reach: Reach, tile: Tile, x: Steps, y: Steps) {
   claim reach.to_tile(tile) <= squared_distance(reach, x, y)
   claim if squared_distance(reach, x, y) <= reach.radius_squared { reach.touches(tile) }
 
+  // The nearest point is no farther across than this one.
   left = tile.column * tile_steps
-  bottom = tile.row * tile_steps
   squares_grow(reach.x.clamp(left, left + tile_steps) - reach.x, x - reach.x)
+
+  // Nor is it farther up or down.
+  bottom = tile.row * tile_steps
   squares_grow(reach.y.clamp(bottom, bottom + tile_steps) - reach.y, y - reach.y)
 }
 

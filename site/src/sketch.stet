@@ -46,10 +46,6 @@ pub fn block(from: Tile, to: Tile) -> List<Tile> {
 
   var tiles = List<Tile>()
   for row in min(from.row, to.row)..max(from.row, to.row) + 1 {
-    invariant every tile: Tile {
-      tiles.has(tile) == (is_between(tile, from, to) and tile.row < row)
-    }
-
     for column in min(from.column, to.column)..max(from.column, to.column) + 1 {
       invariant every tile: Tile {
         is_done = tile.row < row or (tile.row == row and tile.column < column)
