@@ -6,10 +6,12 @@ A ferry in cross-section rides a swell, in the browser, drawn by WebGPU. Loose w
     stet prove                       # proves the claims
     stet test                        # runs the tests, some of them in Chromium
 
+**An open question.** The spec doesn't say whether a hand may lift a wagon over a wall or another wagon. Here it may not: to get a wagon to the far side, unload it and load another there.
+
 ## What you can do
 - **Pour** water into any compartment, and **pump** it out. The pump takes the nearest water within 1.2 m of the hand that's joined to it through open tiles, side to side. That way has to keep to tiles that its reach touches, so a nearby gap counts and the far end of a wall doesn't. If the hand isn't over an open tile, the pump works from the nearest open one alone, going by the distance to its edge. A tie goes to the higher, and then to port. *Pump dry* and salvage empty everything.
 - Draw **walls**, **baffles** with gaps in them, and **tanks**. **Cut** anything yellow, which includes the car deck and the bulwarks. Water in the way of a stroke moves to the nearest clear spot that it can get to through open tiles within 0.5 m. A tile is left unbuilt only if it's under a wagon, or its water has no such spot. A tile that's left for its water can take its neighbors' too, so that they can be built.
-- Load **cars, lorries and tankers**, drag them about, and take off their lashings.
+- Load **cars, lorries and tankers**, drag them along the deck, and take off their lashings. A wagon stays where it is if a wall or another wagon is anywhere between it and the hand.
 - Set the **swell's** height and period, turn on the sprinklers, or have the camera ride along with her.
 - Watch the **looping trace** of her roll. The violet loop is the same ship with her water frozen amidships.
 - Try seven **lessons**, from a wet deck to a fire drill. If she capsizes, salvage keeps your walls for another try.
@@ -20,20 +22,28 @@ The keys 1 to 9 choose a tool, and P pauses.
 The water is whole drops of one tonne, at whole-number places on a grid of tiles. The fluid solver only proposes where each should go, and `Hold` decides. No other module can write a Hold's fields, so its rules hold whatever the solver does.
 
 **Proved**
-- **The water adds up.** The drops aboard always equal those poured and spilled in, less those pumped and spilled out. Each of those four changes its own figure in the ledger and no other. Only a drop that has got outside the hull is spilled out. (hold.stet)
+
+These hold of every call that returns. It isn't proved that none panics.
+- **The water adds up.** The drops aboard always equal those poured and spilled in, less those pumped and spilled out. Each of those four changes its own figure in the ledger and no other. Only a drop that has got outside the hull is spilled out, and a step leaves none there. (hold.stet, ferry.stet)
+- **Water only comes and goes for a reason.** In a step, only a held hose or the sprinklers pour, only a held pump pumps, and the sea only comes in while an opening in her side is under it. A tool is only held from a press until it's let go. No order changes the ledger but *Pump dry* and salvage, which count all the water as pumped, and beginning a lesson, which brings that lesson's ship and ledger. A paused step changes nothing about her water, walls, wagons or motion. (world.stet, hand.stet, ferry.stet)
 - **Water never crosses a solid partition.** Take any set of tiles that's walled off, in any shape, even by walls that touch only at their corners. No drop enters or leaves it by flowing, or by being shoved aside for a new wall, and no drop is ever inside a wall. Nothing else holds a drop back from the move that's proposed for it, but the edge of the grid. (hold.stet, layout.stet)
-- **The pump never takes water from behind a solid partition.** It takes nothing from any part of the ship that's walled off from the tile that it works from. That tile, and the drop that it takes, are the ones that the rule above gives, and it takes one whenever it can. (hold.stet, layout.stet)
-- **Drawing only moves water just aside.** A stroke moves no drop more than 0.5 m, and moves none but those whose tiles it builds on. Each keeps to a way through open tiles within that reach, so it can't hop a wall that's open at its far end. An open tile is left unbuilt only if a drop there has no spot to go to outside the stroke. Taking the tiles under wagons out of the stroke first is only tested. (hold.stet, ferry.stet)
-- **The balance comes from where everything lies.** Her weight, and its moments across and up, are the exact sums over the empty ship, every drop and every wagon. Moving any one drop changes them by just that move. (balance.stet)
-- **Wagons** stay between her sides, and never overlap each other. (cargo.stet)
+- **A closed compartment keeps its water through a whole step of the world.** It only gains any if the hose, a running sprinkler or a sunken opening is in it, and only loses any if the pump is working from it. The inside of a drawn tank is walled off, once all of its edge is solid. (world.stet, sketch.stet)
+- **Sailing leaves the walls alone.** During a voyage they only change when a tool for drawing or cutting is let go, and only in the tiles of its stroke. The shell never changes. (world.stet, hand.stet)
+- **The pump never takes water from behind a solid partition.** It takes nothing from any part of the ship that's walled off from the tile that it works from. That tile, and the drop that it takes, are the ones that the rule above gives, and it takes one whenever it can. Its distances to drops and tiles are exact. (hold.stet, layout.stet, reach.stet)
+- **Drawing only moves water just aside.** A stroke moves no drop more than 0.5 m, and moves none but those whose tiles it builds on. Each keeps to a way through open tiles within that reach, so it can't hop a wall that's open at its far end. An open tile is left unbuilt only if it's under a wagon, or a drop there has no spot to go to outside the stroke. (hold.stet, ferry.stet)
+- **The balance comes from where everything lies.** Her weight, its moments across and up, and the sum of squares that gives her inertia, are the exact sums over the empty ship, every drop and every wagon. Moving any one drop changes them by just that move. Each step of the ferry moves her by those sums, as they stood when it began, and the G that the world reports comes from them too. (balance.stet, ferry.stet, world.stet)
+- **Wagons** stay between her sides, and never overlap each other or share a tile with a wall. One is loaded just when it fits, and moved just when it fits at every step of the way, so none jumps a wall or another wagon. Loading, moving or unloading one leaves the rest as they were. Sailing never adds or loses one, and doesn't move them while they're lashed. Only one that's dragged off the deck is unloaded. (cargo.stet, ferry.stet, hand.stet, world.stet)
 
 **Only tested**
-- That the solver's moves are like water's: it settles level, keeps its volume, sloshes at the period that theory gives, and finds its level through a gap.
-- Turning those sums into G and her inertia, and that she floats, lists, rolls and capsizes by them as the textbook says.
-- That the hose and the sea act in the right places, that the pump's reach and its distances to drops and tiles are measured rightly, and that no wall shares a tile with a wagon.
+- That the page gives the world the right orders and settings, and no others. That includes ignoring a second finger, and stopping the hose when a touch is cut short. The proofs begin at `World.obey` and `World.step`.
+- Turning the pointer into a place aboard, meters into tiles and steps, and a drag into a wall's or a baffle's tiles. Also how far an opening is under the sea. The claims take all of these from the code.
+- That the world does act when it's asked to: a press loads a wagon, letting go builds the stroke, the hose and the pump are run, the sprinklers pour 15 t a second, the sea comes in, and unlashed wagons skid.
+- That the solver's moves are like water's: it settles level, keeps its volume, sloshes at the period that theory gives, and finds its level through a gap. The solver also says when a tile is too full to pour into.
+- Turning the balance's sums into G and her inertia, and that she floats, lists, rolls and capsizes by them as the textbook says.
+- That her shell is only open at her sides, and that orders in any order don't make the world panic.
 - That shoved water takes the nearer side, and that a stroke builds every tile that it can when some have to be left. A wall along the roll tank's duct, or a tank drawn in a flooded hold, leaves her within 1° of upright in a calm.
-- That the first six lessons turn out as they're meant to. The roll tank cuts her roll to under a quarter. On the wet deck, the gap that its text advises brings her under 8°, and walls drawn there don't.
-- That the picture shows the sky, the sea, the hull, walls, water, spills, wagons, G and B where they should be, and that the panel's figures are right. The smoke, rain, gulls, fish, passengers and curved arrow have only been looked at. It has only been drawn on Chromium's software GPU.
+- That all seven lessons turn out as they're meant to. The roll tank cuts her roll to under a quarter. On the wet deck, the gap that its text advises brings her under 8°, and walls drawn there don't. In the empty ship, a tank that's drawn and filled with the tools takes her roll from over 10° to under 2°, and does better hung high than low.
+- That the picture shows the sky, the sea, the hull, walls, water, spills, wagons, G and B where they should be, and that the panel's figures are right. The curved arrow points the way that she turns, and is green only if that rights her. The smoke, rain, gulls, fish and passengers have only been looked at. It has only been drawn on Chromium's software GPU.
 
 ## What the model leaves out
 It's for teaching, and not for designing a ship.
