@@ -56,6 +56,14 @@ test "the hose pours under the hand, and never on the far side of a wall" (is_be
     == (if is_beside_wall { [58].list() } else { [57, 58].list() })
 }
 
+test "the hose can't fill a closed tank from its outer face, or the hold from the sea" {
+  at = each(vec2(1.99, 4.6), vec2(12.9, 4.0))
+  var ferry = Ferry(calm)
+  drag(edit ferry, :tank, vec2(-1.9, 6.1), vec2(1.9, 3.1))
+  hold_down(edit ferry, :pour, at, 10)
+  expect ferry.hold.ledger.poured == 0
+}
+
 test "a baffle has two thirds of a wall's tiles" (is_baffle: Bool) {
   var ferry = Ferry(calm)
   before = walls(ferry)
