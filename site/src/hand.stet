@@ -169,11 +169,9 @@ pub fn Hand.release(edit self, edit ferry: Ferry) {
   @grip = none
 }
 
-// The hose is two tiles wide: the one under the hand, and the next to port.
+// Whether the hose is running, and the hand itself is in one of these tiles.
 pub spec fn Hand.pours_into(self, room: Set<Tile>) -> Bool {
-  @is_using(:pour) and @tile() is some(under) and any tile in room {
-    tile.row == under.row and 0 <= under.column - tile.column <= 1
-  }
+  @is_using(:pour) and @at is some(at) and hull.spot_at(at) is some(spot) and room.has(spot.tile())
 }
 
 pub spec fn Hand.pumps_from(self, room: Set<Tile>, layout: Layout) -> Bool {
