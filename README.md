@@ -9,7 +9,7 @@ A ferry in cross-section rides a swell, in the browser, drawn by WebGPU. Loose w
 **An open question.** The spec doesn't say whether a hand may lift a wagon over a wall or another wagon. Here it may not: to get a wagon to the far side, unload it and load another there.
 
 ## What you can do
-- **Pour** water into any compartment, and **pump** it out. The pump takes the nearest water within 1.2 m of the hand that's joined to it through open tiles, side to side. That way has to keep to tiles that its reach touches, so a nearby gap counts and the far end of a wall doesn't. If the hand isn't over an open tile, the pump works from the nearest open one alone, going by the distance to its edge. A tie goes to the higher, and then to port. *Pump dry* and salvage empty everything.
+- **Pour** water into any compartment, and **pump** it out. The hose runs while the hand is over empty space in the ship, and not over a wall, the sea or deep water. The pump takes the nearest water within 1.2 m of the hand that's joined to it through open tiles, side to side. That way has to keep to tiles that its reach touches, so a nearby gap counts and the far end of a wall doesn't. If the hand isn't over an open tile, the pump works from the nearest open one alone, going by the distance to its edge. A tie goes to the higher, and then to port. *Pump dry* and salvage empty everything.
 - Draw **walls**, **baffles** with gaps in them, and **tanks**. **Cut** anything yellow, which includes the car deck and the bulwarks. Water in the way of a stroke moves to the nearest clear spot that it can get to through open tiles within 0.5 m. A tile is left unbuilt only if it's under a wagon, or its water has no such spot. A tile that's left for its water can take its neighbors' too, so that they can be built.
 - Load **cars, lorries and tankers**, drag them along the deck, and take off their lashings. A wagon stays where it is if a wall or another wagon is anywhere between it and the hand.
 - Set the **swell's** height and period, turn on the sprinklers, or have the camera ride along with her.
@@ -27,7 +27,7 @@ These hold of every call that returns. It isn't proved that none panics.
 - **The water adds up.** The drops aboard always equal those poured and spilled in, less those pumped and spilled out. Each of those four changes its own figure in the ledger and no other. Only a drop that has got outside the hull is spilled out, and a step leaves none there. (hold.stet, ferry.stet)
 - **Water only comes and goes for a reason.** In a step, only a held hose or the sprinklers pour, only a held pump pumps, and the sea only comes in while an opening in her side is under it. A tool is only held from a press until it's let go. No order changes the ledger but *Pump dry* and salvage, which count all the water as pumped, and beginning a lesson, which brings that lesson's ship and ledger. A paused step changes nothing about her water, walls, wagons or motion. (world.stet, hand.stet, ferry.stet)
 - **Water never crosses a solid partition.** Take any set of tiles that's walled off, in any shape, even by walls that touch only at their corners. No drop enters or leaves it by flowing, or by being shoved aside for a new wall, and no drop is ever inside a wall. Nothing else holds a drop back from the move that's proposed for it, but the edge of the grid. (hold.stet, layout.stet)
-- **A closed compartment keeps its water through a whole step of the world.** It only gains any if the hose, a running sprinkler or a sunken opening is in it, and only loses any if the pump is working from it. The inside of a drawn tank is walled off, once all of its edge is solid. (world.stet, sketch.stet)
+- **A closed compartment keeps its water through a whole step of the world.** It only gains any if the hand that holds the hose, a running sprinkler or a sunken opening is in it, and only loses any if the pump is working from it. The inside of a drawn tank is walled off, once all of its edge is solid. (world.stet, sketch.stet)
 - **Sailing leaves the walls alone.** During a voyage they only change when a tool for drawing or cutting is let go, and only in the tiles of its stroke. The shell never changes. (world.stet, hand.stet)
 - **The pump never takes water from behind a solid partition.** It takes nothing from any part of the ship that's walled off from the tile that it works from. That tile, and the drop that it takes, are the ones that the rule above gives, and it takes one whenever it can. Its distances to drops and tiles are exact. (hold.stet, layout.stet, reach.stet)
 - **Drawing only moves water just aside.** A stroke moves no drop more than 0.5 m, and moves none but those whose tiles it builds on. Each keeps to a way through open tiles within that reach, so it can't hop a wall that's open at its far end. An open tile is left unbuilt only if it's under a wagon, or a drop there has no spot to go to outside the stroke. (hold.stet, ferry.stet)

@@ -9,7 +9,7 @@ import ./layout { Layout, seals }
 import ./sketch
 
 pub table Tool | label: Str | hint: Str {
-  pour         | "Pour"     | "Hold anywhere in the ship to pour water there."
+  pour         | "Pour"     | "Hold over any empty space in the ship to pour water there."
   pump         | "Pump"     | "Hold over water to pump it out."
   wall         | "Wall"     | "Drag to draw a solid wall."
   baffle       | "Baffle"   | "Drag to draw a wall with gaps, which slows water down."
@@ -199,8 +199,8 @@ pub fn Hand.step(self, edit ferry: Ferry) {
   claim @is_using(:pour) or @is_using(:pump) or identical(ferry, before)
 
   // Neither stands idle while it could work.
-  claim if @is_using(:pour) and @tile() is some(tile) and before.can_take_a_drop(tile) {
-    ferry.hold.ledger.poured > was.poured
+  claim if @is_using(:pour) and @at is some(at) and hull.spot_at(at) is some(spot) {
+    if before.can_take_a_drop(spot.tile()) { ferry.hold.ledger.poured > was.poured }
   }
 
   claim if @is_using(:pump) and @at is some(at) {
@@ -212,11 +212,19 @@ pub fn Hand.step(self, edit ferry: Ferry) {
   }
 
   if @grip is none { return }
-  (some(at), some(tile)) = (@at, @tile()) else return
+  at = @at else return
   if @tool == :pump {
     for _ in 0..pumped_each_step { ferry.pump(at, pump_reach) }
-  } else if @tool == :pour {
-    stream = ferry.motion.direction_aboard(vec2(0.0, -hose_speed))
-    for column in tile.column - 1..=tile.column { ferry.pour(Tile { ..tile, column }, stream) }
+  } else if @tool == :pour and hull.spot_at(at) is some(spot) {
+    hose(spot.tile(), edit ferry)
   }
+}
+
+// The hose is two tiles wide: the one under the hand, and the next to port. It's shut unless the
+// hand's own is open, since the next could then be behind a wall.
+fn hose(under: Tile, edit ferry: Ferry) {
+  if ferry.hold.layout.at(under) != :open { return }
+  stream = ferry.motion.direction_aboard(vec2(0.0, -hose_speed))
+  if Tile.at(under.column - 1, under.row) is some(beside) { ferry.pour(beside, stream) }
+  ferry.pour(under, stream)
 }
