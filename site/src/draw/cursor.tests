@@ -21,3 +21,31 @@ test "a pump that's dragged out over the sea shows no ring round water that it i
   expect ferry.hold.drops.size == 6
   expect ferry.hold.drops.all(drop => (hull.point_of(drop.at) - center).length() > radius)
 }
+
+// The places are in ninths of a meter, on the deck and well past her sides. The water is one layer
+// on an open deck, so no wall keeps any of it from the pump.
+test "the pump takes just the water that's in its ring, wherever it's dragged" (x: i8, y: u8) {
+  var ferry = Ferry(calm), hand = Hand { tool: :pump }
+  ferry.flood(3, 96, hull.deck_row + 1, 188)
+  hand.press(vec2(0.0, 8.0).to_f64(), edit ferry)
+  hand.move(vec2(F32(x) / 9.0, 7.0 + F32(y % 16) / 9.0).to_f64(), edit ferry)
+  (center, radius) = ring(hand, ferry)
+  beyond = ferry.hold.drops.filter(drop => (hull.point_of(drop.at) - center).length() > radius)
+  for _ in 0..10 { hand.step(edit ferry) }
+  expect ferry.hold.drops == beyond
+}
+
+test "the hose pours in its ring, and does pour if that's in the open" (x: i8, y: u8) {
+  var ferry = Ferry(calm), hand = Hand { tool: :pour }
+  hand.press(vec2(0.0, 8.0).to_f64(), edit ferry)
+  hand.move(vec2(F32(x) / 9.0, 14.0 - F32(y) / 16.0).to_f64(), edit ferry)
+  (center, radius) = ring(hand, ferry)
+  hand.step(edit ferry)
+  is_in_open = hull.spot_at(center) is some(spot) and ferry.hold.layout.at(spot.tile()) == :open
+  expect ferry.hold.drops.is_empty() != is_in_open
+
+  // A drop may be put anywhere in its tile.
+  for drop in ferry.hold.drops {
+    expect (hull.point_of(drop.at.tile().middle()) - center).length() <= radius
+  }
+}
