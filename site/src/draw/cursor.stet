@@ -1,6 +1,6 @@
 // Shows what the tool in hand is about to do.
 import math { tau }
-import shading { direction, srgb, vec2, white }
+import shading { Vec2, direction, srgb, vec2, white }
 import ../cargo { Wagon }
 import ../ferry { Ferry }
 import ../grid { Tile, tile_meters }
@@ -14,10 +14,10 @@ const welcome = srgb(0x7dffb0)
 const hose = srgb(0x7fe3ff)
 
 pub fn add(edit shapes: Shapes, hand: Hand, ferry: Ferry) {
-  tile = hand.tile() else return
+  (some(at), some(_)) = (hand.at, hand.tile()) else return
   match hand.tool {
-    :pour => add_ring(edit shapes, tile, 0.45)
-    :pump => add_ring(edit shapes, tile, F32(pump_reach))
+    :pour => add_ring(edit shapes, at.to_f32(), 0.45)
+    :pump => add_ring(edit shapes, at.to_f32(), F32(pump_reach))
     :wall | :baffle | :tank => {
       for planned in hand.tiles() {
         add_tiles(edit shapes, planned, planned, wall_color.mix(white, 0.5))
@@ -28,8 +28,7 @@ pub fn add(edit shapes: Shapes, hand: Hand, ferry: Ferry) {
   }
 }
 
-fn add_ring(edit shapes: Shapes, tile: Tile, radius: F32) {
-  center = hull.point_of(tile.middle()).to_f32()
+fn add_ring(edit shapes: Shapes, center: Vec2, radius: F32) {
   shapes.disc(center, radius, hose, alpha: 0.08)
   for k in 0..16 {
     shapes.disc(center + direction(F32(k) * tau / 16.0) * radius, 0.045, hose)
