@@ -1,3 +1,5 @@
+import ../lessons { Lesson }
+import ../motion { Motion }
 import ../swell { Weather }
 import ./scene { Pose }
 import ./shapes { Shape }
@@ -6,9 +8,9 @@ const calm = Swell { weather: Weather { height: 0.0, period: 8.0 } }
 
 // The strokes of the curved arrow, placed from G. They're about 1.45 m from there. So is the head
 // of her weight's arrow, but that's straight below.
-fn curved_arrow(ferry: Ferry) -> List<Shape> {
+fn curved_arrow(ferry: Ferry, swell: Swell) -> List<Shape> {
   var shapes = Shapes(Pose { origin: -ferry.motion.to_world(ferry.balance().center()).to_f32() })
-  add(edit shapes, ferry, calm)
+  add(edit shapes, ferry, swell)
   shapes.list.filter(shape => 1.3 < shape.pose.origin.length() < 1.6 and shape.pose.origin.y > -0.9)
 }
 
@@ -25,7 +27,7 @@ test "the curved arrow points the way that she turns, and is green only if that 
   )
 
   var ship = ferry.heeled(degrees, if has_tanker { [40] } else { [] })
-  strokes = curved_arrow(ship)
+  strokes = curved_arrow(ship, calm)
   _ = ship.step(calm)
   expect (ship.motion.heel().abs() < degrees.abs()) == is_righted
   expect strokes.size == 12
@@ -48,4 +50,21 @@ test "the curved arrow points the way that she turns, and is green only if that 
   }
 }
 
-expect curved_arrow(Ferry(calm)).is_empty()
+expect curved_arrow(Ferry(calm), calm).is_empty()
+
+// If there's an arrow, it has to show how she would set off from rest, where no drag acts.
+fn expect_true_arrow(ship: Ferry, swell: Swell) {
+  let_go = ferry.moved_on(Motion { ..ship.motion, spin: 0.0 }, ship.balance(), swell)
+  start = curved_arrow(ship, swell).first() else return
+  expect (start.pose.origin.x > 0.0) == (let_go.roll_rate() > 0.0)
+  expect (start.color.g > 0.8) == (let_go.roll_rate() * ship.motion.heel() <= 0.0)
+}
+
+test "the curved arrow is true all through the fire drill's first swells" {
+  var ship = Lesson.fire_drill.ferry(), swell = Swell { weather: Lesson.fire_drill.weather() }
+  for _ in 0..25 * 60 {
+    swell.step(swell.weather, ferry.step_seconds)
+    _ = ship.step(swell)
+    expect_true_arrow(ship, swell)
+  }
+}
