@@ -31,6 +31,9 @@ pub fn heeled(degrees: F64, tankers: [Int]) -> Ferry {
   ferry
 }
 
+// A dry ship that has no wagons, held anywhere.
+pub fn held_at(motion: Motion) -> Ferry { Ferry { motion } }
+
 test "a thin sheet on the deck lists her far more than the same water in a full tank" {
   var on_the_deck = with_tankers([4]), below = with_tankers([4])
   on_the_deck.flood(3, 96, on_deck, 736)

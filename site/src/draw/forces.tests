@@ -7,11 +7,14 @@ import ./shapes { Shape }
 const calm = Swell { weather: Weather { height: 0.0, period: 8.0 } }
 
 // The strokes of the curved arrow, placed from G. They're about 1.45 m from there. So is the head
-// of her weight's arrow, but that's straight below.
+// of her weight's arrow, but that's below. So can a long lever be, which is thicker, or the dashes
+// at its end, which are faint.
 fn curved_arrow(ferry: Ferry, swell: Swell) -> List<Shape> {
   var shapes = Shapes(Pose { origin: -ferry.motion.to_world(ferry.balance().center()).to_f32() })
   add(edit shapes, ferry, swell)
-  shapes.list.filter(shape => 1.3 < shape.pose.origin.length() < 1.6 and shape.pose.origin.y > -0.9)
+  shapes.list
+    .filter(shape => 1.3 < shape.pose.origin.length() < 1.6 and shape.pose.origin.y > -0.9)
+    .filter(shape => shape.rounding < 0.06 and shape.color.a == 1.0)
 }
 
 // The tanker is to starboard, and would list her by about 7 degrees.
@@ -67,4 +70,21 @@ test "the curved arrow is true all through the fire drill's first swells" {
     _ = ship.step(swell)
     expect_true_arrow(ship, swell)
   }
+}
+
+// The swell is any that the sliders allow. She's up to 2 m above or below her usual draft, and
+// heeled by up to 43 degrees.
+test "the curved arrow is true at any heel and draft, anywhere on any swell" (
+  height: u8,
+  period: u8,
+  phase: u8,
+  heave: i8,
+  heel: i8,
+) {
+  weather = Weather { height: F64(height) / 51.0, period: 6.0 + F64(period) / 32.0 }
+  swell = Swell { weather, phase: F64(phase) / 40.0 }
+  var motion = Ferry(swell).motion
+  motion.at.y += F64(heave) / 64.0
+  motion.angle = (F64(heel) / 3.0).to_radians()
+  expect_true_arrow(ferry.held_at(motion), swell)
 }
