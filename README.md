@@ -43,7 +43,7 @@ These hold of every call that returns. It isn't proved that none panics.
 - That her shell is only open at her sides, and that orders in any order don't make the world panic.
 - That shoved water takes the nearer side, and that a stroke builds every tile that it can when some have to be left. A wall along the roll tank's duct, or a tank drawn in a flooded hold, leaves her within 1° of upright in a calm.
 - That all seven lessons turn out as they're meant to. The roll tank cuts her roll to under a quarter. On the wet deck, the gap that its text advises brings her under 8°, and walls drawn there don't. In the empty ship, a tank that's drawn and filled with the tools takes her roll from over 10° to under 2°, and does better hung high than low.
-- That the picture shows the sky, the sea, the hull, walls, water, spills, wagons, G and B where they should be, and that the panel's figures are right. The curved arrow points the way that she turns, and is green only if that rights her. The smoke, rain, gulls, fish and passengers have only been looked at. It has only been drawn on Chromium's software GPU.
+- That the picture shows the sky, the sea, the hull, walls, water, spills, wagons, G and B where they should be, and that the panel's figures are right. On any swell, the curved arrow points the way that her weight and the sea are turning her, and is green only if that rights her. The smoke, rain, gulls, fish and passengers have only been looked at. It has only been drawn on Chromium's software GPU.
 
 ## What the model leaves out
 It's for teaching, and not for designing a ship.

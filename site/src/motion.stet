@@ -37,11 +37,17 @@ pub data Motion {
 // surface.
 pub data Buoyancy { tonnes: F64, center: Point, slope: F64 }
 
-// On a wave, the sea lifts at right angles to its surface.
-pub fn Buoyancy.up(self) -> Point { vec2(-@slope, 1.0).normalize_or_zero() }
+// The sea's push on each of her tonnes. On a wave it leans with the surface. The sideways part is
+// taken at her mean draft. It then adds up to nothing over a whole wave, and doesn't drive her off
+// to leeward.
+pub fn Buoyancy.lift(self, balance: Balance) -> Point {
+  vec2(-@slope, @tonnes / F64(balance.tonnes)) * gravity
+}
 
-// The meters between the sea's lift and a weight at `g`. A positive lever turns her to port.
-pub fn Buoyancy.lever(self, g: Point) -> F64 { (@center - g).cross(@up()) }
+// The meters between the sea's lift and her weight. A positive lever turns her to port.
+pub fn Motion.lever(self, balance: Balance, buoyancy: Buoyancy) -> F64 {
+  (buoyancy.center - @to_world(balance.center())).cross(buoyancy.lift(balance).normalize_or_zero())
+}
 
 // Upright, at about the draft that her weight gives her.
 pub fn Motion.afloat(balance: Balance, swell: Swell) -> Motion {
@@ -101,17 +107,14 @@ fn under_water(from: Point, to: Point, swell: Swell) -> (Point, Point)? {
 // Her weight pulls down at G and the sea pushes up at B. Unless they're in line, she turns.
 pub fn Motion.step(edit self, balance: Balance, swell: Swell, seconds: F64) {
   buoyancy = @buoyancy(swell)
-
-  // The sideways push is taken at her mean draft. It then adds up to nothing over a whole wave, and
-  // doesn't drive her off to leeward.
-  lift = vec2(-buoyancy.slope, buoyancy.tonnes / F64(balance.tonnes)) * gravity
+  lift = buoyancy.lift(balance)
   slip = @velocity - swell.current(@at.x)
   @acceleration = vec2(
     lift.x - slip.x * sway_drag - @at.x * station_keeping,
     (lift.y - gravity) / heave_inertia - slip.y * heave_drag,
   )
 
-  torque = (buoyancy.center - @to_world(balance.center())).cross(lift) * F64(balance.tonnes)
+  torque = @lever(balance, buoyancy) * lift.length() * F64(balance.tonnes)
   @spin_up = torque / balance.inertia() - @spin * (roll_drag + bilge_keel_drag * @spin.abs())
 
   @velocity += @acceleration * seconds

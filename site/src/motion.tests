@@ -62,7 +62,7 @@ test "the lever rights a small heel by GM times its sine, and adds to a great on
   swell = Swell { weather: calm }
   [small, great] = [-0.05, -1.0].map(angle => {
     motion = Motion { ..Motion.afloat(empty, swell), angle }
-    motion.buoyancy(swell).lever(motion.to_world(empty.center()))
+    motion.lever(empty, motion.buoyancy(swell))
   }) else panic("there are two angles")
 
   // The empty ship's GM is 2.33 + 10.78 - 10.9.

@@ -12,13 +12,13 @@ const overturning_color = srgb(0xff4d5e)
 
 // The shapes have to be on the world, so that the letters stay upright.
 pub fn add(edit shapes: Shapes, ferry: Ferry, swell: Swell) {
-  buoyancy = ferry.motion.buoyancy(swell)
-  weight_at = ferry.motion.to_world(ferry.balance().center())
-  (g, b, up) = (weight_at.to_f32(), buoyancy.center.to_f32(), buoyancy.up().to_f32())
+  (balance, buoyancy) = (ferry.balance(), ferry.motion.buoyancy(swell))
+  (g, b) = (ferry.motion.to_world(balance.center()).to_f32(), buoyancy.center.to_f32())
+  up = buoyancy.lift(balance).normalize_or_zero().to_f32()
 
   z = b + up * (g - b).dot(up)
   add_dashes(edit shapes, b, z, lift_color)
-  lever = F32(buoyancy.lever(weight_at))
+  lever = F32(ferry.motion.lever(balance, buoyancy))
   color = if lever * F32(ferry.motion.heel()) >= 0.0 { lift_color } else { overturning_color }
   shapes.stroke(g, z, 0.08, color)
   add_turning(edit shapes, g, lever, color)
