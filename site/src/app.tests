@@ -260,6 +260,18 @@ test "loose cargo capsizes her, and she can be salvaged" {
   expect not tab.is_visible("She has capsized.") and tab.texts(css(".aboard strong")) == ["0 t"]
 }
 
+test "the plot says that she went over, even if she's thrown over quickly" {
+  set_time_limit(16m)
+  tab = test_tabs.open_tab("/")
+  tab.set_frame_rate(30)
+  for label in ["Pause", "Full tank", "Lashings"] { tab.click(label) }
+  tab.type("Swell height", "5")
+  tab.type("Period", "6")
+  tab.click("Play")
+  expect test_tabs.becomes_true(50s, () => tab.is_visible("She has capsized."))
+  expect tab.texts(css(".plot strong"))[0] == "over"
+}
+
 // When the camera rides along, her keel stays 476 pixels down the picture however she rolls.
 fn color_riding(tab: BrowserTab, x: F64, y: F64) -> TestColor { color_aboard(tab, x, y - 0.6) }
 
