@@ -1,6 +1,6 @@
 // A record of the ship's recent roll. Plotted as speed against angle, a steady roll is a loop, and
 // a calm ship is a small one.
-import ./motion { Motion }
+import ./motion { Motion, capsized_heel }
 
 // Ten samples a second, for two of the longest swells.
 pub const steps_per_sample = 6
@@ -21,6 +21,9 @@ pub fn Trace.record(edit self, motion: Motion) {
 
 // The farthest that she has leaned, either way.
 pub fn Trace.widest(self) -> F64 { @samples.map(sample => sample.heel.abs()).max() else 0.0 }
+
+// A trace ends within a sample of capsizing.
+pub fn Trace.has_gone_over(self) -> Bool { @widest() > capsized_heel - 5.0 }
 
 // The degrees from the middle of a plot to its edge, for it to hold these traces.
 pub fn range_for(traces: [Trace]) -> Int {

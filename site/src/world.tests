@@ -50,6 +50,25 @@ test "in the worst sea she may capsize, but nothing runs away" (lesson: Lesson) 
   expect world.ferry.hold.drops.all(drop => drop.stir.velocity.is_finite())
 }
 
+// One of them is set rolling at up to 128° a second, from up to 64°, and between any two samples.
+// So she may go over slowly or quickly, or be thrown back from the brink.
+test "a trace has gone over just if its ship has" (is_twin: Bool, heel: i8, rate: i8, steps: u8) {
+  set_time_limit(120s)
+  var world = World { ..World(:empty_ship), steps }
+  angle = (F64(heel) / 2.0).to_radians()
+  thrown = Motion { ..world.twin, angle, spin: F64(rate).to_radians() }
+  if is_twin { world.twin = thrown } else { world.ferry = ferry.held_at(thrown) }
+
+  var has_capsized = false, has_twin_capsized = false
+  for _ in 0..30 {
+    world.step(Settings { weather: Lesson.empty_ship.weather() })
+    if world.ferry.has_capsized() { has_capsized = true }
+    if world.twin.has_capsized() { has_twin_capsized = true }
+    expect world.trace.has_gone_over() == has_capsized
+    expect world.twin_trace.has_gone_over() == has_twin_capsized
+  }
+}
+
 // ## The tools, in the lessons
 
 fn without_swell(lesson: Lesson) -> Weather { Weather { ..lesson.weather(), height: 0.0 } }

@@ -1,5 +1,4 @@
 // The looping trace of her roll, with her frozen twin's behind it.
-import ../motion { capsized_heel }
 import ../trace { Trace }
 
 // The last three seconds are drawn brighter.
@@ -43,7 +42,6 @@ view Loop(record: Trace, range: Int, ...g) {
   </g>
 }
 
-// A trace ends within a sample of capsizing.
 fn widest_text(record: Trace) -> Text {
-  if record.widest() > capsized_heel - 5.0 { "over" } else { "{record.widest().to_fixed(1)}°" }
+  if record.has_gone_over() { "over" } else { "{record.widest().to_fixed(1)}°" }
 }
