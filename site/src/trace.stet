@@ -22,8 +22,7 @@ pub fn Trace.record(edit self, motion: Motion) {
 // The farthest that she has leaned, either way.
 pub fn Trace.widest(self) -> F64 { @samples.map(sample => sample.heel.abs()).max() else 0.0 }
 
-// A trace ends within a sample of capsizing.
-pub fn Trace.has_gone_over(self) -> Bool { @widest() > capsized_heel - 5.0 }
+pub fn Trace.has_gone_over(self) -> Bool { @widest() > capsized_heel }
 
 // The degrees from the middle of a plot to its edge, for it to hold these traces.
 pub fn range_for(traces: [Trace]) -> Int {

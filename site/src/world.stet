@@ -216,11 +216,11 @@ fn World.compare_with_twin(edit self) {
   if @twin.has_capsized() { @twin = Motion.afloat(frozen, @swell) }
   @twin.step(frozen, @swell, step_seconds)
 
-  // The traces end where she went over.
-  if @steps % steps_per_sample == 0 and not @ferry.has_capsized() {
-    @trace.record(@ferry.motion)
-    @twin_trace.record(@twin)
-  }
+  // The traces end where she went over. A capsize is recorded even if it falls between samples.
+  if @ferry.has_capsized() and @trace.has_gone_over() { return }
+  is_due = @steps % steps_per_sample == 0
+  if is_due or @ferry.has_capsized() { @trace.record(@ferry.motion) }
+  if is_due or @twin.has_capsized() { @twin_trace.record(@twin) }
 }
 
 pub fn World.readings(self) -> Readings {
