@@ -350,6 +350,22 @@ test "a phone has room for every tool" {
   expect last.x + last.width <= 360.0 and not tab.overflows_horizontally(css("aside"))
 }
 
+// How far down the window a height aboard is. The picture shows at least 33 m by 31 m, and as the
+// first lesson begins, its middle is 7.7 m above her keel.
+fn pixels_down_to(tab: BrowserTab, height: F64) -> F64 {
+  picture = tab.bounding_box(css("canvas"))
+  picture.y
+    + picture.height / 2.0
+    + (7.7 - height) * min(picture.width / 33.0, picture.height / 31.0)
+}
+
+test "on a phone that's held sideways, the tools don't cover her hold" {
+  tab = open_blank_tab()
+  tab.resize(740, 360)
+  tab.visit("/")
+  expect tab.bounding_box(css(".tools")).y > pixels_down_to(tab, 1.0)
+}
+
 test "no lesson's text runs into the plot, even in a short window" {
   set_time_limit(16m)
   tab = open_blank_tab()
