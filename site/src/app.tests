@@ -366,6 +366,26 @@ test "on a phone that's held sideways, the tools don't cover her hold" {
   expect tab.bounding_box(css(".tools")).y > pixels_down_to(tab, 1.0)
 }
 
+// She can be worked on from the floor of her hold, 1 m up, to her roof at 13 m.
+test "in a window of any shape, no button covers her inside, and no tool is cut off" {
+  set_time_limit(16m)
+  tab = open_blank_tab()
+  tab.visit("/")
+  for width in [320, 360, 568, 667, 760, 761, 844, 932, 980, 1400] {
+    for height in [320, 360, 430, 568, 740, 1100] {
+      // The smallest phone is 568 pixels wide when it's held sideways.
+      if height <= width < 568 { continue }
+      tab.resize(width, height)
+      (picture, bar) = (tab.bounding_box(css("canvas")), tab.bounding_box(css(".lessons")))
+      expect tab.bounding_box(css(".tools")).y > pixels_down_to(tab, 1.0)
+      expect bar.y + bar.height < pixels_down_to(tab, 13.0)
+      for tool in tab.bounding_boxes(css(".tools button")) {
+        expect tool.x >= 0.0 and tool.x + tool.width <= picture.width
+      }
+    }
+  }
+}
+
 test "no lesson's text runs into the plot, even in a short window" {
   set_time_limit(16m)
   tab = open_blank_tab()
