@@ -6,7 +6,7 @@ html, body { margin: 0; height: 100%; background: #0b1424; }
 main { height: 100dvh; display: grid; grid-template: minmax(0, 1fr) / minmax(0, 1fr) 320px; }
 
 /* The picture, and what floats over it */
-.stage { position: relative; min-width: 0; overflow: hidden; background: #0a2a45; }
+.stage { container-type: inline-size; position: relative; min-width: 0; overflow: hidden; background: #0a2a45; }
 canvas { position: absolute; inset: 0; width: 100%; height: 100%; touch-action: none; cursor: crosshair; }
 .notice { position: absolute; top: 4.5rem; left: 50%; translate: -50%; display: grid; gap: 0.5rem; width: max-content; max-width: 90%; text-align: center; margin: 0; padding: 0.75rem 1rem; border-radius: 0.75rem; background: var(--glass); }
 
@@ -16,12 +16,21 @@ canvas { position: absolute; inset: 0; width: 100%; height: 100%; touch-action: 
 
 .toolbar { position: absolute; inset: auto 0.5rem 0.75rem; display: grid; justify-items: center; gap: 0.4rem; pointer-events: none; }
 .hint { margin: 0; color: #cfe6f5; text-align: center; text-shadow: 0 1px 3px #04101f; }
-.tools { display: flex; flex-wrap: wrap; justify-content: center; gap: 2px; padding: 4px; border-radius: 0.8rem; background: var(--glass); pointer-events: auto; }
+.tools { display: flex; justify-content: center; gap: 2px; padding: 4px; border-radius: 0.8rem; background: var(--glass); pointer-events: auto; }
 .tools button { flex-direction: column; gap: 2px; width: 3.7rem; height: auto; padding: 0.45rem 0 0.3rem; border: 0; border-radius: 0.6rem; background: none; box-shadow: none; font-size: 0.75rem; }
 .tools svg { width: 1.25rem; height: 1.25rem; }
 .tools button:hover { background: rgb(255 255 255 / 0.1); }
 .tools button[aria-pressed="true"] { background: var(--wall); color: #1a1405; }
 .tools .pause { color: #8fdcff; }
+
+/* The tools keep to one row, since a second would cover her hold. In the least room, only their icons show. */
+@container (max-width: 40rem) {
+  .tools { width: 100%; gap: 0; }
+  .tools button { flex: 1; width: auto; min-width: 0; font-size: 0.6rem; }
+}
+@container (max-width: 21rem) {
+  .tools button { font-size: 0; }
+}
 
 /* The panel */
 aside { display: flex; flex-direction: column; gap: 0.7rem; padding: 0.9rem 1.1rem; overflow-y: auto; background: #0b1424; font-variant-numeric: tabular-nums; }
@@ -62,6 +71,4 @@ aside dd { margin: 0; }
 @media (max-width: 760px) and (orientation: portrait) {
   main { grid-template: min(72dvh, 145vw) minmax(0, 1fr) / minmax(0, 1fr); }
   .plot { flex: none; height: 16rem; }
-  .tools { flex-wrap: nowrap; width: 100%; gap: 0; }
-  .tools button { flex: 1; width: auto; min-width: 0; font-size: 0.6rem; }
 }
