@@ -214,6 +214,20 @@ test "the hose runs until its touch ends, even if that's cut short" {
   expect figures(tab, ".ledger") == stopped
 }
 
+test "a stray arrow key on the lessons doesn't throw away the student's ship" {
+  set_time_limit(16m)
+  tab = open_full_tank()
+  tab.click("Cars")
+  touch_aboard(tab, 1, 0.1, 8.0)
+  lift(tab, 1)
+  tab.press_in("Full tank", "right")
+  wait(100ms)
+  expect figures(tab, ".balance")[0] == "400 t"
+  tab.press("left")
+  wait(100ms)
+  expect figures(tab, ".balance")[0] == "440 t"
+}
+
 test "no tool's button, switch or slider pours or pumps the full tank by itself" {
   set_time_limit(16m)
   tab = test_tabs.open_tab("/")
