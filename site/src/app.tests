@@ -1,5 +1,5 @@
 import test_tabs { BrowserTab, TestColor, css, open_blank_tab, wait }
-import ./lessons
+import ./lessons { Lesson }
 
 with test_tabs
 
@@ -228,6 +228,67 @@ test "a stray arrow key on the lessons doesn't throw away the student's ship" {
   expect figures(tab, ".balance")[0] == "440 t"
 }
 
+type Errand = visit(Lesson) | start_over | pump_dry | flip_lashings | flip_sprinklers | calm_sea
+type Errands = List<Errand> where it.size <= 10
+
+// What the panel should show of a lesson.
+data Shown { water: Int, height: F64, is_lashed: Bool, has_sprinklers_on: Bool }
+
+fn at_first(lesson: Lesson) -> Shown {
+  Shown {
+    water: lesson.ferry().hold.drops.size,
+    height: lesson.height,
+    is_lashed: lesson.is_lashed(),
+    has_sprinklers_on: lesson.has_sprinklers_on(),
+  }
+}
+
+// No frame comes between the errands, so each order has to find its own ship later.
+test "each lesson stays as it was left, until it's started over" (errands: Errands) {
+  set_time_limit(16m)
+  tab = test_tabs.open_tab("/")
+  tab.click("Pause")
+  wait(100ms)
+  var lesson = Lesson.wet_deck, due = Map.of(Lesson.all, one => (one, at_first(one)))
+  for errand in errands {
+    match errand {
+      :visit(next) => {
+        tab.click(next.title)
+        lesson = next
+      }
+      :start_over => {
+        tab.click("Start over")
+        due[lesson] = at_first(lesson)
+      }
+      :pump_dry => {
+        tab.click("Pump dry")
+        due[lesson].water = 0
+      }
+      :flip_lashings => {
+        tab.click("Lashings")
+        due[lesson].is_lashed = not due[lesson].is_lashed
+      }
+      :flip_sprinklers => {
+        tab.click("Sprinklers")
+        due[lesson].has_sprinklers_on = not due[lesson].has_sprinklers_on
+      }
+      :calm_sea => {
+        tab.type("Swell height", "0")
+        due[lesson].height = 0.0
+      }
+    }
+  }
+
+  for each_lesson, shown in due {
+    tab.click(each_lesson.title)
+    wait(100ms)
+    expect tab.texts(css(".aboard strong")) == ["{shown.water.with_commas()} t"]
+    expect tab.texts(css(".figure"))[0] == "{shown.height.to_fixed(2)} m"
+    expect tab.is_checked("Lashings") == shown.is_lashed
+    expect tab.is_checked("Sprinklers") == shown.has_sprinklers_on
+  }
+}
+
 test "no tool's button, switch or slider pours or pumps the full tank by itself" {
   set_time_limit(16m)
   tab = test_tabs.open_tab("/")
@@ -405,7 +466,7 @@ test "no lesson's text runs into the plot, even in a short window" {
   tab = open_blank_tab()
   tab.resize(980, 620)
   tab.visit("/")
-  for lesson in lessons.Lesson.all {
+  for lesson in Lesson.all {
     tab.click(lesson.title)
     text = tab.bounding_box(css(".lesson p"))
     expect text.y + text.height <= tab.bounding_box(css(".plot")).y
