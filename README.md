@@ -14,7 +14,7 @@ A ferry in cross-section rides a swell, in the browser, drawn by WebGPU. Loose w
 - Load **cars, lorries and tankers**, drag them along the deck, and take off their lashings. A wagon stays where it is if a wall or another wagon is anywhere between it and the hand.
 - Set the **swell's** height and period, turn on the sprinklers, or have the camera ride along with her.
 - Watch the **looping trace** of her roll. The violet loop is the same ship with her water frozen amidships.
-- Try seven **lessons**, from a wet deck to a fire drill. If she capsizes, salvage keeps your walls for another try.
+- Try seven **lessons**, from a wet deck to a fire drill. Each has its own ship, which waits as you left it until you start it over or reload the page. If she capsizes, salvage keeps your walls for another try.
 
 The keys 1 to 9 choose a tool, and P pauses.
 
@@ -25,7 +25,7 @@ The water is whole drops of one tonne, at whole-number places on a grid of tiles
 
 These hold of every call that returns. It isn't proved that none panics.
 - **The water adds up.** The drops aboard always equal those poured and spilled in, less those pumped and spilled out. Each of those four changes its own figure in the ledger and no other. Only a drop that has got outside the hull is spilled out, and a step leaves none there. (hold.stet, ferry.stet)
-- **Water only comes and goes for a reason.** In a step, only a held hose or the sprinklers pour, only a held pump pumps, and the sea only comes in while an opening in her side is under it. A tool is only held from a press until it's let go. No order changes the ledger but *Pump dry* and salvage, which count all the water as pumped, and beginning a lesson, which brings that lesson's ship and ledger. A paused step changes nothing about her water, walls, wagons or motion. (world.stet, hand.stet, ferry.stet)
+- **Water only comes and goes for a reason.** In a step, only a held hose or the sprinklers pour, only a held pump pumps, and the sea only comes in while an opening in her side is under it. A tool is only held from a press until it's let go. No order changes the ledger but *Pump dry* and salvage, which count all the water as pumped, and starting a lesson over, which brings back its first ship and ledger. A paused step changes nothing about her water, walls, wagons or motion. (world.stet, hand.stet, ferry.stet)
 - **Water never crosses a solid partition.** Take any set of tiles that's walled off, in any shape, even by walls that touch only at their corners. No drop enters or leaves it by flowing, or by being shoved aside for a new wall, and no drop is ever inside a wall. Nothing else holds a drop back from the move that's proposed for it, but the edge of the grid. (hold.stet, layout.stet)
 - **A closed compartment keeps its water through a whole step of the world.** It only gains any if the hand that holds the hose, a running sprinkler or a sunken opening is in it, and only loses any if the pump is working from it. The inside of a drawn tank is walled off, once all of its edge is solid. (world.stet, sketch.stet)
 - **Sailing leaves the walls alone.** During a voyage they only change when a tool for drawing or cutting is let go, and only in the tiles of its stroke. The shell never changes. (world.stet, hand.stet)
@@ -35,7 +35,7 @@ These hold of every call that returns. It isn't proved that none panics.
 - **Wagons** stay between her sides, and never overlap each other or share a tile with a wall. One is loaded just when it fits, and moved just when it fits at every step of the way, so none jumps a wall or another wagon. Loading, moving or unloading one leaves the rest as they were. Sailing never adds or loses one, and doesn't move them while they're lashed. Only one that's dragged off the deck is unloaded. (cargo.stet, ferry.stet, hand.stet, world.stet)
 
 **Only tested**
-- That the page gives the world the right orders and settings, and no others. That includes ignoring a second finger, and stopping the hose when a touch is cut short. The proofs begin at `World.obey` and `World.step`.
+- That the page gives the world the right orders and settings, and no others. That includes keeping each lesson as it was left, ignoring a second finger, and stopping the hose when a touch is cut short. The proofs begin at `World.obey` and `World.step`.
 - Turning the pointer into a place aboard, meters into tiles and steps, and a drag into a wall's or a baffle's tiles. Also how far an opening is under the sea. The claims take all of these from the code.
 - That the world does act when it's asked to: a press loads a wagon, letting go builds the stroke, the hose and the pump are run, the sprinklers pour 15 t a second, the sea comes in, and unlashed wagons skid.
 - That the solver's moves are like water's: it settles level, keeps its volume, sloshes at the period that theory gives, and finds its level through a gap. The solver also says when a tile is too full to pour into.

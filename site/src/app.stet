@@ -9,6 +9,7 @@ import ./controls
 import ./draw/picture
 import ./ferry { step_seconds }
 import ./hand { Tool }
+import ./lessons { Lesson }
 import ./views/lesson_bar { LessonBar }
 import ./views/panel { Panel }
 import ./views/toolbar { Toolbar }
@@ -35,17 +36,23 @@ task find_gpu {
 }
 
 task play {
-  var world = World(controls.lesson)
+  // Time only passes in the one that's showing.
+  var worlds = Lesson.all.map(lesson => World(lesson))
   var last_frame = await Window.next_frame(), unspent = step_seconds / 4.0
   var frames = 0
   loop {
     now = await Window.next_frame()
     if @screen is some(canvas) {
       graphics.resize_to_display(canvas)
-      world.pixels = vec2(F32(max(canvas.width, 1)), F32(max(canvas.height, 1)))
+      pixels = vec2(F32(max(canvas.width, 1)), F32(max(canvas.height, 1)))
+      for edit world in worlds { world.pixels = pixels }
     }
 
-    for order in controls.take_orders() { world.obey(order, controls.settings) }
+    for (lesson, order) in controls.take_orders() {
+      worlds[Int(lesson)].obey(order, controls.settings)
+    }
+
+    edit world = worlds[Int(controls.lesson)]
 
     // Steps are all the same length. A machine that can't keep up runs the world slowly.
     unspent = min(unspent + (now - last_frame) / 1000.0, 2.25 * step_seconds)

@@ -243,12 +243,10 @@ fn at_first(lesson: Lesson) -> Shown {
   }
 }
 
-// No frame comes between the errands, so each order has to find its own ship later.
 test "each lesson stays as it was left, until it's started over" (errands: Errands) {
   set_time_limit(16m)
   tab = test_tabs.open_tab("/")
   tab.click("Pause")
-  wait(100ms)
   var lesson = Lesson.wet_deck, due = Map.of(Lesson.all, one => (one, at_first(one)))
   for errand in errands {
     match errand {
@@ -261,7 +259,9 @@ test "each lesson stays as it was left, until it's started over" (errands: Erran
         due[lesson] = at_first(lesson)
       }
       :pump_dry => {
-        tab.click("Pump dry")
+        wait(100ms)
+        expect tab.is_disabled("Pump dry") == (due[lesson].water == 0)
+        if due[lesson].water > 0 { tab.click("Pump dry") }
         due[lesson].water = 0
       }
       :flip_lashings => {

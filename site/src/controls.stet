@@ -6,28 +6,53 @@ import ./swell { Weather }
 import ./world { Order, Readings, Settings }
 
 pub var lesson = Lesson.wet_deck
-pub var settings = Settings { weather: Lesson.wet_deck.weather() }
+pub var settings = first_settings(:wet_deck)
 pub var readings = Readings {}
-var orders: List<Order> = []
+
+// Each order is for the lesson that was showing when it was given.
+var orders: List<(Lesson, Order)> = []
+
+// The settings as they were when each lesson was last left.
+var left_with = Map<Lesson, Settings>()
 
 pub fn give(order: Order) {
   // Water can't come or go while time stands still.
   if order is :press(_) and @settings.tool is :pour | :pump { @settings.is_paused = false }
-  @orders.push(order)
+  @orders.push((@lesson, order))
 }
 
-pub fn take_orders() -> List<Order> {
+pub fn take_orders() -> List<(Lesson, Order)> {
   if @orders.is_empty() { [] } else { replace(edit @orders, []) }
 }
 
 pub fn show(take latest: Readings) { @readings = latest }
 
-pub fn begin(chosen: Lesson) {
+// Each lesson has its own ship and conditions, which wait as they were left.
+pub fn turn_to(chosen: Lesson) {
+  give(:leave)
+  @left_with[@lesson] = @settings
   @lesson = chosen
-  @settings.weather = chosen.weather()
-  @settings.is_lashed = chosen.is_lashed()
-  @settings.has_sprinklers_on = chosen.has_sprinklers_on()
-  give(:begin(chosen))
+  use_conditions(@left_with.get(chosen) else first_settings(chosen))
+}
+
+pub fn start_over() {
+  use_conditions(first_settings(@lesson))
+  give(:begin(@lesson))
+}
+
+fn first_settings(chosen: Lesson) -> Settings {
+  Settings {
+    weather: chosen.weather(),
+    is_lashed: chosen.is_lashed(),
+    has_sprinklers_on: chosen.has_sprinklers_on(),
+  }
+}
+
+// The tool, the pause and the camera are the student's, and go along to every lesson.
+fn use_conditions(wanted: Settings) {
+  @settings.weather = wanted.weather
+  @settings.is_lashed = wanted.is_lashed
+  @settings.has_sprinklers_on = wanted.has_sprinklers_on
 }
 
 pub fn choose_tool(tool: Tool) { @settings.tool = tool }

@@ -10,7 +10,7 @@ pub view LessonBar() {
     aria-label="Lessons"
     items={Lesson.all}
     selected={controls.lesson}
-    on.select={controls.begin(value)}
+    on.select={controls.turn_to(value)}
   >
     view label(lesson) { {lesson.title} }
   </tabs.Tabs>
@@ -20,7 +20,7 @@ pub view LessonText() {
   <tabs.Panel id="lessons" class="lesson">
     <p>
       {controls.lesson.story()}" "
-      <button class="link" on.click={controls.begin(controls.lesson)}>"Start over"</button>
+      <button class="link" on.click={controls.start_over()}>"Start over"</button>
     </p>
   </tabs.Panel>
 }
