@@ -228,6 +228,32 @@ test "a stray arrow key on the lessons doesn't throw away the student's ship" {
   expect figures(tab, ".balance")[0] == "440 t"
 }
 
+// The full tank, paused, with the focus on the picture and the hand amidships, just over the deck.
+fn open_for_keys() -> BrowserTab {
+  tab = test_tabs.open_tab("/")
+  tab.click("Pause")
+  tab.click("Full tank")
+  tab.focus(css("canvas"))
+  tab.press("down")
+  tab
+}
+
+// Holds Space while it presses these keys.
+fn drag_by_keys(tab: BrowserTab, tool: Tool, keys: [Str]) {
+  tab.press(toolbar.key_for(tool))
+  tab.key_down("space")
+  for key in keys { tab.press(key) }
+  wait(100ms)
+  tab.key_up("space")
+  wait(100ms)
+}
+
+test "a wagon can be loaded with the keyboard alone" {
+  tab = open_for_keys()
+  drag_by_keys(tab, :car, [])
+  expect figures(tab, ".balance")[0] == "440 t"
+}
+
 type Errand = visit(Lesson) | start_over | pump_dry | flip_lashings | flip_sprinklers | calm_sea
 type Errands = List<Errand> where it.size <= 10
 
