@@ -254,6 +254,80 @@ test "a wagon can be loaded with the keyboard alone" {
   expect figures(tab, ".balance")[0] == "440 t"
 }
 
+test "every tool works by the keyboard" {
+  set_time_limit(16m)
+  (tab, tool) = (open_for_keys(), each(Tool.all))
+  match tool {
+    :pour => {
+      drag_by_keys(tab, :pour, [])
+      expect figures(tab, ".ledger")[0] != "+400 t"
+    }
+    :pump => {
+      drag_by_keys(tab, :pump, [])
+      expect figures(tab, ".ledger")[1] == "−0 t"
+      drag_by_keys(tab, :pump, ["shift+down"; 6])
+      expect figures(tab, ".ledger")[1] != "−0 t"
+    }
+
+    // A wall shows by keeping a car out. This one is 3 m from where its stroke began.
+    :wall | :baffle | :tank | :cut => {
+      for _ in 0..3 { tab.press("shift+up") }
+      drag_by_keys(tab, if tool == :cut { Tool.wall } else { tool }, ["shift+down"; 3])
+      if tool == :cut { drag_by_keys(tab, :cut, ["shift+up"; 3]) }
+      drag_by_keys(tab, :car, [])
+      expect figures(tab, ".balance")[0] == (if tool == :cut { "440 t" } else { "400 t" })
+    }
+    :car | :lorry | :tanker => {
+      drag_by_keys(tab, tool, [])
+      expect figures(tab, ".balance")[0] != "400 t"
+      drag_by_keys(tab, tool, ["shift+down"; 2])
+      expect figures(tab, ".balance")[0] == "400 t"
+    }
+  }
+}
+
+test "the arrow keys move the hand by a quarter of a meter, or a whole one, as far as her side" {
+  tab = open_for_keys()
+  tab.click("Empty ship")
+  tab.focus(css("canvas"))
+
+  // It starts 0.125 m to starboard, and 320 t in 12,720 moves G by a fortieth as much as itself.
+  drag_by_keys(tab, :tanker, ["shift+right", "shift+right", "right"])
+  expect figures(tab, ".balance")[3] == "0.06 m stbd"
+
+  // The hand stops 11.875 m to port, so 2 m back it can pick the tanker up again.
+  drag_by_keys(tab, :tanker, ["shift+left"; 20])
+  for _ in 0..8 { tab.press("right") }
+  drag_by_keys(tab, :tanker, ["shift+right"])
+  expect figures(tab, ".balance")[0] == "320 t" and figures(tab, ".balance")[3] == "0.22 m port"
+}
+
+test "a hose that's held by the keyboard stops when it's let go, or on Escape or Tab" {
+  set_time_limit(16m)
+  tab = open_for_keys()
+  tab.key_down("space")
+  wait(200ms)
+  match each("space", "escape", "tab") {
+    "space" => tab.key_up("space")
+    "escape" => {
+      tab.press("escape")
+      tab.key_repeat("space")
+    }
+    else => tab.press("tab")
+  }
+
+  wait(100ms)
+  stopped = figures(tab, ".ledger")
+  wait(500ms)
+  expect stopped[0] != "+400 t" and figures(tab, ".ledger") == stopped
+}
+
+test "whatever has a tooltip can be reached by the keyboard" {
+  tab = test_tabs.open_tab("/")
+  expect tab.count(css("[data-tip]"))
+    == tab.count(css("button[data-tip], [data-tip][tabindex='0']"))
+}
+
 type Errand = visit(Lesson) | start_over | pump_dry | flip_lashings | flip_sprinklers | calm_sea
 type Errands = List<Errand> where it.size <= 10
 
