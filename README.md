@@ -16,7 +16,7 @@ A ferry in cross-section rides a swell, in the browser, drawn by WebGPU. Loose w
 - Watch the **looping trace** of her roll. The violet loop is the same ship with her water frozen amidships.
 - Try seven **lessons**, from a wet deck to a fire drill. Each has its own ship, which waits as you left it until you start it over or reload the page. If she capsizes, salvage keeps your walls for another try.
 
-The keys 1 to 9 choose a tool, and P pauses.
+The keys 1 to 9 choose a tool, and P pauses. With the focus on the picture, the arrow keys move the hand by a tile, or by a meter with Shift. Holding Space presses, and Escape cancels a press.
 
 ## The rules that it keeps
 The water is whole drops of one tonne, at whole-number places on a grid of tiles. The fluid solver only proposes where each should go, and `Hold` decides. No other module can write a Hold's fields, so its rules hold whatever the solver does.
@@ -35,7 +35,7 @@ These hold of every call that returns. It isn't proved that none panics.
 - **Wagons** stay between her sides, and never overlap each other or share a tile with a wall. One is loaded just when it fits, and moved just when it fits at every step of the way, so none jumps a wall or another wagon. Loading, moving or unloading one leaves the rest as they were. Sailing never adds or loses one, and doesn't move them while they're lashed. Only one that's dragged off the deck is unloaded. (cargo.stet, ferry.stet, hand.stet, world.stet)
 
 **Only tested**
-- That the page gives the world the right orders and settings, and no others. That includes keeping each lesson as it was left, ignoring a second finger, and stopping the hose when a touch is cut short. The proofs begin at `World.obey` and `World.step`.
+- That the page gives the world the right orders and settings, and no others. That includes working every tool by the keyboard, keeping each lesson as it was left, ignoring a second finger, and stopping the hose when a touch is cut short. The proofs begin at `World.obey` and `World.step`.
 - Turning the pointer into a place aboard, meters into tiles and steps, and a drag into a wall's or a baffle's tiles. Also how far an opening is under the sea. The claims take all of these from the code.
 - That the world does act when it's asked to: a press loads a wagon, letting go builds the stroke, the hose and the pump are run, the sprinklers pour 15 t a second, the sea comes in, and unlashed wagons skid.
 - That the solver's moves are like water's: it settles level, keeps its volume, sloshes at the period that theory gives, and finds its level through a gap. The solver also says when a tile is too full to pour into.

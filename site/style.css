@@ -8,6 +8,9 @@ main { height: 100dvh; display: grid; grid-template: minmax(0, 1fr) / minmax(0, 
 /* The picture, and what floats over it */
 .stage { container-type: inline-size; position: relative; min-width: 0; overflow: hidden; background: #0a2a45; }
 canvas { position: absolute; inset: 0; width: 100%; height: 100%; touch-action: none; cursor: crosshair; }
+canvas:focus-visible { outline-offset: -3px; }
+.keys { display: none; position: absolute; inset: 3.4rem 0.5rem auto; width: fit-content; margin: 0 auto; padding: 0.2rem 0.6rem; border-radius: 0.55rem; background: var(--glass); text-align: center; pointer-events: none; }
+canvas:focus-visible + .keys { display: block; }
 .notice { position: absolute; top: 4.5rem; left: 50%; translate: -50%; display: grid; gap: 0.5rem; width: max-content; max-width: 90%; text-align: center; margin: 0; padding: 0.75rem 1rem; border-radius: 0.75rem; background: var(--glass); }
 
 .lessons { position: absolute; top: 0.6rem; left: 50%; translate: -50%; gap: 2px; width: max-content; max-width: calc(100% - 1rem); padding: 4px; overflow-x: auto; border: 0; border-radius: 0.8rem; background: var(--glass); box-shadow: none; }

@@ -2,7 +2,7 @@
 import browser
 import gpu
 import graphics
-import shading { Vec2, vec2 }
+import shading { vec2 }
 import widgets/shortcuts { Command }
 import widgets/tooltips
 import ./controls
@@ -10,10 +10,11 @@ import ./draw/picture
 import ./ferry { step_seconds }
 import ./hand { Tool }
 import ./lessons { Lesson }
+import ./views/canvas { Canvas }
 import ./views/lesson_bar { LessonBar }
 import ./views/panel { Panel }
 import ./views/toolbar { Toolbar }
-import ./world { Order, World }
+import ./world { World }
 
 // Figures that changed on every frame would be too quick to read.
 const frames_per_reading = 3
@@ -87,7 +88,10 @@ view Page() {
     }}
   >
     <section class="stage">
-      <Picture/>
+      <Canvas on.ready={@screen = value}/>
+      if @has_gpu == false {
+        <p class="notice">"This page needs WebGPU to draw the ship."</p>
+      }
       <LessonBar/>
       if controls.readings.has_capsized { <Capsized/> }
       <Toolbar/>
@@ -95,41 +99,6 @@ view Page() {
     <Panel/>
     <tooltips.Tooltips/>
   </main>
-}
-
-fn point_of(event: PointerEvent) -> Vec2 {
-  vec2(F32(event.x / max(event.width, 1.0)), F32(event.y / max(event.height, 1.0)))
-}
-
-view Picture() {
-  // While one finger is down, any other is ignored.
-  var pressing: Int? = none
-
-  fn press(event: PointerEvent) {
-    if event.button != 0 or @pressing is not none { return }
-    @pressing = event.id
-    controls.give(:press(point_of(event)))
-  }
-
-  fn follow(event: PointerEvent, order: Order) {
-    if @pressing is some(id) and id != event.id { return }
-    if order is :release | :leave { @pressing = none }
-    controls.give(order)
-  }
-
-  <canvas
-    role="img"
-    aria-label="A ferry in cross-section, rolling on a swell"
-    on.mount={@screen = element}
-    on.pointerdown={press(event)}
-    on.pointermove={follow(event, :point(point_of(event)))}
-    on.pointerup={follow(event, :release)}
-    on.pointerleave={follow(event, :leave)}
-    on.pointercancel={follow(event, :leave)}
-  ></canvas>
-  if @has_gpu == false {
-    <p class="notice">"This page needs WebGPU to draw the ship."</p>
-  }
 }
 
 view Capsized() {

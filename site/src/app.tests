@@ -322,6 +322,30 @@ test "a hose that's held by the keyboard stops when it's let go, or on Escape or
   expect stopped[0] != "+400 t" and figures(tab, ".ledger") == stopped
 }
 
+test "the keys can't drag or drop a wagon that a finger holds, nor a finger one that they hold" {
+  set_time_limit(16m)
+  tab = open_full_tank()
+  tab.click("Cars")
+  tab.focus(css("canvas"))
+  touch_aboard(tab, 1, 5.9, 8.0)
+  for key in ["shift+down", "shift+down", "space", "shift+up", "shift+up"] { tab.press(key) }
+  wait(100ms)
+  expect figures(tab, ".balance")[0] == "440 t"
+  slide_aboard(tab, 1, 5.9, 3.0)
+  lift(tab, 1)
+  expect figures(tab, ".balance")[0] == "400 t"
+
+  tab.key_down("space")
+  touch_aboard(tab, 1, 5.9, 8.0)
+  slide_aboard(tab, 1, 5.9, 3.0)
+  lift(tab, 1)
+  expect figures(tab, ".balance")[0] == "440 t"
+  for _ in 0..2 { tab.press("shift+down") }
+  tab.key_up("space")
+  wait(100ms)
+  expect figures(tab, ".balance")[0] == "400 t"
+}
+
 test "whatever has a tooltip can be reached by the keyboard" {
   tab = test_tabs.open_tab("/")
   expect tab.count(css("[data-tip]"))

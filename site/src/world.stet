@@ -28,8 +28,12 @@ pub data Settings {
   rides_along: Bool = false,
 }
 
-// Something that the student did. A point runs from (0, 0) to (1, 1) across the picture.
-pub type Order = press(Vec2) | point(Vec2) | release | leave | begin(Lesson) | pump_dry | salvage
+// Where the student is pointing. A pointer's place runs from (0, 0) to (1, 1) across the picture.
+// The keyboard's is a tile, which rolls with the ship.
+pub type Aim = seen(Vec2) | aboard(Tile)
+
+// Something that the student did.
+pub type Order = press(Aim) | point(Aim) | release | leave | begin(Lesson) | pump_dry | salvage
 
 // What the instruments show. `center` is G, in meters from the keel.
 pub data Readings {
@@ -44,7 +48,7 @@ pub data Readings {
 }
 
 // `twin` is a ship on the same sea whose water is frozen, to compare her with. `pixels` is the size
-// of the picture, and `pointer` is where the pointer is in it. `riding` eases between 0.0 and 1.0.
+// of the picture, and `aim` is where the student last pointed. `riding` eases between 0.0 and 1.0.
 pub type World {
   pub readonly ferry: Ferry,
   pub readonly swell: Swell,
@@ -52,7 +56,7 @@ pub type World {
   pub readonly motes: Motes = Motes(),
   pub pixels: Vec2 = vec2(1.0, 1.0),
   twin: Motion,
-  pointer: Vec2? = none,
+  aim: Aim? = none,
   riding: F32 = 0.0,
   steps: Int = 0,
   trace: Trace = Trace(),
@@ -69,7 +73,12 @@ pub fn World.scene(self) -> Scene {
   Scene.new(@ferry.motion, @swell, F64(@steps) * step_seconds, @pixels, @riding)
 }
 
-fn World.aboard_at(self, point: Vec2) -> Point { @scene().aboard_at(point).to_f64() }
+fn World.aboard_at(self, aim: Aim) -> Point {
+  match aim {
+    :seen(point) => @scene().aboard_at(point).to_f64()
+    :aboard(tile) => hull.point_of(tile.middle())
+  }
+}
 
 pub fn World.obey(edit self, order: Order, settings: Settings) {
   spec before = old @ferry
@@ -104,17 +113,17 @@ pub fn World.obey(edit self, order: Order, settings: Settings) {
   }
 
   match order {
-    :press(point) => {
-      @pointer = point
+    :press(aim) => {
+      @aim = aim
       @hand = Hand { tool: settings.tool }
-      @hand.press(@aboard_at(point), edit @ferry)
+      @hand.press(@aboard_at(aim), edit @ferry)
     }
-    :point(point) => {
-      @pointer = point
-      @hand.move(@aboard_at(point), edit @ferry)
+    :point(aim) => {
+      @aim = aim
+      @hand.move(@aboard_at(aim), edit @ferry)
     }
     :release => @hand.release(edit @ferry)
-    :leave => (@pointer, @hand.grip) = (none, none)
+    :leave => (@aim, @hand.grip) = (none, none)
     :begin(lesson) => self = World { ..World(lesson), pixels: @pixels, riding: @riding }
     :pump_dry => @ferry.pump_dry()
     :salvage => @salvage()
@@ -177,7 +186,7 @@ pub fn World.step(edit self, settings: Settings) {
 
   // Until it grips, the hand stays under the pointer as the ship moves.
   if @hand.grip is none {
-    @hand = Hand { tool: settings.tool, at: @pointer.map(point => @aboard_at(point)) }
+    @hand = Hand { tool: settings.tool, at: @aim.map(aim => @aboard_at(aim)) }
   }
 
   if not settings.is_paused { @sail(settings.weather) }

@@ -74,9 +74,9 @@ test "a trace has gone over just if its ship has" (is_twin: Bool, heel: i8, rate
 fn without_swell(lesson: Lesson) -> Weather { Weather { ..lesson.weather(), height: 0.0 } }
 
 // The point of the picture that shows a place aboard.
-fn seen_at(world: World, at: (F32, F32)) -> Vec2 {
+fn seen_at(world: World, at: (F32, F32)) -> Aim {
   scene = world.scene()
-  scene.uv_of(scene.ship.apply(vec2(at.0, at.1)))
+  Aim.seen(scene.uv_of(scene.ship.apply(vec2(at.0, at.1))))
 }
 
 fn drag(edit world: World, tool: Tool, from: (F32, F32), to: (F32, F32)) {
@@ -190,7 +190,7 @@ test "a tank that's drawn in a flooded hold is sealed, and leaves her upright" {
 type Deed = press(Tool, i8, u8) | point(i8, u8) | release | leave | pump_dry | salvage | pause(Bool)
 type Deeds = List<Deed> where it.size <= 24
 
-fn seen_near(world: World, x: i8, y: u8) -> Vec2 {
+fn seen_near(world: World, x: i8, y: u8) -> Aim {
   seen_at(world, (F32(x) / 9.0, 14.0 - F32(y) / 16.0))
 }
 

@@ -23,7 +23,11 @@ pub view RollPlot(ship: Trace, twin: Trace) {
     </svg>
     <figcaption>
       <span class="ship">"Widest heel" <strong>{widest_text(ship)}</strong></span>
-      <span class="twin" data-tip="The same ship on the same sea, with her water frozen amidships">
+      <span
+        class="twin"
+        tabindex="0"
+        data-tip="The same ship on the same sea, with her water frozen amidships"
+      >
         "If frozen" <strong>{widest_text(twin)}</strong>
       </span>
     </figcaption>
