@@ -24,6 +24,7 @@ test "the curved arrow points the way that she turns, and is green only if that 
     (-5.0, false, true),
     (48.0, false, false),
     (-48.0, false, false),
+    (0.0, true, false),
     (2.0, true, false),
     (-2.0, true, true),
     (12.0, true, true),
@@ -60,7 +61,7 @@ fn expect_true_arrow(ship: Ferry, swell: Swell) {
   let_go = ferry.moved_on(Motion { ..ship.motion, spin: 0.0 }, ship.balance(), swell)
   start = curved_arrow(ship, swell).first() else return
   expect (start.pose.origin.x > 0.0) == (let_go.roll_rate() > 0.0)
-  expect (start.color.g > 0.8) == (let_go.roll_rate() * ship.motion.heel() <= 0.0)
+  expect (start.color.g > 0.8) == (let_go.roll_rate() * ship.motion.heel() < 0.0)
 }
 
 test "the curved arrow is true all through the fire drill's first swells" {
