@@ -19,7 +19,7 @@ pub fn add(edit shapes: Shapes, ferry: Ferry, swell: Swell) {
   z = b + up * (g - b).dot(up)
   add_dashes(edit shapes, b, z, lift_color)
   lever = F32(ferry.motion.lever(balance, buoyancy))
-  color = if lever * F32(ferry.motion.heel()) >= 0.0 { lift_color } else { overturning_color }
+  color = if lever * F32(ferry.motion.heel()) > 0.0 { lift_color } else { overturning_color }
   shapes.stroke(g, z, 0.08, color)
   add_turning(edit shapes, g, lever, color)
 
