@@ -26,7 +26,7 @@ The water is whole drops of one tonne, at whole-number places on a grid of tiles
 These hold of every call that returns. It isn't proved that none panics.
 - **The water adds up.** The drops aboard always equal those poured and spilled in, less those pumped and spilled out. Each of those four changes its own figure in the ledger and no other. Only a drop that has got outside the hull is spilled out, and a step leaves none there. (hold.stet, ferry.stet)
 - **Water only comes and goes for a reason.** In a step, only a held hose or the sprinklers pour, only a held pump pumps, and the sea only comes in while an opening in her side is under it. A tool is only held from a press until it's let go. No order changes the ledger but *Pump dry* and salvage, which count all the water as pumped, and starting a lesson over, which brings back its first ship and ledger. A paused step changes nothing about her water, walls, wagons or motion. (world.stet, hand.stet, ferry.stet)
-- **Water never crosses a solid partition.** Take any set of tiles that's walled off, in any shape, even by walls that touch only at their corners. No drop enters or leaves it by flowing, or by being shoved aside for a new wall, and no drop is ever inside a wall. Nothing else holds a drop back from the move that's proposed for it, but the edge of the grid. (hold.stet, layout.stet)
+- **Water never crosses a solid partition.** Take any set of tiles that's walled off, in any shape, even by walls that touch only at their corners. No drop enters or leaves it by flowing, or by being shoved aside for a new wall, and no drop is ever inside a wall. A flowing drop passes through nothing solid on its way, so a wall that's open at its top or ends stops it too. Nothing else holds a drop back from the move that's proposed for it, but the edge of the grid. (hold.stet, layout.stet)
 - **A closed compartment keeps its water through a whole step of the world.** It only gains any if the hand that holds the hose, a running sprinkler or a sunken opening is in it, and only loses any if the pump is working from it. The inside of a drawn tank is walled off, once all of its edge is solid. (world.stet, sketch.stet)
 - **Sailing leaves the walls alone.** During a voyage they only change when a tool for drawing or cutting is let go, and only in the tiles of its stroke. The shell never changes. (world.stet, hand.stet)
 - **The pump never takes water from behind a solid partition.** It takes nothing from any part of the ship that's walled off from the tile that it works from. That tile, and the drop that it takes, are the ones that the rule above gives, and it takes one whenever it can. Its distances to drops and tiles are exact. (hold.stet, layout.stet, reach.stet)

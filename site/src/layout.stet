@@ -1,5 +1,5 @@
 // What each tile of the ship is made of, and how a drop of water may move among them.
-import ./grid { Column, Material, Spot, Tile, columns, rows, tile_count, tile_steps }
+import ./grid { Across, Column, Material, Spot, Tile, Up, columns, rows, tile_count, tile_steps }
 import ./reach { Reach }
 
 pub data Layout { materials: List<Material> } where materials.size == tile_count
@@ -39,8 +39,21 @@ pub fn Layout.slide(self, from: Spot, across: Stride, up: Stride) -> Spot {
   }
 
   // Nothing but a solid tile, or the edge of the grid, holds water back.
-  claim if @is_clear(from.x + across, from.y) { result.x == from.x + across }
-  claim if @is_clear(result.x, from.y + up) { result.y == from.y + up }
+  claim result.x == (if @is_clear(from.x + across, from.y) { from.x + across } else { from.x })
+  claim result.y == (if @is_clear(result.x, from.y + up) { from.y + up } else { from.y })
+
+  // It passes through nothing solid on its way, so even a wall that's open at its ends stops it.
+  claim every x: Across {
+    if min(from.x, result.x) <= x <= max(from.x, result.x) {
+      not @is_solid(Spot { x, y: from.y }.tile())
+    }
+  }
+
+  claim every y: Up {
+    if min(from.y, result.y) <= y <= max(from.y, result.y) {
+      not @is_solid(Spot { x: result.x, y }.tile())
+    }
+  }
 
   beside = if @is_clear(from.x + across, from.y) {
     Spot { ..from, x: from.x + across }
