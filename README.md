@@ -6,7 +6,16 @@ A ferry in cross-section rides a swell, in the browser, drawn by WebGPU. Loose w
     stet prove                       # proves the claims
     stet test                        # runs the tests, some of them in Chromium
 
-**An open question.** The spec doesn't say whether a hand may lift a wagon over a wall or another wagon. Here it may not: to get a wagon to the far side, unload it and load another there.
+## Open questions
+The spec doesn't settle these. Each says what happens today, and then what could be done instead.
+1. **May walls squeeze water?** They do. Nine walls drawn in the full tank pack its 400 t into room for 40 t. It's all counted and weighed where it lies, but no real tank could hold it. A stroke could be refused where its compartment has no room to spare, but then no wall could be drawn in a full tank.
+2. **What should happen at 6,000 t?** She takes no more, though her hold has room for over 8,000 t. That stops the sea and the sprinklers too, so Fire drill can be won by filling her hold. The hose could stop sooner, to leave them room.
+3. **Should a design outlast a reload, or a slip?** It doesn't. Nothing is saved, there's no undo, and *Start over* doesn't ask. The walls and wagons could be kept in the browser.
+4. **Should the hose work under water?** It stops once it's covered, so a tank has to be filled from above. It could push the water up instead.
+5. **Should the pump work from the sea?** Held just outside her, it draws from the nearest open tile, through her shell. It could stay idle there, as the hose does.
+6. **May a stroke begin in the sea?** Only within 1 m of her, so a cut that's dragged across a bulwark from farther out does nothing. It could begin where it meets her.
+7. **Should a wagon fall?** With the whole deck cut away, wagons stay at deck height and are weighed there. The deck under a wagon could be made safe from cutting.
+8. **May a hand lift a wagon over a wall or another wagon?** It may not. To get a wagon to the far side, unload it and load another there.
 
 ## What you can do
 - **Pour** water into any compartment, and **pump** it out. The hose runs while the hand is over empty space in the ship, and not over a wall, the sea or deep water. The pump takes the nearest water within 1.2 m of the hand that's joined to it through open tiles, side to side. That way has to keep to tiles that its reach touches, so a nearby gap counts and the far end of a wall doesn't. If the hand isn't over an open tile, the pump works from the nearest open one alone, going by the distance to its edge. A tie goes to the higher, and then to port. *Pump dry* and salvage empty everything.
@@ -38,21 +47,21 @@ These hold of every call that returns. It isn't proved that none panics.
 - That the page gives the world the right orders and settings, and no others. That includes working every tool by the keyboard, keeping each lesson as it was left, ignoring a second finger, and stopping the hose when a touch is cut short. The proofs begin at `World.obey` and `World.step`.
 - Turning the pointer into a place aboard, meters into tiles and steps, and a drag into a wall's or a baffle's tiles. Also how far an opening is under the sea. The claims take all of these from the code.
 - That the world does act when it's asked to: a press loads a wagon, letting go builds the stroke, the hose and the pump are run, the sprinklers pour 15 t a second, the sea comes in, and unlashed wagons skid.
-- That the solver's moves are like water's: it settles level, keeps its volume, sloshes at the period that theory gives, and finds its level through a gap. The solver also says when a tile is too full to pour into.
+- That the solver's moves are like water's: it settles level, keeps its volume where it has room to, sloshes at the period that theory gives, and finds its level through a gap. The solver also says when a tile is too full to pour into.
 - Turning the balance's sums into G and her inertia, and that she floats, lists, rolls and capsizes by them as the textbook says.
 - That her shell is only open at her sides, and that orders in any order don't make the world panic.
 - That shoved water takes the nearer side, and that a stroke builds every tile that it can when some have to be left. A wall along the roll tank's duct, or a tank drawn in a flooded hold, leaves her within 1° of upright in a calm.
 - That all seven lessons turn out as they're meant to. The roll tank cuts her roll to under a quarter. On the wet deck, the gap that its text advises brings her under 8°, and walls drawn there don't. In the empty ship, a tank that's drawn and filled with the tools takes her roll from over 10° to under 2°, and does better hung high than low.
-- That the picture shows the sky, the sea, the hull, walls, water, spills, wagons, G and B where they should be, and that the panel's figures are right. On any swell, the curved arrow points the way that her weight and the sea are turning her, and is green only if that rights her. The smoke, rain, gulls, fish and passengers have only been looked at. It has only been drawn on Chromium's software GPU.
+- That the picture shows the sky, the sea, the hull, walls, water, spills, wagons, G and B where they should be, and that the panel's figures are right. The hose's and the pump's rings are where they work, the plot says "over" just if its ship capsized, and no button covers her inside as a lesson begins. On any swell, the curved arrow points the way that her weight and the sea are turning her, and is green only if that rights her. The smoke, rain, gulls, fish and passengers have only been looked at. It has only been drawn on Chromium's software GPU.
 
 ## What the model leaves out
 It's for teaching, and not for designing a ship.
 - The sea that comes in through a sunken opening counts as *spilled in*, and the sprinklers' water as *poured*.
 - She carries at most 6,000 t of water, and any more is refused. So a capsized ship floats keel up, and never sinks.
 - Water and wagons act on her by their weight and place, and not by the jolt of striking a wall. Walls weigh nothing.
-- A new wall takes up its room at once, so a long one drawn in a full duct can splash water out of the wells.
+- A new wall takes up its room at once, so a long one drawn in a full duct can splash water out of the wells, and one in a sealed tank squeezes it.
 - Water passes through wagons, air is never trapped, and a wagon stays at deck height even over a hole or upside down.
-- The sea lifts her hull up to the rail, whether or not the bulwarks have been cut.
+- The sea lifts her hull up to the rail, whether or not the bulwarks have been cut, and no higher even if her sides are walled in.
 
 ## The code
 It's all in site/src. Start with ferry.stet, whose `step` ties the rest together.
