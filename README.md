@@ -25,7 +25,7 @@ The spec doesn't settle these. Each says what happens today, and then what could
 - Watch the **looping trace** of her roll. The violet loop is the same ship with her water frozen amidships.
 - Try seven **lessons**, from a wet deck to a fire drill. Each has its own ship, which waits as you left it until you start it over or reload the page. If she capsizes, salvage keeps your walls for another try.
 
-The keys 1 to 9 choose a tool, and P pauses. With the focus on the picture, the arrow keys move the hand by a tile, or by a meter with Shift. Holding Space presses, and Escape cancels a press.
+The keys 1 to 9 choose a tool, and P pauses. With the focus on the picture, the arrow keys move the hand by a tile, or by a meter with Shift. Holding Space presses, and Escape lets go without building, cutting or unloading.
 
 ## The rules that it keeps
 The water is whole drops of one tonne, at whole-number places on a grid of tiles. The fluid solver only proposes where each should go, and `Hold` decides. No other module can write a Hold's fields, so its rules hold whatever the solver does.
