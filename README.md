@@ -6,24 +6,13 @@ A ferry in cross-section rides a swell, in the browser, drawn by WebGPU. Loose w
     stet prove                       # proves the claims
     stet test                        # runs the tests, some of them in Chromium
 
-## Open questions
-The spec doesn't settle these. Each says what happens today, and then what could be done instead.
-1. **May walls squeeze water?** They do. Nine walls drawn in the full tank pack its 400 t into room for 40 t. It's all counted and weighed where it lies, but no real tank could hold it. A stroke could be refused where its compartment has no room to spare, but then no wall could be drawn in a full tank.
-2. **What should happen at 6,000 t?** She takes no more, though her hold has room for over 8,000 t. That stops the sea and the sprinklers too, so Fire drill can be won by filling her hold. The hose could stop sooner, to leave them room.
-3. **Should a design outlast a reload, or a slip?** It doesn't. Nothing is saved, there's no undo, and *Start over* doesn't ask. The walls and wagons could be kept in the browser.
-4. **Should the hose work under water?** It stops once it's covered, so a tank has to be filled from above. It could push the water up instead.
-5. **Should the pump work from the sea?** Held just outside her, it draws from the nearest open tile, through her shell. It could stay idle there, as the hose does.
-6. **May a stroke begin in the sea?** Only within 1 m of her, so a cut that's dragged across a bulwark from farther out does nothing. It could begin where it meets her.
-7. **Should a wagon fall?** With the whole deck cut away, wagons stay at deck height and are weighed there. The deck under a wagon could be made safe from cutting.
-8. **May a hand lift a wagon over a wall or another wagon?** It may not. To get a wagon to the far side, unload it and load another there.
-
 ## What you can do
-- **Pour** water into any compartment, and **pump** it out. The hose runs while the hand is over empty space in the ship, and not over a wall, the sea or deep water. The pump takes the nearest water within 1.2 m of the hand that's joined to it through open tiles, side to side. That way has to keep to tiles that its reach touches, so a nearby gap counts and the far end of a wall doesn't. If the hand isn't over an open tile, the pump works from the nearest open one alone, going by the distance to its edge. A tie goes to the higher, and then to port. *Pump dry* and salvage empty everything.
+- **Pour** water into any compartment, and **pump** it out. The hose runs while the hand is over empty space in the ship, and not over a wall or the sea. It stops under water, so a tank has to be filled from above. The pump takes the nearest water within 1.2 m of the hand that's joined to it through open tiles, side to side. That way has to keep to tiles that its reach touches, so a nearby gap counts and the far end of a wall doesn't. If the hand isn't over an open tile, the pump works from the nearest open one alone, going by the distance to its edge. A tie goes to the higher, and then to port. *Pump dry* and salvage empty everything.
 - Draw **walls**, **baffles** with gaps in them, and **tanks**. **Cut** anything yellow, which includes the car deck and the bulwarks. Water in the way of a stroke moves to the nearest clear spot that it can get to through open tiles within 0.5 m. A tile is left unbuilt only if it's under a wagon, or its water has no such spot. A tile that's left for its water can take its neighbors' too, so that they can be built.
-- Load **cars, lorries and tankers**, drag them along the deck, and take off their lashings. A wagon stays where it is if a wall or another wagon is anywhere between it and the hand.
+- Load **cars, lorries and tankers**, drag them along the deck, and take off their lashings. A wagon isn't lifted past anything: it stays where it is if a wall or another wagon is anywhere between it and the hand.
 - Set the **swell's** height and period, turn on the sprinklers, or have the camera ride along with her.
 - Watch the **looping trace** of her roll. The violet loop is the same ship with her water frozen amidships.
-- Try seven **lessons**, from a wet deck to a fire drill. Each has its own ship, which waits as you left it until you start it over or reload the page. If she capsizes, salvage keeps your walls for another try.
+- Try seven **lessons**, from a wet deck to a fire drill. Each has its own ship, which waits as you left it until you start it over or reload the page. Nothing is saved, there's no undo, and *Start over* doesn't ask. If she capsizes, salvage keeps your walls for another try.
 
 The keys 1 to 9 choose a tool, and P pauses. With the focus on the picture, the arrow keys move the hand by a tile, or by a meter with Shift. Holding Space presses, and Escape lets go without building, cutting or unloading.
 
@@ -59,7 +48,7 @@ It's for teaching, and not for designing a ship.
 - The sea that comes in through a sunken opening counts as *spilled in*, and the sprinklers' water as *poured*.
 - She carries at most 6,000 t of water, and any more is refused. So a capsized ship floats keel up, and never sinks.
 - Water and wagons act on her by their weight and place, and not by the jolt of striking a wall. Walls weigh nothing.
-- A new wall takes up its room at once, so a long one drawn in a full duct can splash water out of the wells, and one in a sealed tank squeezes it.
+- A new wall takes up its room at once, so a long one drawn in a full duct can splash water out of the wells, and one in a sealed tank squeezes it. Squeezed water is still counted, and weighed where it lies.
 - Water passes through wagons, air is never trapped, and a wagon stays at deck height even over a hole or upside down.
 - The sea lifts her hull up to the rail, whether or not the bulwarks have been cut, and no higher even if her sides are walled in.
 
