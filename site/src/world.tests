@@ -244,6 +244,37 @@ test "the wet deck's text advises just the remedy that steadies her, whenever it
   expect Lesson.wet_deck.story().contains(remedy.advice) == is_steady
 }
 
+// The tiles that aren't what they were, from the keel up.
+fn changed_tiles(before: World, after: World) -> List<Tile> {
+  sketch.block(Tile { column: 0, row: 0 }, Tile { column: 99, row: 51 })
+    .filter(tile => after.ferry.hold.layout.at(tile) != before.ferry.hold.layout.at(tile))
+}
+
+test "a cut that's dragged in from the sea opens the wet deck's bulwark, and steadies her" {
+  set_time_limit(120s)
+  var world = World(:wet_deck)
+  settings = Settings { weather: Lesson.wet_deck.weather() }
+  sail_for(edit world, settings, 20)
+  before = world
+  drag(edit world, :cut, (15.0, 7.6), (11.0, 7.1))
+  expect changed_tiles(before, world) == [28, 29, 30].map(row => Tile { column: 97, row })
+  sail_for(edit world, settings, 80)
+  expect world.readings().trace.widest() < 8.0
+}
+
+fn built_in_empty_ship(tool: Tool, from: (F32, F32), to: (F32, F32)) -> List<Tile> {
+  var world = World(:empty_ship)
+  drag(edit world, tool, from, to)
+  changed_tiles(World(:empty_ship), world)
+}
+
+test "a wall or a tank can begin in the sea" {
+  expect built_in_empty_ship(:wall, (-15.0, 4.1), (15.0, 4.1)).size == 94
+  expect built_in_empty_ship(:wall, (0.1, -3.0), (0.1, 6.6)).size == 23
+  tank = built_in_empty_ship(:tank, (15.0, 3.1), (8.1, 5.1))
+  expect tank.size == 37 and tank == built_in_empty_ship(:tank, (8.1, 5.1), (15.0, 3.1))
+}
+
 // ## The empty ship's challenge
 
 // Draws two wells and a duct between them, opens the car deck inside the wells, and pours in 1,300
