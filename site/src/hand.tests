@@ -1,3 +1,4 @@
+import ./lessons { Lesson }
 import ./swell { Swell, Weather }
 
 const calm = Swell { weather: Weather { height: 0.0, period: 8.0 } }
@@ -110,5 +111,53 @@ test "a wagon can't be dragged through a wall or another wagon" (is_wall: Bool) 
   for (x, reached) in [(-4.1, -4.125), (0.1, -4.125), (6.1, -4.125), (-6.1, -6.125)] {
     hand.move(vec2(x, 8.0), edit ferry)
     expect ferry.cargo.wagons.last()?.center().x == reached
+  }
+}
+
+// ## Strokes from anywhere
+
+// Each way, these are well off one side, just over a meter off it, just a meter off it, in her, and
+// then the same on the other side.
+fn places() -> List<Point> {
+  [-40.0, -13.01, -13.0, -5.1, 8.1, 13.0, 13.01, 40.0].flat_map(x => {
+    [-30.0, -1.01, -1.0, 4.1, 8.1, 14.0, 14.01, 30.0].map(y => vec2(x, y))
+  })
+}
+
+fn layout_after(take ferry: Ferry, tool: Tool, from: Point, to: Point) -> Layout {
+  drag(edit ferry, tool, from, to)
+  ferry.hold.layout
+}
+
+fn brought_aboard(at: Point) -> Point { vec2(at.x.clamp(-11.9, 11.9), at.y.clamp(0.9, 12.9)) }
+
+test "a stroke counts from the nearest places aboard, unless it stays well off one side of her" {
+  set_time_limit(120s)
+  (ferry, tool) = (Ferry(calm), each(Tool.wall, Tool.baffle, Tool.tank, Tool.cut))
+  for from in places() {
+    for to in places() {
+      (low, high) = (from.min(to), from.max(to))
+      due = if high.x < -13.0 or low.x > 13.0 or high.y < -1.0 or low.y > 14.0 {
+        ferry.hold.layout
+      } else {
+        layout_after(ferry, tool, brought_aboard(from), brought_aboard(to))
+      }
+
+      expect layout_after(ferry, tool, from, to) == due
+    }
+  }
+}
+
+// The places are in eighths of a meter from her middle, and cover the picture.
+test "a cut or a tank is the same from either end" (lesson: Lesson, a: (i8, i8), b: (i8, i8)) {
+  set_time_limit(120s)
+  ferry = lesson.ferry()
+  from = vec2(F64(a.0), F64(a.1) + 52.0) / 8.0
+  to = vec2(F64(b.0), F64(b.1) + 52.0) / 8.0
+  for tool in [Tool.cut, Tool.tank] {
+    var forth = copy ferry, back = copy ferry
+    drag(edit forth, tool, from, to)
+    drag(edit back, tool, to, from)
+    expect forth.hold == back.hold
   }
 }
