@@ -20,6 +20,8 @@ pub table Tool | label: Str | hint: Str {
   tanker       | "Tankers"  | "Press the deck to load 320 t. Drag a wagon to move it, or off the deck to unload it."
 }
 
+fn Tool.makes_strokes(self) -> Bool { self is :wall | :baffle | :tank | :cut }
+
 table kind_for(tool: Tool) -> Kind? {
   :car    => Kind.car
   :lorry  => Kind.lorry
@@ -31,11 +33,11 @@ pub const pump_reach = 1.2
 const pumped_each_step = 3
 const hose_speed = 3.5
 
-// A press this many meters outside the hull still counts.
+// A hand this many meters outside the hull still counts.
 const leeway = 1.0
 
 // `from` is where a press began. `wagon` is the index of the one that's being dragged.
-pub data Grip { from: Tile, wagon: Size? = none }
+pub data Grip { from: Point, wagon: Size? = none }
 
 // `at` is a place aboard, so a hose that's held still stays over its tank as she rolls.
 pub data Hand { tool: Tool = :pour, at: Point? = none, grip: Grip? = none }
@@ -49,10 +51,15 @@ pub spec fn Hand.suits(self, cargo: Cargo) -> Bool {
   }
 }
 
-// The nearest tile that could be built on, unless the hand is well away from the ship.
+// The nearest tile, unless the hand is well away from the ship and isn't pressing.
 pub fn Hand.tile(self) -> Tile? {
   at = try @at
   if @grip is none and not is_within(at, 0.0) { return none }
+  nearest_tile(at)
+}
+
+// The nearest tile that's inside her, or in the plating round that.
+fn nearest_tile(at: Point) -> Tile {
   Tile {
     column: (at.x / tile_meters + F64(columns / 2)).to_int_clamped(
       hull.port_side, hull.starboard_side,
@@ -63,15 +70,27 @@ pub fn Hand.tile(self) -> Tile? {
 
 // Whether a point is in the hull, and above a height.
 fn is_within(at: Point, bottom: F64) -> Bool {
-  at.x.abs() < hull.half_beam + leeway and bottom - leeway < at.y < F64(rows) * tile_meters + leeway
+  at.x.abs() < hull.half_beam + leeway and bottom - leeway < at.y < hull.roof_height + leeway
 }
 
 pub fn Hand.is_over_deck(self) -> Bool { @at is some(at) and is_within(at, hull.deck_height) }
 
-// The tiles that would be built or cut if the hand let go now.
+// Whether two points are both well beyond the same edge of her.
+fn are_off_one_edge(a: Point, b: Point) -> Bool {
+  (side, top) = (hull.half_beam + leeway, hull.roof_height + leeway)
+  (a.x < -side and b.x < -side)
+    or (a.x > side and b.x > side)
+    or (a.y < -leeway and b.y < -leeway)
+    or (a.y > top and b.y > top)
+}
+
+// The tiles of the stroke that would be made if the hand let go now.
 pub fn Hand.tiles(self) -> List<Tile> {
-  to = @tile() else return []
-  from = @grip?.from else to
+  end = @at else return []
+  start = @grip?.from else end
+  if are_off_one_edge(start, end) { return [] }
+
+  (from, to) = (nearest_tile(start), nearest_tile(end))
   match @tool {
     :wall => sketch.line(from, to)
     :baffle => sketch.baffle(from, to)
@@ -102,13 +121,14 @@ pub fn Hand.press(edit self, at: Point, edit ferry: Ferry) {
   claim only_loaded(old ferry.cargo, ferry.cargo, @tool)
 
   (@at, @grip) = (at, none)
-  from = @tile() else return
-  if @new_wagon(ferry) is some(wagon) and ferry.load(wagon) {
-    @grip = Grip { from, wagon: ferry.cargo.wagons.size - 1 }
-  } else {
+  if @tool.makes_strokes() {
+    @grip = Grip { from: at }
+  } else if @new_wagon(ferry) is some(wagon) and ferry.load(wagon) {
+    @grip = Grip { from: at, wagon: ferry.cargo.wagons.size - 1 }
+  } else if @tile() is some(tile) {
     @grip = Grip {
-      from,
-      wagon: if kind_for(@tool) is none { none } else { ferry.cargo.find(from) },
+      from: at,
+      wagon: if kind_for(@tool) is none { none } else { ferry.cargo.find(tile) },
     }
   }
 }

@@ -81,10 +81,13 @@ test "a wagon is loaded, dragged along the deck, and dragged off it" {
   expect ferry.cargo.wagons.is_empty()
 }
 
-test "a press on the sea does nothing" (tool: Tool) {
-  var ferry = Ferry(calm)
-  hold_down(edit ferry, tool, vec2(-15.0, 8.0), 2)
-  drag(edit ferry, tool, vec2(-15.0, 8.0), vec2(0.0, 8.0))
+test "a press on the sea does nothing, unless it begins a stroke that reaches her" (tool: Tool) {
+  var ferry = Ferry(calm), hand = Hand { tool }
+  hand.press(vec2(-15.0, 8.0), edit ferry)
+  hand.step(edit ferry)
+  if tool is not :wall | :baffle | :tank | :cut { hand.move(vec2(0.0, 8.0), edit ferry) }
+  hand.step(edit ferry)
+  hand.release(edit ferry)
   expect ferry.hold.layout == hull.bare_layout()
   expect ferry.hold.drops.is_empty() and ferry.cargo.wagons.is_empty()
 }

@@ -1,7 +1,9 @@
 // The ferry as she left the yard. Lengths are in meters, from the middle of the keel, with x to
 // starboard and y up.
 import vectors { vec2 }
-import ./grid { Material, Spot, Tile, centerline, columns, rows, steps_per_meter, tile_count }
+import ./grid {
+  Material, Spot, Tile, centerline, columns, rows, steps_per_meter, tile_count, tile_meters,
+}
 import ./layout { Layout }
 import ./reach { Reach, farthest }
 
@@ -11,6 +13,7 @@ pub const half_beam = 12.0
 pub const bilge_radius = 2.5
 pub const deck_height = 7.0
 pub const rail_height = 9.5
+pub const roof_height = F64(rows) * tile_meters
 pub const funnel_height = 20.0
 
 // The water and the wagons fill 64 meters of her length, which makes a drop weigh just one tonne.

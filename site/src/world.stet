@@ -108,7 +108,7 @@ pub fn World.obey(edit self, order: Order, settings: Settings) {
   claim match order {
     :press(_) => @hand.tool == settings.tool
     :point(_) | :pump_dry | :salvage =>
-      @hand.tool == old @hand.tool and @hand.grip == old @hand.grip
+      @hand.tool == old @hand.tool and identical(@hand.grip, old @hand.grip)
     :release | :leave | :begin(_) => @hand.grip is none
   }
 
@@ -140,7 +140,8 @@ fn World.salvage(edit self) {
 pub fn World.step(edit self, settings: Settings) {
   spec before = old @ferry
   spec was = old @ferry.hold.ledger
-  claim @hand.grip == old @hand.grip and (@hand.grip is none or identical(@hand, old @hand))
+  claim identical(@hand.grip, old @hand.grip)
+    and (@hand.grip is none or identical(@hand, old @hand))
   claim @ferry.has_sprinklers_on == settings.has_sprinklers_on
   claim if settings.is_paused {
     identical(@ferry.hold, before.hold)

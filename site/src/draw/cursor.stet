@@ -14,10 +14,10 @@ const welcome = srgb(0x7dffb0)
 const hose = srgb(0x7fe3ff)
 
 pub fn add(edit shapes: Shapes, hand: Hand, ferry: Ferry) {
-  (some(at), some(_)) = (hand.at, hand.tile()) else return
+  at = hand.at else return
   match hand.tool {
-    :pour => add_ring(edit shapes, at.to_f32(), 0.45)
-    :pump => add_ring(edit shapes, at.to_f32(), F32(pump_reach))
+    :pour => if hand.tile() is not none { add_ring(edit shapes, at.to_f32(), 0.45) }
+    :pump => if hand.tile() is not none { add_ring(edit shapes, at.to_f32(), F32(pump_reach)) }
     :wall | :baffle | :tank => {
       for planned in hand.tiles() {
         add_tiles(edit shapes, planned, planned, wall_color.mix(white, 0.5))

@@ -13,7 +13,7 @@ const half_beam = F32(hull.half_beam)
 const deck = F32(hull.deck_height)
 const floor = F32(hull.floor_row) * tile
 const lintel = F32(hull.lintel_row) * tile
-pub const roof = F32(rows) * tile
+pub const roof = F32(hull.roof_height)
 
 // The grid covers this much each way from its middle.
 pub const half_grid = vec2(F32(columns), F32(rows)) * (tile / 2.0)
