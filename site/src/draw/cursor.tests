@@ -1,14 +1,23 @@
+import ../hand { Tool }
 import ../hull { Point }
+import ../lessons { Lesson }
+import ../sketch
 import ../swell { Swell, Weather }
 import ./scene { Pose }
+import ./shapes { Shape }
 
 const calm = Swell { weather: Weather { height: 0.0, period: 8.0 } }
 
-// The center and the radius of the ring that's drawn for a hose or a pump.
-fn ring(hand: Hand, ferry: Ferry) -> (Point, F64) {
+fn drawn(hand: Hand, ferry: Ferry) -> List<Shape> {
   var shapes = Shapes(Pose {})
   add(edit shapes, hand, ferry)
-  (shapes.list[0].pose.origin.to_f64(), F64(shapes.list[0].half_size.x))
+  shapes.list
+}
+
+// The center and the radius of the ring that's drawn for a hose or a pump.
+fn ring(hand: Hand, ferry: Ferry) -> (Point, F64) {
+  disc = drawn(hand, ferry)[0]
+  (disc.pose.origin.to_f64(), F64(disc.half_size.x))
 }
 
 test "a pump that's dragged out over the sea shows no ring round water that it isn't taking" {
@@ -48,4 +57,43 @@ test "the hose pours in its ring, and does pour if that's in the open" (x: i8, y
   for drop in ferry.hold.drops {
     expect (hull.point_of(drop.at.tile().middle()) - center).length() <= radius
   }
+}
+
+// ## A stroke's preview
+
+fn dragged(edit ferry: Ferry, tool: Tool, from: Point, to: Point) -> Hand {
+  var hand = Hand { tool }
+  hand.press(from, edit ferry)
+  hand.move(to, edit ferry)
+  hand
+}
+
+// The tiles that are marked in a solid color, from the keel up.
+fn marked_tiles(hand: Hand, ferry: Ferry) -> List<Tile> {
+  drawn(hand, ferry)
+    .filter(shape => shape.color.a == 1.0)
+    .map(shape => (hull.spot_at(shape.pose.origin.to_f64()) else panic("it's off the grid")).tile())
+    .sorted_by(tile => tile.index())
+}
+
+// Lets go, and returns the tiles that changed, from the keel up.
+fn let_go(edit hand: Hand, edit ferry: Ferry) -> List<Tile> {
+  before = ferry.hold.layout
+  hand.release(edit ferry)
+  sketch.block(Tile { column: 0, row: 0 }, Tile { column: 99, row: 51 })
+    .filter(tile => ferry.hold.layout.at(tile) != before.at(tile))
+}
+
+test "a cut that stays off one side of her shows no preview, and cuts nothing" {
+  (from, to) = each((vec2(14.0, 7.1), vec2(16.0, 9.0)), (vec2(-14.0, 8.0), vec2(-14.0, 8.0)))
+  var ferry = Lesson.wet_deck.ferry()
+  var hand = dragged(edit ferry, :cut, from.to_f64(), to.to_f64())
+  expect drawn(hand, ferry).is_empty()
+  expect let_go(edit hand, edit ferry).is_empty()
+}
+
+test "a wall from sea to sea isn't shown through her shell" {
+  var ferry = Ferry(calm)
+  hand = dragged(edit ferry, :wall, vec2(-15.0, 4.1).to_f64(), vec2(15.0, 4.1).to_f64())
+  expect marked_tiles(hand, ferry).size == 94
 }
