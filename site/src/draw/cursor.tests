@@ -97,3 +97,36 @@ test "a wall from sea to sea isn't shown through her shell" {
   hand = dragged(edit ferry, :wall, vec2(-15.0, 4.1).to_f64(), vec2(15.0, 4.1).to_f64())
   expect marked_tiles(hand, ferry).size == 94
 }
+
+// The places are in eighths of a meter from her middle, and cover the picture.
+test "a preview marks just what letting go changes" (lesson: Lesson, a: (i8, i8), b: (i8, i8)) {
+  set_time_limit(120s)
+  ready = lesson.ferry()
+  from = vec2(F32(a.0), F32(a.1) + 52.0).to_f64() / 8.0
+  to = vec2(F32(b.0), F32(b.1) + 52.0).to_f64() / 8.0
+  for tool in [Tool.wall, Tool.baffle, Tool.tank, Tool.cut] {
+    var ferry = copy ready
+    var hand = dragged(edit ferry, tool, from, to)
+    marked = marked_tiles(hand, ferry)
+    expect let_go(edit hand, edit ferry) == marked
+  }
+}
+
+test "a hand that hovers shows what a click would do" {
+  at = vec2(each(F32(-13.01), -13.0, 0.1, 13.0, 13.01), each(F32(8.1), 10.1, 14.01)).to_f64()
+  for tool in [Tool.wall, Tool.baffle, Tool.tank, Tool.cut] {
+    var ferry = Ferry(calm)
+    marked = marked_tiles(Hand { tool, at }, ferry)
+    var hand = dragged(edit ferry, tool, at, at)
+    expect let_go(edit hand, edit ferry) == marked
+  }
+}
+
+test "a preview leaves out the tiles that cornered water needs" {
+  var ferry = Lesson.full_tank.ferry()
+  ferry.build(sketch.line(Tile { column: 46, row: 4 }, Tile { column: 46, row: 13 }))
+  var hand = dragged(edit ferry, :wall, vec2(-1.1, 1.1).to_f64(), vec2(-1.1, 3.4).to_f64())
+  marked = marked_tiles(hand, ferry)
+  expect 0 < marked.size < hand.tiles().size
+  expect let_go(edit hand, edit ferry) == marked
+}
