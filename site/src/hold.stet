@@ -259,7 +259,7 @@ pub spec fn is_cornered(layout: Layout, drop: Drop, stroke: [Tile]) -> Bool {
 }
 
 // The open tiles of a stroke, less those that are needed for water that has nowhere else to go.
-fn Hold.buildable(self, stroke: [Tile]) -> Set<Tile> {
+pub fn Hold.buildable(self, stroke: [Tile]) -> Set<Tile> {
   claim every tile in result { stroke.has(tile) and @layout.at(tile) == :open }
   claim every drop in @drops { @layout.way_out(drop.at, result) is not none }
   claim every tile in stroke {

@@ -18,11 +18,7 @@ pub fn add(edit shapes: Shapes, hand: Hand, ferry: Ferry) {
   match hand.tool {
     :pour => if hand.tile() is not none { add_ring(edit shapes, at.to_f32(), 0.45) }
     :pump => if hand.tile() is not none { add_ring(edit shapes, at.to_f32(), F32(pump_reach)) }
-    :wall | :baffle | :tank => {
-      for planned in hand.tiles() {
-        add_tiles(edit shapes, planned, planned, wall_color.mix(white, 0.5))
-      }
-    }
+    :wall | :baffle | :tank => add_plan(edit shapes, hand.tiles(), ferry)
     :cut => add_cut(edit shapes, hand.tiles(), ferry)
     :car | :lorry | :tanker => add_berth(edit shapes, hand, ferry)
   }
@@ -32,6 +28,15 @@ fn add_ring(edit shapes: Shapes, center: Vec2, radius: F32) {
   shapes.disc(center, radius, hose, alpha: 0.08)
   for k in 0..16 {
     shapes.disc(center + direction(F32(k) * tau / 16.0) * radius, 0.045, hose)
+  }
+}
+
+// As with a cut, the whole stroke is faint, and the tiles that it would change are solid.
+fn add_plan(edit shapes: Shapes, stroke: [Tile], ferry: Ferry) {
+  walls = ferry.buildable(stroke)
+  for tile in stroke {
+    alpha: F32 = if walls.has(tile) { 1.0 } else { 0.2 }
+    add_tiles(edit shapes, tile, tile, wall_color.mix(white, 0.5), alpha: alpha)
   }
 }
 
