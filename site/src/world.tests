@@ -103,6 +103,26 @@ test "the pump can't empty the full tank through its wall, but can from the plat
   expect hold_pump(edit world, weather, (0.0, 0.9), 5) >= 390
 }
 
+test "the pump can't empty the full tank from the sea under her keel" {
+  var world = World(:full_tank)
+  expect hold_pump(edit world, Lesson.full_tank.weather(), (0.0, -0.05), 5) == 0
+}
+
+test "a held pump stops as it's dragged out of her, and starts again as it's dragged back" {
+  set_time_limit(60s)
+  var world = World(:wet_deck)
+  settings = Settings { weather: without_swell(:wet_deck), tool: :pump }
+  sail_for(edit world, settings, 30)
+  world.obey(:press(seen_at(world, (11.0, 7.3))), settings)
+  world.obey(:point(seen_at(world, (12.5, 7.5))), settings)
+  sail_for(edit world, settings, 5)
+  expect world.readings().ledger.pumped == 0
+
+  world.obey(:point(seen_at(world, (11.9, 7.5))), settings)
+  sail_for(edit world, settings, 5)
+  expect world.readings().ledger.pumped > 250
+}
+
 test "the pump empties the full tank through a gap in its wall" {
   var world = World(:full_tank)
   drag(edit world, :cut, (1.4, 1.1), (1.4, 1.4))
