@@ -385,7 +385,9 @@ pub fn Ferry.build(edit self, tiles: [Tile]) {
 }
 
 // Those of these tiles that `build` would make into walls.
-pub fn Ferry.buildable(self, tiles: [Tile]) -> Set<Tile> { @hold.buildable(@clear_of_wagons(tiles)) }
+pub fn Ferry.buildable(self, tiles: [Tile]) -> Set<Tile> {
+  @hold.buildable(@clear_of_wagons(tiles))
+}
 
 fn Ferry.clear_of_wagons(self, tiles: [Tile]) -> List<Tile> {
   tiles.filter(tile => @cargo.find(tile) is none)

@@ -200,6 +200,11 @@ pub spec fn Hand.pumps_from(self, room: Set<Tile>, layout: Layout) -> Bool {
     and has_intake(layout, room, hull.reach_around(at, pump_reach))
 }
 
+// Whether it's beyond her sides, below her keel or above the car deck's roof.
+pub spec fn Hand.is_outside(self) -> Bool {
+  @at is some(at) and (at.x < -12.0 or at.x > 12.0 or at.y < 0.0 or at.y > 13.0)
+}
+
 // The hose and the pump work for as long as they're held.
 pub fn Hand.step(self, edit ferry: Ferry) {
   spec before = old ferry
@@ -217,6 +222,7 @@ pub fn Hand.step(self, edit ferry: Ferry) {
   }
 
   claim @is_using(:pour) or @is_using(:pump) or identical(ferry, before)
+  claim if @tool == :pump and @is_outside() { identical(ferry, before) }
 
   // Neither stands idle while it could work.
   claim if @is_using(:pour) and @at is some(at) and hull.spot_at(at) is some(spot) {

@@ -161,6 +161,7 @@ pub fn World.step(edit self, settings: Settings) {
 
   // Water only comes and goes for a reason.
   claim 0 <= @ferry.hold.ledger.pumped - was.pumped <= 3 * Int(@hand.is_using(:pump))
+  claim if @hand.is_outside() { @ferry.hold.ledger.pumped == was.pumped }
   claim 0
     <= @ferry.hold.ledger.poured - was.poured
     <= 2 * Int(@hand.is_using(:pour)) + Int(settings.has_sprinklers_on)
