@@ -229,7 +229,7 @@ pub fn Hand.step(self, edit ferry: Ferry) {
     if before.can_take_a_drop(spot.tile()) { ferry.hold.ledger.poured > was.poured }
   }
 
-  claim if @is_using(:pump) and @at is some(at) {
+  claim if @is_using(:pump) and not @is_outside() and @at is some(at) {
     every drop in before.hold.drops {
       if can_draw(before.hold.layout, hull.reach_around(at, pump_reach), drop) {
         ferry.hold.ledger.pumped > was.pumped
@@ -239,7 +239,7 @@ pub fn Hand.step(self, edit ferry: Ferry) {
 
   if @grip is none { return }
   at = @at else return
-  if @tool == :pump {
+  if @tool == :pump and not hull.is_outside(at) {
     for _ in 0..pumped_each_step { ferry.pump(at, pump_reach) }
   } else if @tool == :pour and hull.spot_at(at) is some(spot) {
     hose(spot.tile(), edit ferry)

@@ -17,7 +17,7 @@ pub fn add(edit shapes: Shapes, hand: Hand, ferry: Ferry) {
   at = hand.at else return
   match hand.tool {
     :pour => if hand.tile() is not none { add_ring(edit shapes, at.to_f32(), 0.45) }
-    :pump => if hand.tile() is not none { add_ring(edit shapes, at.to_f32(), F32(pump_reach)) }
+    :pump => if not hull.is_outside(at) { add_ring(edit shapes, at.to_f32(), F32(pump_reach)) }
     :wall | :baffle | :tank => add_plan(edit shapes, hand.tiles(), ferry)
     :cut => add_cut(edit shapes, hand.tiles(), ferry)
     :car | :lorry | :tanker => add_berth(edit shapes, hand, ferry)

@@ -26,9 +26,28 @@ test "a pump that's dragged out over the sea shows no ring round water that it i
   hand.press(vec2(11.0, 7.2).to_f64(), edit ferry)
   hand.move(vec2(15.0, 7.2).to_f64(), edit ferry)
   hand.step(edit ferry)
-  (center, radius) = ring(hand, ferry)
-  expect ferry.hold.drops.size == 6
-  expect ferry.hold.drops.all(drop => (hull.point_of(drop.at) - center).length() > radius)
+  expect ferry.hold.drops.size == 6 and drawn(hand, ferry).is_empty()
+}
+
+// Each place is on one of her four edges, and is given with the way out of her from there.
+test "the pump works and has a ring right up to each edge of her, and neither just beyond it" {
+  (edge, outward) = each(
+    (vec2(-12.0, 1.9), vec2(-0.01, 0.0)),
+    (vec2(12.0, 1.9), vec2(0.01, 0.0)),
+    (vec2(0.0, 0.0), vec2(0.0, -0.01)),
+    (vec2(0.0, 13.0), vec2(0.0, 0.01)),
+  )
+
+  var ferry = Ferry(calm)
+  ferry.flood(3, 96, hull.floor_row, 1500)
+  ferry.flood(3, 96, 50, 376)
+  for (at, works) in [(edge + outward, false), (edge, true)] {
+    var hand = Hand { tool: :pump, at: at.to_f64() }
+    expect drawn(hand, ferry).is_empty() != works
+    hand.press(at.to_f64(), edit ferry)
+    hand.step(edit ferry)
+    expect drawn(hand, ferry).is_empty() != works and (ferry.hold.ledger.pumped > 0) == works
+  }
 }
 
 // The places are in ninths of a meter, on the deck and well past her sides. The water is one layer
@@ -38,8 +57,15 @@ test "the pump takes just the water that's in its ring, wherever it's dragged" (
   ferry.flood(3, 96, hull.deck_row + 1, 188)
   hand.press(vec2(0.0, 8.0).to_f64(), edit ferry)
   hand.move(vec2(F32(x) / 9.0, 7.0 + F32(y % 16) / 9.0).to_f64(), edit ferry)
-  (center, radius) = ring(hand, ferry)
-  beyond = ferry.hold.drops.filter(drop => (hull.point_of(drop.at) - center).length() > radius)
+  has_ring = not drawn(hand, ferry).is_empty()
+  expect has_ring == (-108 <= x <= 108)
+
+  var beyond = copy ferry.hold.drops
+  if has_ring {
+    (center, radius) = ring(hand, ferry)
+    beyond.retain(drop => (hull.point_of(drop.at) - center).length() > radius)
+  }
+
   for _ in 0..10 { hand.step(edit ferry) }
   expect ferry.hold.drops == beyond
 }
