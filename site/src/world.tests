@@ -152,6 +152,18 @@ test "the pump dries one lane, and leaves the next, though their wall is open at
   expect taken > 0 and tonnes_in(world, 51, 72) == inner - taken
 }
 
+test "each of the four lanes starts with 100 t, and she floats upright in a calm" {
+  set_time_limit(120s)
+  var world = World(:partitions)
+  for (left, right) in [(3, 25), (27, 48), (51, 72), (74, 96)] {
+    expect tonnes_in(world, left, right) == 100
+  }
+
+  expect world.readings().ledger == Ledger { poured: 400 }
+  sail_for(edit world, Settings { weather: without_swell(:partitions) }, 90)
+  expect world.readings().heel.abs() < 0.5
+}
+
 // Draws without letting time pass, as in a pause, and expects the water only to have moved aside.
 fn draw_gently(edit world: World, tool: Tool, from: (F32, F32), to: (F32, F32)) {
   before = world
