@@ -164,6 +164,14 @@ test "each of the four lanes starts with 100 t, and she floats upright in a calm
   expect world.readings().heel.abs() < 0.5
 }
 
+// Her twin has the same wagons, so any other list is the water's doing.
+test "only the wet deck's water lists her in a calm" (lesson: Lesson) {
+  set_time_limit(120s)
+  var world = World(lesson)
+  sail_for(edit world, Settings { weather: without_swell(lesson) }, 60)
+  expect ((world.readings().heel - world.twin.heel()).abs() > 0.5) == (lesson == :wet_deck)
+}
+
 // Draws without letting time pass, as in a pause, and expects the water only to have moved aside.
 fn draw_gently(edit world: World, tool: Tool, from: (F32, F32), to: (F32, F32)) {
   before = world
