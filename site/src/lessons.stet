@@ -58,7 +58,9 @@ pub fn Lesson.ferry(self) -> Ferry {
     :partitions => {
       fit_usual(edit ferry)
       for column in [26, 49, 50, 73] { wall(edit ferry, column, on_deck, column, on_deck + 7) }
-      ferry.flood(3, 96, on_deck, shared_tonnes)
+      for (left, right) in [(3, 25), (27, 48), (51, 72), (74, 96)] {
+        ferry.flood(left, right, on_deck, shared_tonnes / 4)
+      }
     }
     :roll_tank => {
       fit_roll_tank(edit ferry)

@@ -148,7 +148,7 @@ test "the pump dries one lane, and leaves the next, though their wall is open at
   sail_for(edit world, Settings { weather: without_swell(:partitions) }, 30)
   inner = tonnes_in(world, 51, 72)
   taken = hold_pump(edit world, without_swell(:partitions), (5.5, 7.2), 30)
-  expect tonnes_in(world, 74, 96) == 92
+  expect tonnes_in(world, 74, 96) == 100
   expect taken > 0 and tonnes_in(world, 51, 72) == inner - taken
 }
 
