@@ -315,6 +315,20 @@ test "a wall or a tank can begin in the sea" {
   expect tank.size == 37 and tank == built_in_empty_ship(:tank, (8.1, 5.1), (15.0, 3.1))
 }
 
+// ## The full tank's advice
+
+test "the gap that the full tank's text advises has her roll more than her twin" {
+  set_time_limit(120s)
+  var world = World(:full_tank)
+  drag(edit world, :cut, (1.4, 1.1), (1.4, 1.6))
+  expect changed_tiles(World(:full_tank), world) == [4, 5, 6].map(row => Tile { column: 55, row })
+  sail_for(edit world, Settings { weather: Lesson.full_tank.weather() }, 60)
+  expect world.readings().trace.widest() > 10.0 and world.readings().twin_trace.widest() < 8.0
+  for words in ["Cut a gap at the foot of the tank's starboard wall", "Widest heel", "If frozen"] {
+    expect Lesson.full_tank.story().contains(words)
+  }
+}
+
 // ## The empty ship's challenge
 
 // Draws two wells and a duct between them, opens the car deck inside the wells, and pours in 1,300
