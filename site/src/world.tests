@@ -329,6 +329,28 @@ test "the gap that the full tank's text advises has her roll more than her twin"
   }
 }
 
+// Each cut is given with the words that would lead a student to make it.
+test "the full tank's text advises just the cuts that show something, whenever they're made" {
+  set_time_limit(120s)
+  var uncut = World(:full_tank)
+  settings = Settings { weather: Lesson.full_tank.weather() }
+  sail_for(edit uncut, settings, each(3, 18))
+  cuts: List<(Str, (F32, F32), (F32, F32))> = [
+    ("Cut the tank open", (-1.4, 3.6), (1.4, 3.6)),
+    ("Cut the tank open", (-1.4, 3.6), (1.4, 1.1)),
+    ("Cut a gap at the foot", (1.4, 1.1), (1.4, 1.1)),
+    ("Cut a gap at the foot", (1.4, 1.1), (1.4, 2.1)),
+  ]
+
+  for (advice, from, to) in cuts {
+    var world = copy uncut
+    drag(edit world, :cut, from, to)
+    sail_for(edit world, settings, 60)
+    expect (world.readings().trace.widest() > 10.0) == Lesson.full_tank.story().contains(advice)
+    expect world.readings().twin_trace.widest() < 8.0
+  }
+}
+
 // ## The empty ship's challenge
 
 // Draws two wells and a duct between them, opens the car deck inside the wells, and pours in 1,300
