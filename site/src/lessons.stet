@@ -22,7 +22,7 @@ pub table Lesson | title: Str    | height: F64 | period: F64 {
 pub fn Lesson.story(self) -> Str {
   match self {
     :wet_deck => "Just 400 t of water, shin deep, runs to the low side and holds her there. Cut a gap at the foot of the starboard bulwark, on the right, to let it out. Walls drawn now would only pen the water on the low side. See Partitions for walls that were there from the start."
-    :full_tank => "The same 400 t on the same sea, in a full tank. It has nowhere to run, so she hardly notices. Cut a gap at the foot of the tank's starboard wall, on the right, and watch the water run out across her hold. In a minute, “Widest heel” is over 10°, while “If frozen” stays under 8°."
+    :full_tank => "The same 400 t on the same sea, in a full tank. It has nowhere to run, so she hardly notices. Cut a gap at the foot of the tank's starboard wall, on the right, and watch the water run out across her hold. A minute later, “Widest heel” is over 10°, and “If frozen” is under 8°."
     :partitions => "The same 400 t on deck, split into four lanes. Each can only run a little way. Cut gaps, and see how many she can spare."
     :roll_tank => "The water in this U swings a quarter of a beat behind the ship, and pushes against her roll. Wall off the duct, or change the period."
     :loose_cargo =>
