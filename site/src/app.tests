@@ -596,3 +596,55 @@ test "no lesson's text runs into the plot, even in a short window" {
     expect text.y + text.height <= tab.bounding_box(css(".plot")).y
   }
 }
+
+// ## The notice of the model's limit
+
+const limit_notice = "The model carries 6,000 t of water at most."
+
+fn water_aboard(tab: BrowserTab) -> Int {
+  tab.texts(css(".aboard strong"))[0].replace(",", "").replace(" t", "").to_int()
+    else panic("it should be a number of tonnes")
+}
+
+// Moves the hose some meters by an arrow key, and holds it until that many tonnes are aboard.
+fn pour_by_keys(tab: BrowserTab, arrow: Str, meters: Int, tonnes: Int) {
+  for _ in 0..meters { tab.press("shift+{arrow}") }
+  tab.key_down("space")
+  expect test_tabs.becomes_true(60s, () => water_aboard(tab) >= tonnes)
+  tab.key_up("space")
+  wait(200ms)
+}
+
+// Fire drill in a calm, with about 5,800 t in her hold and its wings, and the hose under the deck.
+fn open_nearly_full() -> BrowserTab {
+  tab = open_blank_tab()
+  tab.resize(980, 620)
+  tab.visit("/")
+  tab.set_frame_rate(30)
+  for label in ["Fire drill", "Sprinklers"] { tab.click(label) }
+  tab.type("Swell height", "0")
+  tab.focus(css("canvas"))
+  for _ in 0..3 { tab.press("down") }
+  pour_by_keys(tab, "left", 9, 900)
+  pour_by_keys(tab, "right", 18, 1800)
+  pour_by_keys(tab, "left", 9, 5800)
+  tab
+}
+
+test "a hold that's filled to the limit brings a notice, which Pump dry removes" {
+  set_time_limit(16m)
+  tab = open_nearly_full()
+  expect not tab.is_visible(limit_notice)
+  pour_by_keys(tab, "left", 0, 5900)
+  expect water_aboard(tab) < 6000 and tab.is_visible(limit_notice)
+  pour_by_keys(tab, "left", 0, 6000)
+  expect tab.is_visible(limit_notice) and not tab.has_text(css("aside"), "model")
+  expect tab.has_text(
+    css(".stage [role=status]"),
+    "It then keeps out the hose, the sprinklers and the sea, so she may survive what a real ship wouldn't.",
+  )
+
+  tab.click("Pump dry")
+  wait(200ms)
+  expect not tab.is_visible(limit_notice)
+}
