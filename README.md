@@ -47,7 +47,7 @@ These hold of every call that returns. It isn't proved that none panics.
 ## What the model leaves out
 It's for teaching, and not for designing a ship.
 - The sea that comes in through a sunken opening counts as *spilled in*, and the sprinklers' water as *poured*.
-- She carries at most 6,000 t of water, and any more is refused. So a capsized ship floats keel up, and never sinks.
+- She carries at most 6,000 t of water, and then keeps out the hose, the sprinklers and the sea. So she may survive what a real ship wouldn't, and a capsized ship floats keel up and never sinks. A notice on the picture warns of the limit from 5,900 t up, unless she has capsized.
 - Water and wagons act on her by their weight and place, and not by the jolt of striking a wall. Walls weigh nothing.
 - A new wall takes up its room at once, so a long one drawn in a full duct can splash water out of the wells, and one in a sealed tank squeezes it. Squeezed water is still counted, and weighed where it lies.
 - Water passes through wagons, air is never trapped, and a wagon stays at deck height even over a hole or upside down.

@@ -5,13 +5,17 @@
 html, body { margin: 0; height: 100%; background: #0b1424; }
 main { height: 100dvh; display: grid; grid-template: minmax(0, 1fr) / minmax(0, 1fr) 320px; }
 
-/* The picture, and what floats over it */
-.stage { container-type: inline-size; position: relative; min-width: 0; overflow: hidden; background: #0a2a45; }
+/* The picture, and what floats over it. The keys' hint and the notices stack up under the lessons. */
+.stage { container-type: inline-size; position: relative; display: flex; flex-direction: column; align-items: center; gap: 0.25rem; min-width: 0; padding: 3.4rem 0 0; overflow: hidden; background: #0a2a45; }
 canvas { position: absolute; inset: 0; width: 100%; height: 100%; touch-action: none; cursor: crosshair; }
 canvas:focus-visible { outline-offset: -3px; }
-.keys { display: none; position: absolute; inset: 3.4rem 0.5rem auto; width: fit-content; margin: 0 auto; padding: 0.2rem 0.6rem; border-radius: 0.55rem; background: var(--glass); text-align: center; pointer-events: none; }
+.keys { display: none; position: relative; margin: 0 0.5rem; padding: 0.2rem 0.6rem; border-radius: 0.55rem; background: var(--glass); text-align: center; pointer-events: none; }
 canvas:focus-visible + .keys { display: block; }
-.notice { position: absolute; top: 4.5rem; left: 50%; translate: -50%; display: grid; gap: 0.5rem; width: max-content; max-width: 90%; text-align: center; margin: 0; padding: 0.75rem 1rem; border-radius: 0.75rem; background: var(--glass); }
+.notice { position: relative; display: grid; gap: 0.5rem; width: max-content; max-width: 90%; text-align: center; margin: 1.1rem 0 0; padding: 0.75rem 1rem; border-radius: 0.75rem; background: var(--glass); }
+
+/* She's still being worked on under this one, so it's small, and a press goes through it. */
+.limit { display: block; max-width: min(38rem, 100% - 1rem); margin: 0; padding: 0.3rem 0.6rem; font-size: clamp(0.65rem, 2.6cqw, 1em); line-height: 1.25; pointer-events: none; }
+.limit strong { color: var(--wall); }
 
 .lessons { position: absolute; top: 0.6rem; left: 50%; translate: -50%; gap: 2px; width: max-content; max-width: calc(100% - 1rem); padding: 4px; overflow-x: auto; border: 0; border-radius: 0.8rem; background: var(--glass); box-shadow: none; }
 .lessons [role="tab"] { margin: 0; padding: 0.35rem 0.7rem; min-height: 0; border: 0; border-radius: 0.55rem; box-shadow: none; color: #cfe0f5; white-space: nowrap; }

@@ -9,6 +9,7 @@ import ./controls
 import ./draw/picture
 import ./ferry { step_seconds }
 import ./hand { Tool }
+import ./hold { most_drops }
 import ./lessons { Lesson }
 import ./views/canvas { Canvas }
 import ./views/lesson_bar { LessonBar }
@@ -94,6 +95,7 @@ view Page() {
       }
       <LessonBar/>
       if controls.readings.has_capsized { <Capsized/> }
+      if controls.readings.needs_limit_notice() { <NearLimit/> }
       <Toolbar/>
     </section>
     <Panel/>
@@ -107,4 +109,12 @@ view Capsized() {
     <span>"Salvage pumps her dry, and keeps your walls and wagons."</span>
     <button class="primary" on.click={controls.give(:salvage)}>"Salvage her"</button>
   </div>
+}
+
+view NearLimit() {
+  <p class="notice limit" role="status">
+    <strong>"The model carries {most_drops.with_commas()} t of water at most."</strong>
+    " It then keeps out the hose, the sprinklers and the sea, "
+    "so she may survive what a real ship wouldn't."
+  </p>
 }

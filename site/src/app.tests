@@ -454,6 +454,10 @@ test "loose cargo capsizes her, and she can be salvaged" {
   tab.click("Loose cargo")
   expect test_tabs.becomes_true(70s, () => tab.is_visible("She has capsized."))
   expect tab.texts(css(".plot strong"))[0] == "over"
+
+  // The sea fills her to the limit, but only the capsize is announced.
+  expect test_tabs.becomes_true(20s, () => water_aboard(tab) == 6000)
+  expect tab.is_visible("She has capsized.") and not tab.is_visible(limit_notice)
   tab.click("Salvage her")
   wait(200ms)
   expect not tab.is_visible("She has capsized.") and tab.texts(css(".aboard strong")) == ["0 t"]
@@ -617,9 +621,8 @@ fn pour_by_keys(tab: BrowserTab, arrow: Str, meters: Int, tonnes: Int) {
 
 // Fire drill in a calm, with about 5,800 t in her hold and its wings, and the hose under the deck.
 fn open_nearly_full() -> BrowserTab {
-  tab = open_blank_tab()
-  tab.resize(980, 620)
-  tab.visit("/")
+  tab = open_with_gpu()
+  tab.set_gpu_drawing(false)
   tab.set_frame_rate(30)
   for label in ["Fire drill", "Sprinklers"] { tab.click(label) }
   tab.type("Swell height", "0")
@@ -631,6 +634,15 @@ fn open_nearly_full() -> BrowserTab {
   tab
 }
 
+// It's all on the picture, under the lessons and above her roof, and so is clear of the tools.
+fn expect_notice_out_of_the_way(tab: BrowserTab) {
+  (notice, picture) = (tab.bounding_box(css(".limit")), tab.bounding_box(css("canvas")))
+  bar = tab.bounding_box(css(".lessons"))
+  expect notice.x >= 0.0 and notice.x + notice.width <= picture.width
+  expect notice.y >= bar.y + bar.height and notice.y + notice.height < pixels_down_to(tab, 13.0)
+}
+
+// Filling her is slow, so this one test looks at all that the notice has to do.
 test "a hold that's filled to the limit brings a notice, which Pump dry removes" {
   set_time_limit(16m)
   tab = open_nearly_full()
@@ -643,6 +655,29 @@ test "a hold that's filled to the limit brings a notice, which Pump dry removes"
     css(".stage [role=status]"),
     "It then keeps out the hose, the sprinklers and the sea, so she may survive what a real ship wouldn't.",
   )
+
+  expect tab.is_visible(css(".keys"))
+  expect not tab.bounding_box(css(".limit")).overlaps(tab.bounding_box(css(".keys")))
+  tab.click("Pause")
+  for (width, height) in [(320, 568), (568, 320), (740, 360), (1400, 1100), (980, 620)] {
+    tab.resize(width, height)
+    expect_notice_out_of_the_way(tab)
+  }
+
+  // A wall that's begun on the notice is built down to the deck, where it keeps a car out.
+  notice = tab.bounding_box(css(".limit"))
+  tab.click("Wall")
+  tab.point_at(css("canvas"), 332.0, notice.y + notice.height / 2.0)
+  tab.pointer_down()
+  tab.point_at(css("canvas"), 332.0, 400.0)
+  tab.pointer_up()
+  tab.focus(css("canvas"))
+  tab.press("shift+up")
+  drag_by_keys(tab, :car, [])
+  expect figures(tab, ".balance")[0] == "400 t"
+  for _ in 0..23 { tab.press("right") }
+  drag_by_keys(tab, :car, [])
+  expect figures(tab, ".balance")[0] == "440 t"
 
   tab.click("Pump dry")
   wait(200ms)

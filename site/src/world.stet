@@ -47,6 +47,15 @@ pub data Readings {
   twin_trace: Trace = Trace(),
 }
 
+// The student is warned a little before the model stops taking water.
+const warning_tonnes = hold.most_drops - 100
+
+pub fn Readings.needs_limit_notice(self) -> Bool {
+  claim result == (@water_tonnes >= 5900 and not @has_capsized)
+
+  @water_tonnes >= warning_tonnes and not @has_capsized
+}
+
 // `twin` is a ship on the same sea whose water is frozen, to compare her with. `pixels` is the size
 // of the picture, and `aim` is where the student last pointed. `riding` eases between 0.0 and 1.0.
 pub type World {
@@ -243,6 +252,11 @@ pub fn World.readings(self) -> Readings {
       - result.ledger.spilled_out
   claim hull.light_tonnes + result.water_tonnes + result.wagon_tonnes == @ferry.balance().tonnes
   claim identical(result.center, Balance.of(@ferry.hold.drops, @ferry.cargo.wagons).center())
+
+  // She never sails on unremarked while the limit is keeping water out.
+  claim @ferry.hold.drops.size < hold.most_drops
+    or @ferry.has_capsized()
+    or result.needs_limit_notice()
 
   Readings {
     heel: @ferry.motion.heel(),

@@ -32,6 +32,12 @@ test "salvage rights her, keeps her wagons, and counts the water that's pumped" 
   expect saved.ledger.pumped == wreck.water_tonnes
 }
 
+test "the notice of the limit is due from 5,900 t up, unless she has capsized" {
+  expect [5899, 5900, 6000].map(water_tonnes => Readings { water_tonnes }.needs_limit_notice())
+    == [false, true, true]
+  expect not Readings { water_tonnes: 6000, has_capsized: true }.needs_limit_notice()
+}
+
 test "a pause stops the ship and her water" {
   var world = World(:wet_deck)
   sail_for(edit world, Settings { weather: Lesson.wet_deck.weather(), is_paused: true }, 1)

@@ -1,6 +1,5 @@
 // The instruments and the controls, beside the picture.
 import ../controls
-import ../hold { most_drops }
 import ../swell { Weather }
 import ../world { Readings, Settings }
 import ./lesson_bar { LessonText }
@@ -84,9 +83,6 @@ view Loading(readings: Readings) {
         "Pump dry"
       </button>
     </p>
-    if readings.water_tonnes == most_drops {
-      <p class="muted">"That's all that the model can carry."</p>
-    }
     <dl class="balance">
       <Figure name="Wagons" figure={tonnes(readings.wagon_tonnes)}/>
       <Figure name="Heel" figure={to_a_side(readings.heel, 1, "°")}/>
