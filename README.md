@@ -27,22 +27,23 @@ These hold of every call that returns. It isn't proved that none panics.
 - **Water only comes and goes for a reason.** In a step, only a held hose or the sprinklers pour, only a held pump pumps, and the sea only comes in while an opening in her side is under it. A tool is only held from a press until it's let go. No order changes the ledger but *Pump dry* and salvage, which count all the water as pumped, and starting a lesson over, which brings back its first ship and ledger. A paused step changes nothing about her water, walls, wagons or motion. (world.stet, hand.stet, ferry.stet)
 - **Water never crosses a solid partition.** Take any set of tiles that's walled off, in any shape, even by walls that touch only at their corners. No drop enters or leaves it by flowing, or by being shoved aside for a new wall, and no drop is ever inside a wall. A flowing drop passes through nothing solid on its way, so a wall that's open at its top or ends stops it too. Nothing else holds a drop back from the move that's proposed for it, but the edge of the grid. (hold.stet, layout.stet)
 - **A closed compartment keeps its water through a whole step of the world.** It only gains any if the hand that holds the hose, a running sprinkler or a sunken opening is in it, and only loses any if the pump is working from it. The inside of a drawn tank is walled off, once all of its edge is solid. (world.stet, sketch.stet)
-- **Sailing leaves the walls alone.** During a voyage they only change when a tool for drawing or cutting is let go, and only in the tiles of its stroke. The shell never changes. (world.stet, hand.stet)
-- **The pump never takes water from behind a solid partition.** It takes nothing from any part of the ship that's walled off from the tile that it works from. That tile, and the drop that it takes, are the ones that the rule above gives, and it takes one whenever it can. Its distances to drops and tiles are exact. (hold.stet, layout.stet, reach.stet)
+- **Sailing leaves the walls alone.** During a voyage they only change when a tool for drawing or cutting is let go, and only in the tiles of its stroke. The shell never changes. A stroke can begin anywhere, and one whose ends are both more than 1 m beyond the same edge of her changes no tile. A cut or a tank covers the same tiles from either end. (world.stet, hand.stet)
+- **The pump never takes water from behind a solid partition.** It takes nothing from any part of the ship that's walled off from the tile that it works from. That tile, and the drop that it takes, are the ones that the rule above gives, and it takes one whenever it can. While the hand is outside her, it takes none. Its distances to drops and tiles are exact. (hold.stet, layout.stet, reach.stet, hand.stet, world.stet)
 - **Drawing only moves water just aside.** A stroke moves no drop more than 0.5 m, and moves none but those whose tiles it builds on. Each keeps to a way through open tiles within that reach, so it can't hop a wall that's open at its far end. An open tile is left unbuilt only if it's under a wagon, or a drop there has no spot to go to outside the stroke. (hold.stet, ferry.stet)
 - **The balance comes from where everything lies.** Her weight, its moments across and up, and the sum of squares that gives her inertia, are the exact sums over the empty ship, every drop and every wagon. Moving any one drop changes them by just that move. Each step of the ferry moves her by those sums, as they stood when it began, and the G that the world reports comes from them too. (balance.stet, ferry.stet, world.stet)
+- **The notice of the limit** is due just when the readings have 5,900 t or more aboard and she hasn't capsized. Showing it is only tested. (world.stet)
 - **Wagons** stay between her sides, and never overlap each other or share a tile with a wall. One is loaded just when it fits, and moved just when it fits at every step of the way, so none jumps a wall or another wagon. Loading, moving or unloading one leaves the rest as they were. Sailing never adds or loses one, and doesn't move them while they're lashed. Only one that's dragged off the deck is unloaded. (cargo.stet, ferry.stet, hand.stet, world.stet)
 
 **Only tested**
 - That the page gives the world the right orders and settings, and no others. That includes working every tool by the keyboard, keeping each lesson as it was left, ignoring a second finger, and stopping the hose when a touch is cut short. The proofs begin at `World.obey` and `World.step`.
-- Turning the pointer into a place aboard, meters into tiles and steps, and a drag into a wall's or a baffle's tiles. Also how far an opening is under the sea. The claims take all of these from the code.
+- Turning the pointer into a place aboard, meters into tiles and steps, and a drag into a wall's or a baffle's tiles. That includes taking an end that's outside her to the nearest tile. Also how far an opening is under the sea. The claims take all of these from the code.
 - That the world does act when it's asked to: a press loads a wagon, letting go builds the stroke, the hose and the pump are run, the sprinklers pour 15 t a second, the sea comes in, and unlashed wagons skid.
 - That the solver's moves are like water's: it settles level, keeps its volume where it has room to, sloshes at the period that theory gives, and finds its level through a gap. The solver also says when a tile is too full to pour into.
 - Turning the balance's sums into G and her inertia, and that she floats, lists, rolls and capsizes by them as the textbook says.
 - That her shell is only open at her sides, and that orders in any order don't make the world panic.
-- That shoved water takes the nearer side, and that a stroke builds every tile that it can when some have to be left. A wall along the roll tank's duct, or a tank drawn in a flooded hold, leaves her within 1° of upright in a calm.
-- That all seven lessons turn out as they're meant to. The roll tank cuts her roll to under a quarter. On the wet deck, the gap that its text advises brings her under 8°, and walls drawn there don't. In the empty ship, a tank that's drawn and filled with the tools takes her roll from over 10° to under 2°, and does better hung high than low.
-- That the picture shows the sky, the sea, the hull, walls, water, spills, wagons, G and B where they should be, and that the panel's figures are right. The hose's and the pump's rings are where they work, the plot says "over" just if its ship capsized, and no button covers her inside as a lesson begins. On any swell, the curved arrow points the way that her weight and the sea are turning her, and is green only if that rights her. The smoke, rain, gulls, fish and passengers have only been looked at. It has only been drawn on Chromium's software GPU.
+- That shoved water takes the nearer side, and that a stroke builds every tile that it can when some have to be left, and a tank the same ones from either end. A wall along the roll tank's duct, or a tank drawn in a flooded hold, leaves her within 1° of upright in a calm.
+- That all seven lessons turn out as they're meant to. The roll tank cuts her roll to under a quarter. On the wet deck, the gap that its text advises brings her under 8°, and walls drawn there don't. The gap that Full tank advises takes her over 10°, and cutting off its lid or the whole tank doesn't. Partitions starts with 100 t in each lane, and only the wet deck's water lists her in a calm. In the empty ship, a tank that's drawn and filled with the tools takes her roll from over 10° to under 2°, and does better hung high than low.
+- That the picture shows the sky, the sea, the hull, walls, water, spills, wagons, G and B where they should be, and that the panel's figures are right. The hose's and the pump's rings are where they work, a preview marks just the tiles that letting go changes, the notice of the limit keeps clear of the tools and lets a press through, the plot says "over" just if its ship capsized, and no button covers her inside as a lesson begins. On any swell, the curved arrow points the way that her weight and the sea are turning her, and is green only if that rights her. The smoke, rain, gulls, fish and passengers have only been looked at. It has only been drawn on Chromium's software GPU.
 
 ## What the model leaves out
 It's for teaching, and not for designing a ship.

@@ -96,6 +96,17 @@ test "a wall is shown as it's dragged, built when it's let go, and can be cut" {
   expect is_dark(color_aboard(tab, 4.125, 3.0)) and is_wall(color_aboard(tab, 4.125, 5.0))
 }
 
+test "a cut that's dragged in from the sea is shown on the bulwark, and opens it" {
+  set_time_limit(16m)
+  tab = open_with_gpu()
+  tab.press("p")
+  drag_aboard(tab, "Cut", (15.0, 8.9), (11.0, 8.1))
+  doomed = color_aboard(tab, 11.875, 8.5)
+  expect doomed.r > 220 and doomed.g < 110
+  let_go(tab)
+  expect is_dark(color_aboard(tab, 11.85, 8.5)) and is_wall(color_aboard(tab, 11.875, 7.5))
+}
+
 test "a tanker is loaded where the deck is pressed" {
   set_time_limit(16m)
   tab = open_with_gpu()

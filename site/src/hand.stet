@@ -100,6 +100,14 @@ pub fn Hand.tiles(self) -> List<Tile> {
   }
 }
 
+pub proof fn a_cut_or_a_tank_is_the_same_from_either_end(tool: Tool, a: Point, b: Point) {
+  require tool is :cut | :tank
+
+  spec forth = Hand { tool, at: b, grip: Grip { from: a } }
+  spec back = Hand { tool, at: a, grip: Grip { from: b } }
+  claim every tile: Tile { forth.tiles().has(tile) == back.tiles().has(tile) }
+}
+
 // The wagon that a press would load, if there's room for it.
 pub fn Hand.new_wagon(self, ferry: Ferry) -> Wagon? {
   tile = try @tile()
@@ -119,6 +127,9 @@ pub fn Hand.press(edit self, at: Point, edit ferry: Ferry) {
   claim @tool == old @tool and @suits(ferry.cargo)
   claim identical(ferry.hold, old ferry.hold) and identical(ferry.motion, old ferry.motion)
   claim only_loaded(old ferry.cargo, ferry.cargo, @tool)
+
+  // A stroke can begin anywhere.
+  claim if @tool is :wall | :baffle | :tank | :cut { identical(@grip, some(Grip { from: at })) }
 
   (@at, @grip) = (at, none)
   if @tool.makes_strokes() {
@@ -176,12 +187,26 @@ pub spec fn Hand.unloaded(self, before: Cargo, after: Cargo) -> Bool {
   }
 }
 
+// Whether both ends of its drag are more than a meter beyond the same edge of her.
+spec fn Hand.has_kept_off(self) -> Bool {
+  (some(from), some(to)) = (@grip?.from, @at) else return false
+  (from.x < -13.0 and to.x < -13.0)
+    or (from.x > 13.0 and to.x > 13.0)
+    or (from.y < -1.0 and to.y < -1.0)
+    or (from.y > 14.0 and to.y > 14.0)
+}
+
 pub fn Hand.release(edit self, edit ferry: Ferry) {
   proved require @suits(ferry.cargo)
   claim @grip is none and identical(ferry.motion, old ferry.motion)
   claim nothing_crossed(old ferry.hold, ferry.hold) and only_moved_aside(old ferry.hold, ferry.hold)
   claim (old self).drew(old ferry.hold.layout, ferry.hold.layout)
   claim (old self).unloaded(old ferry.cargo, ferry.cargo)
+  claim if (old self).has_kept_off() {
+    every tile: Tile {
+      ferry.hold.layout.at(tile) == (old ferry.hold.layout).at(tile)
+    }
+  }
 
   grip = @grip else return
   if @tool == :cut { ferry.cut(@tiles()) } else { ferry.build(@tiles()) }

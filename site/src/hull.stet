@@ -31,7 +31,8 @@ pub const deck_row = 27
 pub const rail_row = 37
 pub const lintel_row = 47
 
-// Whether a point is beyond her sides, her keel or the car deck's roof. Her shell isn't outside her.
+// Whether a point is beyond her sides, her keel or the car deck's roof. Her shell isn't outside
+// her.
 pub fn is_outside(point: Point) -> Bool {
   point.x.abs() > half_beam or point.y < 0.0 or point.y > roof_height
 }
