@@ -13,9 +13,27 @@ A ferry in cross-section rides a swell, in the browser, drawn by WebGPU. Loose w
 - Load **cars, lorries and tankers**, drag them along the deck, and take off their lashings. A wagon isn't lifted past anything: it stays where it is if a wall or another wagon is anywhere between it and the hand.
 - Set the **swell's** height and period, turn on the sprinklers, or have the camera ride along with her.
 - Watch the **looping trace** of her roll. The violet loop is the same ship with her water frozen amidships.
+- Switch the plot from **Roll** to **Stability**, for her GM and her curve of righting levers. It stays as chosen from lesson to lesson.
 - Try seven **lessons**, from a wet deck to a fire drill. Each has its own ship, which waits as you left it until you start it over or reload the page. Nothing is saved, there's no undo, and *Start over* doesn't ask. If she capsizes, salvage keeps your walls for another try.
 
 The keys 1 to 9 choose a tool, and P pauses. With the focus on the picture, the arrow keys move the hand by a tile, or by a meter with Shift. Holding Space presses, and Escape lets go without building, cutting or unloading.
+
+## Her stability
+**The curve** gives her lever at each whole degree from 60° to port to 60° to starboard, in a calm, afloat at her present weight. A lever that turns her to port is positive. It uses her walls, wagons and water as they are now.
+- Wagons stay where they stand, lashed or not.
+- She's set upright, and each drop runs downhill from where it is. She's then heeled from there to each side, a degree at a time, and the water settles at each.
+- Water finds one level through any gap or duct that's under its surface. It stays behind a wall, even one that's open at the top, until it rises over it. What has gone over stays over, unless it can run back.
+- A squeezed compartment is simply full, with all of its tonnes.
+- Nothing comes in or goes out: her openings count as shut. On each side, the curve is dashed from the first heel at which the calm sea would reach an opening.
+
+**Solid** is a second line, which keeps the water fixed where it settled upright. A marker shows her present heel, and both lines can be read at any whole degree, by pointer or keyboard.
+
+**The figures** have their lengths to 0.01 m.
+- **GM** is the curve's slope, per radian, from 2° to port to 2° to starboard. **Solid GM** is the other line's, and the difference is **Lost to free water**. A negative GM is marked as a danger.
+- **Rests at** gives each heel where the curve rises through zero, to 0.1°. If there's none, she can't stay up.
+- For each side, in whole degrees: the **greatest lever** that rights her, and its heel; where the lever **vanishes**, beyond which it never rights her, or "over 60°"; and where the **sea comes in**. Each is "none" if there's none.
+
+They follow any change within 2 s, paused or not, and never show another lesson's ship. While she's capsized there's no curve. Looking changes nothing about the voyage or the ledger.
 
 ## The rules that it keeps
 The water is whole drops of one tonne, at whole-number places on a grid of tiles. The fluid solver only proposes where each should go, and `Hold` decides. No other module can write a Hold's fields, so its rules hold whatever the solver does.
