@@ -1,7 +1,7 @@
 @import "stet/look";
 @palette { color: #2bb8f0; gray: cool }
 
-:root { color-scheme: dark; --font-size: 14px; --glass: rgb(9 18 34 / 0.8); --water: #5fe0ff; --wall: #ffb627; --faint: #93a7c2; --rule: #22324d; }
+:root { color-scheme: dark; --font-size: 14px; --glass: rgb(9 18 34 / 0.8); --water: #5fe0ff; --wall: #ffb627; --faint: #93a7c2; --rule: #22324d; --small-print: 0.78rem; }
 html, body { margin: 0; height: 100%; background: #0b1424; }
 main { height: 100dvh; display: grid; grid-template: minmax(0, 1fr) / minmax(0, 1fr) 320px; }
 
@@ -47,8 +47,9 @@ aside section { display: grid; gap: 0.45rem; padding-top: 0.7rem; border-top: 1p
 .lesson { flex: none; min-height: 5.3rem; margin: 0; padding: 0; color: #c3d3e8; }
 
 .plot { display: grid; grid-template-rows: minmax(0, 1fr) auto; flex: 1 1 0; min-height: 12rem; max-height: 22rem; margin: 0; }
-.plot svg { width: 100%; height: 100%; }
-.plot text { fill: var(--faint); font-size: 10px; }
+.dial { container-type: size; display: grid; place-items: center; }
+.dial > svg { width: 100cqmin; height: 100cqmin; }
+.plot text { fill: var(--faint); font-size: var(--small-print); }
 .plot .ruling { fill: none; stroke: var(--rule); }
 .plot .ship { color: var(--water); }
 .plot .twin { color: #c59bff; }
@@ -66,7 +67,7 @@ aside section { display: grid; gap: 0.45rem; padding-top: 0.7rem; border-top: 1p
 .switches label { display: flex; align-items: center; gap: 0.3rem; font-size: 0.75rem; white-space: nowrap; }
 .switches input { margin: 0; zoom: 0.85; }
 
-aside dl { display: grid; grid-template-columns: 1fr 1fr; gap: 0.1rem 0.9rem; margin: 0; font-size: 0.78rem; }
+aside dl { display: grid; grid-template-columns: 1fr 1fr; gap: 0.1rem 0.9rem; margin: 0; font-size: var(--small-print); }
 aside dl div { display: flex; justify-content: space-between; white-space: nowrap; }
 aside dt { color: var(--faint); font-weight: normal; }
 aside dd { margin: 0; }

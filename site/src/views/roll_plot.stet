@@ -8,19 +8,24 @@ pub view RollPlot(ship: Trace, twin: Trace) {
   range = trace.range_for([ship, twin])
 
   <figure class="plot">
-    <svg viewBox="-116 -106 232 212" role="img" aria-label="Her speed of roll against her heel">
-      <g class="ruling">
-        <circle r="100"/>
-        <circle r="50"/>
-        <path d="M-104 0H104M0 -104V104"/>
-      </g>
-      <text x="-98" y="-5">"Port"</text>
-      <text x="98" y="-5" text-anchor="end">"Stbd"</text>
-      <text class="range" x="98" y="13" text-anchor="end">"{range}°"</text>
-      <text x="5" y="-87">"Roll speed"</text>
-      <Loop class="twin" record={twin} range={range}/>
-      <Loop class="ship" record={ship} range={range}/>
-    </svg>
+    <div class="dial">
+      // The labels are outside the part that's scaled, so that they never shrink with it.
+      <svg role="img" aria-label="Her speed of roll against her heel">
+        <svg viewBox="-106 -106 212 212">
+          <g class="ruling">
+            <circle r="100"/>
+            <circle r="50"/>
+            <path d="M-104 0H104M0 -104V104"/>
+          </g>
+          <Loop class="twin" record={twin} range={range}/>
+          <Loop class="ship" record={ship} range={range}/>
+        </svg>
+        <text x="4%" y="50%" dy="-5">"Port"</text>
+        <text x="96%" y="50%" dy="-5" text-anchor="end">"Stbd"</text>
+        <text class="range" x="96%" y="50%" dy="14" text-anchor="end">"{range}°"</text>
+        <text x="50%" y="3%" dx="4" dy="15">"Roll speed"</text>
+      </svg>
+    </div>
     <figcaption>
       <span class="ship">"Widest heel" <strong>{widest_text(ship)}</strong></span>
       <span
