@@ -34,6 +34,13 @@ pub fn Tile.at(column: Int, row: Int) -> Tile? {
 // The tile's position in a list that has an item for each.
 pub fn Tile.index(self) -> Int { @row * columns + @column }
 
+pub fn Tile.from_index(index: Int) -> Tile {
+  require 0 <= index < tile_count
+  claim result.index() == index
+
+  Tile { column: index % columns, row: index / columns }
+}
+
 pub fn Tile.middle(self) -> Spot {
   Spot { x: @column * tile_steps + tile_steps / 2, y: @row * tile_steps + tile_steps / 2 }
 }
