@@ -1,7 +1,7 @@
 import ./grid { Column, Tile }
 import ./sketch
 
-fn sail_for(edit world: World, settings: Settings, seconds: Int) {
+pub fn sail_for(edit world: World, settings: Settings, seconds: Int) {
   for _ in 0..seconds * 60 { world.step(settings) }
 }
 
@@ -77,7 +77,7 @@ test "a trace has gone over just if its ship has" (is_twin: Bool, heel: i8, rate
 
 // ## The tools, in the lessons
 
-fn without_swell(lesson: Lesson) -> Weather { Weather { ..lesson.weather(), height: 0.0 } }
+pub fn without_swell(lesson: Lesson) -> Weather { Weather { ..lesson.weather(), height: 0.0 } }
 
 // The point of the picture that shows a place aboard.
 fn seen_at(world: World, at: (F32, F32)) -> Aim {
@@ -85,7 +85,7 @@ fn seen_at(world: World, at: (F32, F32)) -> Aim {
   Aim.seen(scene.uv_of(scene.ship.apply(vec2(at.0, at.1))))
 }
 
-fn drag(edit world: World, tool: Tool, from: (F32, F32), to: (F32, F32)) {
+pub fn drag(edit world: World, tool: Tool, from: (F32, F32), to: (F32, F32)) {
   settings = Settings { weather: world.swell.weather, tool }
   for order in [Order.press(seen_at(world, from)), :point(seen_at(world, to)), :release] {
     world.obey(order, settings)
