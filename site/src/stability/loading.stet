@@ -32,7 +32,8 @@ pub fn Loading.weigh(self, moved: Water) -> Weight {
   proved require is_kept(@layout, @water, moved)
   spec dry = Balance.of([], @wagons)
   spec tiles = range_list(0, tile_count)
-  claim result.kilos == 1000 * dry.tonnes + @water.kilos.sum()
+  claim result.kilos
+    == 1000 * (hull.light_tonnes + @wagons.sum(wagon => wagon.kind.tonnes)) + @water.kilos.sum()
   claim result.to_starboard
     == 1000 * dry.to_starboard
       + tiles.sum(i => moved.kilos[i] * (Tile.from_index(i).middle().x - centerline))
@@ -60,7 +61,10 @@ pub fn Loading.weigh(self, moved: Water) -> Weight {
 // walled off has just the water that it has now.
 pub proof fn all_aboard_is_weighed(ferry: Ferry, moved: Water) {
   require is_kept(ferry.hold.layout, Loading.of(ferry).water, moved)
-  claim Loading.of(ferry).weigh(moved).kilos == 1000 * ferry.balance().tonnes
+
+  spec wagon_tonnes = ferry.cargo.wagons.sum(wagon => wagon.kind.tonnes)
+  claim Loading.of(ferry).weigh(moved).kilos
+    == 1000 * (hull.light_tonnes + wagon_tonnes + ferry.hold.drops.size)
   claim every room: Set<Tile> {
     if seals(ferry.hold.layout, room) { moved.kilos_in(room) == 1000 * ferry.hold.tonnes_in(room) }
   }
