@@ -1,7 +1,7 @@
 @import "stet/look";
 @palette { color: #2bb8f0; gray: cool }
 
-:root { color-scheme: dark; --font-size: 14px; --glass: rgb(9 18 34 / 0.8); --water: #5fe0ff; --wall: #ffb627; --faint: #93a7c2; --rule: #22324d; --small-print: 0.78rem; }
+:root { color-scheme: dark; --font-size: 14px; --glass: rgb(9 18 34 / 0.8); --water: #5fe0ff; --wall: #ffb627; --faint: #93a7c2; --rule: #22324d; }
 html, body { margin: 0; height: 100%; background: #0b1424; }
 main { height: 100dvh; display: grid; grid-template: minmax(0, 1fr) / minmax(0, 1fr) 320px; }
 
@@ -46,10 +46,17 @@ aside p { margin: 0; }
 aside section { display: grid; gap: 0.45rem; padding-top: 0.7rem; border-top: 1px solid var(--rule); }
 .lesson { flex: none; min-height: 5.3rem; margin: 0; padding: 0; color: #c3d3e8; }
 
-.plot { display: grid; grid-template-rows: minmax(0, 1fr) auto; flex: 1 1 0; min-height: 12rem; max-height: 22rem; margin: 0; }
+.plots { flex: none; gap: 2px; margin: 0 0 -0.3rem; padding: 2px; overflow: visible; border: 0; border-radius: 0.55rem; background: #16233a; box-shadow: none; }
+.plots [role="tab"] { flex: 1; justify-content: center; margin: 0; padding: 0.1rem 0; height: auto; min-height: 0; border: 0; border-radius: 0.45rem; box-shadow: none; color: #cfe0f5; }
+.plots [role="tab"][aria-selected="true"] { background: #eaf4ff; color: #0b1424; }
+.showing-roll, .showing-stability { display: grid; margin: 0; padding: 0; }
+.showing-roll { flex: 1 1 0; min-height: 12rem; max-height: 22rem; }
+.showing-stability { flex: none; }
+
+.plot { display: grid; grid-template-rows: minmax(0, 1fr) auto; min-height: 0; margin: 0; }
 .dial { container-type: size; display: grid; place-items: center; }
 .dial > svg { width: 100cqmin; height: 100cqmin; }
-.plot text { fill: var(--faint); font-size: var(--small-print); }
+.plot text { fill: var(--faint); font-size: var(--small); }
 .plot .ruling { fill: none; stroke: var(--rule); }
 .plot .ship { color: var(--water); }
 .plot .twin { color: #c59bff; }
@@ -59,6 +66,20 @@ aside section { display: grid; gap: 0.45rem; padding-top: 0.7rem; border-top: 1p
 .plot figcaption { display: flex; justify-content: space-between; font-size: inherit; }
 .plot strong { margin-left: 0.4rem; font-size: 1.15rem; }
 
+.stability { display: grid; gap: 0.3rem; font-size: var(--small); line-height: 1.35; }
+.stability [data-tip] { cursor: help; text-decoration: underline dotted #5b6f8c; text-underline-offset: 0.2em; }
+.stability dl { gap: 0 0.9rem; font-size: inherit; }
+.stability dt { line-height: inherit; }
+.stability dl .whole { grid-column: 1 / -1; gap: 0.9rem; }
+.stability .whole dd { text-align: right; white-space: normal; }
+.stability .peril { padding: 0 0.3rem; border-radius: 0.3rem; background: #c62828; color: #fff; font-weight: 600; }
+.stability .peril svg { display: inline; width: 1em; height: 1em; margin-right: 0.25em; vertical-align: -0.12em; }
+.stability .sides, .stability .sides * { border: 0; border-radius: 0; background: none; box-shadow: none; font: inherit; }
+.stability .sides :is(th, td) { height: auto; padding: 0; white-space: nowrap; text-align: right; }
+.stability .sides :is(th, td):first-child { text-align: left; }
+.stability .sides :is(th, td:first-child) { color: var(--faint); }
+.no-curve { display: grid; place-items: center; min-height: 12rem; text-align: center; }
+
 .slider { display: grid; grid-template-columns: 5.6rem minmax(0, 1fr) 3.3rem; align-items: center; gap: 0.4rem; font-weight: normal; }
 .slider > * { grid-column: auto; }
 .slider input { min-height: 0; height: 1.4rem; }
@@ -67,7 +88,7 @@ aside section { display: grid; gap: 0.45rem; padding-top: 0.7rem; border-top: 1p
 .switches label { display: flex; align-items: center; gap: 0.3rem; font-size: 0.75rem; white-space: nowrap; }
 .switches input { margin: 0; zoom: 0.85; }
 
-aside dl { display: grid; grid-template-columns: 1fr 1fr; gap: 0.1rem 0.9rem; margin: 0; font-size: var(--small-print); }
+aside dl { display: grid; grid-template-columns: 1fr 1fr; gap: 0.1rem 0.9rem; margin: 0; font-size: 0.78rem; }
 aside dl div { display: flex; justify-content: space-between; white-space: nowrap; }
 aside dt { color: var(--faint); font-weight: normal; }
 aside dd { margin: 0; }
@@ -78,5 +99,5 @@ aside dd { margin: 0; }
 /* On a narrow screen, the panel goes under the picture. */
 @media (max-width: 760px) and (orientation: portrait) {
   main { grid-template: min(72dvh, 145vw) minmax(0, 1fr) / minmax(0, 1fr); }
-  .plot { flex: none; height: 16rem; }
+  .showing-roll { flex: none; height: 16rem; }
 }

@@ -3,6 +3,7 @@ import browser
 import gpu
 import graphics
 import shading { vec2 }
+import worker
 import widgets/shortcuts { Command }
 import widgets/tooltips
 import ./controls
@@ -11,6 +12,8 @@ import ./ferry { step_seconds }
 import ./hand { Tool }
 import ./hold { most_drops }
 import ./lessons { Lesson }
+import ./stability/curve { Curve }
+import ./stability/loading { Loading }
 import ./views/canvas { Canvas }
 import ./views/lesson_bar { LessonBar }
 import ./views/panel { Panel }
@@ -19,6 +22,8 @@ import ./world { World }
 
 // Figures that changed on every frame would be too quick to read.
 const frames_per_reading = 3
+
+const rest_between_surveys = 300ms
 
 var screen: HTMLCanvasElement? = none
 var has_gpu: Bool? = none
@@ -64,10 +69,25 @@ task play {
       unspent -= step_seconds
     }
 
-    if frames % frames_per_reading == 0 { controls.show(world.readings()) }
+    if frames % frames_per_reading == 0 {
+      controls.show(world.readings())
+      if controls.plot == :stability and not survey.running and not world.ferry.has_capsized() {
+        survey(controls.lesson, Loading.of(world.ferry))
+      }
+    }
+
     frames += 1
     if @has_gpu == true and @screen is some(canvas) { picture.draw(world, canvas) }
   }
+}
+
+// A curve takes several frames' time to work out, so that's done on another core.
+action survey(lesson: Lesson, loading: Loading) {
+  skip if running
+
+  found = await worker.run(() => Curve.of(loading))
+  controls.show_survey(lesson, if found is some(levers) { :found(levers) } else { :failed })
+  await sleep(rest_between_surveys)
 }
 
 type Shortcut = choose(Tool) | pause

@@ -2,12 +2,27 @@
 // what it last reported.
 import ./hand { Tool }
 import ./lessons { Lesson }
+import ./stability/curve { Curve }
 import ./swell { Weather }
 import ./world { Order, Readings, Settings }
+
+pub table Plot | label: Str {
+  roll         | "Roll"
+  stability    | "Stability"
+}
+
+// What's known of the stability of the ship that's showing.
+pub type Survey = pending | found(Curve) | capsized | failed
+
+pub fn Survey.curve(self) -> Curve? { if self is :found(levers) { levers } else { none } }
 
 pub var lesson = Lesson.wet_deck
 pub var settings = first_settings(:wet_deck)
 pub var readings = Readings {}
+
+// These aren't among the settings, so that no world can tell what's being looked at.
+pub var plot = Plot.roll
+pub var survey = Survey.pending
 
 // Each order is for the lesson that was showing when it was given.
 var orders: List<(Lesson, Order)> = []
@@ -25,13 +40,27 @@ pub fn take_orders() -> List<(Lesson, Order)> {
   if @orders.is_empty() { [] } else { replace(edit @orders, []) }
 }
 
-pub fn show(take latest: Readings) { @readings = latest }
+pub fn show(take latest: Readings) {
+  if latest.has_capsized { @survey = :capsized } else if @survey is :capsized { @survey = :pending }
+  @readings = latest
+}
+
+// A survey takes a while, in which the student may have turned to another lesson.
+pub fn show_survey(surveyed: Lesson, take latest: Survey) {
+  if surveyed == @lesson and @survey is not :capsized { @survey = latest }
+}
+
+// She isn't surveyed while the roll is showing, so the last curve may be long out of date.
+pub fn choose_plot(chosen: Plot) {
+  if chosen != @plot and @survey is not :capsized { @survey = :pending }
+  @plot = chosen
+}
 
 // Each lesson has its own ship and conditions, which wait as they were left.
 pub fn turn_to(chosen: Lesson) {
   give(:leave)
   @left_with[@lesson] = @settings
-  @lesson = chosen
+  (@lesson, @survey) = (chosen, :pending)
   use_conditions(@left_with.get(chosen) else first_settings(chosen))
 }
 

@@ -1,18 +1,40 @@
 // The instruments and the controls, beside the picture.
-import ../controls
+import widgets/tabs
+import ../controls { Plot }
 import ../swell { Weather }
 import ../world { Readings, Settings }
 import ./lesson_bar { LessonText }
 import ./roll_plot { RollPlot }
+import ./stability { Stability }
+import ./wording { to_a_side }
 
 pub view Panel() {
   <aside>
     <h1>"Water on the Car Deck"</h1>
     <LessonText/>
-    <RollPlot ship={controls.readings.trace} twin={controls.readings.twin_trace}/>
+    <Plots/>
     <Conditions settings={controls.settings}/>
     <Loading readings={controls.readings}/>
   </aside>
+}
+
+view Plots() {
+  <tabs.Tabs
+    id="plots"
+    class="plots"
+    aria-label="Plot"
+    items={Plot.all}
+    selected={controls.plot}
+    on.select={controls.choose_plot(value)}
+  >
+    view label(plot) { {plot.label} }
+  </tabs.Tabs>
+  <tabs.Panel id="plots" class="showing-{controls.plot.name}">
+    match controls.plot {
+      :roll => <RollPlot ship={controls.readings.trace} twin={controls.readings.twin_trace}/>
+      :stability => <Stability survey={controls.survey}/>
+    }
+  </tabs.Panel>
 }
 
 view Conditions(settings: Settings) {
@@ -101,12 +123,3 @@ view Figure(name: Str, figure: Str) {
 }
 
 fn tonnes(count: Int) -> Text { "{count.with_commas()} t" }
-
-fn to_a_side(amount: F64, places: Int, unit: Str) -> Text {
-  rounded = amount.round_to(places)
-  side = if rounded > 0.0 { " stbd" } else if rounded < 0.0 { " port" } else { "" }
-  "{rounded.abs().to_fixed(places)}{unit}{side}"
-}
-
-expect to_a_side(-3.26, 1, "°") == "3.3° port" and to_a_side(0.126, 2, " m") == "0.13 m stbd"
-expect to_a_side(-0.04, 1, "°") == "0.0°"

@@ -10,10 +10,10 @@ fn open_paused(width: Int, height: Int) -> BrowserTab {
   tab
 }
 
-// Letters of the ledger's size take up three quarters of one of its lines.
+// Letters of the ledger's size take up four fifths of one of its lines.
 fn expect_readable(tab: BrowserTab, labels: Str) {
   line = tab.bounding_box(css(".ledger dt", text: "Poured"))
-  for label in tab.bounding_boxes(css(labels)) { expect label.height >= line.height * 0.75 }
+  for label in tab.bounding_boxes(css(labels)) { expect label.height >= line.height * 0.8 }
 }
 
 test "the roll plot's labels are as large as the ledger's text, in any window" {

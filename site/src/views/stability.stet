@@ -1,0 +1,115 @@
+// Her stability, as the figures that a designer would judge her by.
+import fields
+import icons { Icon }
+import extra/data_table
+import ../controls { Survey }
+import ../stability/curve { Curve, Side, widest_heel }
+import ../stability/figures
+import ./wording { meters, to_a_side }
+
+table Term | label: Str           | meaning: Str {
+  gm       | "GM"                 | "How stiffly she resists a small heel: the curve's slope at upright. Below zero, she can't stay upright."
+  solid_gm | "Solid GM"           | "The GM that she'd have if her water stayed where it settles when she's upright."
+  lost     | "Lost to free water" | "The GM that her water costs her by running to the low side."
+  rests    | "Rests at"           | "The heels at which she'd lie still in a calm, where the curve rises through zero."
+  greatest | "Greatest lever"     | "The most that she can do to right herself from that side, and the heel where she does it."
+  vanishes | "Vanishes"           | "Beyond this heel nothing rights her, and she goes over."
+  sea      | "Sea comes in"       | "The first heel at which a calm sea reaches an opening. The curve is dashed from there, since it counts her openings as shut."
+}
+
+pub view Stability(survey: Survey) {
+  <div class="stability">
+    match survey {
+      :capsized => <p class="no-curve">
+        "She has capsized, and has no curve until she's salvaged."
+      </p>
+      :failed => <p class="no-curve">"The page couldn't load the part that works out her curve."</p>
+      else => <Figures levers={survey.curve()}/>
+    }
+  </div>
+}
+
+// Until there's a curve, the figures keep their places.
+const unknown = "…"
+
+view Figures(levers: Curve?) {
+  // The loss is the difference of the two as they're shown, so that the three add up.
+  gm = levers.map(found => figures.gm(found).round_to(2))
+  solid_gm = levers.map(found => figures.solid_gm(found).round_to(2))
+  lost = gm.map(free => (solid_gm else free) - free)
+
+  <dl class="overall">
+    <Entry term={:gm}>
+      if gm is some(height) and height < 0.0 {
+        <dd class="peril">
+          <Icon name={icons.triangle_alert}/><span class="sr-only">"Danger: "</span>{meters(height)}
+        </dd>
+      } else {
+        <dd>{gm.map(meters) else unknown}</dd>
+      }
+    </Entry>
+    <Entry term={:solid_gm}><dd>{solid_gm.map(meters) else unknown}</dd></Entry>
+    <Entry term={:lost} class="whole"><dd>{lost.map(meters) else unknown}</dd></Entry>
+    <Entry term={:rests} class="whole">
+      match levers.map(figures.rests) {
+        none => <dd>{unknown}</dd>
+        some([]) => <dd class="peril">"She can't stay up"</dd>
+        some(heels) => <dd>{heels.map(heel => to_a_side(heel, 1, "°")).join(", ")}</dd>
+      }
+    </Entry>
+  </dl>
+  <Sides levers={levers}/>
+}
+
+view Entry(term: Term, children: view(), ...div) {
+  <div ...><dt><Explained term={term}/></dt>children()</div>
+}
+
+view Explained(term: Term) {
+  <span tabindex="0" data-tip={term.meaning}>{term.label}</span>
+}
+
+data SideRow { term: Term, port: Text, starboard: Text }
+SideRow is fields.Fields
+
+fn row_for(term: Term, levers: Curve?, text_of: fn(Curve, Side) -> Text) -> SideRow {
+  found = levers else return SideRow { term, port: unknown, starboard: unknown }
+  SideRow { term, port: text_of(found, :port), starboard: text_of(found, :starboard) }
+}
+
+view Sides(levers: Curve?) {
+  live rows: List<SideRow> = [
+    row_for(:greatest, levers, greatest_text),
+    row_for(:vanishes, levers, vanishing_text),
+    row_for(:sea, levers, sea_text),
+  ]
+
+  live columns = [("term", "Heeled to"), ("port", "Port"), ("starboard", "Starboard")].map(
+    ((field, label)) => data_table.column(field, label, sortable: false)
+  )
+  live table = data_table.table(@rows, row => row.term.name, @columns)
+
+  <data_table.Table table={@table} label="Her stability on each side" class="sides" cards={false}>
+    view cell(row, field) {
+      if field == "term" { <Explained term={row.term}/> } else { {@table.cell_text(row, field)} }
+    }
+  </data_table.Table>
+}
+
+fn greatest_text(levers: Curve, side: Side) -> Text {
+  greatest = figures.greatest(levers, side) else return "none"
+  "{meters(greatest.lever)} at {greatest.degrees}°"
+}
+
+fn vanishing_text(levers: Curve, side: Side) -> Text {
+  match figures.vanishing(levers, side) {
+    some(:at(degrees)) => "{degrees}°"
+    some(:beyond_the_curve) => "over {widest_heel}°"
+    none => "none"
+  }
+}
+
+fn sea_text(levers: Curve, side: Side) -> Text {
+  degrees = figures.sea_comes_in(levers, side) else return "none"
+  "{degrees}°"
+}

@@ -1,0 +1,147 @@
+import test_tabs { BrowserTab, becomes_true, css, open_blank_tab, open_tab, wait }
+import ../lessons { Lesson }
+
+with test_tabs
+
+// Paused, at a size that makes 20 pixels to a meter of the picture.
+pub fn open_stability(lesson: Lesson) -> BrowserTab {
+  tab = open_blank_tab()
+  tab.resize(980, 620)
+  tab.visit("/")
+  for label in ["Pause", lesson.title, "Stability"] { tab.click(label) }
+  wait(500ms)
+  tab
+}
+
+// GM, Solid GM, Lost to free water and Rests at.
+fn overall(tab: BrowserTab) -> List<Text> { tab.texts(css(".overall dd")) }
+
+fn sides(tab: BrowserTab) -> List<Text> { tab.texts(css(".sides tr")) }
+
+const wet_deck_figures: List<Text> = ["Danger: −2.84 m", "1.89 m", "4.73 m", "7.5° port, 7.5° stbd"]
+const dry_figures: List<Text> = ["2.02 m", "2.02 m", "0.00 m", "0.0°"]
+
+test "the switch begins on Roll, works by keyboard, and stays from lesson to lesson" {
+  set_time_limit(16m)
+  tab = open_tab("/")
+  expect tab.is_visible("If frozen0.0°") and not tab.is_visible("Solid GM")
+  tab.press_in("Roll", "right")
+  for label in ["Full tank", "Start over"] { tab.click(label) }
+  expect tab.is_visible("Solid GM") and tab.count(css(".twin")) == 0
+  tab.press_in("Stability", "left")
+  expect tab.count(css("figcaption .twin")) == 1 and not tab.is_visible("Solid GM")
+}
+
+test "the wet deck's GM is marked as a danger, and the figures follow the pump while she's paused" {
+  set_time_limit(16m)
+  tab = open_stability(:wet_deck)
+  expect overall(tab) == wet_deck_figures and tab.count(css(".peril")) == 1
+  expect sides(tab) == [
+    "Heeled to Port Starboard",
+    "Greatest lever 0.66 m at 24° 0.66 m at 24°",
+    "Vanishes 36° 36°",
+    "Sea comes in 22° 22°",
+  ]
+
+  tab.click("Pump dry")
+  wait(500ms)
+  expect overall(tab) == dry_figures and tab.count(css(".peril")) == 0
+}
+
+// The hand starts amidships, just over the deck.
+pub fn move_hand(tab: BrowserTab, keys: [Str]) {
+  tab.focus(css("canvas"))
+  for key in keys { tab.press(key) }
+}
+
+test "a tanker to starboard shows on each side's own figures" {
+  set_time_limit(16m)
+  tab = open_stability(:empty_ship)
+  expect overall(tab) == ["2.22 m", "2.22 m", "0.00 m", "0.0°"]
+  tab.click("Tankers")
+  move_hand(tab, ["shift+right"; 10])
+  tab.press("space")
+  wait(500ms)
+  expect overall(tab) == ["2.05 m", "2.05 m", "0.00 m", "6.9° stbd"]
+  expect sides(tab)[1..3] == ["Greatest lever 1.24 m at 25° 0.78 m at 25°", "Vanishes 41° 37°"]
+}
+
+// One of these waits falls while the wet deck's curve is being worked out.
+test "another lesson's figures never show, whenever the lesson is turned" {
+  set_time_limit(16m)
+  tab = open_tab("/")
+  tab.click("Pause")
+  for milliseconds in 0..70 by 5 {
+    for label in ["Wet deck", "Roll"] { tab.click(label) }
+    wait(400ms)
+    tab.click("Stability")
+    wait(Duration.from_ms(milliseconds))
+    tab.click("Empty ship")
+    always(() => overall(tab)[0] is "…" | "2.22 m", () => wait(500ms))
+    expect overall(tab)[0] == "2.22 m"
+  }
+}
+
+test "figures from before a spell on Roll aren't shown again" {
+  set_time_limit(16m)
+  tab = open_stability(:wet_deck)
+  for label in ["Roll", "Pump dry"] { tab.click(label) }
+  wait(5s)
+  tab.click("Stability")
+  expect overall(tab) == ["…"; 4]
+  wait(500ms)
+  expect overall(tab) == dry_figures
+}
+
+const no_curve = "She has capsized, and has no curve until she's salvaged."
+
+test "the fire drill leaves her no rest, and then no curve until she's salvaged" {
+  set_time_limit(16m)
+  tab = open_tab("/")
+  tab.set_frame_rate(30)
+  tab.click("Fire drill")
+  expect becomes_true(150s, () => tab.is_visible("She has capsized."))
+  tab.click("Stability")
+  wait(1s)
+  expect tab.is_visible(no_curve) and overall(tab).is_empty()
+
+  tab.click("Empty ship")
+  expect not tab.is_visible(no_curve)
+  tab.click("Fire drill")
+  wait(500ms)
+  expect tab.is_visible(no_curve)
+
+  for label in ["Sprinklers", "Salvage her"] { tab.click(label) }
+  wait(500ms)
+  expect overall(tab) == dry_figures and not tab.is_visible(no_curve)
+}
+
+// The two tabs are open together, so that their frames fall at the same moments.
+test "looking at her stability changes nothing about a minute on the wet deck" {
+  set_time_limit(16m)
+  (rolling, surveyed) = (open_tab("/"), open_tab("/"))
+  for tab in [rolling, surveyed] { tab.set_frame_rate(30) }
+  surveyed.click("Stability")
+  panel = css(".ledger dd, .balance dd")
+  var seen = Set<List<Text>>()
+  for _ in 0..60 {
+    wait(1s)
+    expect rolling.texts(panel) == surveyed.texts(panel)
+    seen.add(rolling.texts(panel))
+  }
+
+  expect seen.size > 30 and overall(surveyed) == wet_deck_figures
+}
+
+test "the Tab key comes to each term, which is then explained" {
+  set_time_limit(16m)
+  tab = open_stability(:wet_deck)
+  var unexplained = Term.all.list()
+  for _ in 0..15 {
+    tab.press("tab")
+    wait(400ms)
+    unexplained.retain(term => not tab.is_visible(term.meaning))
+  }
+
+  expect unexplained == []
+}
