@@ -75,9 +75,26 @@ aside section { display: grid; gap: 0.45rem; padding-top: 0.7rem; border-top: 1p
 .stability .peril { padding: 0 0.3rem; border-radius: 0.3rem; background: #c62828; color: #fff; font-weight: 600; }
 .stability .peril svg { display: inline; width: 1em; height: 1em; margin-right: 0.25em; vertical-align: -0.12em; }
 .stability .sides, .stability .sides * { border: 0; border-radius: 0; background: none; box-shadow: none; font: inherit; }
-.stability .sides :is(th, td) { height: auto; padding: 0; white-space: nowrap; text-align: right; }
+.stability .sides :is(th, td) { width: 33%; height: auto; padding: 0; white-space: nowrap; text-align: right; }
 .stability .sides :is(th, td):first-child { text-align: left; }
 .stability .sides :is(th, td:first-child) { color: var(--faint); }
+.levers { display: grid; grid-template-columns: minmax(0, 1fr); margin: 0; }
+.chart { height: clamp(10rem, 100dvh - 29rem, 18rem); margin: 1rem 0.6rem 1.6rem 2.2rem; cursor: crosshair; touch-action: pan-y; user-select: none; }
+.chart > svg { display: block; width: 100%; height: 100%; overflow: visible; }
+.chart text { fill: var(--faint); }
+.chart .ruling { stroke: var(--rule); }
+.chart .axis { stroke: #5b6f8c; }
+.chart .cursor { stroke: var(--faint); stroke-dasharray: 1 3; }
+.chart .marker line { stroke: #fff; stroke-width: 1.5; }
+.chart .marker text { fill: #fff; }
+.chart circle { fill: currentColor; stroke: #0b1424; }
+.chart polyline { fill: none; stroke: currentColor; stroke-width: 2; stroke-linejoin: round; vector-effect: non-scaling-stroke; }
+.chart .solid polyline { stroke-width: 4; opacity: 0.75; }
+.chart .dashed { stroke-dasharray: 6 4; }
+.levers .free { color: var(--water); }
+.levers .solid { color: #ffa94d; }
+.levers figcaption { display: grid; grid-template-columns: 4fr 5fr 5fr; margin: 0; color: inherit; font-size: inherit; white-space: nowrap; }
+.levers figcaption .solid { text-align: right; }
 .no-curve { display: grid; place-items: center; min-height: 12rem; text-align: center; }
 
 .slider { display: grid; grid-template-columns: 5.6rem minmax(0, 1fr) 3.3rem; align-items: center; gap: 0.4rem; font-weight: normal; }

@@ -14,7 +14,9 @@ pub table Plot | label: Str {
 // What's known of the stability of the ship that's showing.
 pub type Survey = pending | found(Curve) | capsized | failed
 
-pub fn Survey.curve(self) -> Curve? { if self is :found(levers) { levers } else { none } }
+pub fn Survey.curve(self) -> Curve? {
+  if self is :found(levers) { levers } else { none }
+}
 
 pub var lesson = Lesson.wet_deck
 pub var settings = first_settings(:wet_deck)

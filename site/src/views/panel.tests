@@ -1,4 +1,5 @@
 import test_tabs { BrowserTab, css, open_blank_tab, wait }
+import ../lessons { Lesson }
 
 with test_tabs
 
@@ -16,11 +17,31 @@ fn expect_readable(tab: BrowserTab, labels: Str) {
   for label in tab.bounding_boxes(css(labels)) { expect label.height >= line.height * 0.8 }
 }
 
-test "the roll plot's labels are as large as the ledger's text, in any window" {
+test "both plots' labels are as large as the ledger's text, in any window" {
   set_time_limit(16m)
   tab = open_paused(980, 620)
   for (width, height) in [(980, 620), (568, 320), (320, 568), (1400, 1100)] {
     tab.resize(width, height)
+    tab.click("Roll")
     expect_readable(tab, ".plot text")
+    tab.click("Stability")
+    wait(500ms)
+    expect_readable(tab, ".chart text, .stability [data-tip]")
+    expect not tab.overflows_horizontally(css("aside, .sides"))
+  }
+}
+
+test "at 980 by 620, the curve and its figures are seen without scrolling in every lesson" {
+  set_time_limit(16m)
+  tab = open_paused(980, 620)
+  tab.click("Stability")
+  for lesson in Lesson.all {
+    tab.click(lesson.title)
+    wait(500ms)
+    (text, shown) = (tab.bounding_box(css(".lesson p")), tab.bounding_box(css(".stability")))
+    expect tab.bounding_box(css("aside h1")).y > 0.0 and tab.count(css(".marker")) == 1
+
+    // A scroll bar can push the text onto one more line.
+    expect text.y + text.height < shown.y and shown.y + shown.height <= 620.0 - 21.0
   }
 }

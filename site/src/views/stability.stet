@@ -1,21 +1,13 @@
-// Her stability, as the figures that a designer would judge her by.
+// Her stability: her curve, and the figures that a designer would judge her by.
 import fields
 import icons { Icon }
 import extra/data_table
 import ../controls { Survey }
 import ../stability/curve { Curve, Side, widest_heel }
 import ../stability/figures
+import ./lever_plot { LeverPlot }
+import ./terms { Explained, Term, unknown }
 import ./wording { meters, to_a_side }
-
-table Term | label: Str           | meaning: Str {
-  gm       | "GM"                 | "How stiffly she resists a small heel: the curve's slope at upright. Below zero, she can't stay upright."
-  solid_gm | "Solid GM"           | "The GM that she'd have if her water stayed where it settles when she's upright."
-  lost     | "Lost to free water" | "The GM that her water costs her by running to the low side."
-  rests    | "Rests at"           | "The heels at which she'd lie still in a calm, where the curve rises through zero."
-  greatest | "Greatest lever"     | "The most that she can do to right herself from that side, and the heel where she does it."
-  vanishes | "Vanishes"           | "Beyond this heel nothing rights her, and she goes over."
-  sea      | "Sea comes in"       | "The first heel at which a calm sea reaches an opening. The curve is dashed from there, since it counts her openings as shut."
-}
 
 pub view Stability(survey: Survey) {
   <div class="stability">
@@ -24,13 +16,13 @@ pub view Stability(survey: Survey) {
         "She has capsized, and has no curve until she's salvaged."
       </p>
       :failed => <p class="no-curve">"The page couldn't load the part that works out her curve."</p>
-      else => <Figures levers={survey.curve()}/>
+      else => {
+        <LeverPlot levers={survey.curve()}/>
+        <Figures levers={survey.curve()}/>
+      }
     }
   </div>
 }
-
-// Until there's a curve, the figures keep their places.
-const unknown = "…"
 
 view Figures(levers: Curve?) {
   // The loss is the difference of the two as they're shown, so that the three add up.
@@ -63,10 +55,6 @@ view Figures(levers: Curve?) {
 
 view Entry(term: Term, children: view(), ...div) {
   <div ...><dt><Explained term={term}/></dt>children()</div>
-}
-
-view Explained(term: Term) {
-  <span tabindex="0" data-tip={term.meaning}>{term.label}</span>
 }
 
 data SideRow { term: Term, port: Text, starboard: Text }

@@ -137,7 +137,7 @@ test "the Tab key comes to each term, which is then explained" {
   set_time_limit(16m)
   tab = open_stability(:wet_deck)
   var unexplained = Term.all.list()
-  for _ in 0..15 {
+  for _ in 0..20 {
     tab.press("tab")
     wait(400ms)
     unexplained.retain(term => not tab.is_visible(term.meaning))
