@@ -100,10 +100,12 @@ test "the fire drill leaves her no rest, and then no curve until she's salvaged"
   tab = open_tab("/")
   tab.set_frame_rate(30)
   tab.click("Fire drill")
-  expect becomes_true(150s, () => tab.is_visible("She has capsized."))
+  wait(45s)
   tab.click("Stability")
-  wait(1s)
-  expect tab.is_visible(no_curve) and overall(tab).is_empty()
+  expect becomes_true(60s, () => tab.is_visible("She can't stay up"))
+  expect sides(tab)[1..3] == ["Greatest lever none none", "Vanishes none none"]
+  expect becomes_true(60s, () => tab.is_visible("She has capsized."))
+  always(() => tab.is_visible(no_curve) and tab.count(css(".chart")) == 0, () => wait(1s))
 
   tab.click("Empty ship")
   expect not tab.is_visible(no_curve)
