@@ -66,7 +66,7 @@ aside section { display: grid; gap: 0.45rem; padding-top: 0.7rem; border-top: 1p
 .plot figcaption { display: flex; justify-content: space-between; font-size: inherit; }
 .plot strong { margin-left: 0.4rem; font-size: 1.15rem; }
 
-.stability { display: grid; gap: 0.3rem; font-size: var(--small); line-height: 1.35; }
+.stability { position: relative; display: grid; gap: 0.3rem; font-size: var(--small); line-height: 1.35; }
 .stability [data-tip] { cursor: help; text-decoration: underline dotted #5b6f8c; text-underline-offset: 0.2em; }
 .stability dl { gap: 0 0.9rem; font-size: inherit; }
 .stability dt { line-height: inherit; }
@@ -80,6 +80,7 @@ aside section { display: grid; gap: 0.45rem; padding-top: 0.7rem; border-top: 1p
 .stability .sides :is(th, td:first-child) { color: var(--faint); }
 .levers { display: grid; grid-template-columns: minmax(0, 1fr); margin: 0; }
 .chart { height: clamp(10rem, 100dvh - 29rem, 18rem); margin: 1rem 0.6rem 1.6rem 2.2rem; cursor: crosshair; touch-action: pan-y; user-select: none; }
+.chart:focus-visible { outline-offset: -1px; }
 .chart > svg { display: block; width: 100%; height: 100%; overflow: visible; }
 .chart text { fill: var(--faint); }
 .chart .ruling { stroke: var(--rule); }
@@ -117,4 +118,5 @@ aside dd { margin: 0; }
 @media (max-width: 760px) and (orientation: portrait) {
   main { grid-template: min(72dvh, 145vw) minmax(0, 1fr) / minmax(0, 1fr); }
   .showing-roll { flex: none; height: 16rem; }
+  .chart { height: 9rem; }
 }

@@ -45,3 +45,14 @@ test "at 980 by 620, the curve and its figures are seen without scrolling in eve
     expect text.y + text.height < shown.y and shown.y + shown.height <= 620.0 - 21.0
   }
 }
+
+test "on a phone, a dangerous GM doesn't make the whole page scroll" {
+  set_time_limit(16m)
+  tab = open_paused(360, 740)
+  tab.click("Stability")
+  wait(500ms)
+  expect tab.count(css(".peril")) == 1
+  tab.scroll_by(css(".tools"), 0.0, 300.0)
+  wait(500ms)
+  expect tab.bounding_box(css("main")).y == 0.0
+}
