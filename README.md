@@ -22,16 +22,16 @@ The keys 1 to 9 choose a tool, and P pauses. With the focus on the picture, the 
 **The curve** gives her lever at each whole degree from 60° to port to 60° to starboard, in a calm, afloat at her present weight. A lever that turns her to port is positive. It uses her walls, wagons and water as they are now.
 - Wagons stay where they stand, lashed or not.
 - She's set upright, and each drop runs downhill from where it is. She's then heeled from there to each side, a degree at a time, and the water settles at each.
-- Water finds one level through any gap or duct that's under its surface. It stays behind a wall, even one that's open at the top, until it rises over it. What has gone over stays over, unless it can run back.
+- Water finds one level through any gap or duct that's under its surface. It stays behind a wall, even one that's open at the top, until it rises over it. What has gone over stays over, unless it can run back. It falls plumb, and where it could run either way while she's upright, it goes to starboard.
 - A squeezed compartment is simply full, with all of its tonnes.
-- Nothing comes in or goes out: her openings count as shut. On each side, the curve is dashed from the first heel at which the calm sea would reach an opening.
+- Nothing comes in or goes out: her openings count as shut. On each side, the curve is dashed from the first heel at which the calm sea would reach the sill of an opening, which is any open tile in her sides.
 
-**Solid** is a second line, which keeps the water fixed where it settled upright. A marker shows her present heel, and both lines can be read at any whole degree, by pointer or keyboard.
+**Solid** is a second line, in orange, which keeps the water fixed where it settled upright. *Now* marks her present heel. Both lines can be read at any whole degree, by pointing, or with the focus on the plot by the arrow keys, Shift for ten degrees, Home and End.
 
 **The figures** have their lengths to 0.01 m.
-- **GM** is the curve's slope, per radian, from 2° to port to 2° to starboard. **Solid GM** is the other line's, and the difference is **Lost to free water**. A negative GM is marked as a danger.
+- **GM** is the curve's slope, per radian, from 2° to port to 2° to starboard. **Solid GM** is the other line's, and the difference between the two as they're shown is **Lost to free water**. A negative GM is marked as a danger.
 - **Rests at** gives each heel where the curve rises through zero, to 0.1°. If there's none, she can't stay up.
-- For each side, in whole degrees: the **greatest lever** that rights her, and its heel; where the lever **vanishes**, beyond which it never rights her, or "over 60°"; and where the **sea comes in**. Each is "none" if there's none.
+- For each side, in whole degrees: the **greatest lever** that rights her, and its heel; where the lever **vanishes**, beyond which it never rights her, or "over 60°"; and where the **sea comes in**. Each is "none" if there's none. The first two go by the levers from 1° outward.
 
 They follow any change within 2 s, paused or not, and never show another lesson's ship. While she's capsized there's no curve. Looking changes nothing about the voyage or the ledger.
 
@@ -49,6 +49,7 @@ These hold of every call that returns. It isn't proved that none panics.
 - **The pump never takes water from behind a solid partition.** It takes nothing from any part of the ship that's walled off from the tile that it works from. That tile, and the drop that it takes, are the ones that the rule above gives, and it takes one whenever it can. While the hand is outside her, it takes none. Its distances to drops and tiles are exact. (hold.stet, layout.stet, reach.stet, hand.stet, world.stet)
 - **Drawing only moves water just aside.** A stroke moves no drop more than 0.5 m, and moves none but those whose tiles it builds on. Each keeps to a way through open tiles within that reach, so it can't hop a wall that's open at its far end. An open tile is left unbuilt only if it's under a wagon, or a drop there has no spot to go to outside the stroke. (hold.stet, ferry.stet)
 - **The balance comes from where everything lies.** Her weight, its moments across and up, and the sum of squares that gives her inertia, are the exact sums over the empty ship, every drop and every wagon. Moving any one drop changes them by just that move. Each step of the ferry moves her by those sums, as they stood when it began, and the G that the world reports comes from them too. (balance.stet, ferry.stet, world.stet)
+- **The curve weighs all that's aboard, once each.** Whatever water it weighs, at any heel and for either line, is as much as her drops are, and each walled-off part of her has just what it has now. The weight and its moments are the exact sums over the empty ship, every wagon and each tile's water. Where the water settles within a compartment, and turning those sums into levers, are only tested. (stability/water.stet, stability/loading.stet)
 - **The notice of the limit** is due just when the readings have 5,900 t or more aboard and she hasn't capsized. Showing it is only tested. (world.stet)
 - **Wagons** stay between her sides, and never overlap each other or share a tile with a wall. One is loaded just when it fits, and moved just when it fits at every step of the way, so none jumps a wall or another wagon. Loading, moving or unloading one leaves the rest as they were. Sailing never adds or loses one, and doesn't move them while they're lashed. Only one that's dragged off the deck is unloaded. (cargo.stet, ferry.stet, hand.stet, world.stet)
 
@@ -61,6 +62,8 @@ These hold of every call that returns. It isn't proved that none panics.
 - That her shell is only open at her sides, and that orders in any order don't make the world panic.
 - That shoved water takes the nearer side, and that a stroke builds every tile that it can when some have to be left, and a tank the same ones from either end. A wall along the roll tank's duct, or a tank drawn in a flooded hold, leaves her within 1° of upright in a calm.
 - That all seven lessons turn out as they're meant to. The roll tank cuts her roll to under a quarter. On the wet deck, the gap that its text advises brings her under 8°, and walls drawn there don't. The gap that Full tank advises takes her over 10°, and cutting off its lid or the whole tank doesn't. Partitions starts with 100 t in each lane, and only the wet deck's water lists her in a calm. In the empty ship, a tank that's drawn and filled with the tools takes her roll from over 10° to under 2°, and does better hung high than low.
+- That the curve's water settles as its rules say: in ships with random walls each body of it comes to one level, a lane keeps the wedge that its wall can hold, and a slack tank costs the textbook's lever. Also the curve's figures in the lessons, and that the wet deck really rests where they say.
+- That the page draws and reads out the curve and its figures, keeps them up to date, never shows another lesson's, and fits them in 980 by 620. A minute of the wet deck is the same on Roll and on Stability. The curve is worked out from a copy, on another core, and that she doesn't stutter with 6,000 t aboard has only been measured by hand.
 - That the picture shows the sky, the sea, the hull, walls, water, spills, wagons, G and B where they should be, and that the panel's figures are right. The hose's and the pump's rings are where they work, a preview marks just the tiles that letting go changes, the notice of the limit keeps clear of the tools and lets a press through, the plot says "over" just if its ship capsized, and no button covers her inside as a lesson begins. On any swell, the curved arrow points the way that her weight and the sea are turning her, and is green only if that rights her. The smoke, rain, gulls, fish and passengers have only been looked at. It has only been drawn on Chromium's software GPU.
 
 ## What the model leaves out
@@ -72,6 +75,12 @@ It's for teaching, and not for designing a ship.
 - Water passes through wagons, air is never trapped, and a wagon stays at deck height even over a hole or upside down.
 - The sea lifts her hull up to the rail, whether or not the bulwarks have been cut, and no higher even if her sides are walled in.
 
+The curve leaves out more.
+- It's for a calm, with the water at rest at each heel. It knows nothing of waves, wind, sloshing or the speed of her roll. So a baffle only counts for the water that it holds back, and a roll tank that calms her still shows as a loss.
+- No wagon skids, and no water comes or goes. Where it's dashed, the real ship would be flooding, and water on her deck may run out of an opening well before that. So she can go over sooner than the curve says.
+- It stops at 60°, and only heels her outward from upright. Water that an earlier roll has already thrown over a wall counts where it is now.
+- It takes water at 4 t to a tile, unless its compartment is squeezed, and weighs it at the tile's middle.
+
 ## The code
 It's all in site/src. Start with ferry.stet, whose `step` ties the rest together.
 
@@ -80,8 +89,9 @@ It's all in site/src. Start with ferry.stet, whose `step` ties the rest together
 | grid, reach, layout, hold, cargo, balance | The rules, in whole numbers |
 | flow/ | The fluid solver |
 | hull, swell, motion | Her shape, the sea, and how she floats on it |
+| stability/ | Her curve of righting levers, and its figures. Start with curve.stet |
 | hand, sketch, lessons, trace, motes, world | The tools, the lessons, and one voyage |
 | draw/ | The picture. There are no images or meshes |
 | app, controls, views/ | The page |
 
-The page uses Stet's look, icons, tabs, tooltips and shortcuts. It leaves extra/data_table, since the ledger is a few labeled figures and has no rows to sort. It leaves dialog and toasts, since the notice of a capsize has to stay without blocking the picture, and extra/zoomable and extra/panes, since a drag belongs to the tools and the ship always fits.
+The page uses Stet's look, icons, tabs, tooltips and shortcuts, and extra/data_table for her stability on each side. The ledger is a few labeled figures, and not a table. It leaves dialog and toasts, since the notice of a capsize has to stay without blocking the picture, and extra/zoomable and extra/panes, since a drag belongs to the tools and the ship always fits.
