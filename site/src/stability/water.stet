@@ -86,13 +86,7 @@ pub fn Water.rearrange(edit self, compartments: [Compartment], wanted: [Size]) {
     if are_undivided(layout, compartments) { is_kept(layout, old self, self) }
   }
 
-  for compartment in compartments {
-    invariant every layout: Layout {
-      if are_undivided(layout, compartments) { is_kept(layout, old self, self) }
-    }
-
-    @deal(compartment, wanted)
-  }
+  for compartment in compartments { @deal(compartment, wanted) }
 }
 
 fn Water.deal(edit self, compartment: Compartment, wanted: [Size]) {
