@@ -10,13 +10,23 @@ A ferry in cross-section rides a swell, in the browser, drawn by WebGPU. Loose w
 - **Pour** water into any compartment, and **pump** it out. The hose runs while the hand is over empty space in the ship, and not over a wall or the sea. It stops under water, so a tank has to be filled from above. The pump takes the nearest water within 1.2 m of the hand that's joined to it through open tiles, side to side. That way has to keep to tiles that its reach touches, so a nearby gap counts and the far end of a wall doesn't. If the hand isn't over an open tile, the pump works from the nearest open one alone, going by the distance to its edge. A tie goes to the higher, and then to port. The pump is idle, and has no ring, while the hand is outside her: over 12 m from her centerline, below her keel, or above the car deck's roof. The corners beside her rounded bilges count as shell. *Pump dry* and salvage empty everything.
 - Draw **walls**, **baffles** with gaps in them, and **tanks**. **Cut** anything yellow, which includes the car deck and the bulwarks. A stroke may begin anywhere in the picture, and an end that's outside her counts as the nearest tile. But it does nothing if both its ends are more than 1 m beyond the same edge of her: a side, the keel or the car deck's roof. The other tools have to be pressed within 1 m of her.
 - Water in the way of a stroke moves to the nearest clear spot that it can get to through open tiles within 0.5 m. A tile is left unbuilt only if it's under a wagon, or its water has no such spot. A tile that's left for its water can take its neighbors' too, so that they can be built. The preview shows a stroke faintly, and in solid color just the tiles that letting go would build or cut.
+- **Undo** your strokes, one at a time.
 - Load **cars, lorries and tankers**, drag them along the deck, and take off their lashings. A wagon isn't lifted past anything: it stays where it is if a wall or another wagon is anywhere between it and the hand.
 - Set the **swell's** height and period, turn on the sprinklers, or have the camera ride along with her.
 - Watch the **looping trace** of her roll. The violet loop is the same ship with her water frozen amidships.
 - Switch the plot from **Roll** to **Stability**, for her GM and her curve of righting levers. It stays as chosen from lesson to lesson.
-- Try seven **lessons**, from a wet deck to a fire drill. Each has its own ship, which waits as you left it until you start it over or reload the page. Nothing is saved, there's no undo, and *Start over* doesn't ask. If she capsizes, salvage keeps your walls for another try.
+- Try seven **lessons**, from a wet deck to a fire drill. Each has its own ship, which waits as you left it until you start it over or reload the page. Nothing is saved, and *Start over* doesn't ask, and can't be undone. If she capsizes, salvage keeps your walls for another try.
 
-The keys 1 to 9 choose a tool, and P pauses. With the focus on the picture, the arrow keys move the hand by a tile, or by a meter with Shift. Holding Space presses, and Escape lets go without building, cutting or unloading.
+The keys 1 to 9 choose a tool, and P pauses. With the focus on the picture, the arrow keys move the hand by a tile, or by a meter with Shift. Holding Space presses, and Escape lets go without building, cutting or unloading. Escape also drops a stroke that the pointer is drawing.
+
+## Undo
+The **Undo** button, Ctrl+Z and Cmd+Z take back the latest stroke of Wall, Baffle, Tank or Cut, at once, paused or not. The tiles that it built are open again, and those that it cut are wall again.
+- Each further Undo takes back the stroke before, as far as the lesson's first ship. There's no redo.
+- A stroke that changed no tile, or that was dropped by Escape, doesn't count.
+- It isn't a rewind. The voyage goes on, and pouring, pumping, spilling and loading aren't undone. It never changes the ledger or the tonnes aboard, any tile but those that its stroke changed, or another lesson's ship.
+- A wall that comes back goes up as a drawn one does, since no wall may share a tile with water or a wagon. So water in the gap moves just aside, and **a tile stays open if a wagon now covers it, or its water has no clear spot within 0.5 m.** The stroke is used up all the same, so the next Undo goes on to the one before, and what's left open has to be drawn again.
+- Each lesson keeps its own strokes while it waits. *Start over* forgets them, and salvage and *Pump dry* don't.
+- With no stroke to take back, the button is disabled. While a tool is held, Undo does nothing. The chosen tool and the pause stay as they are.
 
 ## Her stability
 **The curve** gives her lever at each whole degree from 60° to port to 60° to starboard, in a calm, afloat at her present weight. A lever that turns her to port is positive. It uses her walls, wagons and water as they are now.
@@ -27,6 +37,8 @@ The keys 1 to 9 choose a tool, and P pauses. With the focus on the picture, the 
 - Nothing comes in or goes out: her openings count as shut. On each side, the curve is dashed from the first heel at which the calm sea would reach the sill of an opening, which is any open tile in her sides.
 
 **Solid** is a second line, in orange, which keeps the water fixed where it settled upright. *Now* marks her present heel. Both lines can be read at any whole degree, by pointing, or with the focus on the plot by the arrow keys, Shift for ten degrees, Home and End.
+
+**The scale** is ±1.5 m, or, if either line rights her by more than that, the next whole meter that holds it. A lever that tips her further doesn't count, and nor does the one at 0°. So the lines may run off the top and bottom. They're cut off there, and their levers can still be read under the plot.
 
 **The figures** have their lengths to 0.01 m.
 - **GM** is the curve's slope, per radian, from 2° to port to 2° to starboard. **Solid GM** is the other line's, and the difference between the two as they're shown is **Lost to free water**. A negative GM is marked as a danger.
