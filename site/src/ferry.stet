@@ -366,6 +366,17 @@ pub spec fn just_cut(before: Layout, after: Layout, tiles: [Tile]) -> Bool {
   }
 }
 
+// None of these tiles is still open, unless a wagon covers it or its water had nowhere to go.
+pub spec fn built_all_it_could(before: Ferry, after: Layout, tiles: [Tile]) -> Bool {
+  every tile in tiles {
+    if after.at(tile) == :open {
+      (any wagon in before.cargo.wagons { wagon.covers(tile) }) or any drop in before.hold.drops {
+        drop.at.tile() == tile and is_cornered(before.hold.layout, drop, tiles)
+      }
+    }
+  }
+}
+
 // No wall is built through a wagon.
 pub fn Ferry.build(edit self, tiles: [Tile]) {
   spec before = old @hold
@@ -373,13 +384,7 @@ pub fn Ferry.build(edit self, tiles: [Tile]) {
   claim nothing_crossed(before, @hold)
   claim only_moved_aside(before, @hold)
   claim only_built(before.layout, @hold.layout, tiles)
-  claim every tile in tiles {
-    if @hold.layout.at(tile) == :open {
-      (any wagon in @cargo.wagons { wagon.covers(tile) }) or any drop in before.drops {
-        drop.at.tile() == tile and is_cornered(before.layout, drop, tiles)
-      }
-    }
-  }
+  claim built_all_it_could(old self, @hold.layout, tiles)
 
   @hold.build(@clear_of_wagons(tiles))
 }

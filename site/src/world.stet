@@ -15,6 +15,7 @@ import ./motes { Motes }
 import ./motion { Motion }
 import ./swell { Swell, Weather }
 import ./trace { Trace, steps_per_sample }
+import ./undo { Stroke }
 
 const steps_per_puff = 7
 
@@ -33,7 +34,15 @@ pub data Settings {
 pub type Aim = seen(Vec2) | aboard(Tile)
 
 // Something that the student did.
-pub type Order = press(Aim) | point(Aim) | release | leave | begin(Lesson) | pump_dry | salvage
+pub type Order =
+  | press(Aim)
+  | point(Aim)
+  | release
+  | leave
+  | undo
+  | begin(Lesson)
+  | pump_dry
+  | salvage
 
 // What the instruments show. `center` is G, in meters from the keel.
 pub data Readings {
@@ -43,6 +52,7 @@ pub data Readings {
   ledger: Ledger = Ledger {},
   water_tonnes: Int = 0,
   wagon_tonnes: Int = 0,
+  has_strokes: Bool = false,
   trace: Trace = Trace(),
   twin_trace: Trace = Trace(),
 }
@@ -58,6 +68,7 @@ pub fn Readings.needs_limit_notice(self) -> Bool {
 
 // `twin` is a ship on the same sea whose water is frozen, to compare her with. `pixels` is the size
 // of the picture, and `aim` is where the student last pointed. `riding` eases between 0.0 and 1.0.
+// `strokes` are those that can be taken back, with the latest last.
 pub type World {
   pub readonly ferry: Ferry,
   pub readonly swell: Swell,
@@ -66,6 +77,7 @@ pub type World {
   pub pixels: Vec2 = vec2(1.0, 1.0),
   twin: Motion,
   aim: Aim? = none,
+  strokes: List<Stroke> = [],
   riding: F32 = 0.0,
   steps: Int = 0,
   trace: Trace = Trace(),
@@ -98,6 +110,8 @@ pub fn World.obey(edit self, order: Order, settings: Settings) {
     :release => nothing_crossed(before.hold, @ferry.hold)
       and only_moved_aside(before.hold, @ferry.hold)
       and (old @hand).drew(before.hold.layout, @ferry.hold.layout)
+    :undo =>
+      nothing_crossed(before.hold, @ferry.hold) and only_moved_aside(before.hold, @ferry.hold)
     :pump_dry | :salvage =>
       pumped_dry(before.hold, @ferry.hold) and @ferry.hold.layout == before.hold.layout
     :begin(lesson) => identical(@ferry, lesson.ferry())
@@ -107,7 +121,7 @@ pub fn World.obey(edit self, order: Order, settings: Settings) {
     :press(_) => only_loaded(before.cargo, @ferry.cargo, settings.tool)
     :point(_) => only_rolled(before.cargo, @ferry.cargo, @ferry.hold.layout)
     :release => (old @hand).unloaded(before.cargo, @ferry.cargo)
-    :leave | :pump_dry | :salvage => identical(@ferry.cargo, before.cargo)
+    :leave | :undo | :pump_dry | :salvage => identical(@ferry.cargo, before.cargo)
     :begin(_) => true
   }
 
@@ -116,9 +130,30 @@ pub fn World.obey(edit self, order: Order, settings: Settings) {
   // A tool is only in use from a press until it's let go.
   claim match order {
     :press(_) => @hand.tool == settings.tool
-    :point(_) | :pump_dry | :salvage =>
+    :point(_) | :undo | :pump_dry | :salvage =>
       @hand.tool == old @hand.tool and identical(@hand.grip, old @hand.grip)
     :release | :leave | :begin(_) => @hand.grip is none
+  }
+
+  // A stroke is kept just if it changed a tile, until it's taken back or the lesson is started
+  // over.
+  spec kept = old @strokes
+  claim match order {
+    :release => if every tile: Tile { @ferry.hold.layout.at(tile) == before.hold.layout.at(tile) } {
+      identical(@strokes, kept)
+    } else {
+      @strokes.last() is some(stroke)
+        and identical(@strokes, kept + [stroke])
+        and stroke.leads(before.hold.layout, @ferry.hold.layout)
+    }
+    :undo => if old @hand.grip is none and kept.last() is some(stroke) {
+      identical(@strokes, kept[..kept.size - 1])
+        and stroke.is_taken_back(before, @ferry.hold.layout)
+    } else {
+      identical(self, old self)
+    }
+    :begin(_) => @strokes.is_empty()
+    :press(_) | :point(_) | :leave | :pump_dry | :salvage => identical(@strokes, kept)
   }
 
   match order {
@@ -131,12 +166,21 @@ pub fn World.obey(edit self, order: Order, settings: Settings) {
       @aim = aim
       @hand.move(@aboard_at(aim), edit @ferry)
     }
-    :release => @hand.release(edit @ferry)
+    :release => @let_go()
     :leave => (@aim, @hand.grip) = (none, none)
+    :undo => if @hand.grip is none and @strokes.pop() is some(stroke) {
+      stroke.take_back(edit @ferry)
+    }
     :begin(lesson) => self = World { ..World(lesson), pixels: @pixels, riding: @riding }
     :pump_dry => @ferry.pump_dry()
     :salvage => @salvage()
   }
+}
+
+fn World.let_go(edit self) {
+  (held, before) = (@hand, @ferry.hold.layout)
+  @hand.release(edit @ferry)
+  if Stroke.made_by(held, before, @ferry.hold.layout) is some(stroke) { @strokes.push(stroke) }
 }
 
 // She keeps her walls and wagons, so that a design can be mended and tried again.
@@ -164,7 +208,7 @@ pub fn World.step(edit self, settings: Settings) {
   }
 
   // Sailing leaves the walls alone, and no wagon is lost or jumps anything.
-  claim @ferry.hold.layout == before.hold.layout
+  claim @ferry.hold.layout == before.hold.layout and identical(@strokes, old @strokes)
   claim only_rolled(before.cargo, @ferry.cargo, @ferry.hold.layout)
   claim if settings.is_lashed { stood_still(before.cargo, @ferry.cargo) }
 
@@ -245,6 +289,7 @@ fn World.compare_with_twin(edit self) {
 
 pub fn World.readings(self) -> Readings {
   claim result.ledger == @ferry.hold.ledger
+  claim result.has_strokes == (@strokes.size > 0)
   claim result.water_tonnes
     == result.ledger.poured
       + result.ledger.spilled_in
@@ -265,6 +310,7 @@ pub fn World.readings(self) -> Readings {
     ledger: @ferry.hold.ledger,
     water_tonnes: @ferry.hold.drops.size,
     wagon_tonnes: @ferry.cargo.wagons.sum(wagon => wagon.kind.tonnes),
+    has_strokes: not @strokes.is_empty(),
     trace: @trace,
     twin_trace: @twin_trace,
   }

@@ -80,7 +80,7 @@ test "a trace has gone over just if its ship has" (is_twin: Bool, heel: i8, rate
 pub fn without_swell(lesson: Lesson) -> Weather { Weather { ..lesson.weather(), height: 0.0 } }
 
 // The point of the picture that shows a place aboard.
-fn seen_at(world: World, at: (F32, F32)) -> Aim {
+pub fn seen_at(world: World, at: (F32, F32)) -> Aim {
   scene = world.scene()
   Aim.seen(scene.uv_of(scene.ship.apply(vec2(at.0, at.1))))
 }
@@ -233,7 +233,16 @@ test "a tank that's drawn in a flooded hold is sealed, and leaves her upright" {
 
 // A place is in ninths of a meter across, and sixteenths down from 14 m up, so some are off the
 // ship.
-type Deed = press(Tool, i8, u8) | point(i8, u8) | release | leave | pump_dry | salvage | pause(Bool)
+type Deed =
+  | press(Tool, i8, u8)
+  | point(i8, u8)
+  | release
+  | leave
+  | undo
+  | pump_dry
+  | salvage
+  | pause(Bool)
+
 type Deeds = List<Deed> where it.size <= 24
 
 fn seen_near(world: World, x: i8, y: u8) -> Aim {
@@ -257,6 +266,7 @@ test "orders can come in any order and at any place, with the wagons unlashed" (
       :point(x, y) => world.obey(:point(seen_near(world, x, y)), settings)
       :release => world.obey(:release, settings)
       :leave => world.obey(:leave, settings)
+      :undo => world.obey(:undo, settings)
       :pump_dry => world.obey(:pump_dry, settings)
       :salvage => world.obey(:salvage, settings)
       :pause(is_paused) => settings.is_paused = is_paused
@@ -291,7 +301,7 @@ test "the wet deck's text advises just the remedy that steadies her, whenever it
 }
 
 // The tiles that aren't what they were, from the keel up.
-fn changed_tiles(before: World, after: World) -> List<Tile> {
+pub fn changed_tiles(before: World, after: World) -> List<Tile> {
   sketch.block(Tile { column: 0, row: 0 }, Tile { column: 99, row: 51 })
     .filter(tile => after.ferry.hold.layout.at(tile) != before.ferry.hold.layout.at(tile))
 }
