@@ -24,19 +24,19 @@ canvas:focus-visible + .keys { display: block; }
 .toolbar { position: absolute; inset: auto 0.5rem 0.75rem; display: grid; justify-items: center; gap: 0.4rem; pointer-events: none; }
 .hint { margin: 0; color: #cfe6f5; text-align: center; text-shadow: 0 1px 3px #04101f; }
 .tools { display: flex; justify-content: center; gap: 2px; padding: 4px; border-radius: 0.8rem; background: var(--glass); pointer-events: auto; }
-.tools button { flex-direction: column; gap: 2px; width: 3.7rem; height: auto; padding: 0.45rem 0 0.3rem; border: 0; border-radius: 0.6rem; background: none; box-shadow: none; font-size: 0.75rem; }
+.tools button { flex-direction: column; gap: 2px; width: 3.35rem; height: auto; padding: 0.45rem 0 0.3rem; border: 0; border-radius: 0.6rem; background: none; box-shadow: none; font-size: 0.75rem; }
 .tools svg { width: 1.25rem; height: 1.25rem; }
-.tools button:hover { background: rgb(255 255 255 / 0.1); }
+.tools button:enabled:hover { background: rgb(255 255 255 / 0.1); }
 .tools button[aria-pressed="true"] { background: var(--wall); color: #1a1405; }
-.tools .pause { color: #8fdcff; }
+.tools :is(.undo, .pause) { color: #8fdcff; }
 
 /* The tools keep to one row, since a second would cover her hold. In the least room, only their icons show. */
 @container (max-width: 40rem) {
   .tools { width: 100%; gap: 0; }
-  .tools button { flex: 1; width: auto; min-width: 0; font-size: 0.6rem; }
+  .tools button { flex: 1; width: auto; min-width: min-content; padding-inline: 1px; font-size: 0.6rem; }
 }
 @container (max-width: 21rem) {
-  .tools button { font-size: 0; }
+  .tools button { min-width: 0; padding-inline: 0; font-size: 0; }
 }
 
 /* The panel */

@@ -90,7 +90,7 @@ action survey(lesson: Lesson, loading: Loading) {
   await sleep(rest_between_surveys)
 }
 
-type Shortcut = choose(Tool) | pause
+type Shortcut = choose(Tool) | undo | pause
 
 view Page() {
   var listener = shortcuts.Listener()
@@ -98,12 +98,17 @@ view Page() {
     id: Shortcut.choose(tool),
     label: tool.label,
     keys: toolbar.key_for(tool),
-  }) + [Command { id: Shortcut.pause, label: "Pause", keys: "p" }]
+  })
+    + [
+      Command { id: Shortcut.undo, label: "Undo", keys: "mod+z" },
+      Command { id: Shortcut.pause, label: "Pause", keys: "p" },
+    ]
 
   <main
     class="dark"
     on.keydown={match @listener.press(event, @commands) {
       some(:choose(tool)) => controls.choose_tool(tool)
+      some(:undo) => controls.give(:undo)
       some(:pause) => controls.toggle_pause()
       none => {}
     }}

@@ -14,7 +14,7 @@ pub fn open_stability(lesson: Lesson) -> BrowserTab {
 }
 
 // GM, Solid GM, Lost to free water and Rests at.
-fn overall(tab: BrowserTab) -> List<Text> { tab.texts(css(".overall dd")) }
+pub fn overall(tab: BrowserTab) -> List<Text> { tab.texts(css(".overall dd")) }
 
 fn sides(tab: BrowserTab) -> List<Text> { tab.texts(css(".sides tr")) }
 

@@ -32,6 +32,15 @@ pub view Toolbar() {
         </button>
       }
       <button
+        class="undo"
+        disabled={not controls.readings.has_strokes}
+        data-tip="Take back the latest stroke"
+        data-tip-keys="Ctrl+Z"
+        on.click={controls.give(:undo)}
+      >
+        <Icon name={icons.undo_2}/>"Undo"
+      </button>
+      <button
         class="pause"
         data-tip="Stop and start time"
         data-tip-keys="P"

@@ -1,0 +1,133 @@
+import shading
+import test_tabs { BrowserTab, becomes_true, css, wait }
+import ../lessons { Lesson }
+import ../world
+import ./stability { move_hand, open_stability, overall }
+
+with test_tabs
+
+// She has to be where she was as the lesson began.
+fn point_aboard(tab: BrowserTab, lesson: Lesson, at: (F32, F32)) {
+  var voyage = world.World(lesson)
+  voyage.pixels = shading.vec2(660.0, 620.0)
+  :seen(seen) = world.seen_at(voyage, at) else panic("it's a point of the picture")
+  tab.point_at(css("canvas"), F64(seen.x) * 660.0, F64(seen.y) * 620.0)
+}
+
+fn begin_drag(tab: BrowserTab, lesson: Lesson, tool: Tool, from: (F32, F32), to: (F32, F32)) {
+  tab.click(tool.label)
+  point_aboard(tab, lesson, from)
+  tab.pointer_down()
+  point_aboard(tab, lesson, to)
+}
+
+pub fn drag(tab: BrowserTab, lesson: Lesson, tool: Tool, from: (F32, F32), to: (F32, F32)) {
+  begin_drag(tab, lesson, tool, from, to)
+  tab.pointer_up()
+  wait(500ms)
+}
+
+fn press(tab: BrowserTab, keys: Str) {
+  tab.press(keys)
+  wait(100ms)
+}
+
+test "the button and either shortcut each take back one stroke, and leave the tool and the pause" {
+  set_time_limit(16m)
+  tab = open_stability(:empty_ship)
+  expect tab.is_disabled("Undo")
+  drag(tab, :empty_ship, :wall, (-15.0, 4.1), (15.0, 4.1))
+  drag(tab, :empty_ship, :tank, (-3.1, 1.6), (3.1, 3.1))
+  drag(tab, :empty_ship, :car, (5.1, 8.0), (5.1, 8.0))
+  tab.click("Undo")
+  for keys in ["z", "ctrl+shift+z"] { press(tab, keys) }
+  expect not tab.is_disabled("Undo")
+  press(tab, each("ctrl+z", "meta+z"))
+  expect tab.is_disabled("Undo") and tab.texts(css(".balance dd"))[0] == "40 t"
+  expect tab.texts(css(".tools [aria-pressed=true]")) == ["Cars"] and tab.is_visible("Play")
+
+  // The keys still work, though the button that had the focus has been disabled.
+  press(tab, "p")
+  expect tab.is_visible("Pause")
+}
+
+test "GM follows an Undo within 2 s, wherever the focus is" {
+  set_time_limit(16m)
+  tab = open_stability(:full_tank)
+  for focused in ["canvas", ".chart", "[aria-label=Period]"] {
+    drag(tab, :full_tank, :cut, (1.3, 1.1), (1.4, 1.6))
+    expect overall(tab)[0] == "1.84 m"
+    tab.press_in(css(focused), "ctrl+z")
+    expect becomes_true(2s, () => overall(tab)[0] == "2.04 m")
+  }
+}
+
+test "Ctrl+Z works under way, and doesn't pause her" {
+  set_time_limit(16m)
+  tab = open_stability(:roll_tank)
+  drag(tab, :roll_tank, :wall, (0.1, 5.6), (0.1, 6.8))
+  expect overall(tab)[0] == "1.64 m"
+  tab.click("Play")
+  wait(2s)
+  tab.press("ctrl+z")
+  expect becomes_true(2s, () => overall(tab)[0] == "0.86 m")
+  expect tab.is_visible("Pause") and tab.texts(css(".aboard strong")) == ["1,512 t"]
+}
+
+test "Ctrl+Z does nothing while Space holds any tool" {
+  set_time_limit(16m)
+  tab = open_stability(:empty_ship)
+  drag(tab, :empty_ship, :wall, (-15.0, 4.1), (15.0, 4.1))
+  move_hand(tab, ["up"])
+  for tool in Tool.all {
+    tab.press(key_for(tool))
+    tab.key_down("space")
+    for keys in ["ctrl+z", "escape"] { press(tab, keys) }
+    tab.key_up("space")
+    expect not tab.is_disabled("Undo")
+  }
+
+  press(tab, "ctrl+z")
+  expect tab.is_disabled("Undo")
+}
+
+test "each lesson keeps its own strokes, until it's started over" {
+  set_time_limit(16m)
+  tab = open_stability(:partitions)
+  tab.press_in(css(".chart"), "shift+left")
+  lever = css(".levers figcaption .free strong")
+  drag(tab, :partitions, :cut, (-7.1, 7.6), (7.1, 9.1))
+  expect tab.texts(lever) == ["0.18 m"]
+
+  tab.click("Empty ship")
+  wait(100ms)
+  expect tab.is_disabled("Undo")
+  tab.press("ctrl+z")
+  tab.click("Partitions")
+  wait(500ms)
+  expect tab.texts(lever) == ["0.18 m"]
+  tab.click("Undo")
+  wait(500ms)
+  expect tab.texts(lever) == ["0.31 m"]
+
+  drag(tab, :partitions, :cut, (-7.1, 7.6), (7.1, 9.1))
+  expect not tab.is_disabled("Undo")
+  tab.click("Start over")
+  wait(100ms)
+  expect tab.is_disabled("Undo")
+}
+
+test "every button fits in one row on the picture, and its label fits in it" {
+  set_time_limit(16m)
+  tab = open_stability(:wet_deck)
+  tab.click("Play")
+  for (width, height) in [(980, 620), (961, 620), (360, 740), (337, 740)] {
+    tab.resize(width, height)
+    (picture, buttons) = (tab.bounding_box(css("canvas")), tab.bounding_boxes(css(".tools button")))
+    expect buttons.size == 11 and buttons.all(button => button.y == buttons[0].y)
+    expect buttons[0].x >= 8.0 and buttons[10].x + buttons[10].width <= picture.width - 8.0
+    for label in Tool.all.map(tool => tool.label) + ["Undo", "Pause"] {
+      expect not tab.overflows_horizontally(label)
+    }
+  }
+}
