@@ -20,7 +20,7 @@ pub table Tool | label: Str | hint: Str {
   tanker       | "Tankers"  | "Press the deck to load 320 t. Drag a wagon to move it, or off the deck to unload it."
 }
 
-fn Tool.makes_strokes(self) -> Bool { self is :wall | :baffle | :tank | :cut }
+pub fn Tool.makes_strokes(self) -> Bool { self is :wall | :baffle | :tank | :cut }
 
 table kind_for(tool: Tool) -> Kind? {
   :car    => Kind.car

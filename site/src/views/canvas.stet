@@ -35,12 +35,15 @@ pub view Canvas(on.ready: HTMLCanvasElement) {
   // While one finger or the keyboard is pressing, any other is ignored.
   var holder: Holder? = none
 
+  // Whether the latest press began a stroke, which Escape drops even if a pointer holds it.
+  var began_stroke = false
+
   // Where the keys have the hand. Until an arrow has shown it, Space does nothing.
   var tile: Tile? = none
 
   fn press(source: Holder, aim: Aim) {
     if @holder is not none { return }
-    @holder = source
+    (@holder, @began_stroke) = (source, controls.settings.tool.makes_strokes())
     controls.give(:press(aim))
   }
 
@@ -59,6 +62,7 @@ pub view Canvas(on.ready: HTMLCanvasElement) {
     } else if event.key == " " {
       if not event.repeat and @tile is some(tile) { press(:keys, :aboard(tile)) }
     } else if event.key == "Escape" {
+      if @began_stroke { @holder = none }
       follow(:keys, :leave)
     } else {
       return

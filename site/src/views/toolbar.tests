@@ -91,6 +91,31 @@ test "Ctrl+Z does nothing while Space holds any tool" {
   expect tab.is_disabled("Undo")
 }
 
+test "Escape drops a cut that the pointer holds, and it doesn't count as a stroke" {
+  set_time_limit(16m)
+  tab = open_stability(:wet_deck)
+  for tool in [Tool.wall, Tool.baffle] { drag(tab, :wet_deck, tool, (-15.0, 2.1), (15.0, 2.1)) }
+  begin_drag(tab, :wet_deck, :cut, (-9.0, 4.1), (9.0, 5.1))
+  for keys in ["ctrl+z", "escape"] { press(tab, keys) }
+  tab.pointer_up()
+  wait(100ms)
+  expect not tab.is_disabled("Undo")
+  tab.click("Undo")
+  wait(100ms)
+  expect tab.is_disabled("Undo") and tab.is_visible("Play")
+}
+
+test "Escape doesn't take a wagon from the pointer, even if a stroke's tool has been chosen since" {
+  set_time_limit(16m)
+  tab = open_stability(:empty_ship)
+  begin_drag(tab, :empty_ship, :car, (5.1, 8.0), (5.1, 3.0))
+  for keys in [key_for(:wall), "escape"] { press(tab, keys) }
+  expect tab.texts(css(".balance dd"))[0] == "40 t"
+  tab.pointer_up()
+  wait(100ms)
+  expect tab.texts(css(".balance dd"))[0] == "0 t"
+}
+
 test "each lesson keeps its own strokes, until it's started over" {
   set_time_limit(16m)
   tab = open_stability(:partitions)
