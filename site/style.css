@@ -79,7 +79,7 @@ aside section { display: grid; gap: 0.45rem; padding-top: 0.7rem; border-top: 1p
 .stability .sides :is(th, td):first-child { text-align: left; }
 .stability .sides :is(th, td:first-child) { color: var(--faint); }
 .levers { display: grid; grid-template-columns: minmax(0, 1fr); margin: 0; }
-.chart { height: clamp(10rem, 100dvh - 29rem, 18rem); margin: 1rem 0.6rem 1.6rem 2.2rem; cursor: crosshair; touch-action: pan-y; user-select: none; }
+.chart { height: clamp(10rem, 100dvh - 29rem, 18rem); margin: 1rem 0.6rem 1.6rem 2.8rem; cursor: crosshair; touch-action: pan-y; user-select: none; }
 .chart:focus-visible { outline-offset: -1px; }
 .chart > svg { display: block; width: 100%; height: 100%; overflow: visible; }
 .chart text { fill: var(--faint); }

@@ -50,8 +50,12 @@ pub view LeverPlot(levers: Curve?) {
         }
         if @station is some(at) {
           x = across(F64(@chosen))
-          <circle class="solid" cx="{x}%" cy="{down(at.solid_lever, @range)}%" r="4.5"/>
-          <circle class="free" cx="{x}%" cy="{down(at.lever, @range)}%" r="3"/>
+          if at.solid_lever.abs() <= @range {
+            <circle class="solid" cx="{x}%" cy="{down(at.solid_lever, @range)}%" r="4.5"/>
+          }
+          if at.lever.abs() <= @range {
+            <circle class="free" cx="{x}%" cy="{down(at.lever, @range)}%" r="3"/>
+          }
         }
       </svg>
     </div>
@@ -75,32 +79,46 @@ table degrees_for(key: Str, is_hurried: Bool) -> Int? {
 
 // ## The scales
 
-const usual_range = 3
+const usual_range = 1.5
 
-// The meters from the middle of the plot to its top, for it to hold both lines.
-fn range_for(levers: Curve) -> Int {
-  longest = levers.stations.map(at => max(at.lever.abs(), at.solid_lever.abs())).max() else 0.0
-  [usual_range, 4, 6, 8].first_where(range => longest <= F64(range)) else 16
+// The meters from the middle of the plot to its top. It holds every lever that rights her, and not
+// the tails where she has gone over, which would flatten the rest.
+fn range_for(levers: Curve) -> F64 {
+  var greatest = 0.0
+  for side in Side.all {
+    for degrees in 1..=widest_heel {
+      (at, sign) = (levers.at(side.sign * degrees), F64(side.sign))
+      greatest = max(greatest, max(at.lever * sign, at.solid_lever * sign))
+    }
+  }
+
+  if greatest <= usual_range { usual_range } else { greatest.ceil() }
+}
+
+// The levers that are ruled and labeled, from the bottom of the plot to its top.
+fn rulings(range: F64) -> List<F64> {
+  spacing = if range == usual_range { 0.5 } else if range <= 4.0 { 1.0 } else { range / 2.0 }
+  each_way = (range / spacing).to_int() else panic("a lever is finite")
+  List.filled_by(2 * each_way + 1, k => F64(k - each_way) * spacing)
 }
 
 // Places are in percent of the plot's width and height, so that no label is scaled with it.
 fn across(heel: F64) -> F64 { 50.0 + 50.0 * heel / F64(widest_heel) }
 
-fn down(lever: F64, range: Int) -> F64 { 50.0 - 50.0 * lever / F64(range) }
+fn down(lever: F64, range: F64) -> F64 { 50.0 - 50.0 * lever / range }
 
-view Scales(range: Int) {
+view Scales(range: F64) {
   for tens in -6..=6 {
     x = across(F64(tens * 10))
     <line class="ruling" class.axis={tens == 0} x1="{x}%" x2="{x}%" y2="100%"/>
   }
 
   <g class="lever-scale">
-    for lever in -range..=range {
-      if lever % range.ceil_div(4) != 0 { continue }
-      y = down(F64(lever), range)
-      <line class="ruling" class.axis={lever == 0} y1="{y}%" y2="{y}%" x2="100%"/>
+    for k, lever in rulings(range) key k {
+      y = down(lever, range)
+      <line class="ruling" class.axis={lever == 0.0} y1="{y}%" y2="{y}%" x2="100%"/>
       <text y="{y}%" dx="-4" dy="4" text-anchor="end">
-        "{if lever < 0 { "−" } else { "" }}{lever.abs()} m"
+        "{if lever < 0.0 { "−" } else { "" }}{lever.abs().to_fixed(1).replace(".0", "")} m"
       </text>
     }
   </g>
@@ -117,15 +135,16 @@ view Scales(range: Int) {
 
 // ## What's plotted
 
-// The solid line is the wider and lies behind, so that both show where they're one.
-view Lines(levers: Curve, range: Int) {
+// The solid line is the wider and lies behind, so that both show where they're one. The inner svg
+// cuts them off at the plot's edges.
+view Lines(levers: Curve, range: F64) {
   <svg viewBox="0 0 100 100" preserveAspectRatio="none">
     <Line class="solid" levers={levers} range={range} is_solid={true}/>
     <Line class="free" levers={levers} range={range} is_solid={false}/>
   </svg>
 }
 
-view Line(levers: Curve, range: Int, is_solid: Bool, ...g) {
+view Line(levers: Curve, range: F64, is_solid: Bool, ...g) {
   port = -(figures.sea_comes_in(levers, :port) else widest_heel)
   starboard = figures.sea_comes_in(levers, :starboard) else widest_heel
   points = List.filled_by(levers.stations.size, k => {

@@ -1,5 +1,8 @@
 import test_tabs { BrowserTab, css, wait }
+import ../lessons { Lesson }
+import ../stability/loading { Loading }
 import ./stability { move_hand, open_stability }
+import ./toolbar { point_aboard, drag }
 
 with test_tabs
 
@@ -39,12 +42,12 @@ test "the keys read them a degree at a time, or ten, as far as the ends" {
     )
 }
 
-// The heels and levers that a line is drawn through, on a plot that runs to 3 m.
+// The heels and levers that a line is drawn through, on a plot that runs to 1.5 m.
 fn drawn(tab: BrowserTab, line: Str) -> List<(Int, F64)> {
   points = tab.attribute(css(".chart {line}"), "points") else panic("a line has points")
   points.words().list().filter_map(point => {
     (x, y) = point.cut(',')
-    (((try x.to_float()) * 1.2 - 60.0).round().to_int_clamped(), 3.0 - (try y?.to_float()) * 0.06)
+    (((try x.to_float()) * 1.2 - 60.0).round().to_int_clamped(), 1.5 - (try y?.to_float()) * 0.03)
   })
 }
 
@@ -57,7 +60,8 @@ test "each line is dashed from where the sea comes in on that side" {
   tab.press("space")
   wait(500ms)
   expect tab.texts(css(".sides tr"))[3] == "Sea comes in 22° 11°"
-  expect tab.texts(css(".lever-scale text")) == ["−3 m", "−2 m", "−1 m", "0 m", "1 m", "2 m", "3 m"]
+  expect tab.texts(css(".lever-scale text"))
+    == ["−1.5 m", "−1 m", "−0.5 m", "0 m", "0.5 m", "1 m", "1.5 m"]
   for (line, due) in [(".free", 0.53), (".solid", 0.82)] {
     parts = [".dashed:first-child", "polyline:not(.dashed)", ".dashed:last-child"].map(
       part => drawn(tab, "{line} {part}")
@@ -82,14 +86,60 @@ test "the marker follows her heel" {
   }
 }
 
-test "the scale grows to hold a long lever" {
-  ranges = [2.9, -3.2, 4.1].map(lever => range_for(Curve {
-    stations: List.filled(121, Station {
-      lever: 0.0,
-      solid_lever: lever,
-      has_sunken_opening: false,
-    }),
-  }))
+// ## The scale
 
-  expect ranges == [3, 4, 6]
+// A curve that's flat but for one lever of one line.
+fn range_with(heel: Heel, lever: F64, is_solid: Bool) -> F64 {
+  flat = Station { lever: 0.0, solid_lever: 0.0, has_sunken_opening: false }
+  odd = if is_solid { Station { ..flat, solid_lever: lever } } else { Station { ..flat, lever } }
+  range_for(Curve { stations: List.filled_by(121, k => if k - 60 == heel { odd } else { flat }) })
+}
+
+test "the scale grows to hold a lever that rights her, and no other" (is_solid: Bool) {
+  for (lever, due) in [(0.2, 1.5), (1.5, 1.5), (1.51, 2.0), (2.0, 2.0), (2.9, 3.0), (4.1, 5.0)] {
+    for heel in [-60, -1, 1, 60] {
+      righting = if heel > 0 { lever } else { -lever }
+      expect range_with(heel, righting, is_solid) == due
+      expect range_with(heel, -righting, is_solid) == 1.5
+      expect range_with(0, righting, is_solid) == 1.5
+    }
+  }
+}
+
+test "a scale is labeled at its ends, and never crowded" {
+  expect rulings(2.0) == [-2.0, -1.0, 0.0, 1.0, 2.0] and rulings(4.0).size == 9
+  expect rulings(5.0) == [-5.0, -2.5, 0.0, 2.5, 5.0]
+}
+
+test "every lesson begins with a scale of 1.5 m" (lesson: Lesson) {
+  expect range_for(Curve.of(Loading.of(lesson.ferry()))) == 1.5
+}
+
+test "the wet deck's tails run off the plot, where they have no dots but can still be read" {
+  set_time_limit(16m)
+  tab = open_stability(:wet_deck)
+  expect drawn(tab, ".free .dashed:last-child").last() is some((60, tail))
+    and tail.is_near(-2.77, 0.01)
+  expect tab.count(css(".chart circle")) == 2
+  tab.press_in(css(".chart"), "end")
+  expect reading(tab)[..2] == ["At 60° stbd", "Lever −2.77 m"]
+  expect tab.count(css(".chart circle")) == 0
+}
+
+test "1,000 t in her starboard wing takes the scale to 2 m" {
+  set_time_limit(16m)
+  tab = open_stability(:empty_ship)
+  tab.set_frame_rate(30)
+  drag(tab, :empty_ship, :wall, (7.1, 1.0), (7.1, 6.8))
+  for label in ["Roll", "Pour"] { tab.click(label) }
+  tab.type("Swell height", "0")
+  point_aboard(tab, :empty_ship, (9.5, 6.4))
+  tab.pointer_down()
+  expect test_tabs.becomes_true(20s, () => tab.texts(css(".aboard strong"))[0].starts_with("1,0"))
+  tab.pointer_up()
+  for label in ["Pause", "Stability"] { tab.click(label) }
+  wait(500ms)
+  expect tab.texts(css(".sides td"))[1].first_bytes(4).to_float() is some(to_port)
+    and to_port.is_near(1.69, 0.03)
+  expect tab.texts(css(".lever-scale text")) == ["−2 m", "−1 m", "0 m", "1 m", "2 m"]
 }

@@ -7,7 +7,7 @@ import ./stability { move_hand, open_stability, overall }
 with test_tabs
 
 // She has to be where she was as the lesson began.
-fn point_aboard(tab: BrowserTab, lesson: Lesson, at: (F32, F32)) {
+pub fn point_aboard(tab: BrowserTab, lesson: Lesson, at: (F32, F32)) {
   var voyage = world.World(lesson)
   voyage.pixels = shading.vec2(660.0, 620.0)
   :seen(seen) = world.seen_at(voyage, at) else panic("it's a point of the picture")
