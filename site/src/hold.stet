@@ -2,7 +2,7 @@
 // can only change a Hold through these methods, so its rules hold whatever the flow proposes.
 import vectors
 import ./grid { Material, Spot, Tile }
-import ./layout { Layout, Stride, can_shove, seals }
+import ./layout { Layout, Stride, can_shove, is_within_a_shove, seals }
 import ./reach { Reach }
 
 // More drops than this would be too slow to move, and far fewer are enough to capsize her.
@@ -285,7 +285,10 @@ pub fn Hold.buildable(self, stroke: [Tile]) -> Set<Tile> {
   for tile in planned {
     invariant every drop in @drops { @layout.way_out(drop.at, walls) is not none }
 
-    if walls.add(tile) and @drops.any(drop => @layout.way_out(drop.at, walls) is none) {
+    if not walls.add(tile) { continue }
+    if @drops.any(
+      drop => is_within_a_shove(drop.at, tile) and @layout.way_out(drop.at, walls) is none
+    ) {
       walls.swap_remove(tile)
     }
   }

@@ -216,6 +216,9 @@ pub spec fn can_shove(layout: Layout, from: Spot, to: Spot) -> Bool {
   shove_from(from).has(to) and layout.joined(shove_from(from), from.tile()).has(to.tile())
 }
 
+// A drop is never shoved to a tile that's any farther, so what's built there can't trap it.
+pub fn is_within_a_shove(from: Spot, tile: Tile) -> Bool { shove_from(from).touches(tile) }
+
 // Where a drop goes when `walls` are built. If it's in their way, that's the nearest spot that's
 // clear of them, and none if it can't be shoved to any.
 pub fn Layout.way_out(self, from: Spot, walls: Set<Tile>) -> Spot? {

@@ -1,5 +1,6 @@
 import ./hand { Tool }
 import ./hull
+import ./sketch
 import ./lessons { Lesson }
 import ./stability/curve { Curve }
 import ./stability/figures
@@ -217,4 +218,33 @@ test "each Undo brings back the walls from before a stroke, as far as the first 
   }
 
   expect changes(voyage, :fire_drill) == []
+}
+
+// ## The largest Undo
+
+test "a ship that was built solid, cut hollow and filled to the limit is built again, and sails on" {
+  set_time_limit(120s)
+  (sea, inside) = (
+    World(:empty_ship).swell,
+    sketch.block(Tile { column: 3, row: 4 }, Tile { column: 96, row: 50 }),
+  )
+  var ship = Lesson.empty_ship.ferry()
+  ship.build(inside)
+  tiles = inside.filter(tile => ship.hold.layout.at(tile) == :wall)
+  ship.cut(tiles)
+  ship.flood(3, 96, 4, 6000)
+
+  Stroke { tiles, is_cut: true }.take_back(edit ship)
+  wet = Set.of(ship.hold.drops.map(drop => drop.at.tile()))
+  expect wet.size < 150 and tiles.all(tile => ship.hold.layout.is_solid(tile) != wet.has(tile))
+
+  // The water that was squeezed is let go by taking back the walls round it.
+  for _ in 0..60 { _ = ship.step(sea) }
+  expect figures.gm(Curve.of(Loading.of(ship))).is_finite()
+  Stroke { tiles: tiles.filter(tile => tile.row < hull.deck_row), is_cut: false }.take_back(
+    edit ship
+  )
+  for _ in 0..120 { _ = ship.step(sea) }
+  expect ship.hold.drops.size == 6000
+    and ship.hold.drops.all(drop => drop.stir.velocity.is_finite())
 }
