@@ -183,6 +183,24 @@ fn World.let_go(edit self) {
   if Stroke.made_by(held, before, @ferry.hold.layout) is some(stroke) { @strokes.push(stroke) }
 }
 
+// A claim can't call `obey` itself, since that edits.
+fn World.after(self, order: Order, settings: Settings) -> World {
+  var next = copy self
+  next.obey(order, settings)
+  next
+}
+
+// No slip is beyond mending: an Undo straight after any stroke gives back every tile as it was.
+pub proof fn a_slip_can_be_taken_back(world: World, settings: Settings) {
+  spec walls = world.ferry.hold.layout
+  claim if world.after(:release, settings) returns drawn {
+    if drawn.after(:undo, settings) returns undone {
+      (every tile: Tile { drawn.ferry.hold.layout.at(tile) == walls.at(tile) })
+        or every tile: Tile { undone.ferry.hold.layout.at(tile) == walls.at(tile) }
+    }
+  }
+}
+
 // She keeps her walls and wagons, so that a design can be mended and tried again.
 fn World.salvage(edit self) {
   @ferry.pump_dry()
