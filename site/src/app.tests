@@ -107,6 +107,18 @@ test "a cut that's dragged in from the sea is shown on the bulwark, and opens it
   expect is_dark(color_aboard(tab, 11.85, 8.5)) and is_wall(color_aboard(tab, 11.875, 7.5))
 }
 
+test "a cut that's taken back is seen to be wall again, while she's paused" {
+  set_time_limit(16m)
+  tab = open_with_gpu()
+  tab.press("p")
+  drag_aboard(tab, "Cut", (-8.0, 2.5), (-6.0, 3.5))
+  let_go(tab)
+  expect is_dark(color_aboard(tab, -7.125, 3.0))
+  tab.press("ctrl+z")
+  wait(50ms)
+  expect is_wall(color_aboard(tab, -7.125, 3.0)) and is_dark(color_aboard(tab, -6.5, 3.0))
+}
+
 test "a tanker is loaded where the deck is pressed" {
   set_time_limit(16m)
   tab = open_with_gpu()
