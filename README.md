@@ -10,12 +10,12 @@ A ferry in cross-section rides a swell, in the browser, drawn by WebGPU. Loose w
 - **Pour** water into any compartment, and **pump** it out. The hose runs while the hand is over empty space in the ship, and not over a wall or the sea. It stops under water, so a tank has to be filled from above. The pump takes the nearest water within 1.2 m of the hand that's joined to it through open tiles, side to side. That way has to keep to tiles that its reach touches, so a nearby gap counts and the far end of a wall doesn't. If the hand isn't over an open tile, the pump works from the nearest open one alone, going by the distance to its edge. A tie goes to the higher, and then to port. The pump is idle, and has no ring, while the hand is outside her: over 12 m from her centerline, below her keel, or above the car deck's roof. The corners beside her rounded bilges count as shell. *Pump dry* and salvage empty everything.
 - Draw **walls**, **baffles** with gaps in them, and **tanks**. **Cut** anything yellow, which includes the car deck and the bulwarks. A stroke may begin anywhere in the picture, and an end that's outside her counts as the nearest tile. But it does nothing if both its ends are more than 1 m beyond the same edge of her: a side, the keel or the car deck's roof. The other tools have to be pressed within 1 m of her.
 - Water in the way of a stroke moves to the nearest clear spot that it can get to through open tiles within 0.5 m. A tile is left unbuilt only if it's under a wagon, or its water has no such spot. A tile that's left for its water can take its neighbors' too, so that they can be built. The preview shows a stroke faintly, and in solid color just the tiles that letting go would build or cut.
-- **Undo** your strokes, one at a time.
+- **Undo** your strokes, one at a time, by the [rules below](#undo).
 - Load **cars, lorries and tankers**, drag them along the deck, and take off their lashings. A wagon isn't lifted past anything: it stays where it is if a wall or another wagon is anywhere between it and the hand.
 - Set the **swell's** height and period, turn on the sprinklers, or have the camera ride along with her.
 - Watch the **looping trace** of her roll. The violet loop is the same ship with her water frozen amidships.
 - Switch the plot from **Roll** to **Stability**, for her GM and her curve of righting levers. It stays as chosen from lesson to lesson.
-- Try seven **lessons**, from a wet deck to a fire drill. Each has its own ship, which waits as you left it until you start it over or reload the page. Nothing is saved, and *Start over* doesn't ask, and can't be undone. If she capsizes, salvage keeps your walls for another try.
+- Try seven **lessons**, from a wet deck to a fire drill. Each has its own ship, which waits as you left it until you start it over or reload the page. Nothing is saved, and *Start over* neither asks nor can be undone. If she capsizes, salvage keeps your walls for another try.
 
 The keys 1 to 9 choose a tool, and P pauses. With the focus on the picture, the arrow keys move the hand by a tile, or by a meter with Shift. Holding Space presses, and Escape lets go without building, cutting or unloading. Escape also drops a stroke that the pointer is drawing.
 
@@ -57,7 +57,8 @@ These hold of every call that returns. It isn't proved that none panics.
 - **Water only comes and goes for a reason.** In a step, only a held hose or the sprinklers pour, only a held pump pumps, and the sea only comes in while an opening in her side is under it. A tool is only held from a press until it's let go. No order changes the ledger but *Pump dry* and salvage, which count all the water as pumped, and starting a lesson over, which brings back its first ship and ledger. A paused step changes nothing about her water, walls, wagons or motion. (world.stet, hand.stet, ferry.stet)
 - **Water never crosses a solid partition.** Take any set of tiles that's walled off, in any shape, even by walls that touch only at their corners. No drop enters or leaves it by flowing, or by being shoved aside for a new wall, and no drop is ever inside a wall. A flowing drop passes through nothing solid on its way, so a wall that's open at its top or ends stops it too. Nothing else holds a drop back from the move that's proposed for it, but the edge of the grid. (hold.stet, layout.stet)
 - **A closed compartment keeps its water through a whole step of the world.** It only gains any if the hand that holds the hose, a running sprinkler or a sunken opening is in it, and only loses any if the pump is working from it. The inside of a drawn tank is walled off, once all of its edge is solid. (world.stet, sketch.stet)
-- **Sailing leaves the walls alone.** During a voyage they only change when a tool for drawing or cutting is let go, and only in the tiles of its stroke. The shell never changes. A stroke can begin anywhere, and one whose ends are both more than 1 m beyond the same edge of her changes no tile. A cut or a tank covers the same tiles from either end. (world.stet, hand.stet)
+- **Sailing leaves the walls alone.** During a voyage they only change when a tool for drawing or cutting is let go or its stroke is taken back, and only in the tiles of that stroke. The shell never changes. A stroke can begin anywhere, and one whose ends are both more than 1 m beyond the same edge of her changes no tile. A cut or a tank covers the same tiles from either end. (world.stet, hand.stet)
+- **Undo takes back the latest stroke, and nothing else.** A stroke is kept just if it changed a tile, with just the tiles that it changed, until it's taken back or the lesson is started over. Undo opens all that it built, or walls all that it cut but a tile that's under a wagon or whose water has no spot to go to. It changes no other tile, nor the ledger, the tonnes aboard, the wagons or her motion. It moves water only out of the tiles that it walls, by 0.5 m at most, and across no partition. Straight after a stroke, it gives back every tile as it was. With a tool held, or no stroke left, it changes nothing. That it goes to the right lesson's ship is only tested. (world.stet, undo.stet)
 - **The pump never takes water from behind a solid partition.** It takes nothing from any part of the ship that's walled off from the tile that it works from. That tile, and the drop that it takes, are the ones that the rule above gives, and it takes one whenever it can. While the hand is outside her, it takes none. Its distances to drops and tiles are exact. (hold.stet, layout.stet, reach.stet, hand.stet, world.stet)
 - **Drawing only moves water just aside.** A stroke moves no drop more than 0.5 m, and moves none but those whose tiles it builds on. Each keeps to a way through open tiles within that reach, so it can't hop a wall that's open at its far end. An open tile is left unbuilt only if it's under a wagon, or a drop there has no spot to go to outside the stroke. (hold.stet, ferry.stet)
 - **The balance comes from where everything lies.** Her weight, its moments across and up, and the sum of squares that gives her inertia, are the exact sums over the empty ship, every drop and every wagon. Moving any one drop changes them by just that move. Each step of the ferry moves her by those sums, as they stood when it began, and the G that the world reports comes from them too. (balance.stet, ferry.stet, world.stet)
@@ -67,6 +68,7 @@ These hold of every call that returns. It isn't proved that none panics.
 
 **Only tested**
 - That the page gives the world the right orders and settings, and no others. That includes working every tool by the keyboard, keeping each lesson as it was left, ignoring a second finger, and stopping the hose when a touch is cut short. The proofs begin at `World.obey` and `World.step`.
+- That the Undo button and its keys reach just the lesson that's showing and leave the tool and the pause alone, that the button is disabled with no stroke left, that Escape drops a stroke, and that all the buttons fit at 980 by 620 and 360 by 740. The largest Undo, of a cut through a ship that was built solid and now holds 6,000 t, took about 0.3 s when it was measured by hand.
 - Turning the pointer into a place aboard, meters into tiles and steps, and a drag into a wall's or a baffle's tiles. That includes taking an end that's outside her to the nearest tile. Also how far an opening is under the sea. The claims take all of these from the code.
 - That the world does act when it's asked to: a press loads a wagon, letting go builds the stroke, the hose and the pump are run, the sprinklers pour 15 t a second, the sea comes in, and unlashed wagons skid.
 - That the solver's moves are like water's: it settles level, keeps its volume where it has room to, sloshes at the period that theory gives, and finds its level through a gap. The solver also says when a tile is too full to pour into.
@@ -75,7 +77,7 @@ These hold of every call that returns. It isn't proved that none panics.
 - That shoved water takes the nearer side, and that a stroke builds every tile that it can when some have to be left, and a tank the same ones from either end. A wall along the roll tank's duct, or a tank drawn in a flooded hold, leaves her within 1° of upright in a calm.
 - That all seven lessons turn out as they're meant to. The roll tank cuts her roll to under a quarter. On the wet deck, the gap that its text advises brings her under 8°, and walls drawn there don't. The gap that Full tank advises takes her over 10°, and cutting off its lid or the whole tank doesn't. Partitions starts with 100 t in each lane, and only the wet deck's water lists her in a calm. In the empty ship, a tank that's drawn and filled with the tools takes her roll from over 10° to under 2°, and does better hung high than low.
 - That the curve's water settles as its rules say: in ships with random walls each body of it comes to one level, a lane keeps the wedge that its wall can hold, and a slack tank costs the textbook's lever. Also the curve's figures in the lessons, and that the wet deck really rests where they say.
-- That the page draws and reads out the curve and its figures, keeps them up to date, never shows another lesson's, and fits them in 980 by 620. A minute of the wet deck is the same on Roll and on Stability. The curve is worked out from a copy, on another core, and that she doesn't stutter with 6,000 t aboard has only been measured by hand.
+- That the page draws and reads out the curve and its figures, keeps them up to date, never shows another lesson's, and fits them in 980 by 620. Its scale follows the rule above, but that the lines are cut off at its edges has only been looked at. A minute of the wet deck is the same on Roll and on Stability. The curve is worked out from a copy, on another core, and that she doesn't stutter with 6,000 t aboard has only been measured by hand.
 - That the picture shows the sky, the sea, the hull, walls, water, spills, wagons, G and B where they should be, and that the panel's figures are right. The hose's and the pump's rings are where they work, a preview marks just the tiles that letting go changes, the notice of the limit keeps clear of the tools and lets a press through, the plot says "over" just if its ship capsized, and no button covers her inside as a lesson begins. On any swell, the curved arrow points the way that her weight and the sea are turning her, and is green only if that rights her. The smoke, rain, gulls, fish and passengers have only been looked at. It has only been drawn on Chromium's software GPU.
 
 ## What the model leaves out
@@ -102,7 +104,7 @@ It's all in site/src. Start with ferry.stet, whose `step` ties the rest together
 | flow/ | The fluid solver |
 | hull, swell, motion | Her shape, the sea, and how she floats on it |
 | stability/ | Her curve of righting levers, and its figures. Start with curve.stet |
-| hand, sketch, lessons, trace, motes, world | The tools, the lessons, and one voyage |
+| hand, sketch, undo, lessons, trace, motes, world | The tools, the lessons, and one voyage |
 | draw/ | The picture. There are no images or meshes |
 | app, controls, views/ | The page |
 
