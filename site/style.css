@@ -26,7 +26,7 @@ canvas:focus-visible + .keys { display: block; }
 .tools { display: flex; justify-content: center; gap: 2px; padding: 4px; border-radius: 0.8rem; background: var(--glass); pointer-events: auto; }
 .tools button { flex-direction: column; gap: 2px; width: 3.35rem; height: auto; padding: 0.45rem 0 0.3rem; border: 0; border-radius: 0.6rem; background: none; box-shadow: none; font-size: 0.75rem; }
 .tools svg { width: 1.25rem; height: 1.25rem; }
-.tools button:enabled:hover { background: rgb(255 255 255 / 0.1); }
+.tools button:where(:enabled):hover { background: rgb(255 255 255 / 0.1); }
 .tools button[aria-pressed="true"] { background: var(--wall); color: #1a1405; }
 .tools :is(.undo, .pause) { color: #8fdcff; }
 
