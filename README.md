@@ -58,7 +58,7 @@ These hold of every call that returns. It isn't proved that none panics.
 - **Water never crosses a solid partition.** Take any set of tiles that's walled off, in any shape, even by walls that touch only at their corners. No drop enters or leaves it by flowing, or by being shoved aside for a new wall, and no drop is ever inside a wall. A flowing drop passes through nothing solid on its way, so a wall that's open at its top or ends stops it too. Nothing else holds a drop back from the move that's proposed for it, but the edge of the grid. (hold.stet, layout.stet)
 - **A closed compartment keeps its water through a whole step of the world.** It only gains any if the hand that holds the hose, a running sprinkler or a sunken opening is in it, and only loses any if the pump is working from it. The inside of a drawn tank is walled off, once all of its edge is solid. (world.stet, sketch.stet)
 - **Sailing leaves the walls alone.** During a voyage they only change when a tool for drawing or cutting is let go or its stroke is taken back, and only in the tiles of that stroke. The shell never changes. A stroke can begin anywhere, and one whose ends are both more than 1 m beyond the same edge of her changes no tile. A cut or a tank covers the same tiles from either end. (world.stet, hand.stet)
-- **Undo takes back the latest stroke, and nothing else.** A stroke is kept just if it changed a tile, with just the tiles that it changed, until it's taken back or the lesson is started over. Undo opens all that it built, or walls all that it cut but a tile that's under a wagon or whose water has no spot to go to. It changes no other tile, nor the ledger, the tonnes aboard, the wagons or her motion. It moves water only out of the tiles that it walls, by 0.5 m at most, and across no partition. Straight after a stroke, it gives back every tile as it was. With a tool held, or no stroke left, it changes nothing. That it goes to the right lesson's ship is only tested. (world.stet, undo.stet)
+- **Undo takes back the latest stroke, and nothing else.** A stroke is kept just if it changed a tile, with just the tiles that it changed, until it's taken back or the lesson is started over. Undo opens all that it built, or walls all that it cut but a tile that's under a wagon or whose water has no spot to go to. It changes no other tile, nor the ledger, the tonnes aboard, the wagons or her motion. It moves water only out of the tiles that it walls, by 0.5 m at most, and never into or out of a part that's walled off. Straight after a stroke, it gives back every tile as it was. With a tool held, or no stroke left, it changes nothing. That it goes to the right lesson's ship is only tested. (world.stet, undo.stet)
 - **The pump never takes water from behind a solid partition.** It takes nothing from any part of the ship that's walled off from the tile that it works from. That tile, and the drop that it takes, are the ones that the rule above gives, and it takes one whenever it can. While the hand is outside her, it takes none. Its distances to drops and tiles are exact. (hold.stet, layout.stet, reach.stet, hand.stet, world.stet)
 - **Drawing only moves water just aside.** A stroke moves no drop more than 0.5 m, and moves none but those whose tiles it builds on. Each keeps to a way through open tiles within that reach, so it can't hop a wall that's open at its far end. An open tile is left unbuilt only if it's under a wagon, or a drop there has no spot to go to outside the stroke. (hold.stet, ferry.stet)
 - **The balance comes from where everything lies.** Her weight, its moments across and up, and the sum of squares that gives her inertia, are the exact sums over the empty ship, every drop and every wagon. Moving any one drop changes them by just that move. Each step of the ferry moves her by those sums, as they stood when it began, and the G that the world reports comes from them too. (balance.stet, ferry.stet, world.stet)
