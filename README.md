@@ -52,24 +52,27 @@ The water is whole drops of one tonne, at whole-number places on a grid of tiles
 
 **Proved**
 
-These hold of every call that returns. It isn't proved that none panics.
-- **The water adds up.** The drops aboard always equal those poured and spilled in, less those pumped and spilled out. Each of those four changes its own figure in the ledger and no other. Only a drop that has got outside the hull is spilled out, and a step leaves none there. (hold.stet, ferry.stet)
-- **Water only comes and goes for a reason.** In a step, only a held hose or the sprinklers pour, only a held pump pumps, and the sea only comes in while an opening in her side is under it. A tool is only held from a press until it's let go. No order changes the ledger but *Pump dry* and salvage, which count all the water as pumped, and starting a lesson over, which brings back its first ship and ledger. A paused step changes nothing about her water, walls, wagons or motion. (world.stet, hand.stet, ferry.stet)
-- **Water never crosses a solid partition.** Take any set of tiles that's walled off, in any shape, even by walls that touch only at their corners. No drop enters or leaves it by flowing, or by being shoved aside for a new wall, and no drop is ever inside a wall. A flowing drop passes through nothing solid on its way, so a wall that's open at its top or ends stops it too. Nothing else holds a drop back from the move that's proposed for it, but the edge of the grid. (hold.stet, layout.stet)
-- **A closed compartment keeps its water through a whole step of the world.** It only gains any if the hand that holds the hose, a running sprinkler or a sunken opening is in it, and only loses any if the pump is working from it. The inside of a drawn tank is walled off, once all of its edge is solid. (world.stet, sketch.stet)
-- **Sailing leaves the walls alone.** During a voyage they only change when a tool for drawing or cutting is let go or its stroke is taken back, and only in the tiles of that stroke. The shell never changes. A stroke can begin anywhere, and one whose ends are both more than 1 m beyond the same edge of her changes no tile. A cut or a tank covers the same tiles from either end. (world.stet, hand.stet)
-- **Undo takes back the latest stroke, and nothing else.** A stroke is kept just if it changed a tile, with just the tiles that it changed, until it's taken back or the lesson is started over. Undo opens all that it built, or walls all that it cut but a tile that's under a wagon or whose water has no spot to go to. It changes no other tile, nor the ledger, the tonnes aboard, the wagons or her motion. It moves water only out of the tiles that it walls, by 0.5 m at most, and never into or out of a part that's walled off. Straight after a stroke, it gives back every tile as it was. With a tool held, or no stroke left, it changes nothing. That it goes to the right lesson's ship is only tested. (world.stet, undo.stet)
-- **The pump never takes water from behind a solid partition.** It takes nothing from any part of the ship that's walled off from the tile that it works from. That tile, and the drop that it takes, are the ones that the rule above gives, and it takes one whenever it can. While the hand is outside her, it takes none. Its distances to drops and tiles are exact. (hold.stet, layout.stet, reach.stet, hand.stet, world.stet)
-- **Drawing only moves water just aside.** A stroke moves no drop more than 0.5 m, and moves none but those whose tiles it builds on. Each keeps to a way through open tiles within that reach, so it can't hop a wall that's open at its far end. An open tile is left unbuilt only if it's under a wagon, or a drop there has no spot to go to outside the stroke. (hold.stet, ferry.stet)
-- **The balance comes from where everything lies.** Her weight, its moments across and up, and the sum of squares that gives her inertia, are the exact sums over the empty ship, every drop and every wagon. Moving any one drop changes them by just that move. Each step of the ferry moves her by those sums, as they stood when it began, and the G that the world reports comes from them too. (balance.stet, ferry.stet, world.stet)
-- **The curve weighs all that's aboard, once each.** Whatever water it weighs, at any heel and for either line, is as much as her drops are, and each walled-off part of her has just what it has now. The weight and its moments are the exact sums over the empty ship, every wagon and each tile's water. Where the water settles within a compartment, and turning those sums into levers, are only tested. (stability/water.stet, stability/loading.stet)
-- **The notice of the limit** is due just when the readings have 5,900 t or more aboard and she hasn't capsized. Showing it is only tested. (world.stet)
-- **Wagons** stay between her sides, and never overlap each other or share a tile with a wall. One is loaded just when it fits, and moved just when it fits at every step of the way, so none jumps a wall or another wagon. Loading, moving or unloading one leaves the rest as they were. Sailing never adds or loses one, and doesn't move them while they're lashed. Only one that's dragged off the deck is unloaded. (cargo.stet, ferry.stet, hand.stet, world.stet)
+These rules are proved of the world behind the page, which takes the student's orders and moves on in steps of 1/60 s. How the pointer, keys and buttons become orders is only tested. That includes whether a tool is still held, and which lesson an order goes to. It also isn't proved that the world never panics.
+
+A part of her is *walled off* if it's solid all round, in any shape, even where its walls touch only at their corners.
+- **The water adds up.** The tonnes aboard always equal those poured and spilled in, less those pumped and spilled out. Each of those four changes its own figure in the ledger and no other. Water is spilled out when it gets outside the hull, and only then. (hold.stet, ferry.stet)
+- **Water only comes and goes for a reason.** As she sails, only a held hose or the sprinklers pour, and only a held pump pumps. The sea only comes in while an opening in her side is under it. Otherwise the ledger only changes by *Pump dry* and salvage, which count all the water as pumped, and by *Start over*. While she's paused, her water, walls and wagons don't change by themselves, and she doesn't move. (world.stet, hand.stet, ferry.stet)
+- **Water never crosses a solid partition.** No drop enters or leaves a part that's walled off, by flowing or by being moved aside for a new wall. No drop is ever inside a wall, or flows through one, even one that's open at its top or ends. Only something solid, or the edge of the grid, stops a move that the solver proposes. (hold.stet, layout.stet)
+- **A closed compartment keeps its water.** As she sails, it only gains any if the hose, a running sprinkler or an opening that's under the sea is in it. It only loses any if the pump is working from it. The inside of a drawn tank is closed once all of its edge is solid. (world.stet, sketch.stet)
+- **Sailing leaves the walls alone.** During a voyage they only change when a stroke is let go or taken back, and only in that stroke's tiles. The shell never changes. A stroke can begin anywhere, but changes nothing if both its ends are more than 1 m beyond the same edge of her. A cut or a tank covers the same tiles from either end. (world.stet, hand.stet)
+- **Undo takes back the latest stroke, and nothing else.** Every stroke that changed a tile is kept, and no other, until it's taken back or the lesson is started over. Undo opens all the tiles that it built, or walls all that it cut, but for any that a wagon covers or whose water has nowhere to go outside the cut. It changes no other tile, nor the ledger, the tonnes aboard, the wagons or her motion. With a tool held, or no stroke left, it changes nothing. (world.stet, undo.stet)
+- **Undo gives back every tile if it comes straight after the stroke, with no time passing.** Under way, even a second can be enough for water or a wagon to get into a cut, and keep a tile open. (world.stet)
+- **Drawing and Undo only move water just aside.** They only move the drops in the tiles that they wall, by 0.5 m at most. A drop in a gap that's being closed may end up on either side of it. For drawing, it's also proved that a drop keeps to open tiles on its way, and that a tile is only left unbuilt if a wagon covers it or its water has nowhere to go outside the stroke. (hold.stet, ferry.stet, undo.stet)
+- **The pump never takes water from behind a solid partition.** It takes nothing from a part that's walled off from the tile that it works from, and nothing while the hand is outside her. Otherwise it takes a drop whenever it can, and picks its tile and its drop as [described above](#what-you-can-do). (hold.stet, layout.stet, reach.stet, hand.stet, world.stet)
+- **The balance comes from where everything lies.** Her weight, and the sums that give G and her inertia, count the empty ship, every drop and every wagon exactly. Moving any one drop changes them by just that move. Each step moves her by those sums, and the G that's reported comes from them too. (balance.stet, ferry.stet, world.stet)
+- **The curve weighs all that's aboard, once each.** At any heel, and for either line, it counts the empty ship, every wagon and all of her water. Each part that's walled off has just the water that it has now. Where the water settles within a compartment, and the levers themselves, are only tested. (stability/water.stet, stability/loading.stet)
+- **The notice of the limit** is due when she has 5,900 t or more aboard and hasn't capsized, and only then. Showing it is only tested. (world.stet)
+- **Wagons** stay between her sides, and never overlap each other or a wall. A new one is only refused if it doesn't fit, and a move only if something is in the way. None jumps a wall or another wagon. Loading, moving or unloading one leaves the rest as they were. Sailing never adds or loses one, and doesn't move them while they're lashed. Only one that's dragged off the deck is unloaded. (cargo.stet, ferry.stet, hand.stet, world.stet)
 
 **Only tested**
 - That the page gives the world the right orders and settings, and no others. That includes working every tool by the keyboard, keeping each lesson as it was left, ignoring a second finger, and stopping the hose when a touch is cut short. The proofs begin at `World.obey` and `World.step`.
 - That the Undo button and its keys reach just the lesson that's showing and leave the tool and the pause alone, that the button is disabled with no stroke left, that Escape drops a stroke, and that all the buttons fit at 980 by 620 and 360 by 740. The largest Undo, of a cut through a ship that was built solid and now holds 6,000 t, took about 0.3 s when it was measured by hand.
-- Turning the pointer into a place aboard, meters into tiles and steps, and a drag into a wall's or a baffle's tiles. That includes taking an end that's outside her to the nearest tile. Also how far an opening is under the sea. The claims take all of these from the code.
+- Turning the pointer into a place aboard, meters into tiles and steps, and a drag into a wall's or a baffle's tiles. That includes taking an end that's outside her to the nearest tile. Also how far an opening is under the sea, the pump's 1.2 m, and where a dragged wagon counts as off the deck. The claims take all of these from the code.
 - That the world does act when it's asked to: a press loads a wagon, letting go builds the stroke, the hose and the pump are run, the sprinklers pour 15 t a second, the sea comes in, and unlashed wagons skid.
 - That the solver's moves are like water's: it settles level, keeps its volume where it has room to, sloshes at the period that theory gives, and finds its level through a gap. The solver also says when a tile is too full to pour into.
 - Turning the balance's sums into G and her inertia, and that she floats, lists, rolls and capsizes by them as the textbook says.
