@@ -34,3 +34,33 @@ README.md allows each of these, but a student could be hurt by them.
 - **The water:** 56 voyages of 60 random uses of a tool each, with Undo, salvage and random seas, had no panic, and the ledger always added up. Full tank's advice held for gaps of four sizes, cut at five different times.
 - **The curve:** of 80 random ships left in a calm, all that stayed up lay within 0.5° of a rest, but for one that was 1.6° off. GM held steady through two minutes of each wet lesson. With the deck cut away and 1,000 t aboard, the figures followed a change in about 0.6 s at most.
 - **Not tried:** a real GPU, a real touch screen, or any browser but Chromium.
+
+## 2027-01-09, of e16be47 (the solver, the sea, the roll plot and the wagons)
+This looked where the review above didn't. The code is the same, so that review's bugs and questions still stand. Two more small bugs were seen, both in Chromium. None was found in the ledger's sums, the partitions or the balance. Places are given as above.
+
+### Bugs, worst first
+**1. Water doesn't spread in a tank that's one tile deep, so the hose all but stops while it's nearly empty.**
+- *Input:* Empty ship, with the swell at 0, and let her settle. Draw Tank from (−11.1, 2.1) to (11.1, 2.6), which has room for 352 t. Hold Pour at (0.1, 2.35) for 30 s, and then wait a minute.
+- *Right answer:* the water runs out along the floor, and the tank fills in a few seconds. README.md says that water "settles level". Drawn one tile deeper, up to 2.9 m, the same tank takes all of its 704 t within 10 s.
+- *What it did:* it took 50 t. That stood as a plug about 4 m long, from floor to lid, with the floor dry on both sides, and was still a plug a minute later. On the lesson's own swell, a whole minute of pouring put in 193 t, which left her GM at 0.12 m, where the full tank would give about 2.2 m.
+
+**2. The looping trace runs off the top of its plot.**
+- *Input:* Empty ship, on Roll. Set the swell to 1.25 m and 6 s, and wait two minutes.
+- *Right answer:* the whole loop is shown. SPEC.md has it show her roll, and the plot rescales itself to hold it. README.md only lets the stability plot's lines be cut off.
+- *What it did:* with "Widest heel" at 7.4° and the scale at 8°, the top of the loop was cut off on every roll, which left an open U. By the plotted points, it also happens at the lesson's own 8 s, with a swell of 3.75 m.
+
+### For the owner to decide
+The first three are gaps that README.md names or allows. It doesn't mention the other three.
+- **Should "Rests at" warn of a rest at which she'd be flooding?** Empty ship, with the swell at 0: load tankers at 9.9 m, 6.6 m and 3.4 m, a minute apart, and Cut from (15, 7.6) to (11.7, 7.1). The figures are GM 1.73 m and "Rests at 13.4° stbd", with no mark of danger, and she capsizes within 15 s. The only hints are the dashes, and "Sea comes in 10°".
+- **Should "If frozen" move the water amidships?** It makes ballast look like a roll tank. Empty ship, with the swell at 0: fill a Tank from (7.1, 2.1) to (11.1, 5.6), and load tankers at −9.9 m, −6.6 m and −3.4 m. The tank is full, and no GM is lost to free water. Yet in a flat calm, "Widest heel" is 2.1°, and "If frozen" is 13.0°.
+- **Should the ledger count sea that only laps in an opening?** Take the first ship in this list, and draw Wall from (11.6, 7.1) to (11.6, 12.9) straight after the cut. She lies still with 13 t aboard, while "Spilled in" and "Spilled out" each climb by about 280 t a minute.
+- **Should a wagon jump to the hand when it's gripped off its middle?** Empty ship, paused: load a tanker at (0.1, 8), press it at (1.5, 9), move the mouse one pixel, and let go. It moves 1.5 m, and her rest goes from 0.1° to 1.1°. Undo doesn't cover wagons.
+- **Should a click on the sky end a pause?** It does with Pour chosen, as it is at first, though nothing is poured.
+- **Should so steep a wall be made level?** Any slope under 1 in 3 is, paused or not. Wall from (−8.1, 1.1) to (8.1, 6.1) lies flat on the floor, and ends 5 m below the hand. The preview does show it.
+
+### Tried, and found right
+- **Long voyages:** ten minutes of each lesson, and of Fire drill with a gap in each bulwark. Those that stay up keep a steady roll, and the roll tank keeps all of its 1,512 t.
+- **The solver:** she came to rest in a calm with some 40 box and U tanks, hung high and low, and none kept her rolling. Water found one level in tubes one tile wide, and between slanted walls. It drained through a hole of one tile, and the sea filled a pocket on deck to its own level. The hose filled every tank of two tiles' depth or more to within 2%.
+- **The proved rules, as the page's JavaScript:** a diamond-shaped tank, whose walls touch only at their corners, kept its 500 t through a capsize in the worst sea. The ledger and G's shift matched sums made apart from the program's, each second, up to 6,000 t.
+- **The page:** the keys with the focus on a slider or on a button that has just been disabled, Ctrl+Shift+Z, a tank drawn with *Ride along* on a dense screen, and *Salvage her* in windows down to 568 by 320. In real time and with nothing drawn, it kept 60 frames a second with 6,000 t aboard, and its memory leveled off over two minutes on Stability.
+- **Not tried:** a real GPU, a real touch screen, or any browser but Chromium.
