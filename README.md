@@ -7,13 +7,13 @@ A ferry in cross-section rides a swell, in the browser, drawn by WebGPU. Loose w
     stet test                        # runs the tests, some of them in Chromium
 
 ## What you can do
-- **Pour** water into any compartment, and **pump** it out. The hose runs while the hand is over empty space in the ship, and not over a wall or the sea. It stops under water, so a tank has to be filled from above. The pump takes the nearest water within 1.2 m of the hand that's joined to it through open tiles, side to side. That way has to keep to tiles that its reach touches, so a nearby gap counts and the far end of a wall doesn't. If the hand isn't over an open tile, the pump works from the nearest open one alone, going by the distance to its edge. A tie goes to the higher, and then to port. The pump is idle, and has no ring, while the hand is outside her: over 12 m from her centerline, below her keel, or above the car deck's roof. The corners beside her rounded bilges count as shell. *Pump dry* and salvage empty everything.
-- Draw **walls**, **baffles** with gaps in them, and **tanks**. **Cut** anything yellow, which includes the car deck and the bulwarks. A stroke may begin anywhere in the picture, and an end that's outside her counts as the nearest tile. But it does nothing if both its ends are more than 1 m beyond the same edge of her: a side, the keel or the car deck's roof. The other tools have to be pressed within 1 m of her.
+- **Pour** water into any compartment, and **pump** it out. The hose runs while the hand is over empty space in the ship, and not over a wall or the sea. It stops under water, so a tank has to be filled from above. The pump takes the nearest water within 1.2 m of the hand that's joined to it through open tiles, side to side. That way has to keep to tiles that its reach touches, so a nearby gap counts and the far end of a wall doesn't. If the hand isn't over an open tile, the pump works from the nearest open one alone, going by the distance to its edge. A tie goes to the higher, and then to port. The pump is idle, and has no ring, while the hand is outside her: over 12 m from her centerline, below her keel, or above the car deck's roof. The corners beside her rounded bilges count as shell. Any press of Pour or Pump ends a pause, even one on the sky. *Pump dry* and salvage empty everything.
+- Draw **walls**, **baffles** with gaps in them, and **tanks**. **Cut** anything yellow, which includes the car deck and the bulwarks. A wall or a baffle that's under 1 in 3 from level or upright is straightened. A stroke may begin anywhere in the picture, and an end that's outside her counts as the nearest tile. But it does nothing if both its ends are more than 1 m beyond the same edge of her: a side, the keel or the car deck's roof. The other tools have to be pressed within 1 m of her.
 - Water in the way of a stroke moves to the nearest clear spot that it can get to through open tiles within 0.5 m. A tile is left unbuilt only if it's under a wagon, or its water has no such spot. A tile that's left for its water can take its neighbors' too, so that they can be built. The preview shows a stroke faintly, and in solid color just the tiles that letting go would build or cut.
 - **Undo** your strokes, one at a time, by the [rules below](#undo).
-- Load **cars, lorries and tankers**, drag them along the deck, and take off their lashings. A wagon isn't lifted past anything: it stays where it is if a wall or another wagon is anywhere between it and the hand.
+- Load **cars, lorries and tankers**, drag them along the deck, and take off their lashings. A dragged wagon centers itself on the hand, wherever it was gripped. It isn't lifted past anything: it stays where it is if a wall or another wagon is anywhere between it and the hand.
 - Set the **swell's** height and period, turn on the sprinklers, or have the camera ride along with her.
-- Watch the **looping trace** of her roll. The violet loop is the same ship with her water frozen amidships.
+- Watch the **looping trace** of her roll. The violet loop is the same ship with her water frozen amidships, and so is **If frozen**. That moves all of her water, even ballast in a full tank to one side.
 - Switch the plot from **Roll** to **Stability**, for her GM and her curve of righting levers. It stays as chosen from lesson to lesson.
 - Try seven **lessons**, from a wet deck to a fire drill. Each has its own ship, which waits as you left it until you start it over or reload the page. Nothing is saved, and *Start over* neither asks nor can be undone. If she capsizes, salvage keeps your walls for another try.
 
@@ -24,7 +24,7 @@ The **Undo** button, Ctrl+Z and Cmd+Z take back the latest stroke of Wall, Baffl
 - Each further Undo takes back the stroke before, as far as the lesson's first ship. There's no redo.
 - A stroke that changed no tile, or that was dropped by Escape, doesn't count.
 - It isn't a rewind. The voyage goes on, and pouring, pumping, spilling and loading aren't undone. It never changes the ledger or the tonnes aboard, any tile but those that its stroke changed, or another lesson's ship.
-- A wall that comes back goes up as a drawn one does, since no wall may share a tile with water or a wagon. So water in the gap moves just aside, and **a tile stays open if a wagon now covers it, or its water has no clear spot within 0.5 m.** The stroke is used up all the same, so the next Undo goes on to the one before, and what's left open has to be drawn again.
+- A wall that comes back goes up as a drawn one does, since no wall may share a tile with water or a wagon. So water in the gap moves just aside, and **a tile stays open if a wagon now covers it, or its water has no clear spot within 0.5 m.** The stroke is used up all the same, and nothing says so. So the next Undo goes on to the one before, and what's left open has to be drawn again.
 - Each lesson keeps its own strokes while it waits. *Start over* forgets them, and salvage and *Pump dry* don't.
 - With no stroke to take back, the button is disabled. While a tool is held, Undo does nothing. The chosen tool and the pause stay as they are.
 
@@ -85,7 +85,7 @@ A part of her is *walled off* if it's solid all round, in any shape, even where 
 
 ## What the model leaves out
 It's for teaching, and not for designing a ship.
-- The sea that comes in through a sunken opening counts as *spilled in*, and the sprinklers' water as *poured*.
+- The sea that comes in through a sunken opening counts as *spilled in*, and the sprinklers' water as *poured*. Sea that only laps in an opening counts as spilled in and out, so both figures can climb while the tonnes aboard don't.
 - She carries at most 6,000 t of water, and then keeps out the hose, the sprinklers and the sea. So she may survive what a real ship wouldn't, and a capsized ship floats keel up and never sinks. A notice on the picture warns of the limit from 5,900 t up, unless she has capsized.
 - Water and wagons act on her by their weight and place, and not by the jolt of striking a wall. Walls weigh nothing.
 - A new wall takes up its room at once, so a long one drawn in a full duct can splash water out of the wells, and one in a sealed tank squeezes it. Squeezed water is still counted, and weighed where it lies.
@@ -95,7 +95,7 @@ It's for teaching, and not for designing a ship.
 The curve leaves out more.
 - It's for a calm, with the water at rest at each heel. It knows nothing of waves, wind, sloshing or the speed of her roll. So a baffle only counts for the water that it holds back, and a roll tank that calms her still shows as a loss.
 - No wagon skids, and no water comes or goes. Where it's dashed, the real ship would be flooding, and water on her deck may run out of an opening well before that. So she can go over sooner than the curve says.
-- It stops at 60°, and only heels her outward from upright. Water that an earlier roll has already thrown over a wall counts where it is now.
+- It stops at 60°, and only heels her outward from upright. So water that's penned at a list can hold her a little off her given rest. Water that an earlier roll has already thrown over a wall counts where it is now.
 - It takes water at 4 t to a tile, unless its compartment is squeezed, and weighs it at the tile's middle.
 
 ## The code
