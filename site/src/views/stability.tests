@@ -1,5 +1,6 @@
 import test_tabs { BrowserTab, becomes_true, css, open_blank_tab, open_tab, wait }
 import ../lessons { Lesson }
+import ./toolbar { drag }
 
 with test_tabs
 
@@ -64,6 +65,33 @@ test "a tanker to starboard shows on each side's own figures" {
   wait(500ms)
   expect overall(tab) == ["2.05 m", "2.05 m", "0.00 m", "6.9° stbd"]
   expect sides(tab)[1..3] == ["Greatest lever 1.24 m at 25° 0.78 m at 25°", "Vanishes 41° 37°"]
+}
+
+test "a rest at which the sea comes in is marked as flooding, and one on her other side isn't" {
+  set_time_limit(16m)
+  tab = open_stability(:empty_ship)
+  for x in [F32(9.9), 6.6, 3.4] { drag(tab, :empty_ship, :tanker, (x, 8.0), (x, 8.0)) }
+  expect_rests(tab, "13.4° stbd", "22° 22°", dangers: 0)
+  drag(tab, :empty_ship, :cut, (15.0, 7.6), (11.7, 7.1))
+  expect_rests(tab, "Danger: 13.4° stbd (flooding)", "22° 10°", dangers: 1)
+  expect overall(tab)[0] == "1.73 m"
+  tab.click("Undo")
+  wait(500ms)
+  expect_rests(tab, "13.4° stbd", "22° 22°", dangers: 0)
+  drag(tab, :empty_ship, :cut, (-15.0, 7.6), (-11.7, 7.1))
+  expect_rests(tab, "13.4° stbd", "10° 22°", dangers: 0)
+}
+
+fn expect_rests(tab: BrowserTab, rests: Str, sea: Str, dangers: Int = 0) {
+  expect overall(tab)[3] == rests and sides(tab)[3] == "Sea comes in {sea}"
+  expect tab.count(css(".whole .peril")) == dangers and tab.count(css(".whole svg")) == dangers
+}
+
+test "a gap in the wet deck's bulwark is above both of her rests" {
+  set_time_limit(16m)
+  tab = open_stability(:wet_deck)
+  drag(tab, :wet_deck, :cut, (15.0, 7.6), (11.7, 7.1))
+  expect_rests(tab, "7.5° port, 7.6° stbd", "22° 11°")
 }
 
 // One of these waits falls while the wet deck's curve is being worked out.
