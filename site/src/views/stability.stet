@@ -43,14 +43,18 @@ view Figures(levers: Curve?) {
     <Entry term={:solid_gm}><dd>{solid_gm.map(meters) else unknown}</dd></Entry>
     <Entry term={:lost} class="whole"><dd>{lost.map(meters) else unknown}</dd></Entry>
     <Entry term={:rests} class="whole">
-      match levers.map(figures.rests) {
+      match levers.map(rest_texts) {
         none => <dd>{unknown}</dd>
         some([]) => <dd class="peril">"She can't stay up"</dd>
-        some(heels) => <dd>{heels.map(heel => to_a_side(heel, 1, "°")).join(", ")}</dd>
+        some(rests) => <dd>{rests.join(", ")}</dd>
       }
     </Entry>
   </dl>
   <Sides levers={levers}/>
+}
+
+fn rest_texts(levers: Curve) -> List<Text> {
+  figures.rests(levers).map(heel => to_a_side(heel, 1, "°"))
 }
 
 view Entry(term: Term, children: view(), ...div) {

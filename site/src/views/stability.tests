@@ -1,5 +1,6 @@
 import test_tabs { BrowserTab, becomes_true, css, open_blank_tab, open_tab, wait }
 import ../lessons { Lesson }
+import ../stability/curve { Station }
 import ./toolbar { drag }
 
 with test_tabs
@@ -93,6 +94,39 @@ test "a gap in the wet deck's bulwark is above both of her rests" {
   drag(tab, :wet_deck, :cut, (15.0, 7.6), (11.7, 7.1))
   expect_rests(tab, "7.5° port, 7.6° stbd", "22° 11°")
 }
+
+type Degrees = Int where -59 <= it <= 59
+type Hundredths = Int where -8 <= it <= 8
+type Margin = Int where -2 <= it <= 2
+
+// She rests within a rounding of a whole degree. The sea comes in about that far to each side, or
+// never. What's due is read from the panel's own words.
+test "a rest is flooding just if its heel, as shown, has reached the sea's for its side" (
+  degrees: Degrees,
+  hundredths: Hundredths,
+  to_port: Margin?,
+  to_starboard: Margin?,
+) {
+  levers = Curve {
+    stations: List.filled_by(121, k => Station {
+      lever: F64(k - 60 - degrees) - F64(hundredths) / 100.0,
+      solid_lever: 0.0,
+      has_sunken_opening: [(60 - k, to_port), (k - 60, to_starboard)].any(
+        ((heel, margin)) => margin is some(extra) and heel >= max(degrees.abs() + extra, 0)
+      ),
+    }),
+  }
+
+  [rest] = rest_texts(levers) else panic("a straight line has one rest")
+  is_due = [(Side.port, "stbd"), (Side.starboard, "port")].any(((side, other)) => {
+    sea = degrees_in(sea_text(levers, side)) else return false
+    not rest.contains(other) and degrees_in(rest) is some(heel) and heel >= sea
+  })
+
+  expect rest.ends_with(" (flooding)") == is_due
+}
+
+fn degrees_in(text: Str) -> F64? { text.cut_text("°").0.to_float() }
 
 // One of these waits falls while the wet deck's curve is being worked out.
 test "another lesson's figures never show, whenever the lesson is turned" {
