@@ -42,7 +42,7 @@ The **Undo** button, Ctrl+Z and Cmd+Z take back the latest stroke of Wall, Baffl
 
 **The figures** have their lengths to 0.01 m.
 - **GM** is the curve's slope, per radian, from 2° to port to 2° to starboard. **Solid GM** is the other line's, and the difference between the two as they're shown is **Lost to free water**. A negative GM is marked as a danger.
-- **Rests at** gives each heel where the curve rises through zero, to 0.1°. If there's none, she can't stay up.
+- **Rests at** gives each heel where the curve rises through zero, to 0.1°. If there's none, she can't stay up. A rest is followed by "(flooding)", and marked as a danger, if its heel as shown is at or beyond where the sea comes in on its side. For 0.0°, either side counts. What lies behind the opening doesn't matter.
 - For each side, in whole degrees: the **greatest lever** that rights her, and its heel; where the lever **vanishes**, beyond which it never rights her, or "over 60°"; and where the **sea comes in**. Each is "none" if there's none. The first two go by the levers from 1° outward.
 
 They follow any change within 2 s, paused or not, and never show another lesson's ship. While she's capsized there's no curve. Looking changes nothing about the voyage or the ledger.

@@ -66,20 +66,23 @@ aside section { display: grid; gap: 0.45rem; padding-top: 0.7rem; border-top: 1p
 .plot figcaption { display: flex; justify-content: space-between; font-size: inherit; }
 .plot strong { margin-left: 0.4rem; font-size: 1.15rem; }
 
-.stability { position: relative; display: grid; gap: 0.3rem; font-size: var(--small); line-height: 1.35; }
+/* If her rests take more than a line, the chart gives up the room. */
+.stability { --chart: clamp(10rem, 100dvh - 29rem, 18rem); position: relative; display: flex; flex-direction: column; gap: 0.3rem; max-height: calc(var(--chart) + 12rem); font-size: var(--small); line-height: 1.35; }
 .stability [data-tip] { cursor: help; text-decoration: underline dotted #5b6f8c; text-underline-offset: 0.2em; }
 .stability dl { gap: 0 0.9rem; font-size: inherit; }
 .stability dt { line-height: inherit; }
 .stability dl .whole { grid-column: 1 / -1; gap: 0.9rem; }
 .stability .whole dd { text-align: right; white-space: normal; }
+.stability .whole dd > span { white-space: nowrap; }
 .stability .peril { padding: 0 0.3rem; border-radius: 0.3rem; background: #c62828; color: #fff; font-weight: 600; }
 .stability .peril svg { display: inline; width: 1em; height: 1em; margin-right: 0.25em; vertical-align: -0.12em; }
 .stability .sides, .stability .sides * { border: 0; border-radius: 0; background: none; box-shadow: none; font: inherit; }
 .stability .sides :is(th, td) { width: 33%; height: auto; padding: 0; white-space: nowrap; text-align: right; }
 .stability .sides :is(th, td):first-child { text-align: left; }
 .stability .sides :is(th, td:first-child) { color: var(--faint); }
-.levers { display: grid; grid-template-columns: minmax(0, 1fr); margin: 0; }
-.chart { height: clamp(10rem, 100dvh - 29rem, 18rem); margin: 1rem 0.6rem 1.6rem 2.8rem; cursor: crosshair; touch-action: pan-y; user-select: none; }
+.stability > * { flex: none; }
+.stability .levers { flex: initial; display: flex; flex-direction: column; min-height: 0; margin: 0; }
+.chart { height: var(--chart); min-height: 0; margin: 1rem 0.6rem 1.6rem 2.8rem; cursor: crosshair; touch-action: pan-y; user-select: none; }
 .chart:focus-visible { outline-offset: -1px; }
 .chart > svg { display: block; width: 100%; height: 100%; overflow: visible; }
 .chart text { fill: var(--faint); }
@@ -118,5 +121,5 @@ aside dd { margin: 0; }
 @media (max-width: 760px) and (orientation: portrait) {
   main { grid-template: min(72dvh, 145vw) minmax(0, 1fr) / minmax(0, 1fr); }
   .showing-roll { flex: none; height: 16rem; }
-  .chart { height: 9rem; }
+  .stability { --chart: 9rem; }
 }

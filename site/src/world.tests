@@ -92,6 +92,14 @@ pub fn drag(edit world: World, tool: Tool, from: (F32, F32), to: (F32, F32)) {
   }
 }
 
+// Holds the hose until that many tonnes are aboard.
+pub fn pour_until(edit world: World, weather: Weather, at: (F32, F32), tonnes: Int) {
+  settings = Settings { weather, tool: :pour }
+  world.obey(:press(seen_at(world, at)), settings)
+  while world.ferry.hold.drops.size < tonnes { world.step(settings) }
+  world.obey(:release, settings)
+}
+
 // Returns the tonnes that it took.
 fn hold_pump(edit world: World, weather: Weather, at: (F32, F32), seconds: Int) -> Int {
   (settings, before) = (Settings { weather, tool: :pump }, world.readings().ledger.pumped)
@@ -221,9 +229,7 @@ test "a tank that's drawn in a flooded hold is sealed, and leaves her upright" {
   var world = World(:empty_ship)
   settings = Settings { weather: without_swell(:empty_ship), tool: :pour }
   for side in [F32(-7.1), 7.1] { drag(edit world, :wall, (side, 0.9), (side, 6.9)) }
-  world.obey(:press(seen_at(world, (0.1, 6.0))), settings)
-  while world.readings().water_tonnes < 2400 { world.step(settings) }
-  world.obey(:release, settings)
+  pour_until(edit world, settings.weather, (0.1, 6.0), 2400)
   sail_for(edit world, settings, 60)
 
   draw_gently(edit world, :tank, (-5.1, 1.4), (5.1, 2.6))

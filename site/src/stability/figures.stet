@@ -65,3 +65,11 @@ pub fn sea_comes_in(curve: Curve, side: Side) -> Int? {
 
   none
 }
+
+// Whether a heel to starboard has reached the one where the sea comes in. Upright, that may be on
+// either side.
+pub fn is_flooding(curve: Curve, heel: F64) -> Bool {
+  Side.all.any(
+    side => sea_comes_in(curve, side) is some(degrees) and heel * F64(side.sign) >= F64(degrees)
+  )
+}

@@ -1,5 +1,6 @@
-import test_tabs { BrowserTab, css, open_blank_tab, wait }
+import test_tabs { BrowserTab, becomes_true, css, open_blank_tab, wait }
 import ../lessons { Lesson }
+import ./stability { move_hand, overall }
 
 with test_tabs
 
@@ -44,6 +45,31 @@ test "at 980 by 620, the curve and its figures are seen without scrolling in eve
     // A scroll bar can push the text onto one more line.
     expect text.y + text.height < shown.y and shown.y + shown.height <= 620.0 - 21.0
   }
+}
+
+// The full tank's text is the longest.
+test "at 980 by 620, two flooding rests are seen without scrolling" {
+  set_time_limit(16m)
+  tab = open_paused(980, 620)
+  tab.click("Full tank")
+  tab.type("Swell height", "0")
+  move_hand(tab, ["shift+up"])
+  tab.key_down("space")
+  expect becomes_true(20s, () => tab.texts(css(".aboard strong"))[0].starts_with("1,3"))
+  tab.key_up("space")
+  for label in ["Pause", "Cut", "Stability"] { tab.click(label) }
+  move_hand(tab, ["shift+down"].list() + ["shift+left"; 12])
+  tab.key_down("space")
+  move_hand(tab, ["down"].list() + ["shift+right"; 24])
+  tab.key_up("space")
+  wait(1s)
+  expect overall(tab)[3].split(',').list().count(rest => rest.ends_with("(flooding)")) == 2
+
+  (shown, chart) = (tab.bounding_box(css(".stability")), tab.bounding_box(css(".chart")))
+  last = tab.bounding_box(css(".sides tbody tr:last-child"))
+  expect last.y + last.height <= shown.y + shown.height <= 620.0 - 21.0
+  expect tab.bounding_box(css(".chart > svg")) == chart and chart.height > 140.0
+  expect not tab.overflows_horizontally(css("aside"))
 }
 
 test "on a phone, a dangerous GM doesn't make the whole page scroll" {

@@ -33,9 +33,7 @@ view Figures(levers: Curve?) {
   <dl class="overall">
     <Entry term={:gm}>
       if gm is some(height) and height < 0.0 {
-        <dd class="peril">
-          <Icon name={icons.triangle_alert}/><span class="sr-only">"Danger: "</span>{meters(height)}
-        </dd>
+        <dd><Danger figure={meters(height)}/></dd>
       } else {
         <dd>{gm.map(meters) else unknown}</dd>
       }
@@ -43,18 +41,40 @@ view Figures(levers: Curve?) {
     <Entry term={:solid_gm}><dd>{solid_gm.map(meters) else unknown}</dd></Entry>
     <Entry term={:lost} class="whole"><dd>{lost.map(meters) else unknown}</dd></Entry>
     <Entry term={:rests} class="whole">
-      match levers.map(rest_texts) {
+      match levers.map(rests_of) {
         none => <dd>{unknown}</dd>
         some([]) => <dd class="peril">"She can't stay up"</dd>
-        some(rests) => <dd>{rests.join(", ")}</dd>
+        some(rests) => <dd><Rests rests={rests}/></dd>
       }
     </Entry>
   </dl>
   <Sides levers={levers}/>
 }
 
-fn rest_texts(levers: Curve) -> List<Text> {
-  figures.rests(levers).map(heel => to_a_side(heel, 1, "°"))
+data Rest { text: Text, is_flooding: Bool }
+
+// Each is judged by its heel as it's shown, so that it agrees with "Sea comes in".
+fn rests_of(levers: Curve) -> List<Rest> {
+  figures.rests(levers).map(heel => {
+    is_flooding = figures.is_flooding(levers, heel.round_to(1))
+    Rest {
+      text: to_a_side(heel, 1, "°") + (if is_flooding { " (flooding)" } else { "" }),
+      is_flooding,
+    }
+  })
+}
+
+view Rests(rests: [Rest]) {
+  for i, rest in rests key i {
+    if i > 0 { ", " }
+    if rest.is_flooding { <Danger figure={rest.text}/> } else { <span>{rest.text}</span> }
+  }
+}
+
+view Danger(figure: Str) {
+  <span class="peril">
+    <Icon name={icons.triangle_alert}/><span class="sr-only">"Danger: "</span>{figure}
+  </span>
 }
 
 view Entry(term: Term, children: view(), ...div) {

@@ -1,6 +1,8 @@
 import test_tabs { BrowserTab, becomes_true, css, open_blank_tab, open_tab, wait }
 import ../lessons { Lesson }
 import ../stability/curve { Station }
+import ../stability/loading { Loading }
+import ../world { World, pour_until, without_swell }
 import ./toolbar { drag }
 
 with test_tabs
@@ -95,6 +97,16 @@ test "a gap in the wet deck's bulwark is above both of her rests" {
   expect_rests(tab, "7.5° port, 7.6° stbd", "22° 11°")
 }
 
+test "of the fire drill's two rests with 1,000 t on deck, only the one by the gap is flooding" {
+  set_time_limit(120s)
+  var voyage = World(:fire_drill)
+  pour_until(edit voyage, without_swell(:fire_drill), (0.1, 9.0), 1000)
+  world.drag(edit voyage, :cut, (15.0, 7.6), (11.7, 7.1))
+  rests = rests_of(Curve.of(Loading.of(voyage.ferry)))
+  expect rests.map(rest => degrees_in(rest.text)?.round()) == [some(17.0), some(17.0)]
+  expect rests[0].text.ends_with("° port") and rests[1].text.ends_with("° stbd (flooding)")
+}
+
 type Degrees = Int where -59 <= it <= 59
 type Hundredths = Int where -8 <= it <= 8
 type Margin = Int where -2 <= it <= 2
@@ -117,13 +129,13 @@ test "a rest is flooding just if its heel, as shown, has reached the sea's for i
     }),
   }
 
-  [rest] = rest_texts(levers) else panic("a straight line has one rest")
+  [rest] = rests_of(levers) else panic("a straight line has one rest")
   is_due = [(Side.port, "stbd"), (Side.starboard, "port")].any(((side, other)) => {
     sea = degrees_in(sea_text(levers, side)) else return false
-    not rest.contains(other) and degrees_in(rest) is some(heel) and heel >= sea
+    not rest.text.contains(other) and degrees_in(rest.text) is some(heel) and heel >= sea
   })
 
-  expect rest.ends_with(" (flooding)") == is_due
+  expect rest.text.ends_with(" (flooding)") == is_due and rest.is_flooding == is_due
 }
 
 fn degrees_in(text: Str) -> F64? { text.cut_text("°").0.to_float() }

@@ -6,7 +6,7 @@ pub table Term | label: Str           | meaning: Str {
   gm           | "GM"                 | "How stiffly she resists a small heel: the curve's slope at upright. Below zero, she can't stay upright."
   solid_gm     | "Solid GM"           | "The GM that she'd have if her water stayed where it settles when she's upright."
   lost         | "Lost to free water" | "The GM that her water costs her by running to the low side."
-  rests        | "Rests at"           | "The heels at which she'd lie still in a calm, where the curve rises through zero."
+  rests        | "Rests at"           | "The heels at which she'd lie still in a calm, where the curve rises through zero. At one that's flooding, an opening is under the sea, so she may not stay there."
   greatest     | "Greatest lever"     | "The most that she can do to right herself from that side, and the heel where she does it."
   vanishes     | "Vanishes"           | "Beyond this heel nothing rights her, and she goes over."
   sea          | "Sea comes in"       | "The first heel at which a calm sea reaches an opening. The curve is dashed from there, since it counts her openings as shut."
