@@ -337,6 +337,46 @@ test "a wall or a tank can begin in the sea" {
   expect tank.size == 37 and tank == built_in_empty_ship(:tank, (8.1, 5.1), (15.0, 3.1))
 }
 
+// ## Shallow tanks
+
+// The empty ship, once she has settled in a calm, with a tank whose floor is 2.1 m up.
+fn with_shallow_tank(half_width: F32, top: F32) -> World {
+  var world = World(:empty_ship)
+  sail_for(edit world, Settings { weather: without_swell(:empty_ship) }, 30)
+  drag(edit world, :tank, (-half_width, 2.1), (half_width, top))
+  world
+}
+
+// Returns the tonnes aboard, which all have to have been poured.
+fn hold_hose(edit world: World, at: (F32, F32), seconds: Int) -> Int {
+  settings = Settings { weather: world.swell.weather, tool: :pour }
+  world.obey(:press(seen_at(world, at)), settings)
+  sail_for(edit world, settings, seconds)
+  world.obey(:release, settings)
+  expect world.readings().ledger == Ledger { poured: world.readings().water_tonnes }
+  world.readings().water_tonnes
+}
+
+test "a tank that's one tile deep fills in 30 s, from its middle or its end" {
+  set_time_limit(120s)
+  var world = with_shallow_tank(11.1, 2.6)
+  expect 335 <= hold_hose(edit world, (each(F32(0.1), 10.6), 2.35), 30) <= 369
+  expect world.ferry.hold.drops.all(drop => drop.at.tile().row == 9)
+  expect tonnes_in(world, 6, 93) == world.readings().water_tonnes
+}
+
+test "a tank that's two tiles deep takes its 704 t" {
+  set_time_limit(120s)
+  var world = with_shallow_tank(11.1, 2.9)
+  expect 690 <= hold_hose(edit world, (0.1, 2.6), 30) <= 718
+}
+
+test "a short tank that's one tile deep fills, and then takes no more" {
+  set_time_limit(120s)
+  var world = with_shallow_tank(4.1, 2.6)
+  for _ in 0..2 { expect 122 <= hold_hose(edit world, (0.1, 2.35), 30) <= 134 }
+}
+
 // ## The full tank's advice
 
 test "the gap that the full tank's text advises has her roll more than her twin" {
