@@ -1,3 +1,4 @@
+import random
 import ./grid { Column, Tile }
 import ./sketch
 
@@ -375,6 +376,28 @@ test "a short tank that's one tile deep fills, and then takes no more" {
   set_time_limit(120s)
   var world = with_shallow_tank(4.1, 2.6)
   for _ in 0..2 { expect 122 <= hold_hose(edit world, (0.1, 2.35), 30) <= 134 }
+}
+
+// It's anywhere in the hold that's clear of the bilges, and from one tile long to her whole beam.
+test "any tank that's one tile deep fills to within 5% in 30 s, wherever the hose is held" (
+  seed: u32,
+  is_calm: Bool,
+) {
+  set_time_limit(4m)
+  var world = World(:empty_ship), chance = random.new(seed)
+  if is_calm { world.swell.weather.height = 0.0 }
+  length = [1 + chance.below(8), 1 + chance.below(94), 94][chance.below(3)]
+  (left, row) = (3 + chance.below(95 - length), 7 + chance.below(20))
+  world.ferry.build(
+    sketch.box(
+      Tile { column: left - 1, row: row - 1 },
+      Tile { column: left + length, row: row + 1 },
+    )
+  )
+
+  column = left + [0, chance.below(length), length - 1][chance.below(3)]
+  at = hull.point_of(Tile { column, row }.middle()).to_f32()
+  expect (hold_hose(edit world, (at.x, at.y), 30) - 4 * length).abs() * 20 <= 4 * length
 }
 
 // ## The full tank's advice

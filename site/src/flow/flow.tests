@@ -47,6 +47,27 @@ test "a heap of water settles level, and takes up the room that it did" {
   expect hold.drops.all(drop => drop.stir.velocity.length() < 0.5)
 }
 
+type Depth = Int where 1 <= it <= 4
+type Offset = Int where 0 <= it <= 10
+
+test "a plug of water spreads over the whole floor, however low the lid" (
+  depth: Depth,
+  offset: Offset,
+) {
+  set_time_limit(120s)
+  var hold = tank()
+  for column in 40..60 { wall(edit hold, column, 4 + depth, 5 + depth) }
+  fill(edit hold, 40 + offset, 50 + offset, 4, 4 + depth)
+  middle = run(edit hold, upright, 25)[1499]
+  expect middle.x.abs() < 0.15
+
+  // Each meter of the floor has about its share.
+  for meter in 0..5 {
+    tonnes = hold.drops.count(drop => (drop.at.tile().column - 40) / 4 == meter)
+    expect (tonnes - 8 * depth).abs() <= 2 * depth
+  }
+}
+
 test "a sheet half a tile thick runs to the low side" {
   var hold = tank()
   fill(edit hold, 45, 55, 4, 5)
