@@ -253,7 +253,7 @@ fn Ferry.sprinkle(edit self) {
 // Pours one drop, unless the tile is solid or already full.
 pub fn Ferry.pour(edit self, tile: Tile, velocity: Point) {
   claim only_water_changed(old self, self)
-  claim if (old self).can_take_a_drop(tile) {
+  claim if (old self).can_take_a_drop(tile, :hose) {
     gained_a_drop(old @hold, @hold, tile, :hose)
   } else {
     identical(@hold, old @hold)
@@ -263,10 +263,17 @@ pub fn Ferry.pour(edit self, tile: Tile, velocity: Point) {
 }
 
 // How full a tile is comes from the solver, as of the last step.
-pub spec fn Ferry.can_take_a_drop(self, tile: Tile) -> Bool {
+fn Ferry.is_too_full(self, tile: Tile, source: Source) -> Bool {
+  match source {
+    :hose => @flow.stops_a_hose(tile)
+    :sea => @flow.is_brimming(tile)
+  }
+}
+
+pub spec fn Ferry.can_take_a_drop(self, tile: Tile, source: Source) -> Bool {
   @hold.layout.at(tile) == :open
     and @hold.drops.size < most_drops
-    and not (@flow.fill_at(tile) > 0.9)
+    and not @is_too_full(tile, source)
 }
 
 pub spec fn only_water_changed(before: Ferry, after: Ferry) -> Bool {
@@ -276,13 +283,13 @@ pub spec fn only_water_changed(before: Ferry, after: Ferry) -> Bool {
 
 fn Ferry.add_drop(edit self, tile: Tile, velocity: Point, source: Source) {
   claim only_water_changed(old self, self)
-  claim if (old self).can_take_a_drop(tile) {
+  claim if (old self).can_take_a_drop(tile, source) {
     gained_a_drop(old @hold, @hold, tile, source)
   } else {
     identical(@hold, old @hold)
   }
 
-  if @flow.fill_at(tile) > 0.9 { return }
+  if @is_too_full(tile, source) { return }
   at = Spot {
     x: tile.column * tile_steps + @chance.below(tile_steps),
     y: tile.row * tile_steps + @chance.below(tile_steps),

@@ -251,7 +251,7 @@ pub fn Hand.step(self, edit ferry: Ferry) {
 
   // Neither stands idle while it could work.
   claim if @is_using(:pour) and @at is some(at) and hull.spot_at(at) is some(spot) {
-    if before.can_take_a_drop(spot.tile()) { ferry.hold.ledger.poured > was.poured }
+    if before.can_take_a_drop(spot.tile(), :hose) { ferry.hold.ledger.poured > was.poured }
   }
 
   claim if @is_using(:pump) and not @is_outside() and @at is some(at) {

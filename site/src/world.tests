@@ -378,6 +378,16 @@ test "a short tank that's one tile deep fills, and then takes no more" {
   for _ in 0..2 { expect 122 <= hold_hose(edit world, (0.1, 2.35), 30) <= 134 }
 }
 
+test "the hose stops in a space that's one tile deep, if that's under water" {
+  set_time_limit(120s)
+  var world = World(:empty_ship)
+  for side in [F32(-7.1), 7.1] { drag(edit world, :wall, (side, 0.9), (side, 6.9)) }
+  drag(edit world, :wall, (-6.1, 1.35), (6.1, 1.35))
+  pour_until(edit world, without_swell(:empty_ship), (0.1, 6.0), 1500)
+  sail_for(edit world, Settings { weather: without_swell(:empty_ship) }, 30)
+  expect hold_hose(edit world, (0.1, 1.1), 10) == 1500
+}
+
 // It's anywhere in the hold that's clear of the bilges, and from one tile long to her whole beam.
 test "any tank that's one tile deep fills to within 5% in 30 s, wherever the hose is held" (
   seed: u32,

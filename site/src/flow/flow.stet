@@ -3,7 +3,7 @@
 // back. This only proposes moves. The Hold decides what really happens, so no slip here can lose
 // water.
 import vectors { vec2 }
-import ../grid { Spot, Tile, columns, steps_per_meter, tile_meters, tile_steps }
+import ../grid { Spot, Tile, columns, steps_per_meter, tile_count, tile_meters, tile_steps }
 import ../hold { Drop, Hold, Move, Stir }
 import ../hull { Point }
 import ../layout { Stride }
@@ -25,6 +25,12 @@ const drag = 0.2
 // Water that moved any faster would cross more than a tile in a step.
 const top_speed = 14.0
 
+// No more water will run into a tile that's fuller than this.
+const brimming = 0.9
+
+// Nor can any be forced into one that's fuller than this.
+const choked = 2.0
+
 // An opening in her side that's `depth` meters under the sea. `inward` is 1.0 on her port side, and
 // -1.0 on her starboard.
 pub data Leak { tile: Tile, inward: F64, depth: F64 }
@@ -41,7 +47,25 @@ pub type Flow {
 
 pub fn Flow.new() -> Flow { Flow {} }
 
-pub fn Flow.fill_at(self, tile: Tile) -> F64 { @fill[tile.index()] }
+pub fn Flow.is_brimming(self, tile: Tile) -> Bool { @fill[tile.index()] > brimming }
+
+// Whether a hose has to stop. A pipe can't be filled from above, so there it forces the water along
+// until the whole pipe is full.
+pub fn Flow.stops_a_hose(self, tile: Tile) -> Bool {
+  if not @is_pipe(tile.index()) { return @is_brimming(tile) }
+  var first = tile.index(), last = tile.index()
+  while @is_pipe(first - 1) { first -= 1 }
+  while @is_pipe(last + 1) { last += 1 }
+  room = @fill[first..last + 1].sum(fill => 1.0 - fill) * F64(drops_per_tile)
+  room.round() < 1.0 or @fill[tile.index()] > choked
+}
+
+// A pipe is a space that's one tile deep, between a floor and a lid.
+fn Flow.is_pipe(self, tile: Int) -> Bool {
+  columns <= tile < tile_count - columns
+    and @middles.is_usable[tile] == 1.0
+    and @middles.is_usable[tile - columns] + @middles.is_usable[tile + columns] == 0.0
+}
 
 // A move for each drop in the hold.
 pub fn Flow.propose(edit self, hold: Hold, felt: Felt, leaks: [Leak], seconds: F64) -> List<Move> {
@@ -52,6 +76,7 @@ pub fn Flow.propose(edit self, hold: Hold, felt: Felt, leaks: [Leak], seconds: F
 
   @gather(hold, velocities)
   for leak in leaks { @hold_back(leak, seconds) }
+  @slump(felt, seconds)
   pressure.solve(edit @pressure, @fill, @middles.is_usable, @across, @up)
   @across.push(@middles.is_usable, @pressure)
   @up.push(@middles.is_usable, @pressure)
@@ -79,9 +104,20 @@ fn Flow.gather(edit self, hold: Hold, velocities: [Point]) {
 
 // The sea presses on the water in a leak, which so can only run out from a greater height.
 fn Flow.hold_back(edit self, leak: Leak, seconds: F64) {
-  if @fill_at(leak.tile) < pressure.least_wet { return }
+  if @fill[leak.tile.index()] < pressure.least_wet { return }
   outer_face = leak.tile.index() + (if leak.inward > 0.0 { 0 } else { 1 })
   @across.press(outer_face, leak.inward * gravity * leak.depth * seconds / tile_meters)
+}
+
+// Pressure only feels the weight of water that can fall from one tile to the next, which that in a
+// pipe can't. So it's pressed to each side here, as shallow water is, by its depth.
+fn Flow.slump(edit self, felt: Felt, seconds: F64) {
+  for tile, fill in @fill {
+    if fill == 0.0 or not @is_pipe(tile) { continue }
+    head = felt.at_pivot.y.abs() * seconds * min(fill, 1.0).powi(2) / 2.0
+    @across.press(tile, -head)
+    @across.press(tile + 1, head)
+  }
 }
 
 fn Flow.move_for(self, i: Int, drop: Drop, pulled: Point, seconds: F64) -> Move {
