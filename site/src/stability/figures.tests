@@ -138,6 +138,19 @@ test "the roll tank costs her GM until its duct is closed" {
   expect_vanishing(curve_of(voyage), 37, 37)
 }
 
+test "a hole of one tile drains the wet deck alike, wherever it is over the same floor" {
+  var voyage = World(:wet_deck)
+  hole = each(F32(-4.4), -4.6, -4.9, -5.4)
+  drag(edit voyage, :wall, (-0.6, 7.1), (-0.6, 7.1))
+  drag(edit voyage, :cut, (hole, 6.9), (hole, 6.9))
+  holed = curve_of(voyage)
+  expect gm(holed).is_near(-0.15, 0.03)
+  expect rests(holed) is [port, starboard]
+    and port.is_near(-3.3, 0.2)
+    and starboard.is_near(0.9, 0.2)
+  expect greatest(holed, :port) is some(best) and best.lever.is_near(0.86, 0.03)
+}
+
 fn fire_drill_with(tonnes: Int) -> Curve {
   var ferry = Lesson.fire_drill.ferry()
   ferry.flood(3, 96, hull.deck_row + 1, tonnes)
