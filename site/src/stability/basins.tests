@@ -109,6 +109,26 @@ test "what spills from a shelf falls plumb, and so past a wall that it would lan
   expect spilled > 1.0 and gained.is_near(spilled, 0.01)
 }
 
+type Hole = Int where 10 <= it <= 89
+
+test "water that runs along the deck goes down a hole of one tile, at any place and heel" (
+  hole: Hole,
+  heel: Heel,
+) {
+  var layout = hull.bare_layout()
+  set(edit layout, [tile(hole, deck_row)], :open)
+  water = settled(layout, heaped(tile(if heel < 0 { 96 } else { 3 }, on_deck), 10), [heel])
+  expect tonnes_between(water, tile(2, on_deck), tile(97, 50)) == 0.0
+}
+
+// It comes off the deck to starboard of the hole, and runs down the hole's starboard side.
+test "upright, water falls past a gap in a wall, and past a wall's top" {
+  var layout = with_walls([sketch.line(tile(51, floor_row), tile(51, each(10, deck_row)))])
+  set(edit layout, [tile(50, deck_row), tile(51, 8)], :open)
+  water = settled(layout, heaped(tile(60, 40), 20), [0])
+  expect tonnes_between(water, tile(3, floor_row), tile(50, floor_row)) > 19.9
+}
+
 test "a squeezed tank is evenly full at any heel" {
   layout = with_walls([sketch.box(tile(44, 10), tile(47, 13))])
   water = settled(layout, heaped(tile(45, 11), 20), [each(0, 1, -33, 60)])
@@ -195,4 +215,35 @@ test "in any ship, each body of water comes to one level, and then stays as it i
   expect_at_rest(water, layout, Tilt(heel))
   again = settled(layout, water, [heel])
   for index, kilos in water.kilos { expect (again.kilos[index] - kilos).abs() <= 10 }
+}
+
+// Follows one drop from the middle of a tile to the corner where it stops. It falls plumb, and
+// slides along whatever it meets. `to_side` and `to_floor` are what's left of its tile each way.
+fn first_stop(layout: Layout, start: Tile, heel: Int) -> Tile {
+  slope = F64(heel.abs()).to_radians().tan()
+  var at = start, to_side = 0.5, to_floor = 0.5
+  loop {
+    (below, beside) = (tile(at.column, at.row - 1), tile(at.column + heel.sign(), at.row))
+    (can_fall, can_run) = (layout.at(below) == :open, layout.at(beside) == :open)
+    meets_side = to_side < to_floor * slope - 1e-9
+    (at, to_side, to_floor) = match (meets_side, can_run, can_fall) {
+      (true, true, _) => (beside, 1.0, to_floor - to_side / slope)
+      (false, _, true) => (below, to_side - to_floor * slope, 1.0)
+      (true, false, true) => (below, 0.0, 1.0)
+      (false, true, false) => (beside, 1.0, 0.0)
+      (_, false, false) => return at
+    }
+  }
+}
+
+// Upright, a corner may hold nothing, so she's heeled.
+test "in any ship, water wets the corner that a drop would run to from there" (seed: u32) {
+  set_time_limit(4m)
+  var chance = random.new(seed)
+  layout = cluttered(seed).layout
+  for _ in 0..10 {
+    (start, heel) = (anywhere(edit chance), (1 + chance.below(60)) * (chance.below(2) * 2 - 1))
+    if layout.at(start) != :open { continue }
+    expect settled(layout, heaped(start, 1), [heel]).at(first_stop(layout, start, heel)) > 0
+  }
 }
