@@ -32,7 +32,7 @@ The **Undo** button, Ctrl+Z and Cmd+Z take back the latest stroke of Wall, Baffl
 **The curve** gives her lever at each whole degree from 60° to port to 60° to starboard, in a calm, afloat at her present weight. A lever that turns her to port is positive. It uses her walls, wagons and water as they are now.
 - Wagons stay where they stand, lashed or not.
 - She's set upright, and each drop runs downhill from where it is. She's then heeled from there to each side, a degree at a time, and the water settles at each.
-- Water finds one level through any gap or duct that's under its surface. It stays behind a wall, even one that's open at the top, until it rises over it. What has gone over stays over, unless it can run back. It falls plumb, and where it could run either way while she's upright, it goes to starboard.
+- Water finds one level through any gap or duct that's under its surface. It stays behind a wall, even one that's open at the top, until it rises over it. What has gone over stays over, unless it can run back. It falls plumb, and runs along a floor or a wall that it meets as far as the first gap, however narrow. Where it could run either way while she's upright, it goes to starboard.
 - A squeezed compartment is simply full, with all of its tonnes.
 - Nothing comes in or goes out: her openings count as shut. On each side, the curve is dashed from the first heel at which the calm sea would reach the sill of an opening, which is any open tile in her sides.
 

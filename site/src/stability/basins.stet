@@ -5,8 +5,8 @@
 // hollow, fills that basin, and spills over the rim. It only rises past the rim once both sides are
 // full. Air is never trapped, so a duct's two ends are one basin, and nothing is siphoned.
 import ../flow/flow { drops_per_tile }
-import ../grid { Tile, columns, tile_count }
-import ./tilt { Tilt }
+import ../grid { Tile, tile_count }
+import ./tilt { Stream, Tilt }
 import ./water { Compartment, Water, kilos_per_tonne }
 
 const kilos_per_tile = F64(drops_per_tile * kilos_per_tonne)
@@ -25,14 +25,16 @@ data Basin {
   has_spilled: Bool = false,
 }
 
-// A tile, the basin that the rising level was in as it got there, and the hollow that it drains to.
+// A tile, the basin that the rising level was in as it got there, and the hollow that water drains
+// to once it has met the tile's floor or its wall. Water never lands in a tile that has neither.
 data Place { tile: Tile, height: Int, basin: Size, hollow: Size }
 
 // The places are in order of height, and each basin comes after those that lie under it. `tops`
-// leads from a basin toward the topmost so far.
+// leads from a basin toward the topmost so far. `reached` has the place for each tile's index.
 type Basins {
   tilt: Tilt,
   places: List<Place> = [],
+  reached: List<Place?> = List.filled(tile_count, none),
   basins: List<Basin> = [],
   tops: List<Size> = [],
 }
@@ -41,8 +43,9 @@ type Basins {
 pub fn settle(water: Water, compartments: [Compartment], heel: Int) -> List<Size> {
   var basins = Basins(compartments.flat_map(compartment => compartment.tiles), Tilt(heel))
   for index in 0..basins.places.size {
-    place = basins.places[index]
-    basins.pour(place.hollow, water.at(place.tile))
+    tile = basins.places[index].tile
+    if water.at(tile) == 0 { continue }
+    basins.pour(basins.hollow_under(basins.tilt.from_middle(tile)), water.at(tile))
   }
 
   var kilos = List.filled(tile_count, Size(0))
@@ -54,27 +57,28 @@ pub fn settle(water: Water, compartments: [Compartment], heel: Int) -> List<Size
 
 fn Basins.new(take tiles: List<Tile>, tilt: Tilt) -> Basins {
   tiles.sort_by(tile => tilt.height(tile))
-  var found = Basins { tilt }, reached: List<Place?> = List.filled(tile_count, none)
+  var found = Basins { tilt }
   for tile in tiles {
-    // Only these two neighbors are lower, and they both share its lowest corner.
-    (below, beside) = (reached[tile.index() - columns], reached[tile.index() + tilt.low_side])
-    place = found.rise_to(tile, below, beside)
+    place = found.rise_to(tile)
     found.basins[place.basin].tiles += 1
     found.places.push(place)
-    reached[tile.index()] = place
+    found.reached[tile.index()] = place
   }
 
   found
 }
 
-fn Basins.rise_to(edit self, tile: Tile, below: Place?, beside: Place?) -> Place {
+fn Basins.rise_to(edit self, tile: Tile) -> Place {
   height = @tilt.height(tile)
-  (basin, hollow) = match (below, beside) {
-    (some(floor), some(side)) => (
-      @join(floor, side, height),
-      if @tilt.falls_sideways(tile) { side.hollow } else { floor.hollow },
-    )
-    (some(lower), none) | (none, some(lower)) => (@top(lower.basin), lower.hollow)
+
+  // Only two neighbors are lower, and they both share its lowest corner. Water that has met a floor
+  // or a wall runs along it to there, and goes on plumb.
+  corner = Stream { index: tile.index(), offset: 0 }
+  (down, across) = (@tilt.down(corner), @tilt.across(corner))
+  (basin, hollow) = match (@reached[down.index], @reached[across.index]) {
+    (some(below), some(beside)) => (@join(below, beside, height), below.hollow)
+    (some(below), none) => (@top(below.basin), @hollow_under(down))
+    (none, some(beside)) => (@top(beside.basin), @hollow_under(across))
     (none, none) => {
       begun = @begin(Basin {})
       (begun, begun)
@@ -82,6 +86,13 @@ fn Basins.rise_to(edit self, tile: Tile, below: Place?, beside: Place?) -> Place
   }
 
   Place { tile, height, basin, hollow }
+}
+
+// The hollow that water drains to, after it has fallen as far as it can.
+fn Basins.hollow_under(self, stream: Stream) -> Size {
+  var at = stream.index, next = @tilt.fall(stream)
+  while @reached[next.index] is not none { (at, next) = (next.index, @tilt.fall(next)) }
+  @reached[at]?.hollow else panic("water falls from a tile that has been reached")
 }
 
 fn Basins.begin(edit self, basin: Basin) -> Size {

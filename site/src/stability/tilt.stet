@@ -6,16 +6,19 @@ import ../grid { Tile, columns }
 const tile_height = 1_048_576.0
 
 // `low_side` is 1 for starboard, and -1 for port. The rises are from a tile to the next above it,
-// and to the next toward her high side.
-pub type Tilt { pub readonly low_side: Int, row_rise: Int, column_rise: Int }
+// and to the next toward her high side. `drift` is how far the next above is to the low side.
+pub type Tilt { pub readonly low_side: Int, row_rise: Int, column_rise: Int, drift: Int }
 
 // Upright, she's taken to lean a millionth to starboard, so that there's always a way downhill.
+// Water still falls straight down.
 pub fn Tilt.new(heel: Int) -> Tilt {
   angle = F64(heel.abs()).to_radians()
+  drift = (angle.sin() * tile_height).round().to_int_clamped()
   Tilt {
     low_side: if heel < 0 { -1 } else { 1 },
     row_rise: (angle.cos() * tile_height).round().to_int_clamped(),
-    column_rise: max((angle.sin() * tile_height).round().to_int_clamped(), 1),
+    column_rise: max(drift, 1),
+    drift,
   }
 }
 
@@ -44,9 +47,27 @@ pub fn Tilt.wet_part(self, depth: Int) -> F64 {
   (wet - short / 2.0) / long
 }
 
-// Whether water that's falling freely leaves a tile by its side, and not by its floor. It keeps to
-// a strip that hangs plumb, and that's just so wide that one of those two ways is in it.
-pub fn Tilt.falls_sideways(self, tile: Tile) -> Bool {
-  across = tile.row * @column_rise - @columns_uphill(tile) * @row_rise
-  across.floor_mod(@span()) < @column_rise
+// ## Falling
+
+// A plumb line through the tile at an index. It passes `offset` to the low side of the tile's lowest
+// corner, in the units of height.
+pub data Stream { index: Int, offset: Int }
+
+pub fn Tilt.from_middle(self, tile: Tile) -> Stream {
+  Stream { index: tile.index(), offset: (@drift - @row_rise) / 2 }
+}
+
+// The same line, in the tile below.
+pub fn Tilt.down(self, stream: Stream) -> Stream {
+  Stream { index: stream.index - columns, offset: stream.offset + @drift }
+}
+
+// The same line, in the next tile to the low side.
+pub fn Tilt.across(self, stream: Stream) -> Stream {
+  Stream { index: stream.index + @low_side, offset: stream.offset - @row_rise }
+}
+
+// The same line, in the tile that it goes through next.
+pub fn Tilt.fall(self, stream: Stream) -> Stream {
+  if stream.offset > 0 { @across(stream) } else { @down(stream) }
 }

@@ -11,13 +11,13 @@ test "a tile's wet part is the share of its points that are under the surface" (
   expect Tilt(heel).wet_part((level * tile_height).to_int_clamped()).is_near(F64(wet) / 1e4, 0.011)
 }
 
-test "water falls within a tile or two of plumb" (heel: Heel) {
-  tilt = Tilt(heel)
-  var tile = Tile { column: 50, row: 40 }
-  while tile.row > 20 {
-    if tilt.falls_sideways(tile) { tile.column += tilt.low_side } else { tile.row -= 1 }
+test "water falls through just the tiles that a plumb line does" (heel: Heel) {
+  (tilt, angle) = (Tilt(heel), F64(heel).to_radians())
+  var stream = tilt.from_middle(Tile { column: 50, row: 40 })
+  for _ in 0..40 {
+    stream = tilt.fall(stream)
+    tile = Tile.from_index(stream.index)
+    aside = F64(tile.column - 50) * angle.cos() - F64(40 - tile.row) * angle.sin()
+    expect aside.abs() <= (angle.cos() + angle.sin().abs()) / 2.0 + 1e-4
   }
-
-  angle = F64(heel).to_radians()
-  expect (F64(tile.column - 50) * angle.cos() - 20.0 * angle.sin()).abs() < 1.4
 }
