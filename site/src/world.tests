@@ -57,6 +57,20 @@ test "in the worst sea she may capsize, but nothing runs away" (lesson: Lesson) 
   expect world.ferry.hold.drops.all(drop => drop.stir.velocity.is_finite())
 }
 
+test "both loops are inside the plot in a quick swell, even if she capsizes" {
+  set_time_limit(120s)
+  (height, period, widest) = each((1.25, 6.0, some(7.4)), (3.75, 8.0, some(23.5)), (4.0, 6.0, none))
+  var world = World(:empty_ship)
+  sail_for(edit world, Settings { weather: Weather { height, period } }, 120)
+  expect (if world.trace.has_gone_over() { none } else { some(world.trace.widest().round_to(1)) })
+    == widest
+  range = trace.range_for([world.trace, world.twin_trace])
+  for sample in world.trace.samples + world.twin_trace.samples {
+    (x, y) = sample.place(range)
+    expect x.abs() <= 100.0 and y.abs() <= 100.0
+  }
+}
+
 // One of them is set rolling at up to 128° a second, from up to 64°, and between any two samples.
 // So she may go over slowly or quickly, or be thrown back from the brink.
 test "a trace has gone over just if its ship has" (is_twin: Bool, heel: i8, rate: i8, steps: u8) {
