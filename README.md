@@ -13,7 +13,7 @@ A ferry in cross-section rides a swell, in the browser, drawn by WebGPU. Loose w
 - **Undo** your strokes, one at a time, by the [rules below](#undo).
 - Load **cars, lorries and tankers**, drag them along the deck, and take off their lashings. A dragged wagon centers itself on the hand, wherever it was gripped. It isn't lifted past anything: it stays where it is if a wall or another wagon is anywhere between it and the hand.
 - Set the **swell's** height and period, turn on the sprinklers, or have the camera ride along with her.
-- Watch the **looping trace** of her roll. The violet loop is the same ship with her water frozen amidships, and so is **If frozen**. That moves all of her water, even ballast in a full tank to one side.
+- Watch the **looping trace** of her roll. The violet loop is the same ship with her water frozen amidships, and so is **If frozen**. That moves all of her water, even ballast in a full tank to one side. Both loops are always shown whole, on one scale, which grows for a quick roll as it does for a wide one. Its label is the heel at the outer ring.
 - Switch the plot from **Roll** to **Stability**, for her GM and her curve of righting levers. It stays as chosen from lesson to lesson.
 - Try seven **lessons**, from a wet deck to a fire drill. Each has its own ship, which waits as you left it until you start it over or reload the page. Nothing is saved, and *Start over* neither asks nor can be undone. If she capsizes, salvage keeps your walls for another try.
 

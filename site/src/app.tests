@@ -568,6 +568,23 @@ fn farthest_right(tab: BrowserTab, loop_class: Str) -> F64 {
   points.words().list().filter_map(point => point.cut(',').0.to_float()).max() else 0.0
 }
 
+test "in a quick swell both loops are drawn whole, and the label gives their scale" {
+  set_time_limit(16m)
+  tab = test_tabs.open_tab("/")
+  tab.set_frame_rate(30)
+  tab.click("Empty ship")
+  tab.type("Swell height", "1.25")
+  tab.type("Period", "6")
+  wait(120s)
+  expect tab.texts(css(".plot strong")) == ["7.4°", "7.4°"] and tab.texts(css(".range")) == ["15°"]
+  for loop_class in [".ship", ".twin"] {
+    points = tab.attribute(css("{loop_class} polyline.old"), "points") else ""
+    numbers = points.replace(",", " ").words().list().filter_map(number => number.to_float())
+    expect numbers.size == 560 and numbers.all(number => number.abs() <= 100.0)
+    expect (numbers.chunks(2).map(point => point[0].abs()).max() else 0.0).is_near(7.4 / 0.15, 0.5)
+  }
+}
+
 test "a phone has room for every tool" {
   tab = open_blank_tab()
   tab.resize(360, 740)

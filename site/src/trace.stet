@@ -24,16 +24,25 @@ pub fn Trace.widest(self) -> F64 { @samples.map(sample => sample.heel.abs()).max
 
 pub fn Trace.has_gone_over(self) -> Bool { @widest() > capsized_heel }
 
+// A speed is plotted as the degrees that it would roll her in this time, which makes a usual roll
+// about round.
+const plotted_seconds = 1.3
+
 // The degrees from the middle of a plot to its edge, for it to hold these traces.
 pub fn range_for(traces: [Trace]) -> Int {
-  widest = traces.map(trace => trace.widest()).max() else 0.0
-  [8, 15, 24, 45, 90].first_where(range => widest <= F64(range)) else 180
+  reach = traces.map(trace => trace.reach()).max() else 0.0
+  [8, 15, 24, 45].first_where(range => reach <= F64(range))
+    else (90 * ((reach / 90.0).ceil().to_int() else panic("her roll is finite")))
 }
 
-// A plot runs from -100 to 100 each way, with y down. The speed is scaled to make a usual roll
-// about round.
+// How far it goes from the middle of a plot, across or up or down, in degrees.
+fn Trace.reach(self) -> F64 {
+  @samples.map(sample => max(sample.heel.abs(), sample.rate.abs() * plotted_seconds)).max() else 0.0
+}
+
+// A plot runs from -100 to 100 each way, with y down.
 pub fn Sample.place(self, range: Int) -> (F64, F64) {
-  (@heel * 100.0 / F64(range), @rate * -130.0 / F64(range))
+  (@heel * 100.0 / F64(range), @rate * plotted_seconds * -100.0 / F64(range))
 }
 
 // The samples as the points of an SVG polyline.
