@@ -1,6 +1,8 @@
+import random
 import test_tabs { BrowserTab, css, wait }
 import ./stability { move_hand, open_stability }
 import ./toolbar { point_aboard }
+import ./wording
 
 with test_tabs
 
@@ -23,4 +25,68 @@ test "once the mouse has moved the hand, Space waits for an arrow key to bring i
   expect cargo(tab) == unladen
   move_hand(tab, ["right", "space"])
   expect cargo(tab) == ["320 t", "0.21 m stbd"]
+}
+
+// All that can move the hand, or take it out of the picture.
+type Act =
+  | arrow
+  | hover
+  | click
+  | arrow_while_pressing
+  | mouse_off
+  | escape
+  | tab_away
+  | turn
+  | start_over
+
+// The pointer presses in the hold, where nothing can be loaded.
+fn perform(tab: BrowserTab, act: Act, arrow: Str) {
+  if act is :hover | :click | :arrow_while_pressing | :mouse_off {
+    point_aboard(tab, :empty_ship, (-8.0, 3.0))
+    point_aboard(tab, :empty_ship, (-7.0, 3.0))
+  }
+
+  match act {
+    :arrow => tab.press(arrow)
+    :hover => {}
+    :click | :arrow_while_pressing => {
+      tab.pointer_down()
+      if act == :arrow_while_pressing { tab.press(arrow) }
+      tab.pointer_up()
+    }
+    :mouse_off => tab.hover(css("aside h1"))
+    :escape => tab.press("escape")
+    :tab_away => tab.press("tab")
+    :turn => for title in ["Fire drill", "Empty ship"] { tab.click(title) }
+    :start_over => tab.click("Start over")
+  }
+
+  tab.focus(css("canvas"))
+}
+
+test "whatever came before, Space only presses where the keys are showing the hand" {
+  set_time_limit(16m)
+  tab = open_stability(:empty_ship)
+  for label in ["Roll", "Tankers"] { tab.click(label) }
+  tab.focus(css("canvas"))
+  var chance = random.new(1), meters = 0.125
+  drawn = List.filled_by(40, _ => Act.all[chance.below(Act.all.size)])
+  for act in Act.all.flat_map(other => [Act.arrow, other]) + drawn + [Act.arrow] {
+    way = if meters.abs() > 8.0 { -meters.sign() } else { F64(chance.below(2) * 2 - 1) }
+    perform(tab, act, if way > 0.0 { "shift+right" } else { "shift+left" })
+    tab.key_down("space")
+    if act == :arrow {
+      meters += way
+      expect cargo(tab) == ["320 t", wording.to_a_side(meters * 320.0 / 12_720.0, 2, " m")]
+
+      // The tanker is dragged off the deck again.
+      move_hand(tab, ["shift+down"; 2])
+      tab.key_up("space")
+      move_hand(tab, ["shift+up"; 2])
+    } else {
+      tab.key_up("space")
+    }
+
+    expect cargo(tab) == unladen
+  }
 }
