@@ -17,7 +17,9 @@ A ferry in cross-section rides a swell, in the browser, drawn by WebGPU. Loose w
 - Switch the plot from **Roll** to **Stability**, for her GM and her curve of righting levers. It stays as chosen from lesson to lesson.
 - Try seven **lessons**, from a wet deck to a fire drill. Each has its own ship, which waits as you left it until you start it over or reload the page. Nothing is saved, and *Start over* neither asks nor can be undone. If she capsizes, salvage keeps your walls for another try.
 
-The keys 1 to 9 choose a tool, and P pauses. With the focus on the picture, the arrow keys move the hand by a tile, or by a meter with Shift. Holding Space presses, and Escape lets go without building, cutting or unloading. Escape also drops a stroke that the pointer is drawing.
+The keys 1 to 9 choose a tool, and P pauses. With the focus on the picture, the arrow keys move the hand by a tile, or by a meter with Shift. Holding Space presses, and Escape lets go without building, cutting or unloading. Escape also drops a stroke that the pointer is drawing, if the picture has the focus.
+
+Space only presses where the hand is shown. Once the pointer has moved the hand, or it has gone from the picture, as it does on Escape or when the focus leaves, Space does nothing until an arrow key brings it back. That goes on from where the keys left it.
 
 ## Undo
 The **Undo** button, Ctrl+Z and Cmd+Z take back the latest stroke of Wall, Baffle, Tank or Cut, at once, paused or not. The tiles that it built are open again, and those that it cut are wall again.

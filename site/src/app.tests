@@ -312,7 +312,7 @@ test "every tool works by the keyboard" {
 test "the arrow keys move the hand by a quarter of a meter, or a whole one, as far as her side" {
   tab = open_for_keys()
   tab.click("Empty ship")
-  tab.focus(css("canvas"))
+  tab.press_in(css("canvas"), "up")
 
   // It starts 0.125 m to starboard, and 320 t in 12,720 moves G by a fortieth as much as itself.
   drag_by_keys(tab, :tanker, ["shift+right", "shift+right", "right"])
@@ -358,6 +358,7 @@ test "the keys can't drag or drop a wagon that a finger holds, nor a finger one 
   lift(tab, 1)
   expect figures(tab, ".balance")[0] == "400 t"
 
+  tab.press("down")
   tab.key_down("space")
   touch_aboard(tab, 1, 5.9, 8.0)
   slide_aboard(tab, 1, 5.9, 3.0)

@@ -4,7 +4,7 @@ import ./hand { Tool }
 import ./lessons { Lesson }
 import ./stability/curve { Curve }
 import ./swell { Weather }
-import ./world { Order, Readings, Settings }
+import ./world { Aim, Order, Readings, Settings }
 
 pub table Plot | label: Str {
   roll         | "Roll"
@@ -29,12 +29,16 @@ pub var survey = Survey.pending
 // Each order is for the lesson that was showing when it was given.
 var orders: List<(Lesson, Order)> = []
 
+// Where the orders so far have put the hand, if it's in the picture.
+pub var aim: Aim? = none
+
 // The settings as they were when each lesson was last left.
 var left_with = Map<Lesson, Settings>()
 
 pub fn give(order: Order) {
   // Water can't come or go while time stands still.
   if order is :press(_) and @settings.tool is :pour | :pump { @settings.is_paused = false }
+  @aim = order.aim_after(@aim)
   @orders.push((@lesson, order))
 }
 

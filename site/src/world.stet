@@ -44,6 +44,15 @@ pub type Order =
   | pump_dry
   | salvage
 
+// Where the student is pointing after it. The hand is only shown while there's such a place.
+pub fn Order.aim_after(self, before: Aim?) -> Aim? {
+  match self {
+    :press(aim) | :point(aim) => aim
+    :leave | :begin(_) => none
+    :release | :undo | :pump_dry | :salvage => before
+  }
+}
+
 // What the instruments show. `center` is G, in meters from the keel.
 pub data Readings {
   heel: F64 = 0.0,
@@ -126,6 +135,9 @@ pub fn World.obey(edit self, order: Order, settings: Settings) {
   }
 
   claim order is :salvage | :begin(_) or identical(@ferry.motion, before.motion)
+
+  // The page goes by this to tell where the hand is.
+  claim identical(@aim, order.aim_after(old @aim))
 
   // A tool is only in use from a press until it's let go.
   claim match order {
@@ -213,6 +225,7 @@ pub fn World.step(edit self, settings: Settings) {
   spec was = old @ferry.hold.ledger
   claim identical(@hand.grip, old @hand.grip)
     and (@hand.grip is none or identical(@hand, old @hand))
+  claim identical(@aim, old @aim)
   claim @ferry.has_sprinklers_on == settings.has_sprinklers_on
   claim if settings.is_paused {
     identical(@ferry.hold, before.hold)

@@ -38,8 +38,8 @@ pub view Canvas(on.ready: HTMLCanvasElement) {
   // Whether the latest press began a stroke, which Escape drops even if a pointer holds it.
   var began_stroke = false
 
-  // Where the keys have the hand. Until an arrow has shown it, Space does nothing.
-  var tile: Tile? = none
+  // Where the keys last had the hand.
+  var tile = first_tile
 
   fn press(source: Holder, aim: Aim) {
     if @holder is not none { return }
@@ -56,11 +56,13 @@ pub view Canvas(on.ready: HTMLCanvasElement) {
   fn steer(event: KeyEvent) {
     if event.ctrl or event.alt or event.meta { return }
     if heading_for(event.key) is some(heading) {
-      next = moved(@tile else first_tile, heading, if event.shift { 4 } else { 1 })
-      @tile = next
-      follow(:keys, :point(:aboard(next)))
+      if @holder is none | some(:keys) {
+        @tile = moved(@tile, heading, if event.shift { 4 } else { 1 })
+        controls.give(:point(:aboard(@tile)))
+      }
     } else if event.key == " " {
-      if not event.repeat and @tile is some(tile) { press(:keys, :aboard(tile)) }
+      // Space waits until an arrow has the hand in the picture.
+      if not event.repeat and controls.aim is some(:aboard(shown)) { press(:keys, :aboard(shown)) }
     } else if event.key == "Escape" {
       if @began_stroke { @holder = none }
       follow(:keys, :leave)

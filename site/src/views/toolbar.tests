@@ -78,9 +78,8 @@ test "Ctrl+Z does nothing while Space holds any tool" {
   set_time_limit(16m)
   tab = open_stability(:empty_ship)
   drag(tab, :empty_ship, :wall, (-15.0, 4.1), (15.0, 4.1))
-  move_hand(tab, ["up"])
   for tool in Tool.all {
-    tab.press(key_for(tool))
+    move_hand(tab, ["up", key_for(tool)])
     tab.key_down("space")
     for keys in ["ctrl+z", "escape"] { press(tab, keys) }
     tab.key_up("space")
