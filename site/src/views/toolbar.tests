@@ -90,6 +90,32 @@ test "Ctrl+Z does nothing while Space holds any tool" {
   expect tab.is_disabled("Undo")
 }
 
+test "a click on Undo does nothing while Space holds a wall, which is then built" {
+  set_time_limit(16m)
+  tab = open_stability(:full_tank)
+  drag(tab, :full_tank, :cut, (1.3, 1.1), (1.4, 1.6))
+  tab.click("Wall")
+  move_hand(tab, ["up"])
+  tab.key_down("space")
+  tab.press("shift+up")
+  tab.click("Undo")
+  tab.key_up("space")
+  wait(1s)
+  expect overall(tab)[0] == "1.84 m"
+
+  // The wall shows by keeping a car out, until it's taken back.
+  for wagons in ["400 t", "440 t"] {
+    drag(tab, :full_tank, :car, (0.1, 7.2), (0.1, 7.2))
+    expect tab.texts(css(".balance dd"))[0] == wagons
+    if wagons == "440 t" { drag(tab, :full_tank, :car, (0.1, 7.2), (0.1, 3.0)) }
+    expect overall(tab)[0] == "1.84 m"
+    tab.click("Undo")
+    wait(1s)
+  }
+
+  expect overall(tab)[0] == "2.04 m" and tab.is_disabled("Undo")
+}
+
 test "Escape drops a cut that the pointer holds, and it doesn't count as a stroke" {
   set_time_limit(16m)
   tab = open_stability(:wet_deck)
