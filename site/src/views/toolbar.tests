@@ -116,6 +116,64 @@ test "a click on Undo does nothing while Space holds a wall, which is then built
   expect overall(tab)[0] == "2.04 m" and tab.is_disabled("Undo")
 }
 
+type Way = ctrl_z | cmd_z | mouse | finger
+
+// The pointer goes by place, since the button may be disabled.
+fn ask_for_undo(tab: BrowserTab, way: Way) {
+  match way {
+    :ctrl_z => tab.press("ctrl+z")
+    :cmd_z => tab.press("meta+z")
+    :mouse => {
+      button = tab.bounding_box(css(".undo"))
+      tab.point_at(css("main"), button.x + 20.0, button.y + 20.0)
+      tab.pointer_down()
+      tab.pointer_up()
+    }
+    :finger => {
+      button = tab.bounding_box(css(".undo"))
+      tab.finger_down(css("main"), button.x + 20.0, button.y + 20.0)
+      tab.finger_up()
+    }
+  }
+
+  wait(100ms)
+}
+
+// Returns how many there were.
+fn take_all_back(tab: BrowserTab, way: Way) -> Int {
+  var strokes = 0
+  wait(100ms)
+  while not tab.is_disabled("Undo") {
+    ask_for_undo(tab, way)
+    strokes += 1
+    expect strokes <= 2
+  }
+
+  strokes
+}
+
+test "no way of asking for an Undo loses a stroke while Space holds one, even if it's the first" {
+  set_time_limit(16m)
+  tab = test_tabs.open_blank_tab()
+  tab.add_touch_screen()
+  tab.resize(980, 620)
+  tab.visit("/")
+  for label in ["Pause", "Empty ship", "Wall"] { tab.click(label) }
+  for way in Way.all {
+    for strokes in 1..=2 {
+      for stroke in 1..=strokes {
+        move_hand(tab, ["right"])
+        tab.key_down("space")
+        if stroke == strokes { ask_for_undo(tab, way) }
+        tab.key_up("space")
+        wait(100ms)
+      }
+
+      expect take_all_back(tab, way) == strokes
+    }
+  }
+}
+
 test "Escape drops a cut that the pointer holds, and it doesn't count as a stroke" {
   set_time_limit(16m)
   tab = open_stability(:wet_deck)
