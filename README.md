@@ -28,7 +28,7 @@ The **Undo** button, Ctrl+Z and Cmd+Z take back the latest stroke of Wall, Baffl
 - It isn't a rewind. The voyage goes on, and pouring, pumping, spilling and loading aren't undone. It never changes the ledger or the tonnes aboard, any tile but those that its stroke changed, or another lesson's ship.
 - A wall that comes back goes up as a drawn one does, since no wall may share a tile with water or a wagon. So water in the gap moves just aside, and **a tile stays open if a wagon now covers it, or its water has no clear spot within 0.5 m.** The stroke is used up all the same, and nothing says so. So the next Undo goes on to the one before, and what's left open has to be drawn again.
 - Each lesson keeps its own strokes while it waits. *Start over* forgets them, and salvage and *Pump dry* don't.
-- With no stroke to take back, the button is disabled. While a tool is held, Undo does nothing. The chosen tool and the pause stay as they are.
+- With no stroke to take back, the button is disabled. While a tool is held, Undo does nothing, by its keys or its button, and the tool stays held. The chosen tool and the pause stay as they are.
 
 ## Her stability
 **The curve** gives her lever at each whole degree from 60° to port to 60° to starboard, in a calm, afloat at her present weight. A lever that turns her to port is positive. It uses her walls, wagons and water as they are now.

@@ -32,6 +32,9 @@ var orders: List<(Lesson, Order)> = []
 // Where the orders so far have put the hand, if it's in the picture.
 pub var aim: Aim? = none
 
+// Whether a press has yet to be let go.
+pub var is_pressing = false
+
 // The settings as they were when each lesson was last left.
 var left_with = Map<Lesson, Settings>()
 
@@ -39,6 +42,7 @@ pub fn give(order: Order) {
   // Water can't come or go while time stands still.
   if order is :press(_) and @settings.tool is :pour | :pump { @settings.is_paused = false }
   @aim = order.aim_after(@aim)
+  if order is :press(_) | :release | :leave { @is_pressing = order is :press(_) }
   @orders.push((@lesson, order))
 }
 

@@ -31,11 +31,15 @@ pub view Toolbar() {
           <Icon name={icon_for(tool)}/>{tool.label}
         </button>
       }
+      // Taking the focus from the picture would drop a tool that Space holds. A disabled button
+      // only hears the first of these events, and some browsers only heed the second.
       <button
         class="undo"
         disabled={not controls.readings.has_strokes}
         data-tip="Take back the latest stroke"
         data-tip-keys="Ctrl+Z"
+        on.pointerdown={if controls.is_pressing { event.prevent_default() }}
+        on.mousedown={if controls.is_pressing { event.prevent_default() }}
         on.click={controls.give(:undo)}
       >
         <Icon name={icons.undo_2}/>"Undo"
