@@ -72,18 +72,18 @@ A part of her is *walled off* if it's solid all round, in any shape, even where 
 - **Wagons** stay between her sides, and never overlap each other or a wall. A new one is only refused if it doesn't fit, and a move only if something is in the way. None jumps a wall or another wagon. Loading, moving or unloading one leaves the rest as they were. Sailing never adds or loses one, and doesn't move them while they're lashed. Only one that's dragged off the deck is unloaded. (cargo.stet, ferry.stet, hand.stet, world.stet)
 
 **Only tested**
-- That the page gives the world the right orders and settings, and no others. That includes working every tool by the keyboard, keeping each lesson as it was left, ignoring a second finger, and stopping the hose when a touch is cut short. The proofs begin at `World.obey` and `World.step`.
-- That the Undo button and its keys reach just the lesson that's showing and leave the tool and the pause alone, that the button is disabled with no stroke left, that Escape drops a stroke, and that all the buttons fit at 980 by 620 and 360 by 740. The largest Undo, of a cut through a ship that was built solid and now holds 6,000 t, took about 0.3 s when it was measured by hand.
+- That the page gives the world the right orders and settings, and no others. That includes working every tool by the keyboard, keeping each lesson as it was left, ignoring a second finger, having Space press only where the hand is shown, and stopping the hose when a touch is cut short. The proofs begin at `World.obey` and `World.step`.
+- That the Undo button and its keys reach just the lesson that's showing and leave the tool and the pause alone, that the button is disabled with no stroke left, that none of them lets go of a tool that Space holds, that Escape drops a stroke, and that all the buttons fit at 980 by 620 and 360 by 740. The largest Undo, of a cut through a ship that was built solid and now holds 6,000 t, took about 0.3 s when it was measured by hand.
 - Turning the pointer into a place aboard, meters into tiles and steps, and a drag into a wall's or a baffle's tiles. That includes taking an end that's outside her to the nearest tile. Also how far an opening is under the sea, the pump's 1.2 m, and where a dragged wagon counts as off the deck. The claims take all of these from the code.
 - That the world does act when it's asked to: a press loads a wagon, letting go builds the stroke, the hose and the pump are run, the sprinklers pour 15 t a second, the sea comes in, and unlashed wagons skid.
-- That the solver's moves are like water's: it settles level, keeps its volume where it has room to, sloshes at the period that theory gives, and finds its level through a gap. The solver also says when a tile is too full to pour into.
+- That the solver's moves are like water's: it settles level, keeps its volume where it has room to, sloshes at the period that theory gives, finds its level through a gap, and spreads under a low lid. The solver also says when a tile is too full to pour into. A tank that's one tile deep fills to within 5% in 30 s, wherever the hose is held.
 - Turning the balance's sums into G and her inertia, and that she floats, lists, rolls and capsizes by them as the textbook says.
 - That her shell is only open at her sides, and that orders in any order don't make the world panic.
 - That shoved water takes the nearer side, and that a stroke builds every tile that it can when some have to be left, and a tank the same ones from either end. A wall along the roll tank's duct, or a tank drawn in a flooded hold, leaves her within 1° of upright in a calm.
 - That all seven lessons turn out as they're meant to. The roll tank cuts her roll to under a quarter. On the wet deck, the gap that its text advises brings her under 8°, and walls drawn there don't. The gap that Full tank advises takes her over 10°, and cutting off its lid or the whole tank doesn't. Partitions starts with 100 t in each lane, and only the wet deck's water lists her in a calm. In the empty ship, a tank that's drawn and filled with the tools takes her roll from over 10° to under 2°, and does better hung high than low.
-- That the curve's water settles as its rules say: in ships with random walls each body of it comes to one level, a lane keeps the wedge that its wall can hold, and a slack tank costs the textbook's lever. Also the curve's figures in the lessons, and that the wet deck really rests where they say.
-- That the page draws and reads out the curve and its figures, keeps them up to date, never shows another lesson's, and fits them in 980 by 620. Its scale follows the rule above, but that the lines are cut off at its edges has only been looked at. A minute of the wet deck is the same on Roll and on Stability. The curve is worked out from a copy, on another core, and that she doesn't stutter with 6,000 t aboard has only been measured by hand.
-- That the picture shows the sky, the sea, the hull, walls, water, spills, wagons, G and B where they should be, and that the panel's figures are right. The hose's and the pump's rings are where they work, a preview marks just the tiles that letting go changes, the notice of the limit keeps clear of the tools and lets a press through, the plot says "over" just if its ship capsized, and no button covers her inside as a lesson begins. On any swell, the curved arrow points the way that her weight and the sea are turning her, and is green only if that rights her. The smoke, rain, gulls, fish and passengers have only been looked at. It has only been drawn on Chromium's software GPU.
+- That the curve's water settles as its rules say: in ships with random walls each body of it comes to one level and runs where a single drop would, a hole of one tile drains a floor wherever it is, a lane keeps the wedge that its wall can hold, and a slack tank costs the textbook's lever. Also the curve's figures in the lessons, and that the wet deck really rests where they say.
+- That the page draws and reads out the curve and its figures, keeps them up to date, never shows another lesson's, marks just the rests that are flooding, and fits them in 980 by 620. Its scale follows the rule above, but that the lines are cut off at its edges has only been looked at. A minute of the wet deck is the same on Roll and on Stability. The curve is worked out from a copy, on another core, and that she doesn't stutter with 6,000 t aboard has only been measured by hand.
+- That the picture shows the sky, the sea, the hull, walls, water, spills, wagons, G and B where they should be, and that the panel's figures are right. The hose's and the pump's rings are where they work, a preview marks just the tiles that letting go changes, the notice of the limit keeps clear of the tools and lets a press through, the plot holds both loops and says "over" just if its ship capsized, and no button covers her inside as a lesson begins. On any swell, the curved arrow points the way that her weight and the sea are turning her, and is green only if that rights her. The smoke, rain, gulls, fish and passengers have only been looked at. It has only been drawn on Chromium's software GPU.
 
 ## What the model leaves out
 It's for teaching, and not for designing a ship.
