@@ -392,6 +392,21 @@ test "a short tank that's one tile deep fills, and then takes no more" {
   for _ in 0..2 { expect 122 <= hold_hose(edit world, (0.1, 2.35), 30) <= 134 }
 }
 
+// A tonne too many would be over 5% of it. Each try scatters its drops differently.
+test "a tank of four tiles takes just its 16 t, again and again" {
+  set_time_limit(120s)
+  var world = with_shallow_tank(0.6, 2.6)
+  x = each(F32(-0.1), 0.1, 0.35)
+  for _ in 0..200 {
+    settings = Settings { weather: world.swell.weather, tool: :pour }
+    world.obey(:press(seen_at(world, (x, 2.35))), settings)
+    for _ in 0..15 { world.step(settings) }
+    expect world.readings().water_tonnes == 16
+    for order in [Order.release, :pump_dry] { world.obey(order, settings) }
+    world.step(settings)
+  }
+}
+
 test "the hose stops in a space that's one tile deep, if that's under water" {
   set_time_limit(120s)
   var world = World(:empty_ship)

@@ -28,8 +28,8 @@ const top_speed = 14.0
 // No more water will run into a tile that's fuller than this.
 const brimming = 0.9
 
-// Nor can any be forced into one that's fuller than this.
-const choked = 2.0
+// Nor can any be forced into one that's fuller than this. A small pipe is full before any tile is.
+const choked = 3.0
 
 // An opening in her side that's `depth` meters under the sea. `inward` is 1.0 on her port side, and
 // -1.0 on her starboard.
