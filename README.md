@@ -7,7 +7,7 @@ A ferry in cross-section rides a swell, in the browser, drawn by WebGPU. Loose w
     stet test                        # runs the tests, some of them in Chromium
 
 ## What you can do
-- **Pour** water into any compartment, and **pump** it out. The hose runs while the hand is over empty space in the ship, and not over a wall or the sea. It stops under water, so a tank has to be filled from above. But in a space that's one tile deep, it forces the water along until all of that space is full. The pump takes the nearest water within 1.2 m of the hand that's joined to it through open tiles, side to side. That way has to keep to tiles that its reach touches, so a nearby gap counts and the far end of a wall doesn't. If the hand isn't over an open tile, the pump works from the nearest open one alone, going by the distance to its edge. A tie goes to the higher, and then to port. The pump is idle, and has no ring, while the hand is outside her: over 12 m from her centerline, below her keel, or above the car deck's roof. The corners beside her rounded bilges count as shell. Any press of Pour or Pump ends a pause, even one on the sky. *Pump dry* and salvage empty everything.
+- **Pour** water into any compartment, and **pump** it out. The hose runs while the hand is over empty space in the ship, and not over a wall or the sea. It stops under water, so a tank has to be filled from above. But in a space that's one tile deep, it forces the water along until all of that space is full. A wide tank that's two or more tiles deep may only part fill if the hose is held off its middle, since she lists toward the hose and it's soon under water. The pump takes the nearest water within 1.2 m of the hand that's joined to it through open tiles, side to side. That way has to keep to tiles that its reach touches, so a nearby gap counts and the far end of a wall doesn't. If the hand isn't over an open tile, the pump works from the nearest open one alone, going by the distance to its edge. A tie goes to the higher, and then to port. The pump is idle, and has no ring, while the hand is outside her: over 12 m from her centerline, below her keel, or above the car deck's roof. The corners beside her rounded bilges count as shell. Any press of Pour or Pump ends a pause, even one on the sky. *Pump dry* and salvage empty everything.
 - Draw **walls**, **baffles** with gaps in them, and **tanks**. **Cut** anything yellow, which includes the car deck and the bulwarks. A wall or a baffle that's under 1 in 3 from level or upright is straightened. A stroke may begin anywhere in the picture, and an end that's outside her counts as the nearest tile. But it does nothing if both its ends are more than 1 m beyond the same edge of her: a side, the keel or the car deck's roof. The other tools have to be pressed within 1 m of her.
 - Water in the way of a stroke moves to the nearest clear spot that it can get to through open tiles within 0.5 m. A tile is left unbuilt only if it's under a wagon, or its water has no such spot. A tile that's left for its water can take its neighbors' too, so that they can be built. The preview shows a stroke faintly, and in solid color just the tiles that letting go would build or cut.
 - **Undo** your strokes, one at a time, by the [rules below](#undo).
@@ -17,7 +17,7 @@ A ferry in cross-section rides a swell, in the browser, drawn by WebGPU. Loose w
 - Switch the plot from **Roll** to **Stability**, for her GM and her curve of righting levers. It stays as chosen from lesson to lesson.
 - Try seven **lessons**, from a wet deck to a fire drill. Each has its own ship, which waits as you left it until you start it over or reload the page. Nothing is saved, and *Start over* neither asks nor can be undone. If she capsizes, salvage keeps your walls for another try.
 
-The keys 1 to 9 choose a tool, and P pauses. With the focus on the picture, the arrow keys move the hand by a tile, or by a meter with Shift. Holding Space presses, and Escape lets go without building, cutting or unloading. Escape also drops a stroke that the pointer is drawing, if the picture has the focus.
+The keys 1 to 9 choose a tool, and P pauses. With the focus on the picture, the arrow keys move the hand by a tile, or by a meter with Shift. Holding Space presses, and Escape lets go without building, cutting or unloading. Escape also drops a stroke that the pointer is drawing, if the picture has the focus. A stroke that Space holds is dropped if the focus leaves the picture, as it does on a click on a tool's button or on Play. Nothing is built, and there's nothing to undo.
 
 Space only presses where the hand is shown. Once the pointer has moved the hand, or it has gone from the picture, as it does on Escape or when the focus leaves, Space does nothing until an arrow key brings it back. That goes on from where the keys left it.
 
