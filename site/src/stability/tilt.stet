@@ -49,8 +49,8 @@ pub fn Tilt.wet_part(self, depth: Int) -> F64 {
 
 // ## Falling
 
-// A plumb line through the tile at an index. It passes `offset` to the low side of the tile's lowest
-// corner, in the units of height.
+// A plumb line through the tile at an index. It passes `offset` to the low side of the tile's
+// lowest corner, in the units of height.
 pub data Stream { index: Int, offset: Int }
 
 pub fn Tilt.from_middle(self, tile: Tile) -> Stream {
