@@ -1,8 +1,7 @@
 import ./grid { centerline }
+import ./helpers/basics { calm, every_tile }
 import ./sketch
-import ./swell { Weather }
 
-const calm = Swell { weather: Weather { height: 0.0, period: 8.0 } }
 const on_deck = hull.deck_row + 1
 
 fn sail(edit ferry: Ferry, seconds: Int) {
@@ -109,7 +108,7 @@ test "the sprinklers pour 15 t a second, from every head, onto the car deck" {
 // Her shell can't be cut, so with every wall gone, this is the only way that water can ever leave.
 test "her shell is only open to the sea at her sides, between the car deck and the lintel" {
   var ferry = Ferry(calm)
-  all = sketch.block(Tile { column: 0, row: 0 }, Tile { column: 99, row: 51 })
+  all = every_tile()
   ferry.cut(all)
   layout = ferry.hold.layout
   openings = all.filter(tile => {

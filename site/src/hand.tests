@@ -1,7 +1,5 @@
+import ./helpers/basics { AnyPlace, calm, every_tile }
 import ./lessons { Lesson }
-import ./swell { Swell, Weather }
-
-const calm = Swell { weather: Weather { height: 0.0, period: 8.0 } }
 
 fn drag(edit ferry: Ferry, tool: Tool, from: Point, to: Point) {
   var hand = Hand { tool }
@@ -92,16 +90,17 @@ test "a press on the sea does nothing, unless it begins a stroke that reaches he
   expect ferry.hold.drops.is_empty() and ferry.cargo.wagons.is_empty()
 }
 
-test "no wall and wagon ever share a tile, whatever is done" (drags: List<(Tool, i8, u8, i8, u8)>) {
+test "no wall and wagon ever share a tile, whatever is done" (
+  drags: List<(Tool, AnyPlace, AnyPlace)>,
+) {
   var ferry = Ferry(calm)
   ferry.is_lashed = false
-  for (tool, from_x, from_y, to_x, to_y) in drags {
-    from = vec2(F64(from_x) / 9.0, 14.0 - F64(from_y) / 16.0)
-    drag(edit ferry, tool, from, vec2(F64(to_x) / 9.0, 14.0 - F64(to_y) / 16.0))
-    hold_down(edit ferry, :pour, from, 1)
+  for (tool, from, to) in drags {
+    drag(edit ferry, tool, from.point(), to.point())
+    hold_down(edit ferry, :pour, from.point(), 1)
   }
 
-  for tile in sketch.block(Tile { column: 0, row: 0 }, Tile { column: 99, row: 51 }) {
+  for tile in every_tile() {
     expect not (ferry.hold.layout.is_solid(tile) and ferry.cargo.find(tile) is not none)
   }
 }

@@ -1,6 +1,5 @@
 import ./grid { columns, rows, tile_count, tile_steps }
-
-fn tile(column: grid.Column, row: grid.Row) -> Tile { Tile { column, row } }
+import ./helpers/basics { tile }
 
 // Open water with the sea in the first column, and a diagonal wall whose tiles meet only at their
 // corners.

@@ -1,9 +1,8 @@
 import ./grid { Tile }
+import ./helpers/basics { calm }
 import ./hold { Stir }
-import ./swell { Weather }
 
 test "a spill falls clear of her side, is slowed by the sea, and is gone" {
-  calm = Swell { weather: Weather { height: 0.0, period: 8.0 } }
   var motes = Motes()
   drop = Drop { at: Tile { column: 98, row: 38 }.middle(), stir: Stir { velocity: vec2(2.0, 0.0) } }
   motes.add_spill(drop, Motion { at: vec2(0.0, 6.0) })

@@ -1,8 +1,8 @@
 import ./cargo { Wagon }
-import ./swell { Weather }
 import ./grid
+import ./helpers/basics { calm }
+import ./swell { Weather }
 
-const calm = Weather { height: 0.0, period: 8.0 }
 const empty = Balance.of([], [])
 
 // Her heel at each tenth of a second.
@@ -21,7 +21,7 @@ fn sail(balance: Balance, weather: Weather, seconds: Int, angle: F64 = 0.0) -> L
 fn widest_roll(weather: Weather) -> F64 { sail(empty, weather, 80)[600..].max() else 0.0 }
 
 test "at a draft of 4 m she displaces a box, less its two rounded bilges" {
-  buoyancy = Motion { at: vec2(3.0, pivot.y - 4.0) }.buoyancy(Swell { weather: calm })
+  buoyancy = Motion { at: vec2(3.0, pivot.y - 4.0) }.buoyancy(calm)
   bilges = 2.0 * 2.5 * 2.5 * (1.0 - 3.1416 / 4.0)
   expect (buoyancy.tonnes / hull.length).is_near(24.0 * 4.0 - bilges, 0.3)
   expect buoyancy.center.x.is_near(3.0, 0.001) and buoyancy.center.y.is_near(-1.96, 0.02)
@@ -32,12 +32,12 @@ test "a tanker to starboard lists her to starboard, by the textbook's angle" {
   // times the displacement.
   loaded = Balance.of([], [Wagon { kind: :tanker, x: grid.centerline + 4 * 16_384 }])
   expected = (320.0 * 4.0 / (12_720.0 * 2.04)).atan().to_degrees()
-  expect sail(loaded, calm, 150)[1499].is_near(expected, 0.1)
+  expect sail(loaded, calm.weather, 150)[1499].is_near(expected, 0.1)
 }
 
 test "pushed over a little she comes back, and pushed too far she capsizes" {
-  expect sail(empty, calm, 90, angle: 0.5)[899].abs() < 1.0
-  expect sail(empty, calm, 90, angle: 0.9)[899].abs() > 90.0
+  expect sail(empty, calm.weather, 90, angle: 0.5)[899].abs() < 1.0
+  expect sail(empty, calm.weather, 90, angle: 0.9)[899].abs() > 90.0
 }
 
 test "she rolls most when the swell keeps time with her" {
@@ -59,10 +59,9 @@ test "something at rest aboard feels the deck's own acceleration, reversed" {
 }
 
 test "the lever rights a small heel by GM times its sine, and adds to a great one" {
-  swell = Swell { weather: calm }
   [small, great] = [-0.05, -1.0].map(angle => {
-    motion = Motion { ..Motion.afloat(empty, swell), angle }
-    motion.lever(empty, motion.buoyancy(swell))
+    motion = Motion { ..Motion.afloat(empty, calm), angle }
+    motion.lever(empty, motion.buoyancy(calm))
   }) else panic("there are two angles")
 
   // The empty ship's GM is 2.33 + 10.78 - 10.9.

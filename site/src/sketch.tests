@@ -1,4 +1,4 @@
-fn tile(column: grid.Column, row: grid.Row) -> Tile { Tile { column, row } }
+import ./helpers/basics { tile }
 
 test "a line has no hole for water to get through" (from: Tile, to: Tile) {
   tiles = line(from, to)

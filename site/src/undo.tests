@@ -1,11 +1,12 @@
 import ./hand { Tool }
+import ./helpers/basics { AnyPlace }
 import ./hull
 import ./sketch
 import ./lessons { Lesson }
 import ./stability/curve { Curve }
 import ./stability/figures
 import ./stability/loading { Loading }
-import ./world { Order, Settings, World, changed_tiles, drag, sail_for, seen_at, without_swell }
+import ./world { Order, Settings, World, changes, drag, sail_for, seen_at, without_swell }
 
 fn give(edit voyage: World, order: Order) {
   voyage.obey(order, Settings { weather: voyage.swell.weather })
@@ -24,8 +25,6 @@ fn sail(edit voyage: World, lesson: Lesson, seconds: Int) {
   settings = Settings { weather: lesson.weather(), has_sprinklers_on: lesson.has_sprinklers_on() }
   sail_for(edit voyage, settings, seconds)
 }
-
-fn changes(voyage: World, lesson: Lesson) -> List<Tile> { changed_tiles(World(lesson), voyage) }
 
 fn curve_of(voyage: World) -> Curve { Curve.of(Loading.of(voyage.ferry)) }
 
@@ -188,9 +187,8 @@ test "a thick wall comes back but for the tiles that its water needs" {
 
 // ## A plain model
 
-// A place is in ninths of a meter across, and sixteenths down from 14 m up.
 type Pen = wall | baffle | tank | cut
-type Deed = stroke(Pen, i8, u8, i8, u8) | undo
+type Deed = stroke(Pen, AnyPlace, AnyPlace) | undo
 type Deeds = List<Deed> where it.size <= 20
 
 // While she's dry and her wagons are lashed, nothing can get into a gap.
@@ -202,10 +200,9 @@ test "each Undo brings back the walls from before a stroke, as far as the first 
   for deed in deeds + deeds.map(_ => Deed.undo) {
     walls = voyage.ferry.hold.layout
     match deed {
-      :stroke(pen, from_x, from_y, to_x, to_y) => {
-        from = (F32(from_x) / 9.0, 14.0 - F32(from_y) / 16.0)
-        to = (F32(to_x) / 9.0, 14.0 - F32(to_y) / 16.0)
-        drag(edit voyage, Tool.from_name(pen.name) else panic("each pen is a tool"), from, to)
+      :stroke(pen, from, to) => {
+        tool = Tool.from_name(pen.name) else panic("each pen is a tool")
+        drag(edit voyage, tool, from.place(), to.place())
         if voyage.ferry.hold.layout != walls { earlier.push(walls) }
       }
       :undo => {

@@ -1,5 +1,6 @@
 import random
 import ./grid { Column, Tile }
+import ./helpers/basics { AnyPlace, Place, changed_tiles }
 import ./sketch
 
 pub fn sail_for(edit world: World, settings: Settings, seconds: Int) {
@@ -95,12 +96,12 @@ test "a trace has gone over just if its ship has" (is_twin: Bool, heel: i8, rate
 pub fn without_swell(lesson: Lesson) -> Weather { Weather { ..lesson.weather(), height: 0.0 } }
 
 // The point of the picture that shows a place aboard.
-pub fn seen_at(world: World, at: (F32, F32)) -> Aim {
+pub fn seen_at(world: World, at: Place) -> Aim {
   scene = world.scene()
   Aim.seen(scene.uv_of(scene.ship.apply(vec2(at.0, at.1))))
 }
 
-pub fn drag(edit world: World, tool: Tool, from: (F32, F32), to: (F32, F32)) {
+pub fn drag(edit world: World, tool: Tool, from: Place, to: Place) {
   settings = Settings { weather: world.swell.weather, tool }
   for order in [Order.press(seen_at(world, from)), :point(seen_at(world, to)), :release] {
     world.obey(order, settings)
@@ -108,7 +109,7 @@ pub fn drag(edit world: World, tool: Tool, from: (F32, F32), to: (F32, F32)) {
 }
 
 // Holds the hose until that many tonnes are aboard.
-pub fn pour_until(edit world: World, weather: Weather, at: (F32, F32), tonnes: Int) {
+pub fn pour_until(edit world: World, weather: Weather, at: Place, tonnes: Int) {
   settings = Settings { weather, tool: :pour }
   world.obey(:press(seen_at(world, at)), settings)
   while world.ferry.hold.drops.size < tonnes { world.step(settings) }
@@ -116,7 +117,7 @@ pub fn pour_until(edit world: World, weather: Weather, at: (F32, F32), tonnes: I
 }
 
 // Returns the tonnes that it took.
-fn hold_pump(edit world: World, weather: Weather, at: (F32, F32), seconds: Int) -> Int {
+fn hold_pump(edit world: World, weather: Weather, at: Place, seconds: Int) -> Int {
   (settings, before) = (Settings { weather, tool: :pump }, world.readings().ledger.pumped)
   world.obey(:press(seen_at(world, at)), settings)
   sail_for(edit world, settings, seconds)
@@ -202,7 +203,7 @@ test "only the wet deck's water lists her in a calm" (lesson: Lesson) {
 }
 
 // Draws without letting time pass, as in a pause, and expects the water only to have moved aside.
-fn draw_gently(edit world: World, tool: Tool, from: (F32, F32), to: (F32, F32)) {
+fn draw_gently(edit world: World, tool: Tool, from: Place, to: Place) {
   before = world
   drag(edit world, tool, from, to)
   expect world.readings().ledger == before.readings().ledger
@@ -252,11 +253,9 @@ test "a tank that's drawn in a flooded hold is sealed, and leaves her upright" {
   expect widest_heel(edit world, settings.weather, 20) < 1.0
 }
 
-// A place is in ninths of a meter across, and sixteenths down from 14 m up, so some are off the
-// ship.
 type Deed =
-  | press(Tool, i8, u8)
-  | point(i8, u8)
+  | press(Tool, AnyPlace)
+  | point(AnyPlace)
   | release
   | leave
   | undo
@@ -265,10 +264,6 @@ type Deed =
   | pause(Bool)
 
 type Deeds = List<Deed> where it.size <= 24
-
-fn seen_near(world: World, x: i8, y: u8) -> Aim {
-  seen_at(world, (F32(x) / 9.0, 14.0 - F32(y) / 16.0))
-}
 
 // The claims say nothing of a call that panics, so this looks for one.
 test "orders can come in any order and at any place, with the wagons unlashed" (
@@ -280,11 +275,11 @@ test "orders can come in any order and at any place, with the wagons unlashed" (
   var settings = Settings { weather: Weather { height: 5.0, period: 6.0 }, is_lashed: false }
   for deed in deeds {
     match deed {
-      :press(tool, x, y) => {
+      :press(tool, at) => {
         settings.tool = tool
-        world.obey(:press(seen_near(world, x, y)), settings)
+        world.obey(:press(seen_at(world, at.place())), settings)
       }
-      :point(x, y) => world.obey(:point(seen_near(world, x, y)), settings)
+      :point(at) => world.obey(:point(seen_at(world, at.place())), settings)
       :release => world.obey(:release, settings)
       :leave => world.obey(:leave, settings)
       :undo => world.obey(:undo, settings)
@@ -321,12 +316,6 @@ test "the wet deck's text advises just the remedy that steadies her, whenever it
   expect Lesson.wet_deck.story().contains(remedy.advice) == is_steady
 }
 
-// The tiles that aren't what they were, from the keel up.
-pub fn changed_tiles(before: World, after: World) -> List<Tile> {
-  sketch.block(Tile { column: 0, row: 0 }, Tile { column: 99, row: 51 })
-    .filter(tile => after.ferry.hold.layout.at(tile) != before.ferry.hold.layout.at(tile))
-}
-
 test "a cut that's dragged in from the sea opens the wet deck's bulwark, and steadies her" {
   set_time_limit(120s)
   var world = World(:wet_deck)
@@ -334,15 +323,21 @@ test "a cut that's dragged in from the sea opens the wet deck's bulwark, and ste
   sail_for(edit world, settings, 20)
   before = world
   drag(edit world, :cut, (15.0, 7.6), (11.0, 7.1))
-  expect changed_tiles(before, world) == [28, 29, 30].map(row => Tile { column: 97, row })
+  expect changed_tiles(before.ferry.hold.layout, world.ferry.hold.layout)
+    == [28, 29, 30].map(row => Tile { column: 97, row })
   sail_for(edit world, settings, 80)
   expect world.readings().trace.widest() < 8.0
 }
 
-fn built_in_empty_ship(tool: Tool, from: (F32, F32), to: (F32, F32)) -> List<Tile> {
+// The tiles that aren't as they were when its lesson began, from the keel up.
+pub fn changes(world: World, lesson: Lesson) -> List<Tile> {
+  changed_tiles(lesson.ferry().hold.layout, world.ferry.hold.layout)
+}
+
+fn built_in_empty_ship(tool: Tool, from: Place, to: Place) -> List<Tile> {
   var world = World(:empty_ship)
   drag(edit world, tool, from, to)
-  changed_tiles(World(:empty_ship), world)
+  changes(world, :empty_ship)
 }
 
 test "a wall or a tank can begin in the sea" {
@@ -363,7 +358,7 @@ fn with_shallow_tank(half_width: F32, top: F32) -> World {
 }
 
 // Returns the tonnes aboard, which all have to have been poured.
-fn hold_hose(edit world: World, at: (F32, F32), seconds: Int) -> Int {
+fn hold_hose(edit world: World, at: Place, seconds: Int) -> Int {
   settings = Settings { weather: world.swell.weather, tool: :pour }
   world.obey(:press(seen_at(world, at)), settings)
   sail_for(edit world, settings, seconds)
@@ -445,7 +440,7 @@ test "the gap that the full tank's text advises has her roll more than her twin"
   set_time_limit(120s)
   var world = World(:full_tank)
   drag(edit world, :cut, (1.4, 1.1), (1.4, 1.6))
-  expect changed_tiles(World(:full_tank), world) == [4, 5, 6].map(row => Tile { column: 55, row })
+  expect changes(world, :full_tank) == [4, 5, 6].map(row => Tile { column: 55, row })
   sail_for(edit world, Settings { weather: Lesson.full_tank.weather() }, 60)
   expect world.readings().trace.widest() > 10.0 and world.readings().twin_trace.widest() < 8.0
   for words in ["Cut a gap at the foot of the tank's starboard wall", "Widest heel", "If frozen"] {
@@ -459,7 +454,7 @@ test "the full tank's text advises just the cuts that show something, whenever t
   var uncut = World(:full_tank)
   settings = Settings { weather: Lesson.full_tank.weather() }
   sail_for(edit uncut, settings, each(3, 18))
-  cuts: List<(Str, (F32, F32), (F32, F32))> = [
+  cuts: List<(Str, Place, Place)> = [
     ("Cut the tank open", (-1.4, 3.6), (1.4, 3.6)),
     ("Cut the tank open", (-1.4, 3.6), (1.4, 1.1)),
     ("Cut a gap at the foot", (1.4, 1.1), (1.4, 1.1)),

@@ -1,12 +1,10 @@
 import ../hand { Tool }
+import ../helpers/basics { AnyPlace, calm, changed_tiles }
 import ../hull { Point }
 import ../lessons { Lesson }
 import ../sketch
-import ../swell { Swell, Weather }
 import ./scene { Pose }
 import ./shapes { Shape }
-
-const calm = Swell { weather: Weather { height: 0.0, period: 8.0 } }
 
 fn drawn(hand: Hand, ferry: Ferry) -> List<Shape> {
   var shapes = Shapes(Pose {})
@@ -70,10 +68,10 @@ test "the pump takes just the water that's in its ring, wherever it's dragged" (
   expect ferry.hold.drops == beyond
 }
 
-test "the hose pours in its ring, and does pour if that's in the open" (x: i8, y: u8) {
+test "the hose pours in its ring, and does pour if that's in the open" (to: AnyPlace) {
   var ferry = Ferry(calm), hand = Hand { tool: :pour }
   hand.press(vec2(0.0, 8.0).to_f64(), edit ferry)
-  hand.move(vec2(F32(x) / 9.0, 14.0 - F32(y) / 16.0).to_f64(), edit ferry)
+  hand.move(to.point(), edit ferry)
   (center, radius) = ring(hand, ferry)
   hand.step(edit ferry)
   is_in_open = hull.spot_at(center) is some(spot) and ferry.hold.layout.at(spot.tile()) == :open
@@ -106,8 +104,7 @@ fn marked_tiles(hand: Hand, ferry: Ferry) -> List<Tile> {
 fn let_go(edit hand: Hand, edit ferry: Ferry) -> List<Tile> {
   before = ferry.hold.layout
   hand.release(edit ferry)
-  sketch.block(Tile { column: 0, row: 0 }, Tile { column: 99, row: 51 })
-    .filter(tile => ferry.hold.layout.at(tile) != before.at(tile))
+  changed_tiles(before, ferry.hold.layout)
 }
 
 test "a cut that stays off one side of her shows no preview, and cuts nothing" {

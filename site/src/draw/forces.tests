@@ -1,10 +1,9 @@
+import ../helpers/basics { calm }
 import ../lessons { Lesson }
 import ../motion { Motion }
 import ../swell { Weather }
 import ./scene { Pose }
 import ./shapes { Shape }
-
-const calm = Swell { weather: Weather { height: 0.0, period: 8.0 } }
 
 // The strokes of the curved arrow, placed from G. They're about 1.45 m from there. So is the head
 // of her weight's arrow, but that's below. So can a long lever be, which is thicker, or the dashes

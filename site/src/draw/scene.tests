@@ -1,16 +1,10 @@
+import ../helpers/basics { calm }
 import ../hull { Point }
-import ../swell { Weather }
 
 // She's heeled 30 degrees to starboard, in a picture that has 20 pixels to a meter.
 fn heeled(riding: F32) -> Scene {
   motion = Motion { at: Point.zero(), angle: -0.5236 }
-  Scene.new(
-    motion,
-    Swell { weather: Weather { height: 0.0, period: 8.0 } },
-    0.0,
-    vec2(660.0, 620.0),
-    riding,
-  )
+  Scene.new(motion, calm, 0.0, vec2(660.0, 620.0), riding)
 }
 
 // The pixels from her port rail to her starboard one.

@@ -1,6 +1,6 @@
-const upright = Felt { at_pivot: vec2(0.0, -9.81) }
+import ../helpers/basics { tile }
 
-fn tile(column: Int, row: Int) -> Tile { Tile.at(column, row) else panic("off the grid") }
+const upright = Felt { at_pivot: vec2(0.0, -9.81) }
 
 fn fill(edit hold: Hold, left: Int, right: Int, bottom: Int, top: Int) {
   for y in bottom * 2..top * 2 {

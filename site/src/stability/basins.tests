@@ -1,13 +1,12 @@
 import random
-import ../grid { Column, Row }
+import ../grid
+import ../helpers/basics { tile }
 import ../hold { Drop, Hold }
 import ../hull { deck_row, floor_row }
 import ../layout { Layout }
 import ../sketch
 
 const on_deck = deck_row + 1
-
-fn tile(column: Column, row: Row) -> Tile { Tile { column, row } }
 
 fn set(edit layout: Layout, tiles: [Tile], material: grid.Material) {
   for part in tiles {

@@ -1,8 +1,7 @@
+import ../helpers/basics { tile }
 import ../hull { deck_row, floor_row }
 import ../lessons { Lesson }
 import ../sketch
-
-fn tile(column: grid.Column, row: grid.Row) -> Tile { Tile { column, row } }
 
 fn kilos_between(water: Water, from: Tile, to: Tile) -> Int {
   sketch.block(from, to).sum(part => water.at(part))
