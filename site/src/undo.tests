@@ -1,12 +1,13 @@
 import ./hand { Tool }
 import ./helpers/basics { AnyPlace }
+import ./helpers/voyages { changes, curve_of, drag, hold_tool, sail_for, seen_at, without_swell }
 import ./hull
-import ./sketch
 import ./lessons { Lesson }
+import ./sketch
 import ./stability/curve { Curve }
 import ./stability/figures
 import ./stability/loading { Loading }
-import ./world { Order, Settings, World, changes, drag, sail_for, seen_at, without_swell }
+import ./world { Order, Settings, World }
 
 fn give(edit voyage: World, order: Order) {
   voyage.obey(order, Settings { weather: voyage.swell.weather })
@@ -25,8 +26,6 @@ fn sail(edit voyage: World, lesson: Lesson, seconds: Int) {
   settings = Settings { weather: lesson.weather(), has_sprinklers_on: lesson.has_sprinklers_on() }
   sail_for(edit voyage, settings, seconds)
 }
-
-fn curve_of(voyage: World) -> Curve { Curve.of(Loading.of(voyage.ferry)) }
 
 fn has_gm(voyage: World, due: F64) -> Bool { figures.gm(curve_of(voyage)).is_near(due, 0.03) }
 
@@ -172,10 +171,7 @@ test "a thick wall comes back but for the tiles that its water needs" {
 
   slab = changes(voyage, :empty_ship)
   drag(edit voyage, :cut, (-15.0, 1.1), (15.0, 2.9))
-  pouring = Settings { weather: without_swell(:empty_ship), tool: :pour }
-  voyage.obey(:press(seen_at(voyage, (0.1, 5.0))), pouring)
-  sail_for(edit voyage, pouring, 4)
-  voyage.obey(:release, pouring)
+  _ = hold_tool(edit voyage, :pour, (0.1, 5.0), without_swell(:empty_ship), 4s)
 
   undo_once(edit voyage)
   (rebuilt, drops) = (changes(voyage, :empty_ship), voyage.ferry.hold.drops)

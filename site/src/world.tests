@@ -1,11 +1,10 @@
 import random
-import ./grid { Column, Tile }
+import ./grid { Tile }
 import ./helpers/basics { AnyPlace, Place, changed_tiles }
-import ./sketch
-
-pub fn sail_for(edit world: World, settings: Settings, seconds: Int) {
-  for _ in 0..seconds * 60 { world.step(settings) }
+import ./helpers/voyages {
+  changes, drag, hold_tool, pour_until, sail_for, seen_at, tonnes_in, without_swell,
 }
+import ./sketch
 
 test "the roll tank's loop is under a quarter as wide as its frozen twin's" {
   set_time_limit(60s)
@@ -93,49 +92,17 @@ test "a trace has gone over just if its ship has" (is_twin: Bool, heel: i8, rate
 
 // ## The tools, in the lessons
 
-pub fn without_swell(lesson: Lesson) -> Weather { Weather { ..lesson.weather(), height: 0.0 } }
-
-// The point of the picture that shows a place aboard.
-pub fn seen_at(world: World, at: Place) -> Aim {
-  scene = world.scene()
-  Aim.seen(scene.uv_of(scene.ship.apply(vec2(at.0, at.1))))
-}
-
-pub fn drag(edit world: World, tool: Tool, from: Place, to: Place) {
-  settings = Settings { weather: world.swell.weather, tool }
-  for order in [Order.press(seen_at(world, from)), :point(seen_at(world, to)), :release] {
-    world.obey(order, settings)
-  }
-}
-
-// Holds the hose until that many tonnes are aboard.
-pub fn pour_until(edit world: World, weather: Weather, at: Place, tonnes: Int) {
-  settings = Settings { weather, tool: :pour }
-  world.obey(:press(seen_at(world, at)), settings)
-  while world.ferry.hold.drops.size < tonnes { world.step(settings) }
-  world.obey(:release, settings)
-}
-
-// Returns the tonnes that it took.
-fn hold_pump(edit world: World, weather: Weather, at: Place, seconds: Int) -> Int {
-  (settings, before) = (Settings { weather, tool: :pump }, world.readings().ledger.pumped)
-  world.obey(:press(seen_at(world, at)), settings)
-  sail_for(edit world, settings, seconds)
-  world.obey(:release, settings)
-  world.readings().ledger.pumped - before
-}
-
 test "the pump can't empty the full tank through its wall, but can from the plating under it" {
   var world = World(:full_tank)
   weather = Lesson.full_tank.weather()
-  expect hold_pump(edit world, weather, (2.0, 1.25), 5) == 0
+  expect hold_tool(edit world, :pump, (2.0, 1.25), weather, 5s) == 0
   expect world.readings().water_tonnes == 400
-  expect hold_pump(edit world, weather, (0.0, 0.9), 5) >= 390
+  expect hold_tool(edit world, :pump, (0.0, 0.9), weather, 5s) >= 390
 }
 
 test "the pump can't empty the full tank from the sea under her keel" {
   var world = World(:full_tank)
-  expect hold_pump(edit world, Lesson.full_tank.weather(), (0.0, -0.05), 5) == 0
+  expect hold_tool(edit world, :pump, (0.0, -0.05), Lesson.full_tank.weather(), 5s) == 0
 }
 
 test "a held pump stops as it's dragged out of her, and starts again as it's dragged back" {
@@ -156,20 +123,16 @@ test "a held pump stops as it's dragged out of her, and starts again as it's dra
 test "the pump empties the full tank through a gap in its wall" {
   var world = World(:full_tank)
   drag(edit world, :cut, (1.4, 1.1), (1.4, 1.4))
-  expect hold_pump(edit world, without_swell(:full_tank), (2.0, 1.25), 20) >= 380
+  expect hold_tool(edit world, :pump, (2.0, 1.25), without_swell(:full_tank), 20s) >= 380
 }
 
 test "the pump only reaches the duct from the lower half of the deck's plating" {
   set_time_limit(60s)
   var world = World(:roll_tank)
   weather = Lesson.roll_tank.weather()
-  expect hold_pump(edit world, weather, (2.0, 7.2), 5) == 0
-  expect hold_pump(edit world, weather, (2.0, 6.95), 5) == 0
-  expect hold_pump(edit world, weather, (2.0, 6.8), 5) > 500
-}
-
-fn tonnes_in(world: World, left: Column, right: Column) -> Int {
-  world.ferry.hold.drops.count(drop => left <= drop.at.tile().column <= right)
+  expect hold_tool(edit world, :pump, (2.0, 7.2), weather, 5s) == 0
+  expect hold_tool(edit world, :pump, (2.0, 6.95), weather, 5s) == 0
+  expect hold_tool(edit world, :pump, (2.0, 6.8), weather, 5s) > 500
 }
 
 test "the pump dries one lane, and leaves the next, though their wall is open at the top" {
@@ -177,7 +140,7 @@ test "the pump dries one lane, and leaves the next, though their wall is open at
   var world = World(:partitions)
   sail_for(edit world, Settings { weather: without_swell(:partitions) }, 30)
   inner = tonnes_in(world, 51, 72)
-  taken = hold_pump(edit world, without_swell(:partitions), (5.5, 7.2), 30)
+  taken = hold_tool(edit world, :pump, (5.5, 7.2), without_swell(:partitions), 30s)
   expect tonnes_in(world, 74, 96) == 100
   expect taken > 0 and tonnes_in(world, 51, 72) == inner - taken
 }
@@ -245,7 +208,7 @@ test "a tank that's drawn in a flooded hold is sealed, and leaves her upright" {
   var world = World(:empty_ship)
   settings = Settings { weather: without_swell(:empty_ship), tool: :pour }
   for side in [F32(-7.1), 7.1] { drag(edit world, :wall, (side, 0.9), (side, 6.9)) }
-  pour_until(edit world, settings.weather, (0.1, 6.0), 2400)
+  pour_until(edit world, (0.1, 6.0), settings.weather, 2400)
   sail_for(edit world, settings, 60)
 
   draw_gently(edit world, :tank, (-5.1, 1.4), (5.1, 2.6))
@@ -329,11 +292,6 @@ test "a cut that's dragged in from the sea opens the wet deck's bulwark, and ste
   expect world.readings().trace.widest() < 8.0
 }
 
-// The tiles that aren't as they were when its lesson began, from the keel up.
-pub fn changes(world: World, lesson: Lesson) -> List<Tile> {
-  changed_tiles(lesson.ferry().hold.layout, world.ferry.hold.layout)
-}
-
 fn built_in_empty_ship(tool: Tool, from: Place, to: Place) -> List<Tile> {
   var world = World(:empty_ship)
   drag(edit world, tool, from, to)
@@ -357,12 +315,9 @@ fn with_shallow_tank(half_width: F32, top: F32) -> World {
   world
 }
 
-// Returns the tonnes aboard, which all have to have been poured.
-fn hold_hose(edit world: World, at: Place, seconds: Int) -> Int {
-  settings = Settings { weather: world.swell.weather, tool: :pour }
-  world.obey(:press(seen_at(world, at)), settings)
-  sail_for(edit world, settings, seconds)
-  world.obey(:release, settings)
+// Returns the tonnes aboard once the hose has been held, which all have to have been poured.
+fn aboard_after_hose(edit world: World, at: Place, time: Duration) -> Int {
+  _ = hold_tool(edit world, :pour, at, world.swell.weather, time)
   expect world.readings().ledger == Ledger { poured: world.readings().water_tonnes }
   world.readings().water_tonnes
 }
@@ -370,7 +325,7 @@ fn hold_hose(edit world: World, at: Place, seconds: Int) -> Int {
 test "a tank that's one tile deep fills in 30 s, from its middle or its end" {
   set_time_limit(120s)
   var world = with_shallow_tank(11.1, 2.6)
-  expect 335 <= hold_hose(edit world, (each(F32(0.1), 10.6), 2.35), 30) <= 369
+  expect 335 <= aboard_after_hose(edit world, (each(F32(0.1), 10.6), 2.35), 30s) <= 369
   expect world.ferry.hold.drops.all(drop => drop.at.tile().row == 9)
   expect tonnes_in(world, 6, 93) == world.readings().water_tonnes
 }
@@ -378,13 +333,15 @@ test "a tank that's one tile deep fills in 30 s, from its middle or its end" {
 test "a tank that's two tiles deep takes its 704 t" {
   set_time_limit(120s)
   var world = with_shallow_tank(11.1, 2.9)
-  expect 690 <= hold_hose(edit world, (0.1, 2.6), 30) <= 718
+  expect 690 <= aboard_after_hose(edit world, (0.1, 2.6), 30s) <= 718
 }
 
 test "a short tank that's one tile deep fills, and then takes no more" {
   set_time_limit(120s)
   var world = with_shallow_tank(4.1, 2.6)
-  for _ in 0..2 { expect 122 <= hold_hose(edit world, (0.1, 2.35), 30) <= 134 }
+  for _ in 0..2 {
+    expect 122 <= aboard_after_hose(edit world, (0.1, 2.35), 30s) <= 134
+  }
 }
 
 // A tonne too many would be over 5% of it. Each try scatters its drops differently.
@@ -392,12 +349,11 @@ test "a tank of four tiles takes just its 16 t, again and again" {
   set_time_limit(120s)
   var world = with_shallow_tank(0.6, 2.6)
   x = each(F32(-0.1), 0.1, 0.35)
+  settings = Settings { weather: world.swell.weather }
   for _ in 0..200 {
-    settings = Settings { weather: world.swell.weather, tool: :pour }
-    world.obey(:press(seen_at(world, (x, 2.35))), settings)
-    for _ in 0..15 { world.step(settings) }
+    _ = hold_tool(edit world, :pour, (x, 2.35), settings.weather, 250ms)
     expect world.readings().water_tonnes == 16
-    for order in [Order.release, :pump_dry] { world.obey(order, settings) }
+    world.obey(:pump_dry, settings)
     world.step(settings)
   }
 }
@@ -407,9 +363,9 @@ test "the hose stops in a space that's one tile deep, if that's under water" {
   var world = World(:empty_ship)
   for side in [F32(-7.1), 7.1] { drag(edit world, :wall, (side, 0.9), (side, 6.9)) }
   drag(edit world, :wall, (-6.1, 1.35), (6.1, 1.35))
-  pour_until(edit world, without_swell(:empty_ship), (0.1, 6.0), 1500)
+  pour_until(edit world, (0.1, 6.0), without_swell(:empty_ship), 1500)
   sail_for(edit world, Settings { weather: without_swell(:empty_ship) }, 30)
-  expect hold_hose(edit world, (0.1, 1.1), 10) == 1500
+  expect aboard_after_hose(edit world, (0.1, 1.1), 10s) == 1500
 }
 
 // It's anywhere in the hold that's clear of the bilges, and from one tile long to her whole beam.
@@ -431,7 +387,7 @@ test "any tank that's one tile deep fills to within 5% in 30 s, wherever the hos
 
   column = left + [0, chance.below(length), length - 1][chance.below(3)]
   at = hull.point_of(Tile { column, row }.middle()).to_f32()
-  expect (hold_hose(edit world, (at.x, at.y), 30) - 4 * length).abs() * 20 <= 4 * length
+  expect (aboard_after_hose(edit world, (at.x, at.y), 30s) - 4 * length).abs() * 20 <= 4 * length
 }
 
 // ## The full tank's advice
@@ -483,13 +439,7 @@ fn fit_u_tank(edit world: World, floor: F32, top: F32) {
     drag(edit world, :cut, (side * 7.9, 6.9), (side * 8.9, 6.9))
   }
 
-  settings = Settings { weather: Lesson.empty_ship.weather(), tool: :pour }
-  world.obey(:press(seen_at(world, (8.4, top - 0.5))), settings)
-  for _ in 0..20 * 60 {
-    if world.ferry.hold.drops.size < 1300 { world.step(settings) }
-  }
-
-  world.obey(:release, settings)
+  pour_until(edit world, (8.4, top - 0.5), Lesson.empty_ship.weather(), 1300, within: 20s)
 }
 
 test "a student's own tank calms the empty ship in an 8 second swell, and best if it's hung high" {

@@ -1,12 +1,11 @@
+import ../helpers/voyages { curve_of, drag, sail_for, without_swell }
 import ../hull
 import ../lessons { Lesson }
-import ../world { Settings, World, drag, sail_for, without_swell }
+import ../world { Settings, World }
 import ./curve { Station }
 import ./loading { Loading }
 
 // ## The ticket's cases, with its tolerances
-
-fn curve_of(voyage: World) -> Curve { Curve.of(Loading.of(voyage.ferry)) }
 
 fn expect_gm(levers: Curve, due: F64) {
   expect gm(levers).is_near(due, if due < 0.0 { 0.1 } else { 0.03 })

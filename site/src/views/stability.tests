@@ -1,8 +1,8 @@
 import test_tabs { BrowserTab, becomes_true, css, open_blank_tab, open_tab, wait }
+import ../helpers/voyages { curve_of, pour_until, without_swell }
 import ../lessons { Lesson }
 import ../stability/curve { Station }
-import ../stability/loading { Loading }
-import ../world { World, pour_until, without_swell }
+import ../world { World }
 import ./toolbar { drag }
 
 with test_tabs
@@ -100,9 +100,9 @@ test "a gap in the wet deck's bulwark is above both of her rests" {
 test "of the fire drill's two rests with 1,000 t on deck, only the one by the gap is flooding" {
   set_time_limit(120s)
   var voyage = World(:fire_drill)
-  pour_until(edit voyage, without_swell(:fire_drill), (0.1, 9.0), 1000)
-  world.drag(edit voyage, :cut, (15.0, 7.6), (11.7, 7.1))
-  rests = rests_of(Curve.of(Loading.of(voyage.ferry)))
+  pour_until(edit voyage, (0.1, 9.0), without_swell(:fire_drill), 1000)
+  voyages.drag(edit voyage, :cut, (15.0, 7.6), (11.7, 7.1))
+  rests = rests_of(curve_of(voyage))
   expect rests.map(rest => degrees_in(rest.text)?.round()) == [some(17.0), some(17.0)]
   expect rests[0].text.ends_with("° port") and rests[1].text.ends_with("° stbd (flooding)")
 }

@@ -1,5 +1,6 @@
 import shading
 import test_tabs { BrowserTab, becomes_true, css, wait }
+import ../helpers/voyages
 import ../lessons { Lesson }
 import ../world
 import ./stability { move_hand, open_stability, overall }
@@ -10,7 +11,7 @@ with test_tabs
 pub fn point_aboard(tab: BrowserTab, lesson: Lesson, at: (F32, F32)) {
   var voyage = world.World(lesson)
   voyage.pixels = shading.vec2(660.0, 620.0)
-  :seen(seen) = world.seen_at(voyage, at) else panic("it's a point of the picture")
+  :seen(seen) = voyages.seen_at(voyage, at) else panic("it's a point of the picture")
   tab.point_at(css("canvas"), F64(seen.x) * 660.0, F64(seen.y) * 620.0)
 }
 
