@@ -1,3 +1,4 @@
+// Undo, as the world does it. Its button and its keys are tested in views/toolbar.tests.
 import ./hand { Tool }
 import ./helpers/basics { AnyPlace }
 import ./helpers/voyages { changes, curve_of, drag, hold_tool, sail_for, seen_at, without_swell }
@@ -29,7 +30,7 @@ fn sail(edit voyage: World, lesson: Lesson, seconds: Int) {
 
 fn has_gm(voyage: World, due: F64) -> Bool { figures.gm(curve_of(voyage)).is_near(due, 0.03) }
 
-// ## The ticket's cases, as far as they don't need the page
+// ## In the lessons
 
 test "Undo takes away a tank and then the wall before it, and leaves a car" {
   var voyage = World(:empty_ship)

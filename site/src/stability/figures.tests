@@ -5,7 +5,9 @@ import ../world { Settings, World }
 import ./curve { Station }
 import ./loading { Loading }
 
-// ## The ticket's cases, with its tolerances
+// ## The lessons' ships
+
+// GM is held to 0.03 m, or 0.1 m if it's negative, a lever to 0.02 m, and a rest to 0.3°.
 
 fn expect_gm(levers: Curve, due: F64) {
   expect gm(levers).is_near(due, if due < 0.0 { 0.1 } else { 0.03 })
