@@ -1,19 +1,15 @@
-import test_tabs { BrowserTab, TestColor, css, open_blank_tab, wait }
+import test_tabs { BrowserTab, TestColor, becomes_true, css, wait }
+import ./helpers/basics { Place }
+import ./helpers/pages {
+  begin_drag, degrees_in, drag_by_keys, figure, ledger, lift, move_hand, open_page, open_paused,
+  slide_aboard, touch_aboard, water_aboard, widest_heels,
+}
 import ./lessons { Lesson }
 
 with test_tabs
 
-// Beside the panel, the picture is 660 by 620 pixels, which makes 20 to a meter.
-fn open_with_gpu() -> BrowserTab {
-  tab = open_blank_tab()
-  tab.add_gpu()
-  tab.resize(980, 620)
-  tab.visit("/")
-  wait(50ms)
-  tab
-}
-
 // As the first lesson begins she's upright on a crest, with her keel 464 pixels down the picture.
+// These numbers aren't taken from the scene, as the pointer's are, so that they check the scene.
 fn color_aboard(tab: BrowserTab, x: F64, y: F64) -> TestColor {
   tab.color_at(css("canvas"), 330.0 + x * 20.0, 464.0 - y * 20.0)
 }
@@ -26,7 +22,7 @@ fn is_dark(color: TestColor) -> Bool { color.r < 90 and color.g < 90 and color.b
 
 test "the first picture has the sky, the sea, the hull, its walls and its water" {
   set_time_limit(16m)
-  tab = open_with_gpu()
+  tab = open_page(has_gpu: true)
   (sky, sea, keel) =
     (color_aboard(tab, -15.0, 9.5), color_aboard(tab, -15.0, 4.0), color_aboard(tab, 0.75, 0.5))
   expect sky.r > 200 and sky.r > sky.b
@@ -41,7 +37,7 @@ test "the first picture has the sky, the sea, the hull, its walls and its water"
 
 test "the wagons stand on the deck, under a lit lounge and a red funnel, and G and B are marked" {
   set_time_limit(16m)
-  tab = open_with_gpu()
+  tab = open_page(has_gpu: true)
   (car, lorry) = (color_aboard(tab, -8.75, 8.05), color_aboard(tab, -3.7, 9.0))
   expect car.r > 190 and car.g < 120
   expect lorry.g > 130 and lorry.r < 100
@@ -59,17 +55,10 @@ test "the wagons stand on the deck, under a lit lounge and a red funnel, and G a
   expect arrow.r > 200 and arrow.g < 110 and is_dark(color_aboard(tab, -0.3, 12.12))
 }
 
-fn point_aboard(tab: BrowserTab, x: F64, y: F64) {
-  tab.point_at(css("canvas"), 330.0 + x * 20.0, 464.0 - y * 20.0)
-}
-
 // The picture is only drawn at the end, since each frame of it is slow in a test.
-fn drag_aboard(tab: BrowserTab, tool: Str, from: (F64, F64), to: (F64, F64)) {
+fn show_drag(tab: BrowserTab, tool: Tool, from: Place, to: Place) {
   tab.set_gpu_drawing(false)
-  tab.click(tool)
-  point_aboard(tab, from.0, from.1)
-  tab.pointer_down()
-  point_aboard(tab, to.0, to.1)
+  begin_drag(tab, tool, from, to)
   tab.set_gpu_drawing(true)
   wait(50ms)
 }
@@ -81,15 +70,15 @@ fn let_go(tab: BrowserTab) {
 
 test "a wall is shown as it's dragged, built when it's let go, and can be cut" {
   set_time_limit(16m)
-  tab = open_with_gpu()
+  tab = open_page(has_gpu: true)
   tab.press("p")
-  drag_aboard(tab, "Wall", (4.125, 1.1), (4.3, 6.0))
+  show_drag(tab, :wall, (4.125, 1.1), (4.3, 6.0))
   planned = color_aboard(tab, 4.125, 3.0)
   expect planned.r > 220 and planned.b > 150
   let_go(tab)
   expect is_wall(color_aboard(tab, 4.125, 3.0))
 
-  drag_aboard(tab, "Cut", (3.5, 2.5), (4.8, 3.5))
+  show_drag(tab, :cut, (3.5, 2.5), (4.8, 3.5))
   doomed = color_aboard(tab, 4.125, 3.0)
   expect doomed.r > 220 and doomed.g < 110
   let_go(tab)
@@ -98,9 +87,9 @@ test "a wall is shown as it's dragged, built when it's let go, and can be cut" {
 
 test "a cut that's dragged in from the sea is shown on the bulwark, and opens it" {
   set_time_limit(16m)
-  tab = open_with_gpu()
+  tab = open_page(has_gpu: true)
   tab.press("p")
-  drag_aboard(tab, "Cut", (15.0, 8.9), (11.0, 8.1))
+  show_drag(tab, :cut, (15.0, 8.9), (11.0, 8.1))
   doomed = color_aboard(tab, 11.875, 8.5)
   expect doomed.r > 220 and doomed.g < 110
   let_go(tab)
@@ -109,9 +98,9 @@ test "a cut that's dragged in from the sea is shown on the bulwark, and opens it
 
 test "a cut that's taken back is seen to be wall again, while she's paused" {
   set_time_limit(16m)
-  tab = open_with_gpu()
+  tab = open_page(has_gpu: true)
   tab.press("p")
-  drag_aboard(tab, "Cut", (-8.0, 2.5), (-6.0, 3.5))
+  show_drag(tab, :cut, (-8.0, 2.5), (-6.0, 3.5))
   let_go(tab)
   expect is_dark(color_aboard(tab, -7.125, 3.0))
   tab.press("ctrl+z")
@@ -121,16 +110,16 @@ test "a cut that's taken back is seen to be wall again, while she's paused" {
 
 test "a tanker is loaded where the deck is pressed" {
   set_time_limit(16m)
-  tab = open_with_gpu()
+  tab = open_page(has_gpu: true)
   tab.press("p")
   expect is_dark(color_aboard(tab, -0.7, 9.9))
-  drag_aboard(tab, "Tankers", (0.1, 8.0), (0.1, 8.0))
+  show_drag(tab, :tanker, (0.1, 8.0), (0.1, 8.0))
   let_go(tab)
   expect color_aboard(tab, -0.7, 9.9).r > 150
 }
 
 test "the number keys choose tools, and pouring ends a pause" {
-  tab = test_tabs.open_tab("/")
+  tab = open_page()
   tab.press("6")
   expect tab.texts(css(".tools [aria-pressed=true]")) == ["Cut"]
   expect tab.is_visible("Drag across anything yellow to cut a gap in it.")
@@ -142,154 +131,104 @@ test "the number keys choose tools, and pouring ends a pause" {
 }
 
 test "the first lesson advises a gap, warns against walls, and points to Partitions" {
-  tab = test_tabs.open_tab("/")
+  tab = open_page()
   text = tab.texts(css(".lesson p"))[0]
   expect text.contains("Cut a gap at the foot of the starboard bulwark")
   expect text.contains("Walls drawn now would only pen the water on the low side")
   expect text.contains("See Partitions for walls that were there from the start")
 }
 
-fn figures(tab: BrowserTab, list: Str) -> List<Text> { tab.texts(css("{list} dd")) }
-
 test "the panel gives the full tank's loading, and counts what's pumped" {
-  tab = test_tabs.open_tab("/")
-  tab.click("Pause")
-  tab.click("Full tank")
-  wait(100ms)
-  expect figures(tab, ".ledger") == ["+400 t", "−0 t", "+0 t", "−0 t"]
+  tab = open_paused(:full_tank)
+  expect ledger(tab) == ["+400 t", "−0 t", "+0 t", "−0 t"]
 
   // G is (12,400 × 10.9 + 400 × 2.25 + 80 × 7.75 + 320 × 9) / 13,200 meters up.
-  expect figures(tab, ".balance") == ["400 t", "0.0°", "10.57 m", "0.00 m"]
+  expect tab.texts(css(".balance dd")) == ["400 t", "0.0°", "10.57 m", "0.00 m"]
 
   tab.click("Pump dry")
   wait(100ms)
-  expect figures(tab, ".ledger") == ["+400 t", "−400 t", "+0 t", "−0 t"]
-  expect tab.texts(css(".aboard strong")) == ["0 t"]
+  expect ledger(tab) == ["+400 t", "−400 t", "+0 t", "−0 t"]
+  expect water_aboard(tab) == 0
   tab.click("Start over")
   wait(100ms)
-  expect tab.texts(css(".aboard strong")) == ["400 t"]
-}
-
-// She's upright on a crest, as in the first lesson, and nothing is drawn.
-fn open_full_tank() -> BrowserTab {
-  tab = open_blank_tab()
-  tab.add_touch_screen()
-  tab.resize(980, 620)
-  tab.visit("/")
-  tab.click("Pause")
-  tab.click("Full tank")
-  wait(100ms)
-  tab
-}
-
-fn touch_aboard(tab: BrowserTab, finger: Int, x: F64, y: F64) {
-  tab.finger_down(css("canvas"), 330.0 + x * 20.0, 464.0 - y * 20.0, finger: finger)
-  wait(100ms)
-}
-
-fn slide_aboard(tab: BrowserTab, finger: Int, x: F64, y: F64) {
-  tab.finger_move(css("canvas"), 330.0 + x * 20.0, 464.0 - y * 20.0, finger: finger)
-  wait(100ms)
-}
-
-fn lift(tab: BrowserTab, finger: Int) {
-  tab.finger_up(finger: finger)
-  wait(100ms)
+  expect water_aboard(tab) == 400
 }
 
 test "a second finger can't load a wagon, or drag or drop the one that the first holds" {
   set_time_limit(16m)
-  tab = open_full_tank()
+  tab = open_paused(:full_tank, has_touch: true)
   tab.click("Cars")
-  touch_aboard(tab, 1, 0.1, 8.0)
-  touch_aboard(tab, 2, 5.9, 8.0)
-  expect figures(tab, ".balance")[0] == "440 t"
+  touch_aboard(tab, 1, (0.1, 8.0))
+  touch_aboard(tab, 2, (5.9, 8.0))
+  expect figure(tab, "Wagons") == "440 t"
 
   // If the car had followed it off the deck, letting go would unload it.
-  slide_aboard(tab, 2, 5.9, 3.0)
+  slide_aboard(tab, 2, (5.9, 3.0))
   lift(tab, 1)
   lift(tab, 2)
-  expect figures(tab, ".balance")[0] == "440 t"
+  expect figure(tab, "Wagons") == "440 t"
 
   // Alone, that finger can load a car there. Nor does another's lifting end its drag.
-  touch_aboard(tab, 2, 5.9, 8.0)
-  touch_aboard(tab, 1, -5.9, 8.0)
+  touch_aboard(tab, 2, (5.9, 8.0))
+  touch_aboard(tab, 1, (-5.9, 8.0))
   lift(tab, 1)
-  expect figures(tab, ".balance")[0] == "480 t"
-  slide_aboard(tab, 2, 5.9, 3.0)
+  expect figure(tab, "Wagons") == "480 t"
+  slide_aboard(tab, 2, (5.9, 3.0))
   lift(tab, 2)
-  expect figures(tab, ".balance")[0] == "440 t"
+  expect figure(tab, "Wagons") == "440 t"
 }
 
 test "the hose runs until its touch ends, even if that's cut short" {
   set_time_limit(16m)
-  tab = open_full_tank()
-  touch_aboard(tab, 1, 4.0, 5.0)
-  poured = figures(tab, ".ledger")[0]
+  tab = open_paused(:full_tank, has_touch: true)
+  touch_aboard(tab, 1, (4.0, 5.0))
+  poured = figure(tab, "Poured")
   expect poured != "+400 t"
   wait(100ms)
-  expect figures(tab, ".ledger")[0] != poured
+  expect figure(tab, "Poured") != poured
 
   if each(true, false) { tab.cancel_touch() } else { tab.finger_up() }
   wait(100ms)
-  stopped = figures(tab, ".ledger")
+  stopped = ledger(tab)
   wait(500ms)
-  expect figures(tab, ".ledger") == stopped
+  expect ledger(tab) == stopped
 }
 
 test "a stray arrow key on the lessons doesn't throw away the student's ship" {
   set_time_limit(16m)
-  tab = open_full_tank()
+  tab = open_paused(:full_tank, has_touch: true)
   tab.click("Cars")
-  touch_aboard(tab, 1, 0.1, 8.0)
+  touch_aboard(tab, 1, (0.1, 8.0))
   lift(tab, 1)
   tab.press_in("Full tank", "right")
   wait(100ms)
-  expect figures(tab, ".balance")[0] == "400 t"
+  expect figure(tab, "Wagons") == "400 t"
   tab.press("left")
   wait(100ms)
-  expect figures(tab, ".balance")[0] == "440 t"
-}
-
-// The full tank, paused, with the focus on the picture and the hand amidships, just over the deck.
-fn open_for_keys() -> BrowserTab {
-  tab = test_tabs.open_tab("/")
-  tab.click("Pause")
-  tab.click("Full tank")
-  tab.focus(css("canvas"))
-  tab.press("down")
-  tab
-}
-
-// Holds Space while it presses these keys.
-fn drag_by_keys(tab: BrowserTab, tool: Tool, keys: [Str]) {
-  tab.press(toolbar.key_for(tool))
-  tab.key_down("space")
-  for key in keys { tab.press(key) }
-  wait(100ms)
-  tab.key_up("space")
-  wait(100ms)
+  expect figure(tab, "Wagons") == "440 t"
 }
 
 test "a wagon can be loaded with the keyboard alone" {
-  tab = open_for_keys()
+  tab = open_paused(:full_tank)
+  move_hand(tab, ["down"])
   drag_by_keys(tab, :car, [])
-  expect figures(tab, ".balance")[0] == "440 t"
+  expect figure(tab, "Wagons") == "440 t"
 }
 
 test "every tool works by the keyboard" {
   set_time_limit(16m)
-  (tab, tool) = (open_for_keys(), each(Tool.all))
+  (tab, tool) = (open_paused(:full_tank), each(Tool.all))
+  move_hand(tab, ["down"])
   match tool {
     :pour => {
       drag_by_keys(tab, :pour, [])
-      expect figures(tab, ".ledger")[0] != "+400 t"
+      expect figure(tab, "Poured") != "+400 t"
     }
     :pump => {
       drag_by_keys(tab, :pump, [])
-      expect figures(tab, ".ledger")[1] == "−0 t"
+      expect figure(tab, "Pumped") == "−0 t"
       drag_by_keys(tab, :pump, ["shift+down"; 6])
-      expect figures(tab, ".ledger")[1] != "−0 t"
+      expect figure(tab, "Pumped") != "−0 t"
     }
 
     // A wall shows by keeping a car out. This one is 3 m from where its stroke began.
@@ -298,36 +237,36 @@ test "every tool works by the keyboard" {
       drag_by_keys(tab, if tool == :cut { Tool.wall } else { tool }, ["shift+down"; 3])
       if tool == :cut { drag_by_keys(tab, :cut, ["shift+up"; 3]) }
       drag_by_keys(tab, :car, [])
-      expect figures(tab, ".balance")[0] == (if tool == :cut { "440 t" } else { "400 t" })
+      expect figure(tab, "Wagons") == (if tool == :cut { "440 t" } else { "400 t" })
     }
     :car | :lorry | :tanker => {
       drag_by_keys(tab, tool, [])
-      expect figures(tab, ".balance")[0] != "400 t"
+      expect figure(tab, "Wagons") != "400 t"
       drag_by_keys(tab, tool, ["shift+down"; 2])
-      expect figures(tab, ".balance")[0] == "400 t"
+      expect figure(tab, "Wagons") == "400 t"
     }
   }
 }
 
 test "the arrow keys move the hand by a quarter of a meter, or a whole one, as far as her side" {
-  tab = open_for_keys()
-  tab.click("Empty ship")
-  tab.press_in(css("canvas"), "up")
+  tab = open_paused(:empty_ship)
+  move_hand(tab, ["down", "up"])
 
   // It starts 0.125 m to starboard, and 320 t in 12,720 moves G by a fortieth as much as itself.
   drag_by_keys(tab, :tanker, ["shift+right", "shift+right", "right"])
-  expect figures(tab, ".balance")[3] == "0.06 m stbd"
+  expect figure(tab, "G shift") == "0.06 m stbd"
 
   // The hand stops 11.875 m to port, so 2 m back it can pick the tanker up again.
   drag_by_keys(tab, :tanker, ["shift+left"; 20])
   for _ in 0..8 { tab.press("right") }
   drag_by_keys(tab, :tanker, ["shift+right"])
-  expect figures(tab, ".balance")[0] == "320 t" and figures(tab, ".balance")[3] == "0.22 m port"
+  expect figure(tab, "Wagons") == "320 t" and figure(tab, "G shift") == "0.22 m port"
 }
 
 test "a hose that's held by the keyboard stops when it's let go, or on Escape or Tab" {
   set_time_limit(16m)
-  tab = open_for_keys()
+  tab = open_paused(:full_tank)
+  move_hand(tab, ["down"])
   tab.key_down("space")
   wait(200ms)
   match each("space", "escape", "tab") {
@@ -340,38 +279,38 @@ test "a hose that's held by the keyboard stops when it's let go, or on Escape or
   }
 
   wait(100ms)
-  stopped = figures(tab, ".ledger")
+  stopped = ledger(tab)
   wait(500ms)
-  expect stopped[0] != "+400 t" and figures(tab, ".ledger") == stopped
+  expect stopped[0] != "+400 t" and ledger(tab) == stopped
 }
 
 test "the keys can't drag or drop a wagon that a finger holds, nor a finger one that they hold" {
   set_time_limit(16m)
-  tab = open_full_tank()
+  tab = open_paused(:full_tank, has_touch: true)
   tab.click("Cars")
   tab.focus(css("canvas"))
-  touch_aboard(tab, 1, 5.9, 8.0)
+  touch_aboard(tab, 1, (5.9, 8.0))
   for key in ["shift+down", "shift+down", "space", "shift+up", "shift+up"] { tab.press(key) }
   wait(100ms)
-  expect figures(tab, ".balance")[0] == "440 t"
-  slide_aboard(tab, 1, 5.9, 3.0)
+  expect figure(tab, "Wagons") == "440 t"
+  slide_aboard(tab, 1, (5.9, 3.0))
   lift(tab, 1)
-  expect figures(tab, ".balance")[0] == "400 t"
+  expect figure(tab, "Wagons") == "400 t"
 
   tab.press("down")
   tab.key_down("space")
-  touch_aboard(tab, 1, 5.9, 8.0)
-  slide_aboard(tab, 1, 5.9, 3.0)
+  touch_aboard(tab, 1, (5.9, 8.0))
+  slide_aboard(tab, 1, (5.9, 3.0))
   lift(tab, 1)
-  expect figures(tab, ".balance")[0] == "440 t"
+  expect figure(tab, "Wagons") == "440 t"
   for _ in 0..2 { tab.press("shift+down") }
   tab.key_up("space")
   wait(100ms)
-  expect figures(tab, ".balance")[0] == "400 t"
+  expect figure(tab, "Wagons") == "400 t"
 }
 
 test "whatever has a tooltip can be reached by the keyboard" {
-  tab = test_tabs.open_tab("/")
+  tab = open_page()
   expect tab.count(css("[data-tip]"))
     == tab.count(css("button[data-tip], [data-tip][tabindex='0']"))
 }
@@ -393,8 +332,7 @@ fn at_first(lesson: Lesson) -> Shown {
 
 test "each lesson stays as it was left, until it's started over" (errands: Errands) {
   set_time_limit(16m)
-  tab = test_tabs.open_tab("/")
-  tab.click("Pause")
+  tab = open_paused(:wet_deck)
   var lesson = Lesson.wet_deck, due = Map.of(Lesson.all, one => (one, at_first(one)))
   for errand in errands {
     match errand {
@@ -430,7 +368,7 @@ test "each lesson stays as it was left, until it's started over" (errands: Erran
   for each_lesson, shown in due {
     tab.click(each_lesson.title)
     wait(100ms)
-    expect tab.texts(css(".aboard strong")) == ["{shown.water.with_commas()} t"]
+    expect water_aboard(tab) == shown.water
     expect tab.texts(css(".figure"))[0] == "{shown.height.to_fixed(2)} m"
     expect tab.is_checked("Lashings") == shown.is_lashed
     expect tab.is_checked("Sprinklers") == shown.has_sprinklers_on
@@ -439,9 +377,7 @@ test "each lesson stays as it was left, until it's started over" (errands: Erran
 
 test "no tool's button, switch or slider pours or pumps the full tank by itself" {
   set_time_limit(16m)
-  tab = test_tabs.open_tab("/")
-  tab.click("Pause")
-  tab.click("Full tank")
+  tab = open_paused(:full_tank)
   for label in ["Play", "Lashings", "Ride along"].list() + Tool.all.map(tool => tool.label) {
     tab.click(label)
     wait(100ms)
@@ -450,12 +386,12 @@ test "no tool's button, switch or slider pours or pumps the full tank by itself"
   tab.type("Swell height", "1")
   tab.type("Period", "9")
   wait(100ms)
-  expect figures(tab, ".ledger") == ["+400 t", "−0 t", "+0 t", "−0 t"]
+  expect ledger(tab) == ["+400 t", "−0 t", "+0 t", "−0 t"]
 }
 
 test "the sliders show their settings, and the sprinklers follow their switch" {
   set_time_limit(16m)
-  tab = test_tabs.open_tab("/")
+  tab = open_page()
   tab.click("Fire drill")
   expect tab.texts(css(".figure")) == ["4.50 m", "12.00 s"] and tab.is_checked("Sprinklers")
   tab.click("Sprinklers")
@@ -463,44 +399,49 @@ test "the sliders show their settings, and the sprinklers follow their switch" {
   tab.type("Period", "7.5")
   wait(1s)
   expect tab.texts(css(".figure")) == ["0.00 m", "7.50 s"]
-  dry = figures(tab, ".ledger")
+  dry = ledger(tab)
   wait(1s)
-  expect figures(tab, ".ledger") == dry
+  expect ledger(tab) == dry
   tab.click("Sprinklers")
   wait(1s)
-  expect figures(tab, ".ledger")[0] != dry[0]
+  expect figure(tab, "Poured") != dry[0]
 }
 
 test "loose cargo capsizes her, and she can be salvaged" {
   set_time_limit(16m)
-  tab = test_tabs.open_tab("/")
+  tab = open_page()
   tab.set_frame_rate(30)
   tab.click("Loose cargo")
-  expect test_tabs.becomes_true(70s, () => tab.is_visible("She has capsized."))
-  expect tab.texts(css(".plot strong"))[0] == "over"
+  expect becomes_true(70s, () => tab.is_visible("She has capsized."))
+  expect widest_heels(tab)[0] == "over"
 
   // The sea fills her to the limit, but only the capsize is announced.
-  expect test_tabs.becomes_true(20s, () => water_aboard(tab) == 6000)
+  expect becomes_true(20s, () => water_aboard(tab) == 6000)
   expect tab.is_visible("She has capsized.") and not tab.is_visible(limit_notice)
   tab.click("Salvage her")
   wait(200ms)
-  expect not tab.is_visible("She has capsized.") and tab.texts(css(".aboard strong")) == ["0 t"]
+  expect not tab.is_visible("She has capsized.") and water_aboard(tab) == 0
 }
 
 test "the plot says that she went over, even if she's thrown over quickly" {
   set_time_limit(16m)
-  tab = test_tabs.open_tab("/")
+  tab = open_paused(:full_tank)
   tab.set_frame_rate(30)
-  for label in ["Pause", "Full tank", "Lashings"] { tab.click(label) }
+  tab.click("Lashings")
   tab.type("Swell height", "5")
   tab.type("Period", "6")
   tab.click("Play")
-  expect test_tabs.becomes_true(50s, () => tab.is_visible("She has capsized."))
-  expect tab.texts(css(".plot strong"))[0] == "over"
+  expect becomes_true(50s, () => tab.is_visible("She has capsized."))
+  expect widest_heels(tab)[0] == "over"
 }
 
 // When the camera rides along, her keel stays 476 pixels down the picture however she rolls.
-fn color_riding(tab: BrowserTab, x: F64, y: F64) -> TestColor { color_aboard(tab, x, y - 0.6) }
+fn pixel_riding(x: F64, y: F64) -> (F64, F64) { (330.0 + x * 20.0, 476.0 - y * 20.0) }
+
+fn color_riding(tab: BrowserTab, x: F64, y: F64) -> TestColor {
+  (across, down) = pixel_riding(x, y)
+  tab.color_at(css("canvas"), across, down)
+}
 
 fn sail_unseen(tab: BrowserTab, time: Duration) {
   tab.set_gpu_drawing(false)
@@ -510,14 +451,15 @@ fn sail_unseen(tab: BrowserTab, time: Duration) {
 }
 
 fn pour_riding(tab: BrowserTab, x: F64, y: F64, time: Duration) {
-  point_aboard(tab, x, y - 0.6)
+  (across, down) = pixel_riding(x, y)
+  tab.point_at(css("canvas"), across, down)
   tab.pointer_down()
   sail_unseen(tab, time)
 }
 
 test "poured water falls to the floor, and what's poured over the rail is seen to spill" {
   set_time_limit(16m)
-  tab = open_with_gpu()
+  tab = open_page(has_gpu: true)
   tab.set_gpu_drawing(false)
   tab.click("Empty ship")
   tab.click("Ride along")
@@ -529,7 +471,7 @@ test "poured water falls to the floor, and what's poured over the rail is seen t
 
   tab.pointer_up()
   pour_riding(tab, -11.9, 10.5, 3s)
-  expect figures(tab, ".ledger")[3] != "−0 t"
+  expect figure(tab, "Spilled out") != "−0 t"
 
   // The spill is a scatter of drops, so this looks over a patch. Nothing else there is so blue.
   patch = List.filled_by(30, k => (-12.2 - F64(k % 6) * 0.15, 9.8 - F64(k / 6) * 0.3))
@@ -540,7 +482,7 @@ fn is_spray(color: TestColor) -> Bool { color.b > 225 and color.g > 200 and colo
 
 test "the voyage goes on while the GPU is away, and is drawn again when it's back" {
   set_time_limit(16m)
-  tab = open_with_gpu()
+  tab = open_page(has_gpu: true)
   tab.press("p")
   tab.set_gpu_drawing(false)
   tab.lose_gpu(missing_for: 3s)
@@ -554,12 +496,10 @@ test "the voyage goes on while the GPU is away, and is drawn again when it's bac
 
 test "the plot has the ship's loop and her twin's, and says how far each has leaned" {
   set_time_limit(16m)
-  tab = test_tabs.open_tab("/")
+  tab = open_page()
   tab.set_frame_rate(30)
   wait(12s)
-  [ship, twin] = tab.texts(css(".plot strong"))
-      .map(text => text.replace("°", "").to_float() else 0.0)
-    else panic("there should be two figures")
+  [ship, twin] = widest_heels(tab).filter_map(degrees_in) else panic("there should be two figures")
   expect 14.0 < ship < 24.0 and 3.0 < twin < 10.0
   expect farthest_right(tab, ".ship") > 60.0 and 10.0 < farthest_right(tab, ".twin") < 60.0
 }
@@ -571,13 +511,13 @@ fn farthest_right(tab: BrowserTab, loop_class: Str) -> F64 {
 
 test "in a quick swell both loops are drawn whole, and the label gives their scale" {
   set_time_limit(16m)
-  tab = test_tabs.open_tab("/")
+  tab = open_page()
   tab.set_frame_rate(30)
   tab.click("Empty ship")
   tab.type("Swell height", "1.25")
   tab.type("Period", "6")
   wait(120s)
-  expect tab.texts(css(".plot strong")) == ["7.4°", "7.4°"] and tab.texts(css(".range")) == ["15°"]
+  expect widest_heels(tab) == ["7.4°", "7.4°"] and tab.texts(css(".range")) == ["15°"]
   for loop_class in [".ship", ".twin"] {
     points = tab.attribute(css("{loop_class} polyline.old"), "points") else ""
     numbers = points.replace(",", " ").words().list().filter_map(number => number.to_float())
@@ -587,9 +527,7 @@ test "in a quick swell both loops are drawn whole, and the label gives their sca
 }
 
 test "a phone has room for every tool" {
-  tab = open_blank_tab()
-  tab.resize(360, 740)
-  tab.visit("/")
+  tab = open_page(window: (360, 740))
   last = tab.bounding_box("Pause")
   expect last.x + last.width <= 360.0 and not tab.overflows_horizontally(css("aside"))
 }
@@ -604,17 +542,14 @@ fn pixels_down_to(tab: BrowserTab, height: F64) -> F64 {
 }
 
 test "on a phone that's held sideways, the tools don't cover her hold" {
-  tab = open_blank_tab()
-  tab.resize(740, 360)
-  tab.visit("/")
+  tab = open_page(window: (740, 360))
   expect tab.bounding_box(css(".tools")).y > pixels_down_to(tab, 1.0)
 }
 
 // She can be worked on from the floor of her hold, 1 m up, to her roof at 13 m.
 test "in a window of any shape, no button covers her inside, and no tool is cut off" {
   set_time_limit(16m)
-  tab = open_blank_tab()
-  tab.visit("/")
+  tab = open_page()
   for width in [320, 360, 568, 667, 760, 761, 844, 932, 980, 1400] {
     for height in [320, 360, 430, 568, 740, 1100] {
       // The smallest phone is 568 pixels wide when it's held sideways.
@@ -632,9 +567,7 @@ test "in a window of any shape, no button covers her inside, and no tool is cut 
 
 test "no lesson's text runs into the plot, even in a short window" {
   set_time_limit(16m)
-  tab = open_blank_tab()
-  tab.resize(980, 620)
-  tab.visit("/")
+  tab = open_page()
   for lesson in Lesson.all {
     tab.click(lesson.title)
     text = tab.bounding_box(css(".lesson p"))
@@ -646,29 +579,23 @@ test "no lesson's text runs into the plot, even in a short window" {
 
 const limit_notice = "The model carries 6,000 t of water at most."
 
-fn water_aboard(tab: BrowserTab) -> Int {
-  tab.texts(css(".aboard strong"))[0].replace(",", "").replace(" t", "").to_int()
-    else panic("it should be a number of tonnes")
-}
-
 // Moves the hose some meters by an arrow key, and holds it until that many tonnes are aboard.
 fn pour_by_keys(tab: BrowserTab, arrow: Str, meters: Int, tonnes: Int) {
   for _ in 0..meters { tab.press("shift+{arrow}") }
   tab.key_down("space")
-  expect test_tabs.becomes_true(60s, () => water_aboard(tab) >= tonnes)
+  expect becomes_true(60s, () => water_aboard(tab) >= tonnes)
   tab.key_up("space")
   wait(200ms)
 }
 
 // Fire drill in a calm, with about 5,800 t in her hold and its wings, and the hose under the deck.
 fn open_nearly_full() -> BrowserTab {
-  tab = open_with_gpu()
+  tab = open_page(has_gpu: true)
   tab.set_gpu_drawing(false)
   tab.set_frame_rate(30)
   for label in ["Fire drill", "Sprinklers"] { tab.click(label) }
   tab.type("Swell height", "0")
-  tab.focus(css("canvas"))
-  for _ in 0..3 { tab.press("down") }
+  move_hand(tab, ["down"; 3])
   pour_by_keys(tab, "left", 9, 900)
   pour_by_keys(tab, "right", 18, 1800)
   pour_by_keys(tab, "left", 9, 5800)
@@ -712,13 +639,12 @@ test "a hold that's filled to the limit brings a notice, which Pump dry removes"
   tab.pointer_down()
   tab.point_at(css("canvas"), 332.0, 400.0)
   tab.pointer_up()
-  tab.focus(css("canvas"))
-  tab.press("shift+up")
+  move_hand(tab, ["shift+up"])
   drag_by_keys(tab, :car, [])
-  expect figures(tab, ".balance")[0] == "400 t"
+  expect figure(tab, "Wagons") == "400 t"
   for _ in 0..23 { tab.press("right") }
   drag_by_keys(tab, :car, [])
-  expect figures(tab, ".balance")[0] == "440 t"
+  expect figure(tab, "Wagons") == "440 t"
 
   tab.click("Pump dry")
   wait(200ms)

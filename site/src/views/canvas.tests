@@ -1,7 +1,6 @@
 import random
 import test_tabs { BrowserTab, css, wait }
-import ./stability { move_hand, open_stability }
-import ./toolbar { point_aboard }
+import ../helpers/pages { figure, move_hand, open_paused, point_aboard }
 import ./wording
 
 with test_tabs
@@ -9,18 +8,17 @@ with test_tabs
 // The wagons' weight, and G's shift.
 fn cargo(tab: BrowserTab) -> List<Text> {
   wait(100ms)
-  figures = tab.texts(css(".balance dd"))
-  [figures[0], figures[3]]
+  [figure(tab, "Wagons"), figure(tab, "G shift")]
 }
 
 const unladen: List<Text> = ["0 t", "0.00 m"]
 
 test "once the mouse has moved the hand, Space waits for an arrow key to bring it back" {
   set_time_limit(16m)
-  tab = open_stability(:empty_ship)
+  tab = open_paused(:empty_ship, plot: :stability)
   tab.click("Tankers")
   move_hand(tab, ["shift+right"; 8])
-  point_aboard(tab, :empty_ship, (-8.0, 8.0))
+  point_aboard(tab, (-8.0, 8.0))
   tab.press("space")
   expect cargo(tab) == unladen
   move_hand(tab, ["right", "space"])
@@ -42,8 +40,8 @@ type Act =
 // The pointer presses in the hold, where nothing can be loaded.
 fn perform(tab: BrowserTab, act: Act, arrow: Str) {
   if act is :hover | :click | :arrow_while_pressing | :mouse_off {
-    point_aboard(tab, :empty_ship, (-8.0, 3.0))
-    point_aboard(tab, :empty_ship, (-7.0, 3.0))
+    point_aboard(tab, (-8.0, 3.0))
+    point_aboard(tab, (-7.0, 3.0))
   }
 
   match act {
@@ -66,8 +64,8 @@ fn perform(tab: BrowserTab, act: Act, arrow: Str) {
 
 test "whatever came before, Space only presses where the keys are showing the hand" {
   set_time_limit(16m)
-  tab = open_stability(:empty_ship)
-  for label in ["Roll", "Tankers"] { tab.click(label) }
+  tab = open_paused(:empty_ship)
+  tab.click("Tankers")
   tab.focus(css("canvas"))
   var chance = random.new(1), meters = 0.125
   drawn = List.filled_by(40, _ => Act.all[chance.below(Act.all.size)])

@@ -1,8 +1,7 @@
-import test_tabs { BrowserTab, css, wait }
+import test_tabs { BrowserTab, becomes_true, css, wait }
+import ../helpers/pages { drag, figure, move_hand, open_paused, point_aboard, sides, water_aboard }
 import ../lessons { Lesson }
 import ../stability/loading { Loading }
-import ./stability { move_hand, open_stability }
-import ./toolbar { point_aboard, drag }
 
 with test_tabs
 
@@ -10,7 +9,7 @@ fn reading(tab: BrowserTab) -> List<Text> { tab.texts(css(".levers figcaption > 
 
 test "both lines can be read at every whole degree by the pointer" {
   set_time_limit(16m)
-  tab = open_stability(:wet_deck)
+  tab = open_paused(:wet_deck, plot: :stability)
   width = tab.bounding_box(css(".chart")).width
   for heel in -60..=60 {
     tab.point_at(css(".chart"), (F64(heel + 60) / 120.0 * width).clamp(0.6, width - 0.6), 50.0)
@@ -27,7 +26,7 @@ test "both lines can be read at every whole degree by the pointer" {
 
 test "the keys read them a degree at a time, or ten, as far as the ends" {
   set_time_limit(16m)
-  tab = open_stability(:partitions)
+  tab = open_paused(:partitions, plot: :stability)
   expect reading(tab)[..2] == ["At 20° stbd", "Lever 0.76 m"]
   tab.press_in(css(".chart"), "shift+left")
   expect reading(tab)[..2] == ["At 10° stbd", "Lever 0.31 m"]
@@ -53,13 +52,13 @@ fn drawn(tab: BrowserTab, line: Str) -> List<(Int, F64)> {
 
 test "each line is dashed from where the sea comes in on that side" {
   set_time_limit(16m)
-  tab = open_stability(:wet_deck)
+  tab = open_paused(:wet_deck, plot: :stability)
   tab.click("Cut")
   move_hand(tab, ["shift+right"; 12])
   tab.press("down")
   tab.press("space")
   wait(500ms)
-  expect tab.texts(css(".sides tr"))[3] == "Sea comes in 22° 11°"
+  expect sides(tab)[3] == "Sea comes in 22° 11°"
   expect tab.texts(css(".lever-scale text"))
     == ["−1.5 m", "−1 m", "−0.5 m", "0 m", "0.5 m", "1 m", "1.5 m"]
   for (line, due) in [(".free", 0.53), (".solid", 0.82)] {
@@ -74,13 +73,13 @@ test "each line is dashed from where the sea comes in on that side" {
 
 test "the marker follows her heel" {
   set_time_limit(16m)
-  tab = open_stability(:wet_deck)
+  tab = open_paused(:wet_deck, plot: :stability)
   tab.click("Play")
   for _ in 0..3 {
     wait(3s)
     (chart, marker) = (tab.bounding_box(css(".chart")), tab.bounding_box(css(".marker text")))
     heel = ((marker.x + marker.width / 2.0 - chart.x) / chart.width - 0.5) * 120.0
-    (degrees, side) = tab.texts(css(".balance dd"))[1].cut_text("°")
+    (degrees, side) = figure(tab, "Heel").cut_text("°")
     expect degrees.to_float() is some(shown) and heel.abs().is_near(shown, 0.3)
     expect side == (if heel > 0.0 { " stbd" } else { " port" })
   }
@@ -117,7 +116,7 @@ test "every lesson begins with a scale of 1.5 m" (lesson: Lesson) {
 
 test "the wet deck's tails run off the plot, where they have no dots but can still be read" {
   set_time_limit(16m)
-  tab = open_stability(:wet_deck)
+  tab = open_paused(:wet_deck, plot: :stability)
   expect drawn(tab, ".free .dashed:last-child").last() is some((60, tail))
     and tail.is_near(-2.77, 0.01)
   expect tab.count(css(".chart circle")) == 2
@@ -128,14 +127,14 @@ test "the wet deck's tails run off the plot, where they have no dots but can sti
 
 test "1,000 t in her starboard wing takes the scale to 2 m" {
   set_time_limit(16m)
-  tab = open_stability(:empty_ship)
+  tab = open_paused(:empty_ship, plot: :stability)
   tab.set_frame_rate(30)
-  drag(tab, :empty_ship, :wall, (7.1, 1.0), (7.1, 6.8))
+  drag(tab, :wall, (7.1, 1.0), (7.1, 6.8))
   for label in ["Roll", "Pour"] { tab.click(label) }
   tab.type("Swell height", "0")
-  point_aboard(tab, :empty_ship, (9.5, 6.4))
+  point_aboard(tab, (9.5, 6.4))
   tab.pointer_down()
-  expect test_tabs.becomes_true(20s, () => tab.texts(css(".aboard strong"))[0].starts_with("1,0"))
+  expect becomes_true(20s, () => 1000 <= water_aboard(tab) < 1100)
   tab.pointer_up()
   for label in ["Pause", "Stability"] { tab.click(label) }
   wait(500ms)

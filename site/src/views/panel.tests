@@ -1,16 +1,8 @@
-import test_tabs { BrowserTab, becomes_true, css, open_blank_tab, wait }
+import test_tabs { BrowserTab, becomes_true, css, wait }
+import ../helpers/pages { move_hand, open_paused, overall, water_aboard }
 import ../lessons { Lesson }
-import ./stability { move_hand, overall }
 
 with test_tabs
-
-fn open_paused(width: Int, height: Int) -> BrowserTab {
-  tab = open_blank_tab()
-  tab.resize(width, height)
-  tab.visit("/")
-  tab.click("Pause")
-  tab
-}
 
 // Letters of the ledger's size take up four fifths of one of its lines.
 fn expect_readable(tab: BrowserTab, labels: Str) {
@@ -20,7 +12,7 @@ fn expect_readable(tab: BrowserTab, labels: Str) {
 
 test "both plots' labels are as large as the ledger's text, in any window" {
   set_time_limit(16m)
-  tab = open_paused(980, 620)
+  tab = open_paused(:wet_deck)
   for (width, height) in [(980, 620), (568, 320), (320, 568), (1400, 1100)] {
     tab.resize(width, height)
     tab.click("Roll")
@@ -34,8 +26,7 @@ test "both plots' labels are as large as the ledger's text, in any window" {
 
 test "at 980 by 620, the curve and its figures are seen without scrolling in every lesson" {
   set_time_limit(16m)
-  tab = open_paused(980, 620)
-  tab.click("Stability")
+  tab = open_paused(:wet_deck, plot: :stability)
   for lesson in Lesson.all {
     tab.click(lesson.title)
     wait(500ms)
@@ -50,12 +41,11 @@ test "at 980 by 620, the curve and its figures are seen without scrolling in eve
 // The full tank's text is the longest.
 test "at 980 by 620, two flooding rests are seen without scrolling" {
   set_time_limit(16m)
-  tab = open_paused(980, 620)
-  tab.click("Full tank")
+  tab = open_paused(:full_tank)
   tab.type("Swell height", "0")
   move_hand(tab, ["shift+up"])
   tab.key_down("space")
-  expect becomes_true(20s, () => tab.texts(css(".aboard strong"))[0].starts_with("1,3"))
+  expect becomes_true(20s, () => 1300 <= water_aboard(tab) < 1400)
   tab.key_up("space")
   for label in ["Pause", "Cut", "Stability"] { tab.click(label) }
   move_hand(tab, ["shift+down"].list() + ["shift+left"; 12])
@@ -74,9 +64,7 @@ test "at 980 by 620, two flooding rests are seen without scrolling" {
 
 test "on a phone, a dangerous GM doesn't make the whole page scroll" {
   set_time_limit(16m)
-  tab = open_paused(360, 740)
-  tab.click("Stability")
-  wait(500ms)
+  tab = open_paused(:wet_deck, plot: :stability, window: (360, 740))
   expect tab.count(css(".peril")) == 1
   tab.scroll_by(css(".tools"), 0.0, 300.0)
   wait(500ms)

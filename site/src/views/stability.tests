@@ -1,33 +1,17 @@
-import test_tabs { BrowserTab, becomes_true, css, open_blank_tab, open_tab, wait }
+import test_tabs { BrowserTab, becomes_true, css, wait }
+import ../helpers/pages { degrees_in, drag, move_hand, open_page, open_paused, overall, sides }
 import ../helpers/voyages { curve_of, pour_until, without_swell }
-import ../lessons { Lesson }
 import ../stability/curve { Station }
 import ../world { World }
-import ./toolbar { drag }
 
 with test_tabs
-
-// Paused, at a size that makes 20 pixels to a meter of the picture.
-pub fn open_stability(lesson: Lesson) -> BrowserTab {
-  tab = open_blank_tab()
-  tab.resize(980, 620)
-  tab.visit("/")
-  for label in ["Pause", lesson.title, "Stability"] { tab.click(label) }
-  wait(500ms)
-  tab
-}
-
-// GM, Solid GM, Lost to free water and Rests at.
-pub fn overall(tab: BrowserTab) -> List<Text> { tab.texts(css(".overall dd")) }
-
-fn sides(tab: BrowserTab) -> List<Text> { tab.texts(css(".sides tr")) }
 
 const wet_deck_figures: List<Text> = ["Danger: −2.84 m", "1.89 m", "4.73 m", "7.5° port, 7.5° stbd"]
 const dry_figures: List<Text> = ["2.02 m", "2.02 m", "0.00 m", "0.0°"]
 
 test "the switch begins on Roll, works by keyboard, and stays from lesson to lesson" {
   set_time_limit(16m)
-  tab = open_tab("/")
+  tab = open_page()
   expect tab.is_visible("If frozen0.0°") and not tab.is_visible("Solid GM")
   tab.press_in("Roll", "right")
   for label in ["Full tank", "Start over"] { tab.click(label) }
@@ -38,7 +22,7 @@ test "the switch begins on Roll, works by keyboard, and stays from lesson to les
 
 test "the wet deck's GM is marked as a danger, and the figures follow the pump while she's paused" {
   set_time_limit(16m)
-  tab = open_stability(:wet_deck)
+  tab = open_paused(:wet_deck, plot: :stability)
   expect overall(tab) == wet_deck_figures and tab.count(css(".peril")) == 1
   expect sides(tab) == [
     "Heeled to Port Starboard",
@@ -52,15 +36,9 @@ test "the wet deck's GM is marked as a danger, and the figures follow the pump w
   expect overall(tab) == dry_figures and tab.count(css(".peril")) == 0
 }
 
-// The hand starts amidships, just over the deck.
-pub fn move_hand(tab: BrowserTab, keys: [Str]) {
-  tab.focus(css("canvas"))
-  for key in keys { tab.press(key) }
-}
-
 test "a tanker to starboard shows on each side's own figures" {
   set_time_limit(16m)
-  tab = open_stability(:empty_ship)
+  tab = open_paused(:empty_ship, plot: :stability)
   expect overall(tab) == ["2.22 m", "2.22 m", "0.00 m", "0.0°"]
   tab.click("Tankers")
   move_hand(tab, ["shift+right"; 10])
@@ -72,16 +50,16 @@ test "a tanker to starboard shows on each side's own figures" {
 
 test "a rest at which the sea comes in is marked as flooding, and one on her other side isn't" {
   set_time_limit(16m)
-  tab = open_stability(:empty_ship)
-  for x in [F32(9.9), 6.6, 3.4] { drag(tab, :empty_ship, :tanker, (x, 8.0), (x, 8.0)) }
+  tab = open_paused(:empty_ship, plot: :stability)
+  for x in [F32(9.9), 6.6, 3.4] { drag(tab, :tanker, (x, 8.0), (x, 8.0)) }
   expect_rests(tab, "13.4° stbd", "22° 22°", dangers: 0)
-  drag(tab, :empty_ship, :cut, (15.0, 7.6), (11.7, 7.1))
+  drag(tab, :cut, (15.0, 7.6), (11.7, 7.1))
   expect_rests(tab, "Danger: 13.4° stbd (flooding)", "22° 10°", dangers: 1)
   expect overall(tab)[0] == "1.73 m"
   tab.click("Undo")
   wait(500ms)
   expect_rests(tab, "13.4° stbd", "22° 22°", dangers: 0)
-  drag(tab, :empty_ship, :cut, (-15.0, 7.6), (-11.7, 7.1))
+  drag(tab, :cut, (-15.0, 7.6), (-11.7, 7.1))
   expect_rests(tab, "13.4° stbd", "10° 22°", dangers: 0)
 }
 
@@ -92,8 +70,8 @@ fn expect_rests(tab: BrowserTab, rests: Str, sea: Str, dangers: Int = 0) {
 
 test "a gap in the wet deck's bulwark is above both of her rests" {
   set_time_limit(16m)
-  tab = open_stability(:wet_deck)
-  drag(tab, :wet_deck, :cut, (15.0, 7.6), (11.7, 7.1))
+  tab = open_paused(:wet_deck, plot: :stability)
+  drag(tab, :cut, (15.0, 7.6), (11.7, 7.1))
   expect_rests(tab, "7.5° port, 7.6° stbd", "22° 11°")
 }
 
@@ -138,13 +116,10 @@ test "a rest is flooding just if its heel, as shown, has reached the sea's for i
   expect rest.text.ends_with(" (flooding)") == is_due and rest.is_flooding == is_due
 }
 
-fn degrees_in(text: Str) -> F64? { text.cut_text("°").0.to_float() }
-
 // One of these waits falls while the wet deck's curve is being worked out.
 test "another lesson's figures never show, whenever the lesson is turned" {
   set_time_limit(16m)
-  tab = open_tab("/")
-  tab.click("Pause")
+  tab = open_paused(:wet_deck)
   for milliseconds in 0..70 by 5 {
     for label in ["Wet deck", "Roll"] { tab.click(label) }
     wait(400ms)
@@ -158,7 +133,7 @@ test "another lesson's figures never show, whenever the lesson is turned" {
 
 test "figures from before a spell on Roll aren't shown again" {
   set_time_limit(16m)
-  tab = open_stability(:wet_deck)
+  tab = open_paused(:wet_deck, plot: :stability)
   for label in ["Roll", "Pump dry"] { tab.click(label) }
   wait(5s)
   tab.click("Stability")
@@ -171,7 +146,7 @@ const no_curve = "She has capsized, and has no curve until she's salvaged."
 
 test "the fire drill leaves her no rest, and then no curve until she's salvaged" {
   set_time_limit(16m)
-  tab = open_tab("/")
+  tab = open_page()
   tab.set_frame_rate(30)
   tab.click("Fire drill")
   wait(45s)
@@ -195,7 +170,7 @@ test "the fire drill leaves her no rest, and then no curve until she's salvaged"
 // The two tabs are open together, so that their frames fall at the same moments.
 test "looking at her stability changes nothing about a minute on the wet deck" {
   set_time_limit(16m)
-  (rolling, surveyed) = (open_tab("/"), open_tab("/"))
+  (rolling, surveyed) = (open_page(), open_page())
   for tab in [rolling, surveyed] { tab.set_frame_rate(30) }
   surveyed.click("Stability")
   panel = css(".ledger dd, .balance dd")
@@ -211,7 +186,7 @@ test "looking at her stability changes nothing about a minute on the wet deck" {
 
 test "the Tab key comes to each term, which is then explained" {
   set_time_limit(16m)
-  tab = open_stability(:wet_deck)
+  tab = open_paused(:wet_deck, plot: :stability)
   var unexplained = Term.all.list()
   for _ in 0..20 {
     tab.press("tab")

@@ -1,32 +1,7 @@
-import shading
 import test_tabs { BrowserTab, becomes_true, css, wait }
-import ../helpers/voyages
-import ../lessons { Lesson }
-import ../world
-import ./stability { move_hand, open_stability, overall }
+import ../helpers/pages { begin_drag, drag, figure, move_hand, open_paused, overall, water_aboard }
 
 with test_tabs
-
-// She has to be where she was as the lesson began.
-pub fn point_aboard(tab: BrowserTab, lesson: Lesson, at: (F32, F32)) {
-  var voyage = world.World(lesson)
-  voyage.pixels = shading.vec2(660.0, 620.0)
-  :seen(seen) = voyages.seen_at(voyage, at) else panic("it's a point of the picture")
-  tab.point_at(css("canvas"), F64(seen.x) * 660.0, F64(seen.y) * 620.0)
-}
-
-fn begin_drag(tab: BrowserTab, lesson: Lesson, tool: Tool, from: (F32, F32), to: (F32, F32)) {
-  tab.click(tool.label)
-  point_aboard(tab, lesson, from)
-  tab.pointer_down()
-  point_aboard(tab, lesson, to)
-}
-
-pub fn drag(tab: BrowserTab, lesson: Lesson, tool: Tool, from: (F32, F32), to: (F32, F32)) {
-  begin_drag(tab, lesson, tool, from, to)
-  tab.pointer_up()
-  wait(500ms)
-}
 
 fn press(tab: BrowserTab, keys: Str) {
   tab.press(keys)
@@ -35,16 +10,16 @@ fn press(tab: BrowserTab, keys: Str) {
 
 test "the button and either shortcut each take back one stroke, and leave the tool and the pause" {
   set_time_limit(16m)
-  tab = open_stability(:empty_ship)
+  tab = open_paused(:empty_ship, plot: :stability)
   expect tab.is_disabled("Undo")
-  drag(tab, :empty_ship, :wall, (-15.0, 4.1), (15.0, 4.1))
-  drag(tab, :empty_ship, :tank, (-3.1, 1.6), (3.1, 3.1))
-  drag(tab, :empty_ship, :car, (5.1, 8.0), (5.1, 8.0))
+  drag(tab, :wall, (-15.0, 4.1), (15.0, 4.1))
+  drag(tab, :tank, (-3.1, 1.6), (3.1, 3.1))
+  drag(tab, :car, (5.1, 8.0), (5.1, 8.0))
   tab.click("Undo")
   for keys in ["z", "ctrl+shift+z"] { press(tab, keys) }
   expect not tab.is_disabled("Undo")
   press(tab, each("ctrl+z", "meta+z"))
-  expect tab.is_disabled("Undo") and tab.texts(css(".balance dd"))[0] == "40 t"
+  expect tab.is_disabled("Undo") and figure(tab, "Wagons") == "40 t"
   expect tab.texts(css(".tools [aria-pressed=true]")) == ["Cars"] and tab.is_visible("Play")
 
   // The keys still work, though the button that had the focus has been disabled.
@@ -54,9 +29,9 @@ test "the button and either shortcut each take back one stroke, and leave the to
 
 test "GM follows an Undo within 2 s, wherever the focus is" {
   set_time_limit(16m)
-  tab = open_stability(:full_tank)
+  tab = open_paused(:full_tank, plot: :stability)
   for focused in ["canvas", ".chart", "[aria-label=Period]"] {
-    drag(tab, :full_tank, :cut, (1.3, 1.1), (1.4, 1.6))
+    drag(tab, :cut, (1.3, 1.1), (1.4, 1.6))
     expect overall(tab)[0] == "1.84 m"
     tab.press_in(css(focused), "ctrl+z")
     expect becomes_true(2s, () => overall(tab)[0] == "2.04 m")
@@ -65,20 +40,20 @@ test "GM follows an Undo within 2 s, wherever the focus is" {
 
 test "Ctrl+Z works under way, and doesn't pause her" {
   set_time_limit(16m)
-  tab = open_stability(:roll_tank)
-  drag(tab, :roll_tank, :wall, (0.1, 5.6), (0.1, 6.8))
+  tab = open_paused(:roll_tank, plot: :stability)
+  drag(tab, :wall, (0.1, 5.6), (0.1, 6.8))
   expect overall(tab)[0] == "1.64 m"
   tab.click("Play")
   wait(2s)
   tab.press("ctrl+z")
   expect becomes_true(2s, () => overall(tab)[0] == "0.86 m")
-  expect tab.is_visible("Pause") and tab.texts(css(".aboard strong")) == ["1,512 t"]
+  expect tab.is_visible("Pause") and water_aboard(tab) == 1512
 }
 
 test "Ctrl+Z does nothing while Space holds any tool" {
   set_time_limit(16m)
-  tab = open_stability(:empty_ship)
-  drag(tab, :empty_ship, :wall, (-15.0, 4.1), (15.0, 4.1))
+  tab = open_paused(:empty_ship, plot: :stability)
+  drag(tab, :wall, (-15.0, 4.1), (15.0, 4.1))
   for tool in Tool.all {
     move_hand(tab, ["up", key_for(tool)])
     tab.key_down("space")
@@ -93,8 +68,8 @@ test "Ctrl+Z does nothing while Space holds any tool" {
 
 test "a click on Undo does nothing while Space holds a wall, which is then built" {
   set_time_limit(16m)
-  tab = open_stability(:full_tank)
-  drag(tab, :full_tank, :cut, (1.3, 1.1), (1.4, 1.6))
+  tab = open_paused(:full_tank, plot: :stability)
+  drag(tab, :cut, (1.3, 1.1), (1.4, 1.6))
   tab.click("Wall")
   move_hand(tab, ["up"])
   tab.key_down("space")
@@ -106,9 +81,9 @@ test "a click on Undo does nothing while Space holds a wall, which is then built
 
   // The wall shows by keeping a car out, until it's taken back.
   for wagons in ["400 t", "440 t"] {
-    drag(tab, :full_tank, :car, (0.1, 7.2), (0.1, 7.2))
-    expect tab.texts(css(".balance dd"))[0] == wagons
-    if wagons == "440 t" { drag(tab, :full_tank, :car, (0.1, 7.2), (0.1, 3.0)) }
+    drag(tab, :car, (0.1, 7.2), (0.1, 7.2))
+    expect figure(tab, "Wagons") == wagons
+    if wagons == "440 t" { drag(tab, :car, (0.1, 7.2), (0.1, 3.0)) }
     expect overall(tab)[0] == "1.84 m"
     tab.click("Undo")
     wait(1s)
@@ -155,11 +130,8 @@ fn take_all_back(tab: BrowserTab, way: Way) -> Int {
 
 test "no way of asking for an Undo loses a stroke while Space holds one, even if it's the first" {
   set_time_limit(16m)
-  tab = test_tabs.open_blank_tab()
-  tab.add_touch_screen()
-  tab.resize(980, 620)
-  tab.visit("/")
-  for label in ["Pause", "Empty ship", "Wall"] { tab.click(label) }
+  tab = open_paused(:empty_ship, has_touch: true)
+  tab.click("Wall")
   for way in Way.all {
     for strokes in 1..=2 {
       for stroke in 1..=strokes {
@@ -177,9 +149,9 @@ test "no way of asking for an Undo loses a stroke while Space holds one, even if
 
 test "Escape drops a cut that the pointer holds, and it doesn't count as a stroke" {
   set_time_limit(16m)
-  tab = open_stability(:wet_deck)
-  for tool in [Tool.wall, Tool.baffle] { drag(tab, :wet_deck, tool, (-15.0, 2.1), (15.0, 2.1)) }
-  begin_drag(tab, :wet_deck, :cut, (-9.0, 4.1), (9.0, 5.1))
+  tab = open_paused(:wet_deck, plot: :stability)
+  for tool in [Tool.wall, Tool.baffle] { drag(tab, tool, (-15.0, 2.1), (15.0, 2.1)) }
+  begin_drag(tab, :cut, (-9.0, 4.1), (9.0, 5.1))
   for keys in ["ctrl+z", "escape"] { press(tab, keys) }
   tab.pointer_up()
   wait(100ms)
@@ -191,21 +163,21 @@ test "Escape drops a cut that the pointer holds, and it doesn't count as a strok
 
 test "Escape doesn't take a wagon from the pointer, even if a stroke's tool has been chosen since" {
   set_time_limit(16m)
-  tab = open_stability(:empty_ship)
-  begin_drag(tab, :empty_ship, :car, (5.1, 8.0), (5.1, 3.0))
+  tab = open_paused(:empty_ship, plot: :stability)
+  begin_drag(tab, :car, (5.1, 8.0), (5.1, 3.0))
   for keys in [key_for(:wall), "escape"] { press(tab, keys) }
-  expect tab.texts(css(".balance dd"))[0] == "40 t"
+  expect figure(tab, "Wagons") == "40 t"
   tab.pointer_up()
   wait(100ms)
-  expect tab.texts(css(".balance dd"))[0] == "0 t"
+  expect figure(tab, "Wagons") == "0 t"
 }
 
 test "each lesson keeps its own strokes, until it's started over" {
   set_time_limit(16m)
-  tab = open_stability(:partitions)
+  tab = open_paused(:partitions, plot: :stability)
   tab.press_in(css(".chart"), "shift+left")
   lever = css(".levers figcaption .free strong")
-  drag(tab, :partitions, :cut, (-7.1, 7.6), (7.1, 9.1))
+  drag(tab, :cut, (-7.1, 7.6), (7.1, 9.1))
   expect tab.texts(lever) == ["0.18 m"]
 
   tab.click("Empty ship")
@@ -219,7 +191,7 @@ test "each lesson keeps its own strokes, until it's started over" {
   wait(500ms)
   expect tab.texts(lever) == ["0.31 m"]
 
-  drag(tab, :partitions, :cut, (-7.1, 7.6), (7.1, 9.1))
+  drag(tab, :cut, (-7.1, 7.6), (7.1, 9.1))
   expect not tab.is_disabled("Undo")
   tab.click("Start over")
   wait(100ms)
@@ -228,7 +200,7 @@ test "each lesson keeps its own strokes, until it's started over" {
 
 test "every button fits in one row on the picture, and its label fits in it" {
   set_time_limit(16m)
-  tab = open_stability(:wet_deck)
+  tab = open_paused(:wet_deck, plot: :stability)
   tab.click("Play")
   for (width, height) in [(980, 620), (961, 620), (360, 740), (337, 740)] {
     tab.resize(width, height)
