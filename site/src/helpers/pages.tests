@@ -49,7 +49,9 @@ pub fn open_paused(
 // has to be where she was as her lesson began.
 fn pixel_of(tab: BrowserTab, at: Place) -> (F64, F64) {
   title = tab.texts(css(".lessons [aria-selected=true]"))[0]
-  var voyage = World(Lesson.all.first_where(lesson => lesson.title == title) else panic("no lesson is {title}"))
+  var voyage = World(
+    Lesson.all.first_where(lesson => lesson.title == title) else panic("no lesson is {title}")
+  )
   voyage.pixels = usual_picture
   :seen(seen) = seen_at(voyage, at) else panic("it's a point of the picture")
   (F64(seen.x * usual_picture.x), F64(seen.y * usual_picture.y))
