@@ -1,23 +1,11 @@
 import test_tabs { BrowserTab, becomes_true, css, wait }
 import ./helpers/pages {
-  drag_by_keys, figure, ledger, lift, move_hand, open_page, open_paused, slide_aboard, touch_aboard,
-  water_aboard, widest_heels,
+  drag_by_keys, figure, ledger, lift, move_hand, open_page, open_paused, touch_aboard, water_aboard,
+  widest_heels,
 }
 import ./lessons { Lesson }
 
 with test_tabs
-
-test "the number keys choose tools, and pouring ends a pause" {
-  tab = open_page()
-  tab.press("6")
-  expect tab.texts(css(".tools [aria-pressed=true]")) == ["Cut"]
-  expect tab.is_visible("Drag across anything yellow to cut a gap in it.")
-  tab.click("Pause")
-  tab.press("1")
-  expect tab.is_visible("Play")
-  tab.click(css("canvas"))
-  expect tab.is_visible("Pause")
-}
 
 test "the first lesson advises a gap, warns against walls, and points to Partitions" {
   tab = open_page()
@@ -43,46 +31,6 @@ test "the panel gives the full tank's loading, and counts what's pumped" {
   expect water_aboard(tab) == 400
 }
 
-test "a second finger can't load a wagon, or drag or drop the one that the first holds" {
-  set_time_limit(16m)
-  tab = open_paused(:full_tank, has_touch: true)
-  tab.click("Cars")
-  touch_aboard(tab, 1, (0.1, 8.0))
-  touch_aboard(tab, 2, (5.9, 8.0))
-  expect figure(tab, "Wagons") == "440 t"
-
-  // If the car had followed it off the deck, letting go would unload it.
-  slide_aboard(tab, 2, (5.9, 3.0))
-  lift(tab, 1)
-  lift(tab, 2)
-  expect figure(tab, "Wagons") == "440 t"
-
-  // Alone, that finger can load a car there. Nor does another's lifting end its drag.
-  touch_aboard(tab, 2, (5.9, 8.0))
-  touch_aboard(tab, 1, (-5.9, 8.0))
-  lift(tab, 1)
-  expect figure(tab, "Wagons") == "480 t"
-  slide_aboard(tab, 2, (5.9, 3.0))
-  lift(tab, 2)
-  expect figure(tab, "Wagons") == "440 t"
-}
-
-test "the hose runs until its touch ends, even if that's cut short" {
-  set_time_limit(16m)
-  tab = open_paused(:full_tank, has_touch: true)
-  touch_aboard(tab, 1, (4.0, 5.0))
-  poured = figure(tab, "Poured")
-  expect poured != "+400 t"
-  wait(100ms)
-  expect figure(tab, "Poured") != poured
-
-  if each(true, false) { tab.cancel_touch() } else { tab.finger_up() }
-  wait(100ms)
-  stopped = ledger(tab)
-  wait(500ms)
-  expect ledger(tab) == stopped
-}
-
 test "a stray arrow key on the lessons doesn't throw away the student's ship" {
   set_time_limit(16m)
   tab = open_paused(:full_tank, has_touch: true)
@@ -95,107 +43,6 @@ test "a stray arrow key on the lessons doesn't throw away the student's ship" {
   tab.press("left")
   wait(100ms)
   expect figure(tab, "Wagons") == "440 t"
-}
-
-test "a wagon can be loaded with the keyboard alone" {
-  tab = open_paused(:full_tank)
-  move_hand(tab, ["down"])
-  drag_by_keys(tab, :car, [])
-  expect figure(tab, "Wagons") == "440 t"
-}
-
-test "every tool works by the keyboard" {
-  set_time_limit(16m)
-  (tab, tool) = (open_paused(:full_tank), each(Tool.all))
-  move_hand(tab, ["down"])
-  match tool {
-    :pour => {
-      drag_by_keys(tab, :pour, [])
-      expect figure(tab, "Poured") != "+400 t"
-    }
-    :pump => {
-      drag_by_keys(tab, :pump, [])
-      expect figure(tab, "Pumped") == "−0 t"
-      drag_by_keys(tab, :pump, ["shift+down"; 6])
-      expect figure(tab, "Pumped") != "−0 t"
-    }
-
-    // A wall shows by keeping a car out. This one is 3 m from where its stroke began.
-    :wall | :baffle | :tank | :cut => {
-      for _ in 0..3 { tab.press("shift+up") }
-      drag_by_keys(tab, if tool == :cut { Tool.wall } else { tool }, ["shift+down"; 3])
-      if tool == :cut { drag_by_keys(tab, :cut, ["shift+up"; 3]) }
-      drag_by_keys(tab, :car, [])
-      expect figure(tab, "Wagons") == (if tool == :cut { "440 t" } else { "400 t" })
-    }
-    :car | :lorry | :tanker => {
-      drag_by_keys(tab, tool, [])
-      expect figure(tab, "Wagons") != "400 t"
-      drag_by_keys(tab, tool, ["shift+down"; 2])
-      expect figure(tab, "Wagons") == "400 t"
-    }
-  }
-}
-
-test "the arrow keys move the hand by a quarter of a meter, or a whole one, as far as her side" {
-  tab = open_paused(:empty_ship)
-  move_hand(tab, ["down", "up"])
-
-  // It starts 0.125 m to starboard, and 320 t in 12,720 moves G by a fortieth as much as itself.
-  drag_by_keys(tab, :tanker, ["shift+right", "shift+right", "right"])
-  expect figure(tab, "G shift") == "0.06 m stbd"
-
-  // The hand stops 11.875 m to port, so 2 m back it can pick the tanker up again.
-  drag_by_keys(tab, :tanker, ["shift+left"; 20])
-  for _ in 0..8 { tab.press("right") }
-  drag_by_keys(tab, :tanker, ["shift+right"])
-  expect figure(tab, "Wagons") == "320 t" and figure(tab, "G shift") == "0.22 m port"
-}
-
-test "a hose that's held by the keyboard stops when it's let go, or on Escape or Tab" {
-  set_time_limit(16m)
-  tab = open_paused(:full_tank)
-  move_hand(tab, ["down"])
-  tab.key_down("space")
-  wait(200ms)
-  match each("space", "escape", "tab") {
-    "space" => tab.key_up("space")
-    "escape" => {
-      tab.press("escape")
-      tab.key_repeat("space")
-    }
-    else => tab.press("tab")
-  }
-
-  wait(100ms)
-  stopped = ledger(tab)
-  wait(500ms)
-  expect stopped[0] != "+400 t" and ledger(tab) == stopped
-}
-
-test "the keys can't drag or drop a wagon that a finger holds, nor a finger one that they hold" {
-  set_time_limit(16m)
-  tab = open_paused(:full_tank, has_touch: true)
-  tab.click("Cars")
-  tab.focus(css("canvas"))
-  touch_aboard(tab, 1, (5.9, 8.0))
-  for key in ["shift+down", "shift+down", "space", "shift+up", "shift+up"] { tab.press(key) }
-  wait(100ms)
-  expect figure(tab, "Wagons") == "440 t"
-  slide_aboard(tab, 1, (5.9, 3.0))
-  lift(tab, 1)
-  expect figure(tab, "Wagons") == "400 t"
-
-  tab.press("down")
-  tab.key_down("space")
-  touch_aboard(tab, 1, (5.9, 8.0))
-  slide_aboard(tab, 1, (5.9, 3.0))
-  lift(tab, 1)
-  expect figure(tab, "Wagons") == "440 t"
-  for _ in 0..2 { tab.press("shift+down") }
-  tab.key_up("space")
-  wait(100ms)
-  expect figure(tab, "Wagons") == "400 t"
 }
 
 test "whatever has a tooltip can be reached by the keyboard" {

@@ -95,6 +95,14 @@ pub fn lift(tab: BrowserTab, finger: Int) {
 
 // ## The keys
 
+// Presses these keys wherever the focus is, and lets the panel follow each.
+pub fn press_each(tab: BrowserTab, keys: [Str]) {
+  for key in keys {
+    tab.press(key)
+    wait(100ms)
+  }
+}
+
 // Gives the picture the focus, and presses these keys. The hand starts amidships, just over the
 // deck.
 pub fn move_hand(tab: BrowserTab, keys: [Str]) {

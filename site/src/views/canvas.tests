@@ -1,9 +1,162 @@
+// Working the tools on the picture, by the mouse, the fingers and the keys.
 import random
 import test_tabs { BrowserTab, css, wait }
-import ../helpers/pages { figure, move_hand, open_paused, point_aboard }
+import ../hand { Tool }
+import ../helpers/pages {
+  begin_drag, drag, drag_by_keys, figure, ledger, lift, move_hand, open_paused, point_aboard,
+  press_each, slide_aboard, touch_aboard,
+}
+import ./toolbar { key_for }
 import ./wording
 
 with test_tabs
+
+// ## The fingers
+
+test "a second finger can't load a wagon, or drag or drop the one that the first holds" {
+  set_time_limit(16m)
+  tab = open_paused(:full_tank, has_touch: true)
+  tab.click("Cars")
+  touch_aboard(tab, 1, (0.1, 8.0))
+  touch_aboard(tab, 2, (5.9, 8.0))
+  expect figure(tab, "Wagons") == "440 t"
+
+  // If the car had followed it off the deck, letting go would unload it.
+  slide_aboard(tab, 2, (5.9, 3.0))
+  lift(tab, 1)
+  lift(tab, 2)
+  expect figure(tab, "Wagons") == "440 t"
+
+  // Alone, that finger can load a car there. Nor does another's lifting end its drag.
+  touch_aboard(tab, 2, (5.9, 8.0))
+  touch_aboard(tab, 1, (-5.9, 8.0))
+  lift(tab, 1)
+  expect figure(tab, "Wagons") == "480 t"
+  slide_aboard(tab, 2, (5.9, 3.0))
+  lift(tab, 2)
+  expect figure(tab, "Wagons") == "440 t"
+}
+
+test "the hose runs until its touch ends, even if that's cut short" {
+  set_time_limit(16m)
+  tab = open_paused(:full_tank, has_touch: true)
+  touch_aboard(tab, 1, (4.0, 5.0))
+  poured = figure(tab, "Poured")
+  expect poured != "+400 t"
+  wait(100ms)
+  expect figure(tab, "Poured") != poured
+
+  if each(true, false) { tab.cancel_touch() } else { tab.finger_up() }
+  wait(100ms)
+  stopped = ledger(tab)
+  wait(500ms)
+  expect ledger(tab) == stopped
+}
+
+// ## The keys
+
+test "a wagon can be loaded with the keyboard alone" {
+  tab = open_paused(:full_tank)
+  move_hand(tab, ["down"])
+  drag_by_keys(tab, :car, [])
+  expect figure(tab, "Wagons") == "440 t"
+}
+
+test "every tool works by the keyboard" {
+  set_time_limit(16m)
+  (tab, tool) = (open_paused(:full_tank), each(Tool.all))
+  move_hand(tab, ["down"])
+  match tool {
+    :pour => {
+      drag_by_keys(tab, :pour, [])
+      expect figure(tab, "Poured") != "+400 t"
+    }
+    :pump => {
+      drag_by_keys(tab, :pump, [])
+      expect figure(tab, "Pumped") == "−0 t"
+      drag_by_keys(tab, :pump, ["shift+down"; 6])
+      expect figure(tab, "Pumped") != "−0 t"
+    }
+
+    // A wall shows by keeping a car out. This one is 3 m from where its stroke began.
+    :wall | :baffle | :tank | :cut => {
+      for _ in 0..3 { tab.press("shift+up") }
+      drag_by_keys(tab, if tool == :cut { Tool.wall } else { tool }, ["shift+down"; 3])
+      if tool == :cut { drag_by_keys(tab, :cut, ["shift+up"; 3]) }
+      drag_by_keys(tab, :car, [])
+      expect figure(tab, "Wagons") == (if tool == :cut { "440 t" } else { "400 t" })
+    }
+    :car | :lorry | :tanker => {
+      drag_by_keys(tab, tool, [])
+      expect figure(tab, "Wagons") != "400 t"
+      drag_by_keys(tab, tool, ["shift+down"; 2])
+      expect figure(tab, "Wagons") == "400 t"
+    }
+  }
+}
+
+test "the arrow keys move the hand by a quarter of a meter, or a whole one, as far as her side" {
+  tab = open_paused(:empty_ship)
+  move_hand(tab, ["down", "up"])
+
+  // It starts 0.125 m to starboard, and 320 t in 12,720 moves G by a fortieth as much as itself.
+  drag_by_keys(tab, :tanker, ["shift+right", "shift+right", "right"])
+  expect figure(tab, "G shift") == "0.06 m stbd"
+
+  // The hand stops 11.875 m to port, so 2 m back it can pick the tanker up again.
+  drag_by_keys(tab, :tanker, ["shift+left"; 20])
+  for _ in 0..8 { tab.press("right") }
+  drag_by_keys(tab, :tanker, ["shift+right"])
+  expect figure(tab, "Wagons") == "320 t" and figure(tab, "G shift") == "0.22 m port"
+}
+
+test "a hose that's held by the keyboard stops when it's let go, or on Escape or Tab" {
+  set_time_limit(16m)
+  tab = open_paused(:full_tank)
+  move_hand(tab, ["down"])
+  tab.key_down("space")
+  wait(200ms)
+  match each("space", "escape", "tab") {
+    "space" => tab.key_up("space")
+    "escape" => {
+      tab.press("escape")
+      tab.key_repeat("space")
+    }
+    else => tab.press("tab")
+  }
+
+  wait(100ms)
+  stopped = ledger(tab)
+  wait(500ms)
+  expect stopped[0] != "+400 t" and ledger(tab) == stopped
+}
+
+// ## The keys and a pointer together
+
+test "the keys can't drag or drop a wagon that a finger holds, nor a finger one that they hold" {
+  set_time_limit(16m)
+  tab = open_paused(:full_tank, has_touch: true)
+  tab.click("Cars")
+  tab.focus(css("canvas"))
+  touch_aboard(tab, 1, (5.9, 8.0))
+  for key in ["shift+down", "shift+down", "space", "shift+up", "shift+up"] { tab.press(key) }
+  wait(100ms)
+  expect figure(tab, "Wagons") == "440 t"
+  slide_aboard(tab, 1, (5.9, 3.0))
+  lift(tab, 1)
+  expect figure(tab, "Wagons") == "400 t"
+
+  tab.press("down")
+  tab.key_down("space")
+  touch_aboard(tab, 1, (5.9, 8.0))
+  slide_aboard(tab, 1, (5.9, 3.0))
+  lift(tab, 1)
+  expect figure(tab, "Wagons") == "440 t"
+  for _ in 0..2 { tab.press("shift+down") }
+  tab.key_up("space")
+  wait(100ms)
+  expect figure(tab, "Wagons") == "400 t"
+}
 
 // The wagons' weight, and G's shift.
 fn cargo(tab: BrowserTab) -> List<Text> {
@@ -87,4 +240,29 @@ test "whatever came before, Space only presses where the keys are showing the ha
 
     expect cargo(tab) == unladen
   }
+}
+
+test "Escape drops a cut that the pointer holds, and it doesn't count as a stroke" {
+  set_time_limit(16m)
+  tab = open_paused(:wet_deck, plot: :stability)
+  for tool in [Tool.wall, Tool.baffle] { drag(tab, tool, (-15.0, 2.1), (15.0, 2.1)) }
+  begin_drag(tab, :cut, (-9.0, 4.1), (9.0, 5.1))
+  press_each(tab, ["ctrl+z", "escape"])
+  tab.pointer_up()
+  wait(100ms)
+  expect not tab.is_disabled("Undo")
+  tab.click("Undo")
+  wait(100ms)
+  expect tab.is_disabled("Undo") and tab.is_visible("Play")
+}
+
+test "Escape doesn't take a wagon from the pointer, even if a stroke's tool has been chosen since" {
+  set_time_limit(16m)
+  tab = open_paused(:empty_ship, plot: :stability)
+  begin_drag(tab, :car, (5.1, 8.0), (5.1, 3.0))
+  press_each(tab, [key_for(:wall), "escape"])
+  expect figure(tab, "Wagons") == "40 t"
+  tab.pointer_up()
+  wait(100ms)
+  expect figure(tab, "Wagons") == "0 t"
 }

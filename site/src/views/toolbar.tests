@@ -1,12 +1,24 @@
+// Choosing a tool, the pause and Undo, by their buttons and their keys.
 import test_tabs { BrowserTab, becomes_true, css, wait }
-import ../helpers/pages { begin_drag, drag, figure, move_hand, open_paused, overall, water_aboard }
+import ../helpers/pages {
+  drag, figure, move_hand, open_page, open_paused, overall, press_each, water_aboard,
+}
 
 with test_tabs
 
-fn press(tab: BrowserTab, keys: Str) {
-  tab.press(keys)
-  wait(100ms)
+test "the number keys choose tools, and pouring ends a pause" {
+  tab = open_page()
+  tab.press("6")
+  expect tab.texts(css(".tools [aria-pressed=true]")) == ["Cut"]
+  expect tab.is_visible("Drag across anything yellow to cut a gap in it.")
+  tab.click("Pause")
+  tab.press("1")
+  expect tab.is_visible("Play")
+  tab.click(css("canvas"))
+  expect tab.is_visible("Pause")
 }
+
+// ## Undo
 
 test "the button and either shortcut each take back one stroke, and leave the tool and the pause" {
   set_time_limit(16m)
@@ -16,14 +28,14 @@ test "the button and either shortcut each take back one stroke, and leave the to
   drag(tab, :tank, (-3.1, 1.6), (3.1, 3.1))
   drag(tab, :car, (5.1, 8.0), (5.1, 8.0))
   tab.click("Undo")
-  for keys in ["z", "ctrl+shift+z"] { press(tab, keys) }
+  press_each(tab, ["z", "ctrl+shift+z"])
   expect not tab.is_disabled("Undo")
-  press(tab, each("ctrl+z", "meta+z"))
+  press_each(tab, [each("ctrl+z", "meta+z")])
   expect tab.is_disabled("Undo") and figure(tab, "Wagons") == "40 t"
   expect tab.texts(css(".tools [aria-pressed=true]")) == ["Cars"] and tab.is_visible("Play")
 
   // The keys still work, though the button that had the focus has been disabled.
-  press(tab, "p")
+  press_each(tab, ["p"])
   expect tab.is_visible("Pause")
 }
 
@@ -57,12 +69,12 @@ test "Ctrl+Z does nothing while Space holds any tool" {
   for tool in Tool.all {
     move_hand(tab, ["up", key_for(tool)])
     tab.key_down("space")
-    for keys in ["ctrl+z", "escape"] { press(tab, keys) }
+    press_each(tab, ["ctrl+z", "escape"])
     tab.key_up("space")
     expect not tab.is_disabled("Undo")
   }
 
-  press(tab, "ctrl+z")
+  press_each(tab, ["ctrl+z"])
   expect tab.is_disabled("Undo")
 }
 
@@ -145,31 +157,6 @@ test "no way of asking for an Undo loses a stroke while Space holds one, even if
       expect take_all_back(tab, way) == strokes
     }
   }
-}
-
-test "Escape drops a cut that the pointer holds, and it doesn't count as a stroke" {
-  set_time_limit(16m)
-  tab = open_paused(:wet_deck, plot: :stability)
-  for tool in [Tool.wall, Tool.baffle] { drag(tab, tool, (-15.0, 2.1), (15.0, 2.1)) }
-  begin_drag(tab, :cut, (-9.0, 4.1), (9.0, 5.1))
-  for keys in ["ctrl+z", "escape"] { press(tab, keys) }
-  tab.pointer_up()
-  wait(100ms)
-  expect not tab.is_disabled("Undo")
-  tab.click("Undo")
-  wait(100ms)
-  expect tab.is_disabled("Undo") and tab.is_visible("Play")
-}
-
-test "Escape doesn't take a wagon from the pointer, even if a stroke's tool has been chosen since" {
-  set_time_limit(16m)
-  tab = open_paused(:empty_ship, plot: :stability)
-  begin_drag(tab, :car, (5.1, 8.0), (5.1, 3.0))
-  for keys in [key_for(:wall), "escape"] { press(tab, keys) }
-  expect figure(tab, "Wagons") == "40 t"
-  tab.pointer_up()
-  wait(100ms)
-  expect figure(tab, "Wagons") == "0 t"
 }
 
 test "each lesson keeps its own strokes, until it's started over" {
