@@ -57,6 +57,15 @@ fn pixel_of(tab: BrowserTab, at: Place) -> (F64, F64) {
   (F64(seen.x * usual_picture.x), F64(seen.y * usual_picture.y))
 }
 
+// How far down the window a height aboard is. The picture shows at least 33 m by 31 m, and as the
+// first lesson begins, its middle is 7.7 m above her keel.
+pub fn pixels_down_to(tab: BrowserTab, height: F64) -> F64 {
+  picture = tab.bounding_box(css("canvas"))
+  picture.y
+    + picture.height / 2.0
+    + (7.7 - height) * min(picture.width / 33.0, picture.height / 31.0)
+}
+
 pub fn point_aboard(tab: BrowserTab, at: Place) {
   (x, y) = pixel_of(tab, at)
   tab.point_at(css("canvas"), x, y)

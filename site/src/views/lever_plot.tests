@@ -1,3 +1,4 @@
+// How her curve is drawn, scaled and read.
 import test_tabs { BrowserTab, becomes_true, css, wait }
 import ../helpers/pages { drag, figure, move_hand, open_paused, point_aboard, sides, water_aboard }
 import ../lessons { Lesson }

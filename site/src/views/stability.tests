@@ -1,3 +1,4 @@
+// The figures of her stability, and how they keep up with her.
 import test_tabs { BrowserTab, becomes_true, css, wait }
 import ../helpers/pages { degrees_in, drag, move_hand, open_page, open_paused, overall, sides }
 import ../helpers/voyages { curve_of, pour_until, without_swell }

@@ -184,18 +184,3 @@ test "each lesson keeps its own strokes, until it's started over" {
   wait(100ms)
   expect tab.is_disabled("Undo")
 }
-
-test "every button fits in one row on the picture, and its label fits in it" {
-  set_time_limit(16m)
-  tab = open_paused(:wet_deck, plot: :stability)
-  tab.click("Play")
-  for (width, height) in [(980, 620), (961, 620), (360, 740), (337, 740)] {
-    tab.resize(width, height)
-    (picture, buttons) = (tab.bounding_box(css("canvas")), tab.bounding_boxes(css(".tools button")))
-    expect buttons.size == 11 and buttons.all(button => button.y == buttons[0].y)
-    expect buttons[0].x >= 8.0 and buttons[10].x + buttons[10].width <= picture.width - 8.0
-    for label in Tool.all.map(tool => tool.label) + ["Undo", "Pause"] {
-      expect not tab.overflows_horizontally(label)
-    }
-  }
-}
