@@ -1,11 +1,31 @@
-// What belongs to the page as a whole: its tooltips and its notices. Each view's tests are beside
-// it in views/, and those of what's drawn are in draw/picture.tests.
+// What belongs to the page as a whole, such as its notices. Each view's tests are beside it in
+// views/, and those of what's drawn are in draw/picture.tests.
 import test_tabs { BrowserTab, becomes_true, css, wait }
 import ./helpers/pages {
-  drag_by_keys, figure, move_hand, open_page, pixels_down_to, water_aboard, widest_heels,
+  degrees_in, drag, drag_by_keys, figure, move_hand, open_page, overall, pixels_down_to,
+  water_aboard, widest_heels,
 }
 
 with test_tabs
+
+// It begins once she's under way, as a reader would.
+test "the example in README.md runs as it's shown" {
+  set_time_limit(16m)
+  tab = open_page()
+  tab.set_frame_rate(30)
+  wait(3s)
+  for label in ["Pause", "Start over", "Stability"] { tab.click(label) }
+  wait(500ms)
+  expect overall(tab)[0] == "Danger: −2.84 m" and overall(tab)[3] == "7.5° port, 7.5° stbd"
+
+  drag(tab, :cut, (15.0, 7.6), (11.0, 7.1))
+  tab.click("Play")
+  wait(80s)
+  expect figure(tab, "Spilled out") == "−400 t" and water_aboard(tab) == 0
+  expect overall(tab)[0] == "2.02 m" and overall(tab)[3] == "0.0°"
+  tab.click("Roll")
+  expect degrees_in(widest_heels(tab)[0]) is some(widest) and widest < 8.0
+}
 
 test "whatever has a tooltip can be reached by the keyboard" {
   tab = open_page()

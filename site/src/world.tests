@@ -2,7 +2,7 @@
 // lessons.tests, and Undo in undo.tests.
 import random
 import ./grid { Tile }
-import ./helpers/basics { AnyPlace, Place }
+import ./helpers/basics { AnyPlace, Place, tile }
 import ./helpers/voyages {
   changes, drag, hold_tool, pour_until, sail_for, seen_at, tonnes_in, without_swell,
 }
@@ -13,6 +13,17 @@ test "a dry ship and her twin roll alike" {
   sail_for(edit world, Settings { weather: Lesson.loose_cargo.weather() }, 20)
   expect world.readings().trace == world.readings().twin_trace
   expect world.readings().trace.widest() > 5.0
+}
+
+test "ballast in a full tank to one side lists her, and not her twin, which has it amidships" {
+  set_time_limit(120s)
+  var world = World(:empty_ship)
+  settings = Settings { weather: without_swell(:empty_ship) }
+  sail_for(edit world, settings, 30)
+  drag(edit world, :tank, (4.1, 2.1), (6.1, 4.1))
+  expect 193 <= hold_tool(edit world, :pour, (5.1, 3.9), settings.weather, 10s) <= 199
+  sail_for(edit world, settings, 120)
+  expect world.trace.widest().is_near(2.1, 0.2) and world.twin_trace.widest() < 0.2
 }
 
 test "salvage rights her, keeps her wagons, and counts the water that's pumped" {
@@ -206,6 +217,13 @@ test "a wall or a tank can begin in the sea" {
   expect tank.size == 37 and tank == built_in_empty_ship(:tank, (8.1, 5.1), (15.0, 3.1))
 }
 
+test "a wall that slopes by just 1 in 3 ends under the hand, and a flatter one is made level" {
+  sloped = built_in_empty_ship(:wall, (-3.1, 2.1), (2.9, 4.1))
+  expect sloped.size == 25 and sloped[0] == tile(37, 8) and sloped[24] == tile(61, 16)
+  expect built_in_empty_ship(:wall, (-3.1, 2.1), (2.9, 3.9))
+    == List.filled_by(25, k => tile(37 + k, 8))
+}
+
 // ## Any orders
 
 type Deed =
@@ -277,6 +295,12 @@ test "a tank that's two tiles deep takes its 704 t" {
   set_time_limit(120s)
   var world = with_shallow_tank(11.1, 2.9)
   expect 690 <= aboard_after_hose(edit world, (0.1, 2.6), 30s) <= 718
+}
+
+test "the same tank only part fills if the hose is held at its end" {
+  set_time_limit(120s)
+  var world = with_shallow_tank(11.1, 2.9)
+  expect 290 <= aboard_after_hose(edit world, (10.6, 2.6), 30s) <= 320
 }
 
 test "a short tank that's one tile deep fills, and then takes no more" {

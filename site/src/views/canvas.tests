@@ -3,13 +3,36 @@ import random
 import test_tabs { BrowserTab, css, wait }
 import ../hand { Tool }
 import ../helpers/pages {
-  begin_drag, drag, drag_by_keys, figure, ledger, lift, move_hand, open_paused, point_aboard,
-  press_each, slide_aboard, touch_aboard,
+  begin_drag, drag, drag_by_keys, figure, ledger, lift, move_hand, open_paused, overall,
+  point_aboard, press_each, slide_aboard, touch_aboard,
 }
 import ./toolbar { key_for }
 import ./wording
 
 with test_tabs
+
+// ## The mouse
+
+test "a wagon that's gripped off its middle centers itself on the hand, and can't be undone" {
+  set_time_limit(16m)
+  tab = open_paused(:empty_ship, plot: :stability)
+  drag(tab, :tanker, (0.1, 8.0), (0.1, 8.0))
+  expect overall(tab)[3] == "0.1° stbd"
+  drag(tab, :tanker, (1.3, 9.0), (1.4, 9.0))
+  expect figure(tab, "Wagons") == "320 t" and figure(tab, "G shift") == "0.03 m stbd"
+  expect overall(tab)[3] == "1.0° stbd" and tab.is_disabled("Undo")
+}
+
+test "a click on the sky ends a pause with the pump, and not with a wall or a car" {
+  set_time_limit(16m)
+  tab = open_paused(:wet_deck)
+  for tool in [Tool.wall, Tool.car, Tool.pump] {
+    drag(tab, tool, (-15.0, 16.0), (-15.0, 16.0))
+    expect tab.texts(css(".pause")) == [if tool == :pump { "Pause" } else { "Play" }]
+  }
+
+  expect figure(tab, "Pumped") == "−0 t"
+}
 
 // ## The fingers
 
@@ -51,6 +74,20 @@ test "the hose runs until its touch ends, even if that's cut short" {
   stopped = ledger(tab)
   wait(500ms)
   expect ledger(tab) == stopped
+}
+
+test "a finger keeps the hand until it's lifted, even if the lesson is turned under it" {
+  set_time_limit(16m)
+  tab = open_paused(:partitions, has_touch: true)
+  tab.click("Cars")
+  touch_aboard(tab, 1, (0.1, 3.0))
+  tab.press_in("Partitions", "left")
+  for wagons in ["400 t", "440 t"] {
+    touch_aboard(tab, 2, (0.1, 8.0))
+    lift(tab, 2)
+    expect figure(tab, "Wagons") == wagons
+    if wagons == "400 t" { lift(tab, 1) }
+  }
 }
 
 // ## The keys
@@ -129,6 +166,20 @@ test "a hose that's held by the keyboard stops when it's let go, or on Escape or
   stopped = ledger(tab)
   wait(500ms)
   expect stopped[0] != "+400 t" and ledger(tab) == stopped
+}
+
+test "a wall that Space holds is dropped if a button takes the focus from the picture" {
+  set_time_limit(16m)
+  tab = open_paused(:empty_ship)
+  tab.click("Wall")
+  move_hand(tab, ["up"])
+  tab.key_down("space")
+  tab.press("shift+up")
+  button = each(none, some("Tank"), some("Play"))
+  if button is some(label) { tab.click(label) }
+  tab.key_up("space")
+  wait(100ms)
+  expect tab.is_disabled("Undo") == (button is not none)
 }
 
 // ## The keys and a pointer together
@@ -254,6 +305,21 @@ test "Escape drops a cut that the pointer holds, and it doesn't count as a strok
   tab.click("Undo")
   wait(100ms)
   expect tab.is_disabled("Undo") and tab.is_visible("Play")
+}
+
+test "Escape drops a cut that a finger holds, if the picture has the focus" {
+  set_time_limit(16m)
+  escapes = each(true, false)
+  tab = open_paused(:full_tank, plot: :stability, has_touch: true)
+  tab.click("Cut")
+  tab.focus(css("canvas"))
+  touch_aboard(tab, 1, (1.1, 1.1))
+  slide_aboard(tab, 1, (2.6, 2.0))
+  if escapes { tab.press("escape") }
+  lift(tab, 1)
+  wait(500ms)
+  expect overall(tab)[0] == (if escapes { "2.04 m" } else { "1.84 m" })
+  expect tab.is_disabled("Undo") == escapes
 }
 
 test "Escape doesn't take a wagon from the pointer, even if a stroke's tool has been chosen since" {

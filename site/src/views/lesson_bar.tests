@@ -26,6 +26,22 @@ test "a stray arrow key on the lessons doesn't throw away the student's ship" {
   expect figure(tab, "Wagons") == "440 t"
 }
 
+test "the swell belongs to a lesson, and the tool, the camera and the pause to the student" {
+  set_time_limit(16m)
+  tab = open_paused(:roll_tank)
+  for label in ["Tank", "Ride along"] { tab.click(label) }
+  tab.type("Period", "11")
+  for (label, due) in [
+    ("Loose cargo", "8.00 s"), ("Roll tank", "11.00 s"), ("Start over", "8.50 s"),
+  ] {
+    tab.click(label)
+    wait(100ms)
+    expect tab.texts(css(".figure"))[1] == due
+    expect tab.is_checked("Ride along") and tab.is_visible("Play")
+    expect tab.texts(css(".tools [aria-pressed=true]")) == ["Tank"]
+  }
+}
+
 type Errand = visit(Lesson) | start_over | pump_dry | flip_lashings | flip_sprinklers | calm_sea
 type Errands = List<Errand> where it.size <= 10
 
