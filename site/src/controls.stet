@@ -3,8 +3,9 @@
 import ./hand { Tool }
 import ./lessons { Lesson }
 import ./stability/curve { Curve }
+import ./steering { Gesture, Steering }
 import ./swell { Weather }
-import ./world { Aim, Order, Readings, Settings }
+import ./world { Order, Readings, Settings }
 
 pub table Plot | label: Str {
   roll         | "Roll"
@@ -29,20 +30,25 @@ pub var survey = Survey.pending
 // Each order is for the lesson that was showing when it was given.
 var orders: List<(Lesson, Order)> = []
 
-// Where the orders so far have put the hand, if it's in the picture.
-pub var aim: Aim? = none
-
-// Whether a press has yet to be let go.
-pub var is_pressing = false
+pub var steering = Steering()
 
 // The settings as they were when each lesson was last left.
 var left_with = Map<Lesson, Settings>()
 
+// For what's done on the picture.
+pub fn steer(gesture: Gesture) {
+  if @steering.hear(gesture, @settings.tool) is some(order) { send(order) }
+}
+
+// For what's asked by a button or a shortcut.
 pub fn give(order: Order) {
+  @steering.follow(order)
+  send(order)
+}
+
+fn send(order: Order) {
   // Water can't come or go while time stands still.
   if order is :press(_) and @settings.tool is :pour | :pump { @settings.is_paused = false }
-  @aim = order.aim_after(@aim)
-  if order is :press(_) | :release | :leave { @is_pressing = order is :press(_) }
   @orders.push((@lesson, order))
 }
 

@@ -38,8 +38,8 @@ pub view Toolbar() {
         disabled={not controls.readings.has_strokes}
         data-tip="Take back the latest stroke"
         data-tip-keys="Ctrl+Z"
-        on.pointerdown={if controls.is_pressing { event.prevent_default() }}
-        on.mousedown={if controls.is_pressing { event.prevent_default() }}
+        on.pointerdown={if controls.steering.holds_a_tool() { event.prevent_default() }}
+        on.mousedown={if controls.steering.holds_a_tool() { event.prevent_default() }}
         on.click={controls.give(:undo)}
       >
         <Icon name={icons.undo_2}/>"Undo"
