@@ -13,6 +13,7 @@ import ./hold {
   only_moved_aside,
 }
 import ./hull { Point }
+import ./inflow
 import ./layout { Layout, seals }
 import ./motion { Felt, Motion }
 import ./reach { Reach }
@@ -250,7 +251,8 @@ fn Ferry.sprinkle(edit self) {
   @pour(Tile { column, row: rows - 3 }, vec2(@chance.float() * 4.0 - 2.0, -1.0))
 }
 
-// Pours one drop, unless the tile is solid or already full.
+// Pours one drop, unless the tile isn't open, she has all the water that she can carry, or
+// inflow.stet finds it too full there.
 pub fn Ferry.pour(edit self, tile: Tile, velocity: Point) {
   claim only_water_changed(old self, self)
   claim if (old self).can_take_a_drop(tile, :hose) {
@@ -262,18 +264,10 @@ pub fn Ferry.pour(edit self, tile: Tile, velocity: Point) {
   @add_drop(tile, velocity, :hose)
 }
 
-// How full a tile is comes from the solver, as of the last step.
-fn Ferry.is_too_full(self, tile: Tile, source: Source) -> Bool {
-  match source {
-    :hose => @flow.stops_a_hose(tile)
-    :sea => @flow.is_brimming(tile)
-  }
-}
-
 pub spec fn Ferry.can_take_a_drop(self, tile: Tile, source: Source) -> Bool {
   @hold.layout.at(tile) == :open
     and @hold.drops.size < most_drops
-    and not @is_too_full(tile, source)
+    and not inflow.is_too_full(@flow, tile, source)
 }
 
 pub spec fn only_water_changed(before: Ferry, after: Ferry) -> Bool {
@@ -289,7 +283,7 @@ fn Ferry.add_drop(edit self, tile: Tile, velocity: Point, source: Source) {
     identical(@hold, old @hold)
   }
 
-  if @is_too_full(tile, source) { return }
+  if inflow.is_too_full(@flow, tile, source) { return }
   at = Spot {
     x: tile.column * tile_steps + @chance.below(tile_steps),
     y: tile.row * tile_steps + @chance.below(tile_steps),

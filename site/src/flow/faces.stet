@@ -24,13 +24,11 @@ pub fn Faces.upright() -> Faces { Faces { lattice: Lattice(:left_side), back: 1 
 
 pub fn Faces.level() -> Faces { Faces { lattice: Lattice(:bottom), back: columns } }
 
-// `is_clear` is 1.0 for each tile that isn't solid.
-pub fn Faces.clear(edit self, is_clear: List<F64>) {
+// `is_clear` is 1.0 for each tile that isn't solid. A face is clear if either of its tiles is.
+pub fn Faces.reset(edit self, is_clear: List<F64>) {
   @speed.fill(0.0)
   @weight.fill(0.0)
-  for i in @back..tile_count {
-    @lattice.is_usable[i] = max(is_clear[i], is_clear[i - @back])
-  }
+  for i in @back..tile_count { @lattice.is_clear[i] = max(is_clear[i], is_clear[i - @back]) }
 }
 
 pub fn Faces.add_drop(edit self, shares: Shares, speed: F64) {

@@ -11,11 +11,11 @@ pub table Place | x: F64 | y: F64 {
 // The four points around a drop, from the one at `first`, and the share of the drop that each has.
 pub data Shares { first: Int, low_left: F64, low_right: F64, high_left: F64, high_right: F64 }
 
-// `is_usable` is 1.0 or 0.0. Points inside walls aren't, so water on one side of a wall doesn't
-// drag on the other's.
-pub type Lattice { place: Place, pub is_usable: List<F64> }
+// `is_clear` is 0.0 for a point that's inside something solid, and otherwise 1.0. Only clear points
+// get a share, so water on one side of a wall doesn't drag on the other's.
+pub type Lattice { place: Place, pub is_clear: List<F64> }
 
-pub fn Lattice.new(place: Place) -> Lattice { Lattice { place, is_usable: zeros() } }
+pub fn Lattice.new(place: Place) -> Lattice { Lattice { place, is_clear: zeros() } }
 
 pub fn zeros() -> List<F64> { List.filled(tile_count, 0.0) }
 
@@ -28,10 +28,10 @@ pub fn Lattice.shares(self, spot: Spot) -> Shares {
   high = y - F64(row)
 
   first = row * columns + column
-  low_left = (1.0 - right) * (1.0 - high) * @is_usable[first]
-  low_right = right * (1.0 - high) * @is_usable[first + 1]
-  high_left = (1.0 - right) * high * @is_usable[first + columns]
-  high_right = right * high * @is_usable[first + columns + 1]
+  low_left = (1.0 - right) * (1.0 - high) * @is_clear[first]
+  low_right = right * (1.0 - high) * @is_clear[first + 1]
+  high_left = (1.0 - right) * high * @is_clear[first + columns]
+  high_right = right * high * @is_clear[first + columns + 1]
   scale = 1.0 / (low_left + low_right + high_left + high_right + 1e-12)
   Shares {
     first,
