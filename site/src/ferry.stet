@@ -136,7 +136,8 @@ pub spec fn is_compartment(layout: Layout, room: Set<Tile>) -> Bool {
   seals(layout, room) and hold.is_inboard(layout, room)
 }
 
-// An open tile in either of her sides, above the car deck, whose middle is under the sea.
+// An open tile in either of her sides, above the car deck, whose middle is under the sea. The curve
+// warns a little sooner, since `has_sunken_sill` in stability/curve.stet goes by the tile's sill.
 pub spec fn is_sunken_opening(layout: Layout, motion: Motion, swell: Swell, tile: Tile) -> Bool {
   (tile.column == hull.port_side or tile.column == hull.starboard_side)
     and tile.row > hull.deck_row

@@ -21,7 +21,14 @@ pub table Side | sign: Int {
 
 // How she is at one heel. A lever is in meters, and turns her to port if it's positive. The solid
 // one has her water where it settled upright.
-pub data Station { lever: F64, solid_lever: F64, has_sunken_opening: Bool }
+pub data Station { lever: F64, solid_lever: F64, has_sunken_sill: Bool }
+
+// The plot's two lines, for her water running free and for it solid.
+pub type Line = free | solid
+
+pub fn Station.lever_on(self, line: Line) -> F64 {
+  if line == :solid { @solid_lever } else { @lever }
+}
 
 // The stations run from port to starboard.
 pub data Curve { stations: List<Station> } where stations.size == 2 * widest_heel + 1
@@ -71,7 +78,7 @@ fn Station.of(heel: Int, layout: Layout, weight: Weight, solid: Weight) -> Stati
   Station {
     lever: lifted_at - motion.to_world(weight.center()).x,
     solid_lever: lifted_at - motion.to_world(solid.center()).x,
-    has_sunken_opening: has_sunken_opening(layout, motion),
+    has_sunken_sill: has_sunken_sill(layout, motion),
   }
 }
 
@@ -88,8 +95,10 @@ fn afloat(heel: Int, tonnes: F64) -> Motion {
   motion
 }
 
-// The sea reaches an open tile in her side at its sill, on the outside.
-fn has_sunken_opening(layout: Layout, motion: Motion) -> Bool {
+// Whether a calm sea reaches an open tile in her side at its sill, on the outside, which is the
+// soonest that it could come in. On a voyage it waits for the tile's middle, where its depth is
+// taken: see `is_sunken_opening` in ferry.stet.
+fn has_sunken_sill(layout: Layout, motion: Motion) -> Bool {
   for row in hull.deck_row + 1..rows {
     for (column, x) in [(hull.port_side, -half_beam), (hull.starboard_side, half_beam)] {
       sill = motion.to_world(vec2(x, F64(row) * tile_meters))

@@ -37,10 +37,10 @@ test "an opening can be under the sea while she's upright" {
   }
 
   ferry.flood(3, 96, hull.floor_row, 6000)
-  expect not Curve.of(Loading.of(ferry)).at(0).has_sunken_opening
+  expect not Curve.of(Loading.of(ferry)).at(0).has_sunken_sill
   ferry.cut([Tile { column: hull.port_side, row: hull.deck_row + 1 }])
   found = Curve.of(Loading.of(ferry))
-  expect found.at(0).has_sunken_opening and not found.at(5).has_sunken_opening
+  expect found.at(0).has_sunken_sill and not found.at(5).has_sunken_sill
 }
 
 // The claims say nothing of a call that panics, so this looks for one.

@@ -1,5 +1,5 @@
 // The figures that are read off her curve. Lengths are in meters, and heels in degrees.
-import ./curve { Curve, Side, widest_heel }
+import ./curve { Curve, Line, Side, widest_heel }
 
 // GM is the slope from this many degrees to port to as many to starboard.
 const slope_heel = 2
@@ -31,8 +31,8 @@ pub fn rests(curve: Curve) -> List<F64> {
 fn to_zero(here: F64, next: F64) -> F64 { here / (here - next) }
 
 // It's positive if it turns her back from that side.
-fn righting(curve: Curve, side: Side, degrees: Int) -> F64 {
-  curve.at(side.sign * degrees).lever * F64(side.sign)
+fn righting(curve: Curve, side: Side, degrees: Int, line: Line = :free) -> F64 {
+  curve.at(side.sign * degrees).lever_on(line) * F64(side.sign)
 }
 
 // Upright is on neither side, since there's nothing there to right.
@@ -45,6 +45,18 @@ pub data Greatest { lever: F64, degrees: Int }
 pub fn greatest(curve: Curve, side: Side) -> Greatest? {
   degrees = try degrees_that_right(curve, side).max_by(at => righting(curve, side, at))
   Greatest { lever: righting(curve, side, degrees), degrees }
+}
+
+// The most that either line rights her by, from either side. It's 0.0 if neither ever does.
+pub fn most_righting(curve: Curve) -> F64 {
+  var most = 0.0
+  for side in Side.all {
+    for degrees in 1..=widest_heel {
+      for line in Line.all { most = max(most, righting(curve, side, degrees, line: line)) }
+    }
+  }
+
+  most
 }
 
 pub type Vanishing = at(degrees: Int) | beyond_the_curve
@@ -60,7 +72,7 @@ pub fn vanishing(curve: Curve, side: Side) -> Vanishing? {
 // The first whole degree at which an opening is under the sea.
 pub fn sea_comes_in(curve: Curve, side: Side) -> Int? {
   for degrees in 0..=widest_heel {
-    if curve.at(side.sign * degrees).has_sunken_opening { return degrees }
+    if curve.at(side.sign * degrees).has_sunken_sill { return degrees }
   }
 
   none

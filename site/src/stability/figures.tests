@@ -179,7 +179,7 @@ fn drawn(lever_at: fn(Int) -> F64) -> Curve {
     stations: List.filled_by(121, k => Station {
       lever: lever_at(k - 60),
       solid_lever: 0.0,
-      has_sunken_opening: false,
+      has_sunken_sill: false,
     }),
   }
 }

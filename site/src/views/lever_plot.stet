@@ -1,6 +1,6 @@
 // Her curve of righting levers, which can be read at any whole degree.
 import ../controls
-import ../stability/curve { Curve, Heel, Side, Station, widest_heel }
+import ../stability/curve { Curve, Heel, Line, Station, widest_heel }
 import ../stability/figures
 import ./terms { Explained, unknown }
 import ./wording { meters, to_a_side }
@@ -84,15 +84,8 @@ const usual_range = 1.5
 // The meters from the middle of the plot to its top. It holds every lever that rights her, and not
 // the tails where she has gone over, which would flatten the rest.
 fn range_for(levers: Curve) -> F64 {
-  var greatest = 0.0
-  for side in Side.all {
-    for degrees in 1..=widest_heel {
-      (at, sign) = (levers.at(side.sign * degrees), F64(side.sign))
-      greatest = max(greatest, max(at.lever * sign, at.solid_lever * sign))
-    }
-  }
-
-  if greatest <= usual_range { usual_range } else { greatest.ceil() }
+  most = figures.most_righting(levers)
+  if most <= usual_range { usual_range } else { most.ceil() }
 }
 
 // The levers that are ruled and labeled, from the bottom of the plot to its top.
@@ -139,20 +132,20 @@ view Scales(range: F64) {
 // cuts them off at the plot's edges.
 view Lines(levers: Curve, range: F64) {
   <svg viewBox="0 0 100 100" preserveAspectRatio="none">
-    <Line class="solid" levers={levers} range={range} is_solid={true}/>
-    <Line class="free" levers={levers} range={range} is_solid={false}/>
+    <PlottedLine levers={levers} range={range} line={:solid}/>
+    <PlottedLine levers={levers} range={range} line={:free}/>
   </svg>
 }
 
-view Line(levers: Curve, range: F64, is_solid: Bool, ...g) {
+view PlottedLine(levers: Curve, range: F64, line: Line) {
   port = -(figures.sea_comes_in(levers, :port) else widest_heel)
   starboard = figures.sea_comes_in(levers, :starboard) else widest_heel
   points = List.filled_by(levers.stations.size, k => {
-    lever = if is_solid { levers.stations[k].solid_lever } else { levers.stations[k].lever }
+    lever = levers.stations[k].lever_on(line)
     "{across(F64(k - widest_heel)).to_fixed(2)},{down(lever, range).to_fixed(2)}"
   })
 
-  <g ...>
+  <g class={line.name}>
     <polyline class="dashed" points={points[..port + widest_heel + 1].reversed().join(" ")}/>
     <polyline points={points[port + widest_heel..starboard + widest_heel + 1].join(" ")}/>
     <polyline class="dashed" points={points[starboard + widest_heel..].join(" ")}/>

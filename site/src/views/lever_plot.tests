@@ -90,7 +90,7 @@ test "the marker follows her heel" {
 
 // A curve that's flat but for one lever of one line.
 fn range_with(heel: Heel, lever: F64, is_solid: Bool) -> F64 {
-  flat = Station { lever: 0.0, solid_lever: 0.0, has_sunken_opening: false }
+  flat = Station { lever: 0.0, solid_lever: 0.0, has_sunken_sill: false }
   odd = if is_solid { Station { ..flat, solid_lever: lever } } else { Station { ..flat, lever } }
   range_for(Curve { stations: List.filled_by(121, k => if k - 60 == heel { odd } else { flat }) })
 }

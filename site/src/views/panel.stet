@@ -14,7 +14,7 @@ pub view Panel() {
     <LessonText/>
     <Plots/>
     <Conditions settings={controls.settings}/>
-    <Loading readings={controls.readings}/>
+    <Tally readings={controls.readings}/>
   </aside>
 }
 
@@ -85,7 +85,8 @@ view Switch(label: Str, is_on: Bool, on.flip: Bool) {
   </label>
 }
 
-view Loading(readings: Readings) {
+// The water's ledger, and her balance.
+view Tally(readings: Readings) {
   ledger = readings.ledger
 
   <section aria-label="Loading">

@@ -51,23 +51,22 @@ view Figures(levers: Curve?) {
   <Sides levers={levers}/>
 }
 
-data Rest { text: Text, is_flooding: Bool }
+data Rest { heel: F64, is_flooding: Bool }
+
+fn Rest.text(self) -> Text {
+  to_a_side(@heel, 1, "°") + (if @is_flooding { " (flooding)" } else { "" })
+}
 
 // Each is judged by its heel as it's shown, so that it agrees with "Sea comes in".
 fn rests_of(levers: Curve) -> List<Rest> {
-  figures.rests(levers).map(heel => {
-    is_flooding = figures.is_flooding(levers, heel.round_to(1))
-    Rest {
-      text: to_a_side(heel, 1, "°") + (if is_flooding { " (flooding)" } else { "" }),
-      is_flooding,
-    }
-  })
+  figures.rests(levers)
+    .map(heel => Rest { heel, is_flooding: figures.is_flooding(levers, heel.round_to(1)) })
 }
 
 view Rests(rests: [Rest]) {
   for i, rest in rests key i {
     if i > 0 { ", " }
-    if rest.is_flooding { <Danger figure={rest.text}/> } else { <span>{rest.text}</span> }
+    if rest.is_flooding { <Danger figure={rest.text()}/> } else { <span>{rest.text()}</span> }
   }
 }
 

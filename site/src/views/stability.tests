@@ -82,8 +82,8 @@ test "of the fire drill's two rests with 1,000 t on deck, only the one by the ga
   pour_until(edit voyage, (0.1, 9.0), without_swell(:fire_drill), 1000)
   voyages.drag(edit voyage, :cut, (15.0, 7.6), (11.7, 7.1))
   rests = rests_of(curve_of(voyage))
-  expect rests.map(rest => degrees_in(rest.text)?.round()) == [some(17.0), some(17.0)]
-  expect rests[0].text.ends_with("° port") and rests[1].text.ends_with("° stbd (flooding)")
+  expect rests.map(rest => degrees_in(rest.text())?.round()) == [some(17.0), some(17.0)]
+  expect rests[0].text().ends_with("° port") and rests[1].text().ends_with("° stbd (flooding)")
 }
 
 type Degrees = Int where -59 <= it <= 59
@@ -102,7 +102,7 @@ test "a rest is flooding just if its heel, as shown, has reached the sea's for i
     stations: List.filled_by(121, k => Station {
       lever: F64(k - 60 - degrees) - F64(hundredths) / 100.0,
       solid_lever: 0.0,
-      has_sunken_opening: [(60 - k, to_port), (k - 60, to_starboard)].any(
+      has_sunken_sill: [(60 - k, to_port), (k - 60, to_starboard)].any(
         ((heel, margin)) => margin is some(extra) and heel >= max(degrees.abs() + extra, 0)
       ),
     }),
@@ -111,10 +111,10 @@ test "a rest is flooding just if its heel, as shown, has reached the sea's for i
   [rest] = rests_of(levers) else panic("a straight line has one rest")
   is_due = [(Side.port, "stbd"), (Side.starboard, "port")].any(((side, other)) => {
     sea = degrees_in(sea_text(levers, side)) else return false
-    not rest.text.contains(other) and degrees_in(rest.text) is some(heel) and heel >= sea
+    not rest.text().contains(other) and degrees_in(rest.text()) is some(heel) and heel >= sea
   })
 
-  expect rest.text.ends_with(" (flooding)") == is_due and rest.is_flooding == is_due
+  expect rest.text().ends_with(" (flooding)") == is_due and rest.is_flooding == is_due
 }
 
 // One of these waits falls while the wet deck's curve is being worked out.
