@@ -4,10 +4,10 @@ import ./hull { Point }
 import ./layout { Layout }
 
 // Widths and heights are in tiles. `center_height` is that of the weight, above the deck.
-pub table Kind | label: Str | tonnes: Int | width: Int | height: Int | center_height: Int {
-  car          | "Cars"     | 40          | 8          | 7           | 3
-  lorry        | "Lorries"  | 160         | 10         | 15          | 8
-  tanker       | "Tankers"  | 320         | 12         | 16          | 9
+pub table Kind | tonnes: Int | width: Int | height: Int | center_height: Int {
+  car          | 40          | 8          | 7           | 3
+  lorry        | 160         | 10         | 15          | 8
+  tanker       | 320         | 12         | 16          | 9
 }
 
 // `x` is its middle. `speed` is how fast it's skidding to starboard, in meters a second. `livery`

@@ -200,7 +200,7 @@ pub spec fn gained_a_drop(before: Hold, after: Hold, tile: Tile, source: Source)
     and after.drops.last() is some(drop)
     and drop.at.tile() == tile
     and identical(after.drops, before.drops + [drop])
-    and after.ledger.poured == was.poured + Int(source == :hose)
+    and after.ledger.poured == was.poured + Int(source == :pouring)
     and after.ledger.spilled_in == was.spilled_in + Int(source == :sea)
     and after.ledger.pumped == was.pumped
     and after.ledger.spilled_out == was.spilled_out
@@ -244,7 +244,7 @@ fn Ferry.ship_sea(edit self, leak: Leak) {
 fn Ferry.sprinkle(edit self) {
   claim only_water_changed(old self, self)
   claim identical(@hold, old @hold) or any tile: Tile {
-    is_sprinkler(tile) and gained_a_drop(old @hold, @hold, tile, :hose)
+    is_sprinkler(tile) and gained_a_drop(old @hold, @hold, tile, :pouring)
   }
 
   if @chance.float() > sprinkler_rate * step_seconds { return }
@@ -256,13 +256,13 @@ fn Ferry.sprinkle(edit self) {
 // inflow.stet finds it too full there.
 pub fn Ferry.pour(edit self, tile: Tile, velocity: Point) {
   claim only_water_changed(old self, self)
-  claim if (old self).can_take_a_drop(tile, :hose) {
-    gained_a_drop(old @hold, @hold, tile, :hose)
+  claim if (old self).can_take_a_drop(tile, :pouring) {
+    gained_a_drop(old @hold, @hold, tile, :pouring)
   } else {
     identical(@hold, old @hold)
   }
 
-  @add_drop(tile, velocity, :hose)
+  @add_drop(tile, velocity, :pouring)
 }
 
 pub spec fn Ferry.can_take_a_drop(self, tile: Tile, source: Source) -> Bool {
@@ -309,7 +309,7 @@ pub fn Ferry.flood(edit self, left: Column, right: Column, bottom: Row, tonnes: 
       if @hold.drops.size == goal { return }
       @hold.add(
         Drop { at: Spot { x, y }, stir: Stir { glints: @chance.below(glint_odds) == 0 } },
-        :hose,
+        :pouring,
       )
     }
   }

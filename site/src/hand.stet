@@ -58,14 +58,19 @@ pub fn Hand.tile(self) -> Tile? {
   nearest_tile(at)
 }
 
-// The nearest tile that's inside her, or in the plating round that.
-fn nearest_tile(at: Point) -> Tile {
+// The hand may go to any tile that's inside her, or in the plating round that. This is the nearest.
+pub fn kept_aboard(column: Int, row: Int) -> Tile {
   Tile {
-    column: (at.x / tile_meters + F64(columns / 2)).to_int_clamped(
-      hull.port_side, hull.starboard_side,
-    ),
-    row: (at.y / tile_meters).to_int_clamped(hull.floor_row - 1, rows - 1),
+    column: column.clamp(hull.port_side, hull.starboard_side),
+    row: row.clamp(hull.floor_row - 1, rows - 1),
   }
+}
+
+fn nearest_tile(at: Point) -> Tile {
+  kept_aboard(
+    (at.x / tile_meters + F64(columns / 2)).to_int_clamped(),
+    (at.y / tile_meters).to_int_clamped(),
+  )
 }
 
 // Whether a point is in the hull, and above a height.
@@ -209,8 +214,15 @@ pub fn Hand.release(edit self, edit ferry: Ferry) {
   }
 
   grip = @grip else return
-  if @tool == :cut { ferry.cut(@tiles()) } else { ferry.build(@tiles()) }
-  if grip.wagon is some(index) and not @is_over_deck() { ferry.unload(index) }
+  match @tool {
+    :wall | :baffle | :tank => ferry.build(@tiles())
+    :cut => ferry.cut(@tiles())
+    :car | :lorry | :tanker => if grip.wagon is some(index) and not @is_over_deck() {
+      ferry.unload(index)
+    }
+    :pour | :pump => {}
+  }
+
   @grip = none
 }
 
@@ -251,7 +263,7 @@ pub fn Hand.step(self, edit ferry: Ferry) {
 
   // Neither stands idle while it could work.
   claim if @is_using(:pour) and @at is some(at) and hull.spot_at(at) is some(spot) {
-    if before.can_take_a_drop(spot.tile(), :hose) { ferry.hold.ledger.poured > was.poured }
+    if before.can_take_a_drop(spot.tile(), :pouring) { ferry.hold.ledger.poured > was.poured }
   }
 
   claim if @is_using(:pump) and not @is_outside() and @at is some(at) {

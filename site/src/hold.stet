@@ -24,7 +24,8 @@ pub data Move { across: Stride, up: Stride, stir: Stir = Stir {} }
 // The tonnes that have come and gone since the voyage began.
 pub data Ledger { poured: Int = 0, spilled_in: Int = 0, pumped: Int = 0, spilled_out: Int = 0 }
 
-pub type Source = hose | sea
+// Water is poured by the hose, by the sprinklers, or as a lesson's first water.
+pub type Source = pouring | sea
 
 pub type Hold {
   pub readonly layout: Layout,
@@ -47,7 +48,7 @@ pub fn Hold.add(edit self, drop: Drop, source: Source) {
   claim @layout == old @layout
   claim if not fits { identical(self, old self) }
   claim if fits { identical(@drops, old @drops + [drop]) }
-  claim if fits and source == :hose { @ledger == Ledger { ..before, poured: before.poured + 1 } }
+  claim if fits and source == :pouring { @ledger == Ledger { ..before, poured: before.poured + 1 } }
   claim if fits and source == :sea {
     @ledger == Ledger { ..before, spilled_in: before.spilled_in + 1 }
   }
@@ -55,7 +56,7 @@ pub fn Hold.add(edit self, drop: Drop, source: Source) {
   if @layout.at(drop.at.tile()) != :open or @drops.size == most_drops { return }
   @drops.push(drop)
   match source {
-    :hose => @ledger.poured += 1
+    :pouring => @ledger.poured += 1
     :sea => @ledger.spilled_in += 1
   }
 }

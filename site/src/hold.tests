@@ -11,7 +11,7 @@ fn diagonal_hold() -> Hold {
   hold
 }
 
-fn pour_at(edit hold: Hold, at: Tile) { hold.add(Drop { at: at.middle() }, :hose) }
+fn pour_at(edit hold: Hold, at: Tile) { hold.add(Drop { at: at.middle() }, :pouring) }
 
 fn shift(edit hold: Hold, across: Stride, up: Stride) {
   hold.flow(hold.drops.map(_ => Move { across, up }))
@@ -57,7 +57,7 @@ test "a new wall shoves water to its nearer side" {
   var hold = diagonal_hold()
   middle = tile(50, 3).middle()
   for offset in [-9, 9] {
-    hold.add(Drop { at: Spot { ..middle, x: middle.x + offset } }, :hose)
+    hold.add(Drop { at: Spot { ..middle, x: middle.x + offset } }, :pouring)
   }
 
   hold.build([tile(50, 3)])

@@ -16,7 +16,7 @@ const choked = 3.0
 // A pipe is only one tile deep, so it can't be filled from above. Water that's poured there is
 // forced along until the whole pipe is full, to the nearest drop. The sea forces nothing.
 pub fn is_too_full(flow: Flow, tile: Tile, source: Source) -> Bool {
-  if source == :hose and flow.fill_of_pipe(tile) is some(pipe) {
+  if source == :pouring and flow.fill_of_pipe(tile) is some(pipe) {
     room = pipe.sum(fill => 1.0 - fill) * F64(drops_per_tile)
     room.round() < 1.0 or flow.fill_at(tile) > choked
   } else {

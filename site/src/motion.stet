@@ -67,8 +67,6 @@ pub fn Motion.turn(self) -> Point { vec2(@angle.cos(), @angle.sin()) }
 
 pub fn Motion.to_world(self, on_ship: Point) -> Point { @at + (on_ship - pivot).rotate(@turn()) }
 
-pub fn Motion.to_ship(self, in_world: Point) -> Point { pivot + @direction_aboard(in_world - @at) }
-
 pub fn Motion.direction_aboard(self, direction: Point) -> Point {
   direction.rotate(vec2(@angle.cos(), -@angle.sin()))
 }

@@ -49,7 +49,8 @@ test "she rolls most when the swell keeps time with her" {
 test "a point comes back from the world to the same place aboard" {
   motion = Motion { at: vec2(1.0, 2.0), angle: -0.3 }
   expect motion.heel() > 0.0 and motion.to_world(vec2(12.0, pivot.y)).y < 2.0
-  expect (motion.to_ship(motion.to_world(vec2(5.0, 1.0))) - vec2(5.0, 1.0)).length() < 1e-9
+  back = pivot + motion.direction_aboard(motion.to_world(vec2(5.0, 1.0)) - motion.at)
+  expect (back - vec2(5.0, 1.0)).length() < 1e-9
 }
 
 test "something at rest aboard feels the deck's own acceleration, reversed" {

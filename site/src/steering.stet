@@ -7,8 +7,8 @@
 // - Escape also drops a pointer's tool, but only if that began a stroke.
 // - Turning the lesson drops the tool, though a pointer keeps the hand until it's lifted.
 // - Undo lets go of nothing. So while `holds_a_tool`, its button leaves the focus where it is.
-import ./grid { Tile, columns, rows }
-import ./hand { Tool }
+import ./grid { Tile, columns }
+import ./hand { Tool, kept_aboard }
 import ./hull
 import ./world { Aim, Order }
 
@@ -90,19 +90,13 @@ fn Steering.order_for(self, gesture: Gesture) -> Order? {
   match gesture {
     :pointer_down(_, aim) => :press(aim)
     :pointer_move(_, aim) => :point(aim)
-    :arrow(across, up) => :point(:aboard(moved(@keys_tile, across, up)))
+    :arrow(across, up) =>
+      :point(:aboard(kept_aboard(@keys_tile.column + across, @keys_tile.row + up)))
 
     // Space waits until an arrow has the hand in the picture.
     :space_down => if @aim is some(:aboard(shown)) { Order.press(:aboard(shown)) } else { none }
     :pointer_up(_) | :space_up => :release
     :pointer_gone(_) | :escape | :focus_gone => :leave
-  }
-}
-
-fn moved(tile: Tile, across: Int, up: Int) -> Tile {
-  Tile {
-    column: (tile.column + across).clamp(hull.port_side, hull.starboard_side),
-    row: (tile.row + up).clamp(hull.floor_row - 1, rows - 1),
   }
 }
 

@@ -6,7 +6,7 @@ fn fill(edit hold: Hold, left: Int, right: Int, bottom: Int, top: Int) {
   for y in bottom * 2..top * 2 {
     for x in left * 2..right * 2 {
       at = Spot.at(x * 2048 + 1024, y * 2048 + 1024) else panic("off the grid")
-      hold.add(Drop { at }, :hose)
+      hold.add(Drop { at }, :pouring)
     }
   }
 }

@@ -162,7 +162,7 @@ pub fn cluttered(seed: u32) -> Hold {
   var hold = Hold(layout)
   for _ in 0..=chance.below(15) {
     drop = Drop { at: anywhere(edit chance).middle() }
-    for _ in 0..=chance.below(400) { hold.add(drop, :hose) }
+    for _ in 0..=chance.below(400) { hold.add(drop, :pouring) }
   }
 
   hold
