@@ -193,6 +193,9 @@ test "the sea holds water in behind an opening that's under it" {
 
 // ## Plain models of the pump and of drawing, in meters
 
+// These check `Layout.intake`, `joined` and `way_out`, and the sums in reach.stet. They look much
+// the same, but call none of that code and have their own numbers, so one slip can't change both.
+
 // The tiles up to 6 each way from one, in the order that breaks a tie: the higher, and then to
 // port.
 fn patch_around(middle: Tile) -> List<Tile> {

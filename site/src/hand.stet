@@ -192,7 +192,8 @@ pub spec fn Hand.unloaded(self, before: Cargo, after: Cargo) -> Bool {
   }
 }
 
-// Whether both ends of its drag are more than a meter beyond the same edge of her.
+// Whether both ends of its drag are more than a meter beyond the same edge of her. It checks
+// `are_off_one_edge`, and has its own numbers, so that one slip can't change both.
 spec fn Hand.has_kept_off(self) -> Bool {
   (some(from), some(to)) = (@grip?.from, @at) else return false
   (from.x < -13.0 and to.x < -13.0)
@@ -237,7 +238,8 @@ pub spec fn Hand.pumps_from(self, room: Set<Tile>, layout: Layout) -> Bool {
     and has_intake(layout, room, hull.reach_around(at, pump_reach))
 }
 
-// Whether it's beyond her sides, below her keel or above the car deck's roof.
+// Whether it's beyond her sides, below her keel or above the car deck's roof. It checks
+// `hull.is_outside`, and has its own numbers, so that one slip can't change both.
 pub spec fn Hand.is_outside(self) -> Bool {
   @at is some(at) and (at.x < -12.0 or at.x > 12.0 or at.y < 0.0 or at.y > 13.0)
 }

@@ -131,6 +131,7 @@ fn layout_after(take ferry: Ferry, tool: Tool, from: Point, to: Point) -> Layout
   ferry.hold.layout
 }
 
+// It checks `kept_aboard`, so it has its own numbers.
 fn brought_aboard(at: Point) -> Point { vec2(at.x.clamp(-11.9, 11.9), at.y.clamp(0.9, 12.9)) }
 
 test "a stroke counts from the nearest places aboard, unless it stays well off one side of her" {

@@ -218,6 +218,7 @@ test "in any ship, each body of water comes to one level, and then stays as it i
 
 // Follows one drop from the middle of a tile to the corner where it stops. It falls plumb, and
 // slides along whatever it meets. `to_side` and `to_floor` are what's left of its tile each way.
+// It checks how basins.stet and tilt.stet make water fall, so it uses nothing of theirs.
 fn first_stop(layout: Layout, start: Tile, heel: Int) -> Tile {
   slope = F64(heel.abs()).to_radians().tan()
   var at = start, to_side = 0.5, to_floor = 0.5
